@@ -1,0 +1,44 @@
+// Turns a line from a client into a command.
+import ./refusal { Refusal }
+
+// The name of a player or a table. It's shown to everyone, so it can't hold any punctuation that
+// would pass for part of a message.
+pub type Name = Text
+  where 1 <= it.size <= 16 and it.bytes.all(byte => byte is 'a'..='z' | '0'..='9')
+
+pub type Command = blank | help | quit | join(table_name: Name, name: Name) | at_table(Request)
+
+// A command that takes a seat at a table.
+pub type Request = say(Text) | who
+
+// How each command is typed, and what `help` says about it.
+pub table Verb | form: Str         | purpose: Str {
+  join         | "join TABLE NAME" | "sit at a table, opening it if it's new"
+  say          | "say TEXT"        | "talk to the table"
+  who          | "who"             | "list the players"
+  help         | "help"            | "show this list"
+  quit         | "quit"            | "hang up"
+}
+
+pub fn parse(line: [u8]) -> Command fails Refusal {
+  text = (line.utf8() else fail Refusal.unreadable).replace("\t", " ")
+
+  // With a control character, such as CR, a message could pass for the server's.
+  if text.char_list().any(char => char.is_unsafe_to_print()) { fail Refusal.unreadable }
+
+  words = text.words().list()
+  first = words.first() else return :blank
+  verb = Verb.from_name(first.lower_ascii()) else fail Refusal.unknown_command
+  message = words[1..].join(" ")
+  arguments = words[1..].map(word => word.lower_ascii())
+  match (verb, arguments[..]) {
+    (:join, [table_name, name]) => :join(parse_name(table_name), parse_name(name))
+    (:say, [_, ..]) => :at_table(:say(message))
+    (:who, []) => :at_table(:who)
+    (:help, _) => :help
+    (:quit, []) => :quit
+    else => fail Refusal.usage(verb.form)
+  }
+}
+
+fn parse_name(word: Str) -> Name fails Refusal { Name.of(word) else fail Refusal.bad_name }

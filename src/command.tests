@@ -1,0 +1,14 @@
+expect parse("  ") == :blank
+expect parse("JOIN Den\tAnn") == :join("den", "ann")
+expect parse("say  Hello,   Zoë") == :at_table(:say("Hello, Zoë"))
+expect parse("say") fails :usage("say TEXT")
+expect parse("join den") fails :usage("join TABLE NAME")
+expect parse("join den <ann>") fails :bad_name
+expect parse("join den abcdefghijklmnopq") fails :bad_name
+expect parse("hello") fails :unknown_command
+expect parse("say hi\rann leaves.") fails :unreadable
+expect parse([u8(255)]) fails :unreadable
+
+test "any line is parsed or refused" (line: List<u8>) {
+  _ = parse(line) catch _ {}
+}

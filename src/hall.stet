@@ -1,0 +1,81 @@
+// The state that all connections share: every table, and an outbox for each client. A change runs
+// on a draft, so a command that's refused, or that panics, leaves everything as it was.
+import shared_state { SharedState, Table, Tx, Visitor }
+import tasks
+import ./command { Name, Request }
+import ./refusal { Refusal }
+import ./room { ClientId, Letter, Room }
+
+const max_outbox_size = 64 << 10  // A client that falls further behind than this is disconnected.
+const mail_added = tasks.Notify.new()
+
+pub shared port SharedHall = SharedState<Hall>
+
+// What a client has yet to be sent. If `is_last` is set, its connection ends after that.
+pub data Outbox { text: Text = "", is_last: Bool = false }
+
+data Client { outbox: Outbox = Outbox {}, table_name: Name? = none }
+
+pub type Hall {
+  clients: Table<ClientId, Client> = Table(),
+  rooms: Table<Name, Room> = Table(),
+  next_client: Int = 0,
+}
+
+fn Hall.visit_tables(edit self, edit visitor: Visitor) {
+  @clients.visit(edit visitor)
+  @rooms.visit(edit visitor)
+}
+
+pub fn new() -> SharedState<Hall> { shared_state.new(Hall {}, Hall.visit_tables) }
+
+// Wakes a client's task when its outbox has something to send.
+pub fn doorbell(client: ClientId) -> tasks.Notify { mail_added.derive(Int(client)) }
+
+pub fn Hall.connect(edit self) -> ClientId {
+  client = ClientId(@next_client)
+  @next_client += 1
+  @clients.put(client, Client {})
+  client
+}
+
+pub fn Hall.disconnect(edit self, edit tx: Tx, client: ClientId) {
+  // A cleanup that's interrupted runs again, so the client may be gone already.
+  seated_at = (@clients.get(client) else return).table_name
+  @clients.remove(client)
+  table_name = seated_at else return
+  letters = @rooms.at_to_edit(table_name).leave(client)
+  if @rooms.at(table_name).is_empty() { @rooms.remove(table_name) }
+  @post(edit tx, letters)
+}
+
+pub fn Hall.join(edit self, edit tx: Tx, client: ClientId, table_name: Name, name: Name)
+    fails Refusal {
+  if @clients.at(client).table_name is not none { fail Refusal.already_seated }
+  letters = @rooms.get_or_insert(table_name, Room(table_name)).join(client, name)
+  @clients.at_to_edit(client).table_name = table_name
+  @post(edit tx, letters)
+}
+
+pub fn Hall.handle(edit self, edit tx: Tx, client: ClientId, request: Request) fails Refusal {
+  table_name = @clients.at(client).table_name else fail Refusal.not_seated
+  letters = @rooms.at_to_edit(table_name).handle(client, request)
+  @post(edit tx, letters)
+}
+
+pub fn Hall.has_mail(self, client: ClientId) -> Bool { @clients.at(client).outbox.text != "" }
+
+pub fn Hall.take_outbox(edit self, client: ClientId) -> Outbox {
+  replace(edit @clients.at_to_edit(client).outbox, Outbox {})
+}
+
+fn Hall.post(edit self, edit tx: Tx, letters: [Letter]) {
+  for letter in letters {
+    edit outbox = @clients.at_to_edit(letter.to).outbox
+    if outbox.is_last { continue }
+    outbox.is_last = outbox.text.size + letter.text.size >= max_outbox_size
+    outbox.text.add(if outbox.is_last { "You fell too far behind." } else { letter.text })
+    outbox.text.add("\n")
+    tx.wake_all(doorbell(letter.to))
+  }
+}

@@ -1,0 +1,86 @@
+// These tests run the real main on a simulated network and clock, so a wait takes no time and a
+// race can be repeated. Each connection is named after its player.
+import tasks
+import server/scenarios { checkpoint, close, send_sigterm, write_bytes }
+import ./help
+
+const names: List<Text> = ["ann", "bob", "cat", "dan", "eve", "fay", "gus", "hal", "ivy", "jon"]
+
+fn with_server(scenario: fn()) {
+  scenarios.run(main, settings: ["--listen", "127.0.0.1:8090"], scenario)
+}
+
+// Sends a line on the named connection, which stays open, and returns what has arrived on it.
+fn send(connection: Str, line: Str) -> Text {
+  write_bytes(connection, "{line}\n", 200ms).bytes().utf8_lossy()
+}
+
+fn receive(connection: Str) -> Text { write_bytes(connection, "", 200ms).bytes().utf8_lossy() }
+
+// Seats the first few of `names` at the table "den", and leaves them nothing to read.
+fn gather(count: Size) {
+  for name in names[..count] { _ = send(name, "join den {name}") }
+  for name in names[..count] { _ = receive(name) }
+}
+
+test "players at a table hear each other, and nobody else does" with scenarios {
+  with_server(() => {
+    expect receive("ann") == "{help.welcome}\n"
+    expect send("ann", "say hello") == "! Sit down first: join TABLE NAME\n"
+    gather(2)
+    _ = send("cat", "join attic cat")
+
+    expect send("ann", "say Hello there") == "<ann> Hello there\n"
+    expect receive("bob") == "<ann> Hello there\n"
+    expect receive("cat") == ""
+    expect send("bob", "who") == "At table den: ann, bob.\n"
+    expect send("bob", "join attic bob") == "! You already have a seat.\n"
+  })
+}
+
+test "a mistyped or overlong line is refused in private" with scenarios {
+  with_server(() => {
+    gather(2)
+    expect send("ann", "sya hi") == "! That isn't a command, and nobody else saw it. Try: help\n"
+    expect send("ann", "say {"a".repeat(5000)}\nwho")
+      == "! That line is too long.\nAt table den: ann, bob.\n"
+    expect receive("bob") == ""
+  })
+}
+
+test "a player who quits or is cut off gives up their name" with scenarios {
+  with_server(() => {
+    gather(3)
+    expect write_bytes("bob", "quit\r\n", 1s).is_closed()
+    close("cat")
+    expect send("cat", "join den bob").ends_with("You are bob. At table den: ann, bob.\n")
+    expect receive("ann") == "bob leaves.\ncat leaves.\nbob sits down.\n"
+  })
+}
+
+test "of players who ask for one name at once, one gets it" with scenarios {
+  with_server(() => {
+    replies = simulate(only: [], () => tasks.map_index(3, i => send(names[i], "join den ann")))
+    expect replies.count(reply => reply.contains("You are ann.")) == 1
+    expect replies.count(reply => reply.contains("! Someone at that table has that name.")) == 2
+  })
+}
+
+test "a table seats nine" with scenarios {
+  with_server(() => {
+    gather(9)
+    expect send("jon", "join den jon").ends_with("! That table is full.\n")
+  })
+}
+
+test "a shutdown doesn't wait for an idle player" with scenarios {
+  with_server(() => {
+    gather(1)
+    since = checkpoint()
+    send_sigterm()
+    expect since.exit_codes() == [0]
+    elapsed_ms = checkpoint().at - since.at
+    expect elapsed_ms < 1000
+    expect receive("ann") == "The server is shutting down.\n"
+  })
+}

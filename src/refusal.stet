@@ -1,0 +1,26 @@
+// Why a command was refused. Only its sender is told, and nothing changes.
+
+pub type Refusal =
+  | unreadable
+  | line_too_long
+  | unknown_command
+  | usage(Text)
+  | bad_name
+  | not_seated
+  | already_seated
+  | name_taken
+  | table_full
+
+pub fn Refusal.explanation(self) -> Text {
+  match self {
+    :unreadable => "Send plain UTF-8 text, with no control characters."
+    :line_too_long => "That line is too long."
+    :unknown_command => "That isn't a command, and nobody else saw it. Try: help"
+    :usage(form) => "Type it like this: {form}"
+    :bad_name => "A name is 1 to 16 letters or digits, from a to z and 0 to 9."
+    :not_seated => "Sit down first: join TABLE NAME"
+    :already_seated => "You already have a seat."
+    :name_taken => "Someone at that table has that name."
+    :table_full => "That table is full."
+  }
+}

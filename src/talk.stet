@@ -1,0 +1,88 @@
+// Handles one connection: it runs each line as a command, and sends what's in the client's outbox.
+import net
+import shared_state
+import tasks
+import server/listener
+import ./command { Command }
+import ./hall { SharedHall }
+import ./help
+import ./refusal { Refusal }
+import ./room { ClientId }
+
+const max_line_size = 512
+
+pub const options: listener.Options = listener.Options {
+  idle_timeout: 1h,  // Friends may sit for a long time while they wait for the last of them.
+  read_timeout: 2m,
+  shutdown_timeout: 4s,
+  files_per_connection: 0,
+  memory_per_connection: 96 << 10,  // This allows for a full outbox.
+  limits: tasks.Limits { cpu: :per_slice(10s), memory: 4 << 20 },
+}
+
+// However the connection ends, even in a panic, its Visit is dropped, and that runs the cleanup.
+unique type Visit { client: ClientId } cleanup disconnect(client)
+
+fn disconnect(client: ClientId) {
+  shared_state.change(SharedHall, (state, tx) => state.disconnect(edit tx, client))
+}
+
+pub fn handle_connection(edit connection: listener.Connection) {
+  visit = Visit { client: shared_state.change(SharedHall, (state, _) => state.connect()) }
+  connection.send("{help.welcome}\n")
+  loop {
+    outbox = shared_state.change(SharedHall, (state, _) => state.take_outbox(visit.client))
+    connection.send(outbox.text)
+    if outbox.is_last { return }
+
+    connection.mark_idle()  // A shutdown doesn't wait for a connection that is between commands.
+    {
+      line = next_line(edit connection, visit.client) else continue
+      if run(edit connection, visit.client, command.parse(line)) is :hang_up { return }
+    } catch Refusal(refusal) {
+      // People type these lines, so a mistake doesn't cost them their connection.
+      connection.send("! {refusal.explanation()}\n")
+    }
+  }
+}
+
+// Returns none if there's mail to send before a line has arrived.
+fn next_line(edit connection: listener.Connection, client: ClientId) -> List<u8>? {
+  connection.read_line_or(
+    max_line_size,
+    hall.doorbell(client),
+    () => shared_state.read(SharedHall, state => state.has_mail(client)),
+  ) catch :too_long {
+    connection.skip_line()
+    fail Refusal.line_too_long
+  }
+}
+
+type Next = carry_on | hang_up
+
+fn run(edit connection: listener.Connection, client: ClientId, given: Command) -> Next {
+  match given {
+    :blank => {}
+    :help => connection.send("{help.commands()}\n")
+    :quit => {
+      connection.send("Goodbye.\n")
+      return :hang_up
+    }
+    :join(table_name, name) =>
+      shared_state.change(SharedHall, (state, tx) => state.join(edit tx, client, table_name, name))
+    :at_table(request) =>
+      shared_state.change(SharedHall, (state, tx) => state.handle(edit tx, client, request))
+  }
+
+  :carry_on
+}
+
+// The listener calls this whenever a connection ends, unless handle_connection returned normally.
+pub fn send_goodbye(socket: net.Conn, reason: listener.EndReason) {
+  match reason {
+    :full => _ = Net.write(socket, "The server is full. Try again later.\n")
+    :draining => _ = Net.write(socket, "The server is shutting down.\n")
+    :idle => _ = Net.write(socket, "You've been silent for too long. Goodbye.\n")
+    :too_long | :stopped(_) | :closed | :aborted => {}
+  }
+}
