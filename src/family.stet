@@ -1,0 +1,102 @@
+// The secrets of one game: who the visitors are, everyone's list, and every copy that was taken.
+import ./features { Feature, Looks, distance }
+import ./seating { Headcount, Seat }
+
+// The record of one copy.
+pub data Likeness {
+  visitor: Seat,
+  round: Int,  // the round that it was made for
+  looks: Looks,
+  source: Seat,
+  source_looks: Looks,  // the source's list at that moment
+  parent: Size?,        // which copy that list was, or none if the source is an original
+}
+
+pub fn Likeness.mistake(self) -> Feature {
+  @source_looks.differences(@looks).first() else panic("every copy has a mistake")
+}
+
+// `wearing` is a visitor's latest copy.
+pub data Member { is_visitor: Bool, looks: Looks, wearing: Size? = none }
+
+pub type Family { pub readonly members: List<Member>, pub readonly copies: List<Likeness> = [] }
+  // Every copy on record was taken from someone else, and has exactly one mistake.
+  claim every made in @copies {
+    made.source != made.visitor and distance(made.source_looks, made.looks) == 1
+  }
+
+  // A visitor's list is the one on record. An original has none.
+  claim every seat, member in @members {
+    if member.wearing is some(at) {
+      member.is_visitor
+        and at < @copies.size
+        and @copies[at].visitor == seat
+        and @copies[at].looks == member.looks
+    }
+  }
+
+pub fn deal(players: Headcount) -> Family {
+  claim result.members.size == players
+
+  // A visitor never starts with a list of their own.
+  claim every member in result.members { member.is_visitor == (member.wearing is not none) }
+
+  var members = List<Member>()
+  for _ in 0..players {
+    looks = features.draw_unlike(members.map(member => member.looks))
+    members.push(Member { is_visitor: false, looks })
+  }
+
+  while members.count(member => member.is_visitor) < seating.visitor_count(players) {
+    members[Random.below(players)].is_visitor = true
+  }
+
+  // Each visitor's own list is now replaced, and nobody ever sees it.
+  var family = Family { members }
+  originals = family.originals()
+  for seat in 0..players {
+    invariant every done in 0..seat {
+      family.is_visitor(done) == (family.members[done].wearing is not none)
+    }
+
+    if family.is_visitor(seat) { family.take_copy(seat, pick(originals), 1) }
+  }
+
+  family
+}
+
+pub fn Family.is_visitor(self, seat: Seat) -> Bool { @members[seat].is_visitor }
+
+pub fn Family.looks_of(self, seat: Seat) -> Looks { @members[seat].looks }
+
+pub fn Family.seats(self) -> List<Seat> { List.filled_by(@members.size, seat => seat) }
+
+pub fn Family.visitors(self) -> List<Seat> { @seats().filter(seat => @is_visitor(seat)) }
+
+pub fn Family.originals(self) -> List<Seat> { @seats().filter(seat => not @is_visitor(seat)) }
+
+// Gives a visitor a copy of the list that `source` has now.
+pub fn Family.take_copy(edit self, visitor: Seat, source: Seat, round: Int) {
+  require visitor < @members.size and source < @members.size
+  require @is_visitor(visitor) and source != visitor
+
+  // The copy has exactly one mistake.
+  claim distance((old self).looks_of(source), @looks_of(visitor)) == 1
+  claim @members[visitor].wearing == (old @copies).size
+
+  // Nobody else changes, not even someone who copied this visitor.
+  claim @members.size == (old @members).size
+  claim every seat in 0..@members.size {
+    if seat != visitor { @members[seat] == (old @members)[seat] }
+  }
+
+  // One copy is added to the record, and the earlier ones stay as they were.
+  claim @copies.size == (old @copies).size + 1 and @copies[..@copies.size - 1] == old @copies
+
+  Member { looks: source_looks, wearing: parent, .. } = @members[source]
+  looks = features.miscopy(source_looks)
+  @members[visitor] = Member { is_visitor: true, looks, wearing: @copies.size }
+  @copies.push(Likeness { visitor, round, looks, source, source_looks, parent })
+}
+
+fn pick(seats: [Seat]) -> Seat { seats[Random.below(seats.size)] }
