@@ -9,13 +9,18 @@ pub type Name = Text
 pub type Command = blank | help | quit | join(table_name: Name, name: Name) | at_table(Request)
 
 // A command that takes a seat at a table.
-pub type Request = say(Text) | who
+pub type Request = say(Text) | who | start | move(Move)
+
+// A command that takes a game.
+pub type Move = me
 
 // How each command is typed, and what `help` says about it.
 pub table Verb | form: Str         | purpose: Str {
   join         | "join TABLE NAME" | "sit at a table, opening it if it's new"
   say          | "say TEXT"        | "talk to the table"
   who          | "who"             | "list the players"
+  start        | "start"           | "begin a game"
+  me           | "me"              | "show your role and your list, in secret"
   help         | "help"            | "show this list"
   quit         | "quit"            | "hang up"
 }
@@ -35,6 +40,8 @@ pub fn parse(line: [u8]) -> Command fails Refusal {
     (:join, [table_name, name]) => :join(parse_name(table_name), parse_name(name))
     (:say, [_, ..]) => :at_table(:say(message))
     (:who, []) => :at_table(:who)
+    (:start, []) => :at_table(:start)
+    (:me, []) => :at_table(:move(:me))
     (:help, _) => :help
     (:quit, []) => :quit
     else => fail Refusal.usage(verb.form)

@@ -45,7 +45,7 @@ pub fn Hall.disconnect(edit self, edit tx: Tx, client: ClientId) {
   @clients.remove(client)
   table_name = seated_at else return
   letters = @rooms.at_to_edit(table_name).leave(client)
-  if @rooms.at(table_name).is_empty() { @rooms.remove(table_name) }
+  if @rooms.at(table_name).is_deserted() { @rooms.remove(table_name) }
   @post(edit tx, letters)
 }
 

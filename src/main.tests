@@ -53,7 +53,7 @@ test "a player who quits or is cut off gives up their name" with scenarios {
     gather(3)
     expect write_bytes("bob", "quit\r\n", 1s).is_closed()
     close("cat")
-    expect send("cat", "join den bob").ends_with("You are bob. At table den: ann, bob.\n")
+    expect send("cat", "join den bob").contains("You are bob. At table den: ann, bob.\n")
     expect receive("ann") == "bob leaves.\ncat leaves.\nbob sits down.\n"
   })
 }
@@ -82,5 +82,29 @@ test "a shutdown doesn't wait for an idle player" with scenarios {
     elapsed_ms = checkpoint().at - since.at
     expect elapsed_ms < 1000
     expect receive("ann") == "The server is shutting down.\n"
+  })
+}
+
+test "a game takes five, and then each is told their own role" with scenarios {
+  with_server(() => {
+    gather(4)
+    expect send("ann", "start") == "! A game needs at least five players.\n"
+    expect send("ann", "me").starts_with("! No game has started.")
+    _ = send("eve", "join den eve\nstart")
+
+    for name in names[..4] { expect receive(name).count("Your list:") == 1 }
+    briefings = names[..5].map(name => send(name, "me"))
+    expect briefings.count(text => text.contains("You are a VISITOR")) == 2
+    expect briefings.count(text => text.contains("You are an ORIGINAL")) == 3
+    expect send("fay", "join den fay").ends_with("! That table is in the middle of a game.\n")
+  })
+}
+
+test "players who all type start at once get one game" with scenarios {
+  with_server(() => {
+    gather(5)
+    replies = simulate(only: [], () => tasks.map_index(5, i => send(names[i], "start")))
+    expect replies.all(reply => reply.count("Your list:") == 1)
+    expect replies.count(reply => reply.contains("in the middle of a game")) == 4
   })
 }

@@ -10,6 +10,9 @@ pub type Refusal =
   | already_seated
   | name_taken
   | table_full
+  | too_few_players
+  | game_under_way
+  | no_game
 
 pub fn Refusal.explanation(self) -> Text {
   match self {
@@ -22,5 +25,8 @@ pub fn Refusal.explanation(self) -> Text {
     :already_seated => "You already have a seat."
     :name_taken => "Someone at that table has that name."
     :table_full => "That table is full."
+    :too_few_players => "A game needs at least five players."
+    :game_under_way => "That table is in the middle of a game."
+    :no_game => "No game has started. When all your friends are here, type: start"
   }
 }
