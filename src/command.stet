@@ -1,4 +1,5 @@
 // Turns a line from a client into a command.
+import ./features { Feature }
 import ./refusal { Refusal }
 
 // The name of a player or a table. It's shown to everyone, so it can't hold any punctuation that
@@ -12,17 +13,19 @@ pub type Command = blank | help | quit | join(table_name: Name, name: Name) | at
 pub type Request = say(Text) | who | start | move(Move)
 
 // A command that takes a game.
-pub type Move = me
+pub type Move = me | inspect(target: Name, feature: Feature) | report(word: Text)
 
 // How each command is typed, and what `help` says about it.
-pub table Verb | form: Str         | purpose: Str {
-  join         | "join TABLE NAME" | "sit at a table, opening it if it's new"
-  say          | "say TEXT"        | "talk to the table"
-  who          | "who"             | "list the players"
-  start        | "start"           | "begin a game"
-  me           | "me"              | "show your role and your list, in secret"
-  help         | "help"            | "show this list"
-  quit         | "quit"            | "hang up"
+pub table Verb | form: Str              | purpose: Str {
+  join         | "join TABLE NAME"      | "sit at a table, opening it if it's new"
+  say          | "say TEXT"             | "talk to the table"
+  who          | "who"                  | "list the players"
+  start        | "start"                | "begin a game"
+  me           | "me"                   | "show your role and your list, in secret"
+  inspect      | "inspect NAME FEATURE" | "on your turn, learn the truth about one feature"
+  report       | "report WORD"          | "tell the table what you saw, or lie"
+  help         | "help"                 | "show this list"
+  quit         | "quit"                 | "hang up"
 }
 
 pub fn parse(line: [u8]) -> Command fails Refusal {
@@ -42,6 +45,11 @@ pub fn parse(line: [u8]) -> Command fails Refusal {
     (:who, []) => :at_table(:who)
     (:start, []) => :at_table(:start)
     (:me, []) => :at_table(:move(:me))
+    (:inspect, [target, feature]) => {
+      known = Feature.from_name(feature) else fail Refusal.no_such_feature
+      :at_table(:move(:inspect(parse_name(target), known)))
+    }
+    (:report, [word]) => :at_table(:move(:report(word)))
     (:help, _) => :help
     (:quit, []) => :quit
     else => fail Refusal.usage(verb.form)

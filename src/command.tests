@@ -5,6 +5,8 @@ expect parse("say") fails :usage("say TEXT")
 expect parse("join den") fails :usage("join TABLE NAME")
 expect parse("join den <ann>") fails :bad_name
 expect parse("join den abcdefghijklmnopq") fails :bad_name
+expect parse("inspect Bob HAT") == :at_table(:move(:inspect("bob", :hat)))
+expect parse("inspect bob tail") fails :no_such_feature
 expect parse("hello") fails :unknown_command
 expect parse("say hi\rann leaves.") fails :unreadable
 expect parse([u8(255)]) fails :unreadable

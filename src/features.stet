@@ -8,13 +8,13 @@ const value_count = 4
 pub const min_difference_between_originals = 3
 
 // The first three are features, and the rest are manners. The rules treat them alike.
-pub table Feature | words: [Str; 4] {
-  eyes            | ["amber", "green", "grey", "violet"]
-  hat             | ["beret", "bonnet", "bowler", "fez"]
-  flower          | ["daisy", "rose", "thistle", "tulip"]
-  greeting        | ["bow", "curtsy", "salute", "wink"]
-  laugh           | ["cackle", "giggle", "snort", "wheeze"]
-  walk            | ["shuffle", "skip", "strut", "waddle"]
+pub table Feature | verb: Str | words: [Str; 4] {
+  eyes            | "are"     | ["amber", "green", "grey", "violet"]
+  hat             | "is a"    | ["beret", "bonnet", "bowler", "fez"]
+  flower          | "is a"    | ["daisy", "rose", "thistle", "tulip"]
+  greeting        | "is a"    | ["bow", "curtsy", "salute", "wink"]
+  laugh           | "is a"    | ["cackle", "giggle", "snort", "wheeze"]
+  walk            | "is a"    | ["shuffle", "skip", "strut", "waddle"]
 }
 
 // A position in a feature's `words`.

@@ -23,6 +23,19 @@ fn gather(count: Size) {
   for name in names[..count] { _ = receive(name) }
 }
 
+// Starts a game, and leaves its players nothing to read.
+fn begin_game(count: Size) {
+  gather(count)
+  _ = send("ann", "start")
+  for name in names[..count] { _ = receive(name) }
+}
+
+// Asks a player for their own list, and returns the word for one feature.
+fn own_feature(name: Str, feature: Str) -> Text {
+  after = send(name, "me").cut_text(" {feature} ").1 else panic("no such feature")
+  after.split_in(ascii_set(",.")).first() else panic("no value")
+}
+
 test "players at a table hear each other, and nobody else does" with scenarios {
   with_server(() => {
     expect receive("ann") == "{help.welcome}\n"
@@ -106,5 +119,23 @@ test "players who all type start at once get one game" with scenarios {
     replies = simulate(only: [], () => tasks.map_index(5, i => send(names[i], "start")))
     expect replies.all(reply => reply.count("Your list:") == 1)
     expect replies.count(reply => reply.contains("in the middle of a game")) == 4
+  })
+}
+
+test "an inspector learns the truth, and the table hears only the report" with scenarios {
+  with_server(() => {
+    begin_game(5)
+    truth = own_feature("cat", "hat")
+    lie = if truth == "fez" { "beret" } else { "fez" }
+    expect send("bob", "inspect cat hat") == "! It isn't your turn.\n"
+    expect send("ann", "inspect zed hat") == "! Nobody in this game is called zed.\n"
+    expect send("ann", "inspect cat hat").contains("(secret) You see that cat's hat is a {truth}.")
+    _ = send("ann", "report {lie}")
+
+    heard = "ann inspects cat's hat.\nann reports that cat's hat is a {lie}.\nIt's bob's turn.\n"
+    for name in names[2..5] { expect receive(name) == heard }
+    expect receive("bob").starts_with("{heard}Your turn!")
+    expect send("ann", "me").contains("Round 1: You see that cat's hat is a {truth}.")
+    expect not send("bob", "me").contains("You see")
   })
 }

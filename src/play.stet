@@ -1,5 +1,6 @@
 // Makes a player's move in a game, and decides who is told what about it.
 import ./command { Move }
+import ./features { Feature }
 import ./game { Game }
 import ./refusal { Refusal }
 import ./seating { Seat }
@@ -21,12 +22,44 @@ pub fn opening(current: Game, starter: Seat) -> List<Notice> {
   visitors = seating.visitor_count(current.names.size)
   [announce(wording.opening(current.names[starter], visitors))]
     + List.filled_by(current.names.size, seat => briefing(current, seat))
+    + new_stage(current)
 }
 
 pub fn perform(edit current: Game, seat: Seat, move: Move) -> List<Notice> fails Refusal {
-  match move {
+  stage = current.proceedings.stage()
+  notices: List<Notice> = match move {
     :me => [briefing(current, seat)]
+    :inspect(target, feature) => inspect(edit current, seat, current.seat_named(target), feature)
+    :report(word) => {
+      report = current.report(seat, word)
+      [announce(wording.report(current.names, report))]
+    }
   }
+
+  if current.proceedings.stage() == stage { notices } else { notices + new_stage(current) }
+}
+
+fn inspect(edit current: Game, seat: Seat, target: Seat, feature: Feature) -> List<Notice>
+    fails Refusal {
+  finding = current.inspect(seat, target, feature)
+  [
+    announce(wording.inspects(current.names, finding.inspection)),
+    tell(seat, wording.finding(current.names, finding)),
+  ]
+}
+
+// Announces the stage that the meeting has just reached, and prompts whoever has to act.
+fn new_stage(current: Game) -> List<Notice> {
+  var notices = List<Notice>()
+  if wording.stage(current.names, current.proceedings) is some(text) {
+    notices.push(announce(text))
+  }
+
+  if current.proceedings.phase is :inspecting(seat) {
+    notices.push(tell(seat, wording.your_turn()))
+  }
+
+  notices
 }
 
 fn briefing(current: Game, seat: Seat) -> Notice {

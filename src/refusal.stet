@@ -1,4 +1,5 @@
 // Why a command was refused. Only its sender is told, and nothing changes.
+import ./features { Feature }
 
 pub type Refusal =
   | unreadable
@@ -13,6 +14,13 @@ pub type Refusal =
   | too_few_players
   | game_under_way
   | no_game
+  | no_such_player(Text)
+  | no_such_feature
+  | no_such_value(Feature)
+  | not_your_turn
+  | inspect_first
+  | report_first
+  | yourself
 
 pub fn Refusal.explanation(self) -> Text {
   match self {
@@ -28,5 +36,12 @@ pub fn Refusal.explanation(self) -> Text {
     :too_few_players => "A game needs at least five players."
     :game_under_way => "That table is in the middle of a game."
     :no_game => "No game has started. When all your friends are here, type: start"
+    :no_such_player(name) => "Nobody in this game is called {name}."
+    :no_such_feature => "The features are: {Feature.all.map(feature => feature.name).join(", ")}."
+    :no_such_value(feature) => "Report one of these: {feature.words.join(", ")}."
+    :not_your_turn => "It isn't your turn."
+    :inspect_first => "Inspect someone first: inspect NAME FEATURE"
+    :report_first => "You've had your look. Now type: report WORD"
+    :yourself => "Choose someone other than yourself."
   }
 }

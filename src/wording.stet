@@ -1,7 +1,8 @@
 // Puts a game into words. Nothing here can reach a game's secrets, beyond those that it's handed.
 import ./command { Name }
-import ./features { Feature, Looks }
-import ./game { Dossier }
+import ./features { Feature, Looks, Value }
+import ./game { Dossier, Finding }
+import ./meeting { Inspection, Meeting, Report }
 import ./seating { Seat }
 
 pub fn name_list(names: [Name], seats: [Seat]) -> Text { seats.map(seat => names[seat]).join(", ") }
@@ -26,5 +27,48 @@ pub fn dossier(names: [Name], known: Dossier) -> Text {
     ]
   }
 
-  secret(role + ["Your list: {looks(known.looks)}."])
+  findings = known.findings.map(seen => "Round {seen.inspection.round}: {sighting(names, seen)}")
+  secret(role + ["Your list: {looks(known.looks)}."] + findings)
+}
+
+pub fn inspects(names: [Name], inspection: Inspection) -> Text {
+  "{names[inspection.inspector]} inspects {subject(names, inspection)}."
+}
+
+pub fn finding(names: [Name], seen: Finding) -> Text {
+  choices = seen.inspection.feature.words.join("|")
+  secret([sighting(names, seen), "Tell the truth, or don't: report {choices}"])
+}
+
+pub fn report(names: [Name], said: Report) -> Text {
+  "{names[said.inspection.inspector]} reports that {fact(names, said.inspection, said.value)}."
+}
+
+// What the table is told when the meeting has moved on.
+pub fn stage(names: [Name], proceedings: Meeting) -> Text? {
+  match proceedings.phase {
+    :inspecting(seat) => {
+      rounds = seating.round_count(proceedings.players)
+      heading = "\n== Round {proceedings.round} of {rounds} ==\n"
+      "{if proceedings.turns_taken == 0 { heading } else { "" }}It's {names[seat]}'s turn."
+    }
+    :reporting(_) => none
+    :voting => "\n== The vote =="
+  }
+}
+
+pub fn your_turn() -> Text {
+  "Your turn! Type: inspect NAME {Feature.all.map(feature => feature.name).join("|")}"
+}
+
+fn sighting(names: [Name], seen: Finding) -> Text {
+  "You see that {fact(names, seen.inspection, seen.value)}."
+}
+
+fn subject(names: [Name], inspection: Inspection) -> Text {
+  "{names[inspection.target]}'s {inspection.feature.name}"
+}
+
+fn fact(names: [Name], inspection: Inspection, value: Value) -> Text {
+  "{subject(names, inspection)} {inspection.feature.verb} {inspection.feature.word(value)}"
 }

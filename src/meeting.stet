@@ -1,0 +1,80 @@
+// The public side of a game: whose turn it is, and what has been reported. It holds no secrets, so
+// any of it can be shown to anyone.
+import ./features { Feature, Value }
+import ./refusal { Refusal }
+import ./seating { Headcount, Seat }
+
+pub data Inspection { round: Int, inspector: Seat, target: Seat, feature: Feature }
+
+// What an inspector says they saw.
+pub data Report { inspection: Inspection, value: Value }
+
+pub type Phase = inspecting(Seat) | reporting(Inspection) | voting
+
+// A point in the game, which never comes twice.
+pub data Stage { round: Int, phase: Phase }
+
+pub type Meeting {
+  pub readonly players: Headcount,
+  pub readonly round: Int = 1,
+  pub readonly turns_taken: Size = 0,  // in this round
+  pub readonly phase: Phase = :inspecting(0),
+  pub readonly reports: List<Report> = [],
+}
+
+pub fn Meeting.new(players: Headcount) -> Meeting { Meeting { players } }
+
+pub fn Meeting.stage(self) -> Stage { Stage { round: @round, phase: @phase } }
+
+pub fn Meeting.inspect(edit self, inspector: Seat, target: Seat, feature: Feature) -> Inspection
+    fails Refusal {
+  // A player may inspect exactly when it's their turn, and only once in it.
+  claim succeeds == (old @phase == :inspecting(inspector) and target != inspector)
+  claim if succeeds { @phase == :reporting(result) } else { self == old self }
+
+  if @phase is :reporting(open) and open.inspector == inspector { fail Refusal.report_first }
+  if @phase != :inspecting(inspector) { fail Refusal.not_your_turn }
+  if target == inspector { fail Refusal.yourself }
+
+  inspection = Inspection { round: @round, inspector, target, feature }
+  @phase = :reporting(inspection)
+  inspection
+}
+
+// The report may be a lie, as long as `word` is one that the feature could have.
+pub fn Meeting.report(edit self, reporter: Seat, word: Str) -> Report fails Refusal {
+  // Only the player who has just inspected can report.
+  claim if succeeds {
+    old @phase is :reporting(open) and open.inspector == reporter
+  }
+
+  if @phase == :inspecting(reporter) { fail Refusal.inspect_first }
+  :reporting(inspection) = @phase else fail Refusal.not_your_turn
+  if inspection.inspector != reporter { fail Refusal.not_your_turn }
+  value = inspection.feature.value_of(word) else fail Refusal.no_such_value(inspection.feature)
+
+  report = Report { inspection, value }
+  @reports.push(report)
+  @end_turn()
+  report
+}
+
+fn Meeting.end_turn(edit self) {
+  @turns_taken += 1
+  if @turns_taken < @players {
+    @begin_turn()
+  } else if @round < seating.round_count(@players) {
+    @begin_next_round()
+  } else {
+    @phase = :voting
+  }
+}
+
+fn Meeting.begin_next_round(edit self) {
+  @round += 1
+  @turns_taken = 0
+  @begin_turn()
+}
+
+// Each round starts one seat further on, so that the same player doesn't always have the last word.
+fn Meeting.begin_turn(edit self) { @phase = :inspecting((@round - 1 + @turns_taken) % @players) }
