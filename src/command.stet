@@ -13,7 +13,13 @@ pub type Command = blank | help | quit | join(table_name: Name, name: Name) | at
 pub type Request = say(Text) | who | start | move(Move)
 
 // A command that takes a game.
-pub type Move = me | inspect(target: Name, feature: Feature) | report(word: Text)
+pub type Move =
+  | me
+  | inspect(target: Name, feature: Feature)
+  | report(word: Text)
+  | imitate(source: Name)
+  | whisper(Text)
+  | ready
 
 // How each command is typed, and what `help` says about it.
 pub table Verb | form: Str              | purpose: Str {
@@ -24,6 +30,9 @@ pub table Verb | form: Str              | purpose: Str {
   me           | "me"                   | "show your role and your list, in secret"
   inspect      | "inspect NAME FEATURE" | "on your turn, learn the truth about one feature"
   report       | "report WORD"          | "tell the table what you saw, or lie"
+  copy         | "copy NAME"            | "visitors: in a recess, take on someone's list"
+  whisper      | "whisper TEXT"         | "visitors: talk to the other visitors"
+  ready        | "ready"                | "in a recess, say that the next round can begin"
   help         | "help"                 | "show this list"
   quit         | "quit"                 | "hang up"
 }
@@ -50,6 +59,9 @@ pub fn parse(line: [u8]) -> Command fails Refusal {
       :at_table(:move(:inspect(parse_name(target), known)))
     }
     (:report, [word]) => :at_table(:move(:report(word)))
+    (:copy, [source]) => :at_table(:move(:imitate(parse_name(source))))
+    (:whisper, [_, ..]) => :at_table(:move(:whisper(message)))
+    (:ready, []) => :at_table(:move(:ready))
     (:help, _) => :help
     (:quit, []) => :quit
     else => fail Refusal.usage(verb.form)

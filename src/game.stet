@@ -1,7 +1,7 @@
 // One game. Its secrets are private to this module, which gives each player only their own.
 import ./command { Name }
 import ./family { Family }
-import ./features { Feature, Looks, Value }
+import ./features { Feature, Looks, Value, distance }
 import ./meeting { Inspection, Meeting, Report }
 import ./refusal { Refusal }
 import ./seating { Headcount, Seat }
@@ -30,6 +30,8 @@ pub fn Game.new(names: [Name]) -> Game {
 pub fn Game.seat_named(self, name: Name) -> Seat fails Refusal {
   @names.find(name) else fail Refusal.no_such_player(name)
 }
+
+pub fn Game.is_visitor(self, seat: Seat) -> Bool { @secrets.is_visitor(seat) }
 
 pub fn Game.dossier(self, seat: Seat) -> Dossier {
   // A player is given their own list and findings, and nobody else's.
@@ -65,4 +67,36 @@ pub fn Game.inspect(edit self, inspector: Seat, target: Seat, feature: Feature) 
 
 pub fn Game.report(edit self, reporter: Seat, word: Str) -> Report fails Refusal {
   @proceedings.report(reporter, word)
+}
+
+// A copy is taken at once, so its source may be a visitor who has already changed in this recess,
+// or who is about to.
+pub fn Game.imitate(edit self, visitor: Seat, source: Seat) fails Refusal {
+  // Only a visitor copies, and only in a recess. It leaves no public trace.
+  claim if succeeds {
+    (old self).is_visitor(visitor) and @proceedings.phase is :recess
+  }
+
+  claim @proceedings == old @proceedings
+
+  // The copy is of the player who was named, and has exactly one mistake.
+  claim if succeeds {
+    distance((old @secrets).members[source].looks, @secrets.members[visitor].looks) == 1
+  }
+
+  if not @is_visitor(visitor) { fail Refusal.not_a_visitor }
+  if @proceedings.phase is not :recess { fail Refusal.not_in_recess }
+  if not @is_due_to_copy(visitor) { fail Refusal.already_copied }
+  if source == visitor { fail Refusal.yourself }
+  @secrets.take_copy(visitor, source, @proceedings.round + 1)
+}
+
+pub fn Game.mark_ready(edit self, seat: Seat) fails Refusal {
+  if @is_due_to_copy(seat) { fail Refusal.copy_first }
+  @proceedings.mark_ready(seat)
+}
+
+fn Game.is_due_to_copy(self, seat: Seat) -> Bool {
+  at = @secrets.members[seat].wearing else return false
+  @proceedings.phase is :recess and @secrets.copies[at].round <= @proceedings.round
 }

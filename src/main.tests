@@ -2,6 +2,7 @@
 // race can be repeated. Each connection is named after its player.
 import tasks
 import server/scenarios { checkpoint, close, send_sigterm, write_bytes }
+import ./features { Feature }
 import ./help
 
 const names: List<Text> = ["ann", "bob", "cat", "dan", "eve", "fay", "gus", "hal", "ivy", "jon"]
@@ -34,6 +35,23 @@ fn begin_game(count: Size) {
 fn own_feature(name: Str, feature: Str) -> Text {
   after = send(name, "me").cut_text(" {feature} ").1 else panic("no such feature")
   after.split_in(ascii_set(",.")).first() else panic("no value")
+}
+
+// Asks each player for their role, and returns the originals and the visitors.
+fn roles(count: Size) -> (List<Text>, List<Text>) {
+  visitors = names[..count].filter(name => send(name, "me").contains("You are a VISITOR"))
+  (names[..count].filter(name => not visitors.has(name)), visitors)
+}
+
+// Plays a round's turns, and leaves the players nothing to read.
+fn play_round(count: Size, round: Int) {
+  for turn in 0..count {
+    seat = (round - 1 + turn) % count
+    reply = send(names[seat], "inspect {names[(seat + 1) % count]} hat\nreport fez")
+    expect reply.contains("{names[seat]} reports that")
+  }
+
+  for name in names[..count] { _ = receive(name) }
 }
 
 test "players at a table hear each other, and nobody else does" with scenarios {
@@ -137,5 +155,25 @@ test "an inspector learns the truth, and the table hears only the report" with s
     expect receive("bob").starts_with("{heard}Your turn!")
     expect send("ann", "me").contains("Round 1: You see that cat's hat is a {truth}.")
     expect not send("bob", "me").contains("You see")
+  })
+}
+
+test "visitors whisper and copy, and the originals hear nothing" with scenarios {
+  with_server(() => {
+    begin_game(5)
+    (originals, visitors) = roles(5)
+    play_round(5, 1)
+    expect send(originals[0], "whisper hello?").starts_with("! Only visitors can do that.")
+    _ = send(visitors[0], "whisper I'll be {originals[0]}\ncopy {originals[0]}")
+
+    expect receive(visitors[1]) == """
+      (secret) <{visitors[0]}> I'll be {originals[0]}
+      (secret) {visitors[0]} copies {originals[0]}.
+
+      """
+    for name in originals { expect receive(name) == "" }
+    expect Feature.all.count(feature => {
+      own_feature(visitors[0], feature.name) != own_feature(originals[0], feature.name)
+    }) == 1
   })
 }

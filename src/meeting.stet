@@ -9,7 +9,7 @@ pub data Inspection { round: Int, inspector: Seat, target: Seat, feature: Featur
 // What an inspector says they saw.
 pub data Report { inspection: Inspection, value: Value }
 
-pub type Phase = inspecting(Seat) | reporting(Inspection) | voting
+pub type Phase = inspecting(Seat) | reporting(Inspection) | recess | voting
 
 // A point in the game, which never comes twice.
 pub data Stage { round: Int, phase: Phase }
@@ -19,6 +19,7 @@ pub type Meeting {
   pub readonly round: Int = 1,
   pub readonly turns_taken: Size = 0,  // in this round
   pub readonly phase: Phase = :inspecting(0),
+  pub readonly finished: List<Seat> = [],  // who is done with this recess
   pub readonly reports: List<Report> = [],
 }
 
@@ -59,12 +60,20 @@ pub fn Meeting.report(edit self, reporter: Seat, word: Str) -> Report fails Refu
   report
 }
 
+// Everyone has to say that they're ready, so that the length of a recess doesn't point at anyone.
+pub fn Meeting.mark_ready(edit self, seat: Seat) fails Refusal {
+  if @phase is not :recess { fail Refusal.not_in_recess }
+  if @finished.has(seat) { fail Refusal.already_ready }
+  @finished.push(seat)
+  if @finished.size == @players { @begin_next_round() }
+}
+
 fn Meeting.end_turn(edit self) {
   @turns_taken += 1
   if @turns_taken < @players {
     @begin_turn()
   } else if @round < seating.round_count(@players) {
-    @begin_next_round()
+    @phase = :recess
   } else {
     @phase = :voting
   }
@@ -73,6 +82,7 @@ fn Meeting.end_turn(edit self) {
 fn Meeting.begin_next_round(edit self) {
   @round += 1
   @turns_taken = 0
+  @finished.clear()
   @begin_turn()
 }
 

@@ -1,11 +1,15 @@
-// Plays the turns that are left in this round, and returns who took them.
+// Plays the turns that are left in this round, and and the recess after it. Returns who took the
+// turns.
 fn Meeting.play_round(edit self) -> List<Seat> {
   var order = List<Seat>()
-  round = @round
-  while @round == round and @phase is :inspecting(seat) {
+  while @phase is :inspecting(seat) {
     _ = @inspect(seat, (seat + 1) % @players, :hat)
     _ = @report(seat, "fez")
     order.push(seat)
+  }
+
+  if @phase is :recess {
+    for seat in 0..@players { @mark_ready(seat) }
   }
 
   order

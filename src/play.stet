@@ -6,13 +6,14 @@ import ./refusal { Refusal }
 import ./seating { Seat }
 import ./wording
 
-pub type Audience = everyone | only(Seat)
+pub type Audience = everyone | visitors | only(Seat)
 
 pub data Notice { to: Audience, text: Text }
 
-pub fn hears(seat: Seat, audience: Audience) -> Bool {
+pub fn hears(current: Game, seat: Seat, audience: Audience) -> Bool {
   match audience {
     :everyone => true
+    :visitors => current.is_visitor(seat)
     :only(addressee) => seat == addressee
   }
 }
@@ -33,6 +34,19 @@ pub fn perform(edit current: Game, seat: Seat, move: Move) -> List<Notice> fails
     :report(word) => {
       report = current.report(seat, word)
       [announce(wording.report(current.names, report))]
+    }
+    :imitate(source_name) => {
+      source = current.seat_named(source_name)
+      current.imitate(seat, source)
+      [tell_visitors(wording.copies(current.names, seat, source)), briefing(current, seat)]
+    }
+    :whisper(message) => {
+      if not current.is_visitor(seat) { fail Refusal.not_a_visitor }
+      [tell_visitors(wording.whisper(current.names[seat], message))]
+    }
+    :ready => {
+      current.mark_ready(seat)
+      [announce("{current.names[seat]} is ready.")]
     }
   }
 
@@ -55,8 +69,10 @@ fn new_stage(current: Game) -> List<Notice> {
     notices.push(announce(text))
   }
 
-  if current.proceedings.phase is :inspecting(seat) {
-    notices.push(tell(seat, wording.your_turn()))
+  match current.proceedings.phase {
+    :inspecting(seat) => notices.push(tell(seat, wording.your_turn()))
+    :recess => notices.push(tell_visitors(wording.time_to_copy()))
+    :reporting(_) | :voting => {}
   }
 
   notices
@@ -67,5 +83,7 @@ fn briefing(current: Game, seat: Seat) -> Notice {
 }
 
 fn announce(text: Str) -> Notice { Notice { to: :everyone, text } }
+
+fn tell_visitors(text: Str) -> Notice { Notice { to: :visitors, text } }
 
 fn tell(seat: Seat, text: Str) -> Notice { Notice { to: :only(seat), text } }

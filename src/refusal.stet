@@ -21,6 +21,11 @@ pub type Refusal =
   | inspect_first
   | report_first
   | yourself
+  | not_in_recess
+  | already_ready
+  | not_a_visitor
+  | already_copied
+  | copy_first
 
 pub fn Refusal.explanation(self) -> Text {
   match self {
@@ -43,5 +48,10 @@ pub fn Refusal.explanation(self) -> Text {
     :inspect_first => "Inspect someone first: inspect NAME FEATURE"
     :report_first => "You've had your look. Now type: report WORD"
     :yourself => "Choose someone other than yourself."
+    :not_in_recess => "That's for the recess between rounds."
+    :already_ready => "You've said that you're ready."
+    :not_a_visitor => "Only visitors can do that. Nobody saw you try."
+    :already_copied => "You've taken your copy for this recess."
+    :copy_first => "Your shape is slipping. First type: copy NAME"
   }
 }

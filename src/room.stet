@@ -54,7 +54,7 @@ pub fn Room.handle(edit self, client: ClientId, request: Request) -> List<Letter
     :move(move) => {
       edit current = @current else fail Refusal.no_game
       notices = play.perform(edit current, seat, move)
-      @address(notices)
+      address(@players, current, notices)
     }
   }
 }
@@ -64,9 +64,9 @@ fn Room.start(edit self, starter: Seat) -> List<Letter> fails Refusal {
   if @players.size < min_players { fail Refusal.too_few_players }
 
   current = Game(@players.map(player => player.name))
-  notices = play.opening(current, starter)
+  letters = address(@players, current, play.opening(current, starter))
   @current = current
-  @address(notices)
+  letters
 }
 
 fn Room.seat_of(self, client: ClientId) -> Seat {
@@ -80,14 +80,19 @@ fn Room.roll_call(self) -> Text {
   "At table {@name}: {names.join(", ")}."
 }
 
-fn Room.to_everyone(self, text: Str) -> List<Letter> { @address([Notice { to: :everyone, text }]) }
+fn Room.to_everyone(self, text: Str) -> List<Letter> {
+  @players.filter_map(player => {
+    :here(client) = player.presence else return none
+    Letter { to: client, text }
+  })
+}
 
 // Makes a letter of each notice for each player who is here and may hear it.
-fn Room.address(self, notices: [Notice]) -> List<Letter> {
+fn address(players: [Player], current: Game, notices: [Notice]) -> List<Letter> {
   var letters = List<Letter>()
   for notice in notices {
-    for seat, player in @players {
-      if player.presence is :here(client) and play.hears(seat, notice.to) {
+    for seat, player in players {
+      if player.presence is :here(client) and play.hears(current, seat, notice.to) {
         letters.push(Letter { to: client, text: notice.text })
       }
     }

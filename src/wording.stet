@@ -53,6 +53,7 @@ pub fn stage(names: [Name], proceedings: Meeting) -> Text? {
       "{if proceedings.turns_taken == 0 { heading } else { "" }}It's {names[seat]}'s turn."
     }
     :reporting(_) => none
+    :recess => "\n== Recess ==\nThe lights go down, and the visitors copy again. Talk it over, then type: ready"
     :voting => "\n== The vote =="
   }
 }
@@ -60,6 +61,14 @@ pub fn stage(names: [Name], proceedings: Meeting) -> Text? {
 pub fn your_turn() -> Text {
   "Your turn! Type: inspect NAME {Feature.all.map(feature => feature.name).join("|")}"
 }
+
+pub fn time_to_copy() -> Text { secret(["Choose whom to be next: copy NAME"]) }
+
+pub fn copies(names: [Name], visitor: Seat, source: Seat) -> Text {
+  secret(["{names[visitor]} copies {names[source]}."])
+}
+
+pub fn whisper(name: Name, message: Str) -> Text { secret(["<{name}> {message}"]) }
 
 fn sighting(names: [Name], seen: Finding) -> Text {
   "You see that {fact(names, seen.inspection, seen.value)}."
