@@ -20,6 +20,7 @@ pub type Move =
   | imitate(source: Name)
   | whisper(Text)
   | ready
+  | vote(List<Name>)
 
 // How each command is typed, and what `help` says about it.
 pub table Verb | form: Str              | purpose: Str {
@@ -33,6 +34,7 @@ pub table Verb | form: Str              | purpose: Str {
   copy         | "copy NAME"            | "visitors: in a recess, take on someone's list"
   whisper      | "whisper TEXT"         | "visitors: talk to the other visitors"
   ready        | "ready"                | "in a recess, say that the next round can begin"
+  vote         | "vote NAME NAME ..."   | "after the last round, name the originals"
   help         | "help"                 | "show this list"
   quit         | "quit"                 | "hang up"
 }
@@ -62,6 +64,7 @@ pub fn parse(line: [u8]) -> Command fails Refusal {
     (:copy, [source]) => :at_table(:move(:imitate(parse_name(source))))
     (:whisper, [_, ..]) => :at_table(:move(:whisper(message)))
     (:ready, []) => :at_table(:move(:ready))
+    (:vote, [_, ..]) => :at_table(:move(:vote(arguments.map(name => parse_name(name)))))
     (:help, _) => :help
     (:quit, []) => :quit
     else => fail Refusal.usage(verb.form)

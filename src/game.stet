@@ -5,6 +5,7 @@ import ./features { Feature, Looks, Value, distance }
 import ./meeting { Inspection, Meeting, Report }
 import ./refusal { Refusal }
 import ./seating { Headcount, Seat }
+import ./vote { Voter }
 
 // `source` is whose list the visitor last copied.
 pub type Role = original | visitor(fellows: List<Seat>, source: Seat)
@@ -15,11 +16,15 @@ pub data Finding { inspection: Inspection, value: Value }
 // All that one player knows and the table doesn't.
 pub data Dossier { role: Role, looks: Looks, findings: List<Finding> }
 
+// What everyone is shown once the game is over.
+pub data Reveal { secrets: Family, voters: List<Voter> }
+
 pub type Game {
   pub readonly names: List<Name>,
   pub readonly proceedings: Meeting,
   secrets: Family,
   findings: List<Finding> = [],
+  ballots: Map<Seat, List<Seat>> = Map(),
 }
 
 pub fn Game.new(names: [Name]) -> Game {
@@ -94,6 +99,26 @@ pub fn Game.imitate(edit self, visitor: Seat, source: Seat) fails Refusal {
 pub fn Game.mark_ready(edit self, seat: Seat) fails Refusal {
   if @is_due_to_copy(seat) { fail Refusal.copy_first }
   @proceedings.mark_ready(seat)
+}
+
+pub fn Game.cast(edit self, voter: Seat, ballot: [Seat]) fails Refusal {
+  if @proceedings.phase is not :voting { fail Refusal.not_voting }
+  size = seating.original_count(@proceedings.players)
+  if ballot.size != size or Set.of(ballot).size != size { fail Refusal.bad_ballot(size) }
+  @proceedings.mark_voted(voter)
+  @ballots[voter] = copy ballot
+}
+
+pub fn Game.reveal_all(self) -> Reveal? {
+  // The secrets are given out when the game is over, and never before.
+  claim (result is not none) == (@proceedings.phase is :over)
+
+  if @proceedings.phase is not :over { return none }
+  voters = @secrets.seats().map(seat => {
+    Voter { is_visitor: @is_visitor(seat), ballot: @ballots.get(seat) else [] }
+  })
+
+  Reveal { secrets: @secrets, voters }
 }
 
 fn Game.is_due_to_copy(self, seat: Seat) -> Bool {

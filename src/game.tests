@@ -7,6 +7,19 @@ fn Game.play_turns(edit self) {
   }
 }
 
+fn Game.play_recess(edit self) {
+  for visitor in @secrets.visitors() { @imitate(visitor, (visitor + 1) % @names.size) }
+  for seat in 0..@names.size { @mark_ready(seat) }
+}
+
+fn Game.play_until_vote(edit self) {
+  @play_turns()
+  while @proceedings.phase is :recess {
+    @play_recess()
+    @play_turns()
+  }
+}
+
 test "each visitor copies once in a recess, before it can end" {
   var game = five_players()
   [first, second] = game.secrets.visitors() else panic("five players have two visitors")
@@ -32,10 +45,27 @@ test "each visitor copies once in a recess, before it can end" {
 test "an inspection sees a visitor's latest list" {
   var game = five_players()
   game.play_turns()
-  for visitor in game.secrets.visitors() { game.imitate(visitor, game.secrets.originals()[0]) }
-  for seat in 0..5 { game.mark_ready(seat) }
+  game.play_recess()
 
   target = game.secrets.visitors().first_where(seat => seat != 1) else panic("there are two")
   feature = each(Feature.all)
   expect game.inspect(1, target, feature).value == game.dossier(target).looks.value(feature)
+}
+
+test "a ballot names three different players, and the latest one counts" {
+  var game = five_players()
+  expect game.cast(0, [0, 1, 2]) fails :not_voting
+  game.play_until_vote()
+  expect game.proceedings.round == 4
+  expect game.cast(0, [0, 1]) fails :bad_ballot(3)
+  expect game.cast(0, [0, 1, 1]) fails :bad_ballot(3)
+  expect game.cast(0, [0, 1, 2, 2]) fails :bad_ballot(3)
+
+  for _ in 0..5 { game.cast(0, [0, 1, 2]) }
+  for seat in 0..4 { game.cast(seat, [2, 3, 4]) }
+  expect game.reveal_all() is none
+  game.cast(4, [2, 3, 4])
+  expect game.reveal_all() is some(revealed)
+    and revealed.voters.all(voter => voter.ballot == [2, 3, 4])
+  expect game.cast(0, [0, 1, 2]) fails :not_voting
 }

@@ -4,6 +4,7 @@ import tasks
 import server/scenarios { checkpoint, close, send_sigterm, write_bytes }
 import ./features { Feature }
 import ./help
+import ./seating
 
 const names: List<Text> = ["ann", "bob", "cat", "dan", "eve", "fay", "gus", "hal", "ivy", "jon"]
 
@@ -52,6 +53,20 @@ fn play_round(count: Size, round: Int) {
   }
 
   for name in names[..count] { _ = receive(name) }
+}
+
+// Plays every round. Each visitor copies the first, who copies an original.
+fn play_until_vote(count: Size) {
+  (originals, visitors) = roles(count)
+  for round in 1..=seating.round_count(count) {
+    if round > 1 {
+      _ = send(visitors[0], "copy {originals[0]}")
+      for name in visitors[1..] { _ = send(name, "copy {visitors[0]}") }
+      for name in names[..count] { _ = send(name, "ready") }
+    }
+
+    play_round(count, round)
+  }
 }
 
 test "players at a table hear each other, and nobody else does" with scenarios {
@@ -175,5 +190,38 @@ test "visitors whisper and copy, and the originals hear nothing" with scenarios 
     expect Feature.all.count(feature => {
       own_feature(visitors[0], feature.name) != own_feature(originals[0], feature.name)
     }) == 1
+  })
+}
+
+test "originals who vote together, and all at once, win and can play again" with scenarios {
+  with_server(() => {
+    count = each(5, 9)
+    begin_game(count)
+    play_until_vote(count)
+    (originals, visitors) = roles(count)
+    spoiler = visitors + originals[visitors.size..]
+    for name in visitors { _ = send(name, "vote {spoiler.join(" ")}") }
+
+    replies = simulate(only: [], () => {
+      tasks.map(originals, name => send(name, "vote {originals.join(" ")}") + receive(name))
+    })
+
+    expect replies.all(reply => reply.count("THE COMMITTEE WINS") == 1)
+    expect send("ann", "start").contains("== Round 1 of")
+  })
+}
+
+test "visitors win if they're voted in" with scenarios {
+  with_server(() => {
+    begin_game(5)
+    play_until_vote(5)
+    (originals, visitors) = roles(5)
+    for name in names[1..5] {
+      _ = send(name, "vote {originals[0]} {originals[1]} {visitors[0]}")
+    }
+
+    expect receive("ann") == "bob votes.\ncat votes.\ndan votes.\neve votes.\n"
+    expect send("ann", "vote {originals.join(" ")}")
+      .contains("THE VISITORS WIN ({visitors.join(", ")}).")
   })
 }

@@ -9,7 +9,7 @@ pub data Inspection { round: Int, inspector: Seat, target: Seat, feature: Featur
 // What an inspector says they saw.
 pub data Report { inspection: Inspection, value: Value }
 
-pub type Phase = inspecting(Seat) | reporting(Inspection) | recess | voting
+pub type Phase = inspecting(Seat) | reporting(Inspection) | recess | voting | over
 
 // A point in the game, which never comes twice.
 pub data Stage { round: Int, phase: Phase }
@@ -19,7 +19,7 @@ pub type Meeting {
   pub readonly round: Int = 1,
   pub readonly turns_taken: Size = 0,  // in this round
   pub readonly phase: Phase = :inspecting(0),
-  pub readonly finished: List<Seat> = [],  // who is done with this recess
+  pub readonly finished: List<Seat> = [],  // who is ready in this recess, or has voted
   pub readonly reports: List<Report> = [],
 }
 
@@ -66,6 +66,13 @@ pub fn Meeting.mark_ready(edit self, seat: Seat) fails Refusal {
   if @finished.has(seat) { fail Refusal.already_ready }
   @finished.push(seat)
   if @finished.size == @players { @begin_next_round() }
+}
+
+// A player may vote again, until the last ballot ends the game.
+pub fn Meeting.mark_voted(edit self, seat: Seat) fails Refusal {
+  if @phase is not :voting { fail Refusal.not_voting }
+  @finished.push_unique(seat)
+  if @finished.size == @players { @phase = :over }
 }
 
 fn Meeting.end_turn(edit self) {

@@ -1,5 +1,6 @@
 // Makes a player's move in a game, and decides who is told what about it.
 import ./command { Move }
+import ./ending
 import ./features { Feature }
 import ./game { Game }
 import ./refusal { Refusal }
@@ -48,6 +49,11 @@ pub fn perform(edit current: Game, seat: Seat, move: Move) -> List<Notice> fails
       current.mark_ready(seat)
       [announce("{current.names[seat]} is ready.")]
     }
+    :vote(named) => {
+      ballot = named.map(name => current.seat_named(name))
+      current.cast(seat, ballot)
+      [tell(seat, wording.ballot(current.names, ballot)), announce("{current.names[seat]} votes.")]
+    }
   }
 
   if current.proceedings.stage() == stage { notices } else { notices + new_stage(current) }
@@ -72,6 +78,10 @@ fn new_stage(current: Game) -> List<Notice> {
   match current.proceedings.phase {
     :inspecting(seat) => notices.push(tell(seat, wording.your_turn()))
     :recess => notices.push(tell_visitors(wording.time_to_copy()))
+    :over => {
+      revealed = current.reveal_all() else panic("a game that's over can be revealed")
+      notices.push(announce(ending.text(current.names, revealed)))
+    }
     :reporting(_) | :voting => {}
   }
 

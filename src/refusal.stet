@@ -26,6 +26,8 @@ pub type Refusal =
   | not_a_visitor
   | already_copied
   | copy_first
+  | not_voting
+  | bad_ballot(size: Size)
 
 pub fn Refusal.explanation(self) -> Text {
   match self {
@@ -53,5 +55,7 @@ pub fn Refusal.explanation(self) -> Text {
     :not_a_visitor => "Only visitors can do that. Nobody saw you try."
     :already_copied => "You've taken your copy for this recess."
     :copy_first => "Your shape is slipping. First type: copy NAME"
+    :not_voting => "The vote comes after the last round."
+    :bad_ballot(size) => "Name exactly {size} different players. You can name yourself."
   }
 }

@@ -54,7 +54,7 @@ pub fn Room.handle(edit self, client: ClientId, request: Request) -> List<Letter
     :move(move) => {
       edit current = @current else fail Refusal.no_game
       notices = play.perform(edit current, seat, move)
-      address(@players, current, notices)
+      @publish(notices)
     }
   }
 }
@@ -64,8 +64,20 @@ fn Room.start(edit self, starter: Seat) -> List<Letter> fails Refusal {
   if @players.size < min_players { fail Refusal.too_few_players }
 
   current = Game(@players.map(player => player.name))
-  letters = address(@players, current, play.opening(current, starter))
+  notices = play.opening(current, starter)
   @current = current
+  @publish(notices)
+}
+
+// Addresses the game's notices. If they end it, the table is cleared for another.
+fn Room.publish(edit self, notices: [Notice]) -> List<Letter> {
+  current = @current else panic("only a game makes notices")
+  letters = address(@players, current, notices)
+  if current.proceedings.phase is :over {
+    @current = none
+    @players.retain(player => player.presence is :here(_))
+  }
+
   letters
 }
 

@@ -54,7 +54,11 @@ pub fn stage(names: [Name], proceedings: Meeting) -> Text? {
     }
     :reporting(_) => none
     :recess => "\n== Recess ==\nThe lights go down, and the visitors copy again. Talk it over, then type: ready"
-    :voting => "\n== The vote =="
+    :voting => {
+      originals = seating.original_count(proceedings.players)
+      "\n== The vote ==\nName the {originals} originals. Type: vote{" NAME".repeat(originals)}"
+    }
+    :over => "\n== The lights come up =="
   }
 }
 
@@ -69,6 +73,10 @@ pub fn copies(names: [Name], visitor: Seat, source: Seat) -> Text {
 }
 
 pub fn whisper(name: Name, message: Str) -> Text { secret(["<{name}> {message}"]) }
+
+pub fn ballot(names: [Name], named: [Seat]) -> Text {
+  secret(["You name {name_list(names, named)}. You can change that until everyone has voted."])
+}
 
 fn sighting(names: [Name], seen: Finding) -> Text {
   "You see that {fact(names, seen.inspection, seen.value)}."
