@@ -1,7 +1,8 @@
 // Puts the end of a game into words.
 import unicode
 import ./command { Name }
-import ./game { Reveal }
+import ./game { Lie, Reveal }
+import ./tree
 import ./vote { Voter }
 import ./wording
 
@@ -12,7 +13,26 @@ pub fn text(names: [Name], revealed: Reveal) -> Text {
     :visitors => "THE VISITORS WIN ({visitors}). The committee welcomes its new members."
   }
 
-  "{tally(names, revealed.voters)}\n{verdict}\nTo play again, type: start"
+  sections = [
+    "The family tree of mistakes:\n{tree.draw(names, revealed.secrets)}",
+    false_reports(names, revealed.lies),
+    tally(names, revealed.voters).trim_end(),
+    "{verdict}\nTo play again, type: start",
+  ]
+
+  sections.join("\n\n")
+}
+
+fn false_reports(names: [Name], lies: [Lie]) -> Text {
+  if lies.is_empty() { return "Every report was true." }
+  lines = lies.map(lie => {
+    inspection = lie.said.inspection
+    said = wording.fact(names, inspection, lie.said.value)
+    truth = inspection.feature.word(lie.truth)
+    "  Round {inspection.round}: {names[inspection.inspector]} said that {said}, but saw {truth}."
+  })
+
+  "The false reports:\n{lines.join("\n")}"
 }
 
 fn tally(names: [Name], voters: [Voter]) -> Text {

@@ -35,6 +35,20 @@ pub type Family { pub readonly members: List<Member>, pub readonly copies: List<
     }
   }
 
+  // Each copy is filed under the list that it was taken from, which is an earlier copy of the
+  // source's or else an original's own list.
+  claim every at, made in @copies {
+    if made.parent is some(parent) {
+      parent < at
+        and @copies[parent].visitor == made.source
+        and @copies[parent].looks == made.source_looks
+    } else {
+      made.source < @members.size
+        and not @members[made.source].is_visitor
+        and @members[made.source].looks == made.source_looks
+    }
+  }
+
 pub fn deal(players: Headcount) -> Family {
   claim result.members.size == players
 
@@ -79,6 +93,7 @@ pub fn Family.originals(self) -> List<Seat> { @seats().filter(seat => not @is_vi
 pub fn Family.take_copy(edit self, visitor: Seat, source: Seat, round: Int) {
   require visitor < @members.size and source < @members.size
   require @is_visitor(visitor) and source != visitor
+  require not @is_visitor(source) or @members[source].wearing is not none
 
   // The copy has exactly one mistake.
   claim distance((old self).looks_of(source), @looks_of(visitor)) == 1
@@ -92,6 +107,11 @@ pub fn Family.take_copy(edit self, visitor: Seat, source: Seat, round: Int) {
 
   // One copy is added to the record, and the earlier ones stay as they were.
   claim @copies.size == (old @copies).size + 1 and @copies[..@copies.size - 1] == old @copies
+  claim @copies.last() is some(made)
+    and made.visitor == visitor
+    and made.source == source
+    and made.round == round
+    and made.source_looks == (old self).looks_of(source)
 
   Member { looks: source_looks, wearing: parent, .. } = @members[source]
   looks = features.miscopy(source_looks)

@@ -16,8 +16,10 @@ pub data Finding { inspection: Inspection, value: Value }
 // All that one player knows and the table doesn't.
 pub data Dossier { role: Role, looks: Looks, findings: List<Finding> }
 
+pub data Lie { said: Report, truth: Value }
+
 // What everyone is shown once the game is over.
-pub data Reveal { secrets: Family, voters: List<Voter> }
+pub data Reveal { secrets: Family, voters: List<Voter>, lies: List<Lie> }
 
 pub type Game {
   pub readonly names: List<Name>,
@@ -118,7 +120,13 @@ pub fn Game.reveal_all(self) -> Reveal? {
     Voter { is_visitor: @is_visitor(seat), ballot: @ballots.get(seat) else [] }
   })
 
-  Reveal { secrets: @secrets, voters }
+  lies = @proceedings.reports.filter_map(said => {
+    seen = @findings.first_where(finding => finding.inspection == said.inspection)
+      else panic("every report follows an inspection")
+    if seen.value == said.value { none } else { Lie { said, truth: seen.value } }
+  })
+
+  Reveal { secrets: @secrets, voters, lies }
 }
 
 fn Game.is_due_to_copy(self, seat: Seat) -> Bool {

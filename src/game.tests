@@ -69,3 +69,20 @@ test "a ballot names three different players, and the latest one counts" {
     and revealed.voters.all(voter => voter.ballot == [2, 3, 4])
   expect game.cast(0, [0, 1, 2]) fails :not_voting
 }
+
+test "the reveal lists the reports that were false when they were made" {
+  var game = five_players()
+  truth = game.inspect(0, 1, :hat).value
+  lie = game.report(0, Feature.hat.word((truth + 1) % 4))
+  while game.proceedings.phase is not :voting {
+    if game.proceedings.phase is :inspecting(seat) {
+      seen = game.inspect(seat, (seat + 1) % 5, :hat)
+      _ = game.report(seat, Feature.hat.word(seen.value))
+    } else {
+      game.play_recess()
+    }
+  }
+
+  for seat in 0..5 { game.cast(seat, [0, 1, 2]) }
+  expect game.reveal_all()?.lies == [Lie { said: lie, truth }]
+}

@@ -207,6 +207,10 @@ test "originals who vote together, and all at once, win and can play again" with
     })
 
     expect replies.all(reply => reply.count("THE COMMITTEE WINS") == 1)
+    for round in 2..=seating.round_count(count) {
+      expect replies.all(reply => reply.count("- {visitors[1]} in round {round}: ") == 1)
+    }
+
     expect send("ann", "start").contains("== Round 1 of")
   })
 }

@@ -86,6 +86,6 @@ fn subject(names: [Name], inspection: Inspection) -> Text {
   "{names[inspection.target]}'s {inspection.feature.name}"
 }
 
-fn fact(names: [Name], inspection: Inspection, value: Value) -> Text {
+pub fn fact(names: [Name], inspection: Inspection, value: Value) -> Text {
   "{subject(names, inspection)} {inspection.feature.verb} {inspection.feature.word(value)}"
 }
