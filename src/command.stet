@@ -15,6 +15,7 @@ pub type Request = say(Text) | who | start | move(Move)
 // A command that takes a game.
 pub type Move =
   | me
+  | board
   | inspect(target: Name, feature: Feature)
   | report(word: Text)
   | imitate(source: Name)
@@ -29,6 +30,7 @@ pub table Verb | form: Str              | purpose: Str {
   who          | "who"                  | "list the players"
   start        | "start"                | "begin a game"
   me           | "me"                   | "show your role and your list, in secret"
+  board        | "board"                | "show every report so far"
   inspect      | "inspect NAME FEATURE" | "on your turn, learn the truth about one feature"
   report       | "report WORD"          | "tell the table what you saw, or lie"
   copy         | "copy NAME"            | "visitors: in a recess, take on someone's list"
@@ -56,6 +58,7 @@ pub fn parse(line: [u8]) -> Command fails Refusal {
     (:who, []) => :at_table(:who)
     (:start, []) => :at_table(:start)
     (:me, []) => :at_table(:move(:me))
+    (:board, []) => :at_table(:move(:board))
     (:inspect, [target, feature]) => {
       known = Feature.from_name(feature) else fail Refusal.no_such_feature
       :at_table(:move(:inspect(parse_name(target), known)))

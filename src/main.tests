@@ -170,6 +170,8 @@ test "an inspector learns the truth, and the table hears only the report" with s
     expect receive("bob").starts_with("{heard}Your turn!")
     expect send("ann", "me").contains("Round 1: You see that cat's hat is a {truth}.")
     expect not send("bob", "me").contains("You see")
+    board = send("bob", "board")
+    expect board.contains(lie) and not board.contains(truth)
   })
 }
 

@@ -1,4 +1,5 @@
 // Makes a player's move in a game, and decides who is told what about it.
+import ./board
 import ./command { Move }
 import ./ending
 import ./features { Feature }
@@ -31,6 +32,7 @@ pub fn perform(edit current: Game, seat: Seat, move: Move) -> List<Notice> fails
   stage = current.proceedings.stage()
   notices: List<Notice> = match move {
     :me => [briefing(current, seat)]
+    :board => [tell(seat, board.draw(current.names, current.proceedings.reports))]
     :inspect(target, feature) => inspect(edit current, seat, current.seat_named(target), feature)
     :report(word) => {
       report = current.report(seat, word)
