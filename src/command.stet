@@ -27,7 +27,7 @@ pub type Move =
 pub table Verb | form: Str              | purpose: Str {
   join         | "join TABLE NAME"      | "sit at a table, opening it if it's new"
   say          | "say TEXT"             | "talk to the table"
-  who          | "who"                  | "list the players"
+  who          | "who"                  | "list the players, and who is holding things up"
   start        | "start"                | "begin a game"
   me           | "me"                   | "show your role and your list, in secret"
   board        | "board"                | "show every report so far"

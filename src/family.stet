@@ -83,7 +83,7 @@ pub fn Family.is_visitor(self, seat: Seat) -> Bool { @members[seat].is_visitor }
 
 pub fn Family.looks_of(self, seat: Seat) -> Looks { @members[seat].looks }
 
-pub fn Family.seats(self) -> List<Seat> { List.filled_by(@members.size, seat => seat) }
+pub fn Family.seats(self) -> List<Seat> { seating.seats(@members.size) }
 
 pub fn Family.visitors(self) -> List<Seat> { @seats().filter(seat => @is_visitor(seat)) }
 
@@ -117,6 +117,10 @@ pub fn Family.take_copy(edit self, visitor: Seat, source: Seat, round: Int) {
   looks = features.miscopy(source_looks)
   @members[visitor] = Member { is_visitor: true, looks, wearing: @copies.size }
   @copies.push(Likeness { visitor, round, looks, source, source_looks, parent })
+}
+
+pub fn Family.take_random_copy(edit self, visitor: Seat, round: Int) {
+  @take_copy(visitor, pick(@seats().filter(seat => seat != visitor)), round)
 }
 
 fn pick(seats: [Seat]) -> Seat { seats[Random.below(seats.size)] }

@@ -111,6 +111,14 @@ pub fn Game.cast(edit self, voter: Seat, ballot: [Seat]) fails Refusal {
   @ballots[voter] = copy ballot
 }
 
+// Goes on without whoever is awaited. Returns the visitors who had a source chosen for them.
+pub fn Game.time_up(edit self) -> List<Seat> {
+  late = @secrets.seats().filter(seat => @is_due_to_copy(seat))
+  for visitor in late { @secrets.take_random_copy(visitor, @proceedings.round + 1) }
+  @proceedings.move_on()
+  late
+}
+
 pub fn Game.reveal_all(self) -> Reveal? {
   // The secrets are given out when the game is over, and never before.
   claim (result is not none) == (@proceedings.phase is :over)

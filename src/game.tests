@@ -86,3 +86,23 @@ test "the reveal lists the reports that were false when they were made" {
   for seat in 0..5 { game.cast(seat, [0, 1, 2]) }
   expect game.reveal_all()?.lies == [Lie { said: lie, truth }]
 }
+
+test "a game in which nobody acts still ends, and the visitors still copy" {
+  var game = five_players()
+  for _ in 0..(4 * 5 + 3 + 1) {
+    expect game.reveal_all() is none
+    _ = game.time_up()
+  }
+
+  expect game.reveal_all() is some(revealed) and revealed.secrets.copies.size == 2 * 4
+}
+
+test "only a visitor who is late has a source chosen for them" {
+  var game = five_players()
+  [first, second] = game.secrets.visitors() else panic("five players have two visitors")
+  game.play_turns()
+  game.imitate(first, second)
+  taken = game.dossier(first)
+  expect game.time_up() == [second]
+  expect game.dossier(first) == taken
+}

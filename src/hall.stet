@@ -44,7 +44,7 @@ pub fn Hall.disconnect(edit self, edit tx: Tx, client: ClientId) {
   seated_at = (@clients.get(client) else return).table_name
   @clients.remove(client)
   table_name = seated_at else return
-  letters = @rooms.at_to_edit(table_name).leave(client)
+  letters = @rooms.at_to_edit(table_name).leave(client, Clock.monotonic())
   if @rooms.at(table_name).is_deserted() { @rooms.remove(table_name) }
   @post(edit tx, letters)
 }
@@ -59,7 +59,17 @@ pub fn Hall.join(edit self, edit tx: Tx, client: ClientId, table_name: Name, nam
 
 pub fn Hall.handle(edit self, edit tx: Tx, client: ClientId, request: Request) fails Refusal {
   table_name = @clients.at(client).table_name else fail Refusal.not_seated
-  letters = @rooms.at_to_edit(table_name).handle(client, request)
+  letters = @rooms.at_to_edit(table_name).handle(client, request, Clock.monotonic())
+  @post(edit tx, letters)
+}
+
+pub fn Hall.tables_due(self, now: MonotonicTime) -> List<Name> {
+  @rooms.keys_where((_, each) => each.is_due(now))
+}
+
+pub fn Hall.tick(edit self, edit tx: Tx, table_name: Name, now: MonotonicTime) {
+  edit due = @rooms.get_to_edit(table_name) else return  // It may have closed since it was listed.
+  letters = due.tick(now)
   @post(edit tx, letters)
 }
 

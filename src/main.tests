@@ -1,7 +1,7 @@
 // These tests run the real main on a simulated network and clock, so a wait takes no time and a
 // race can be repeated. Each connection is named after its player.
 import tasks
-import server/scenarios { checkpoint, close, send_sigterm, write_bytes }
+import server/scenarios { checkpoint, close, send_sigterm, wait, write_bytes }
 import ./features { Feature }
 import ./help
 import ./seating
@@ -229,5 +229,38 @@ test "visitors win if they're voted in" with scenarios {
     expect receive("ann") == "bob votes.\ncat votes.\ndan votes.\neve votes.\n"
     expect send("ann", "vote {originals.join(" ")}")
       .contains("THE VISITORS WIN ({visitors.join(", ")}).")
+  })
+}
+
+test "a silent player is warned and then passed over, however much they talk" with scenarios {
+  with_server(() => {
+    begin_game(5)
+    wait(60s)
+    _ = send("ann", "say hmm")
+    wait(40s)
+    expect receive("cat") == "<ann> hmm\nRound 1: waiting 30 seconds more for ann to inspect.\n"
+    wait(20s)
+    expect receive("cat") == "Time's up for ann.\nIt's bob's turn.\n"
+    expect send("ann", "inspect cat hat").ends_with("! It isn't your turn.\n")
+
+    // The report has a limit of its own, and what's never reported stays secret.
+    wait(100s)
+    _ = send("bob", "inspect ann hat")
+    wait(100s)
+    expect send("cat", "who").ends_with("for bob to report.\n")
+    wait(22s)
+    expect receive("cat").starts_with("Time's up for bob.\nIt's cat's turn.\n")
+    expect send("cat", "board") == "Nothing has been reported yet.\n"
+  })
+}
+
+test "a player who has hung up is only given thirty seconds" with scenarios {
+  with_server(() => {
+    begin_game(5)
+    close("ann")
+    wait(28s)
+    expect send("cat", "who").contains("At table den: ann (away), bob, cat, dan, eve.")
+    wait(4s)
+    expect receive("cat") == "Time's up for ann.\nIt's bob's turn.\n"
   })
 }

@@ -27,6 +27,25 @@ pub fn Meeting.new(players: Headcount) -> Meeting { Meeting { players } }
 
 pub fn Meeting.stage(self) -> Stage { Stage { round: @round, phase: @phase } }
 
+// Who has to act before the meeting can move on.
+pub fn Meeting.awaited(self) -> List<Seat> {
+  match @phase {
+    :inspecting(seat) => [seat]
+    :reporting(inspection) => [inspection.inspector]
+    :recess | :voting => seating.seats(@players).filter(seat => not @finished.has(seat))
+    :over => []
+  }
+}
+
+pub fn Meeting.time_limit(self) -> Duration {
+  match @phase {
+    :inspecting(_) | :reporting(_) => 2m
+    :recess => 4m
+    :voting => 10m
+    :over => forever
+  }
+}
+
 pub fn Meeting.inspect(edit self, inspector: Seat, target: Seat, feature: Feature) -> Inspection
     fails Refusal {
   // A player may inspect exactly when it's their turn, and only once in it.
@@ -73,6 +92,17 @@ pub fn Meeting.mark_voted(edit self, seat: Seat) fails Refusal {
   if @phase is not :voting { fail Refusal.not_voting }
   @finished.push_unique(seat)
   if @finished.size == @players { @phase = :over }
+}
+
+// Goes on without whoever is awaited.
+pub fn Meeting.move_on(edit self) {
+  claim old @phase is :over or @stage() != (old self).stage()
+
+  match @phase {
+    :inspecting(_) | :reporting(_) => @end_turn()
+    :recess => @begin_next_round()
+    :voting | :over => @phase = :over
+  }
 }
 
 fn Meeting.end_turn(edit self) {

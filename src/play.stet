@@ -38,10 +38,9 @@ pub fn perform(edit current: Game, seat: Seat, move: Move) -> List<Notice> fails
       report = current.report(seat, word)
       [announce(wording.report(current.names, report))]
     }
-    :imitate(source_name) => {
-      source = current.seat_named(source_name)
-      current.imitate(seat, source)
-      [tell_visitors(wording.copies(current.names, seat, source)), briefing(current, seat)]
+    :imitate(source) => {
+      current.imitate(seat, current.seat_named(source))
+      after_copy(current, seat)
     }
     :whisper(message) => {
       if not current.is_visitor(seat) { fail Refusal.not_a_visitor }
@@ -59,6 +58,18 @@ pub fn perform(edit current: Game, seat: Seat, move: Move) -> List<Notice> fails
   }
 
   if current.proceedings.stage() == stage { notices } else { notices + new_stage(current) }
+}
+
+pub fn time_up(edit current: Game) -> List<Notice> {
+  awaited = wording.name_list(current.names, current.proceedings.awaited())
+  var notices: List<Notice> = [announce("Time's up for {awaited}.")]
+  for visitor in current.time_up() { notices.append(after_copy(current, visitor)) }
+  notices + new_stage(current)
+}
+
+fn after_copy(current: Game, visitor: Seat) -> List<Notice> {
+  :visitor(_, source) = current.dossier(visitor).role else panic("only visitors copy")
+  [tell_visitors(wording.copies(current.names, visitor, source)), briefing(current, visitor)]
 }
 
 fn inspect(edit current: Game, seat: Seat, target: Seat, feature: Feature) -> List<Notice>

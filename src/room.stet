@@ -4,6 +4,10 @@ import ./game { Game }
 import ./play { Notice }
 import ./refusal { Refusal }
 import ./seating { Seat, max_players, min_players }
+import ./wording
+
+// How long a game waits for players who are all away, and how much warning a time limit gives.
+const short_wait = 30s
 
 // Identifies a connection, and is never used for another.
 pub type ClientId = distinct Int
@@ -12,19 +16,24 @@ pub type ClientId = distinct Int
 pub data Letter { to: ClientId, text: Text }
 
 // During a game, a player keeps their seat even if they're away.
-type Presence = here(ClientId) | away
+type Presence = here(ClientId) | away(since: MonotonicTime)
 
 data Player { name: Name, presence: Presence }
 
+// Times the stage that a game is at.
+data Timer { started: MonotonicTime, has_warned: Bool = false }
+
+data Sitting { current: Game, timer: Timer }
+
 // While there's a game, `players` is in the order of its seats.
-pub type Room { name: Name, players: List<Player> = [], current: Game? = none }
+pub type Room { name: Name, players: List<Player> = [], sitting: Sitting? = none }
 
 pub fn Room.new(name: Name) -> Room { Room { name } }
 
-pub fn Room.is_deserted(self) -> Bool { @players.all(player => player.presence is :away) }
+pub fn Room.is_deserted(self) -> Bool { @players.all(player => player.presence is :away(_)) }
 
 pub fn Room.join(edit self, client: ClientId, name: Name) -> List<Letter> fails Refusal {
-  if @current is not none { fail Refusal.game_under_way }
+  if @sitting is not none { fail Refusal.game_under_way }
   if @players.any(player => player.name == name) { fail Refusal.name_taken }
   if @players.size >= max_players { fail Refusal.table_full }
 
@@ -34,51 +43,108 @@ pub fn Room.join(edit self, client: ClientId, name: Name) -> List<Letter> fails 
   arrival + [Letter { to: client, text: welcome }]
 }
 
-pub fn Room.leave(edit self, client: ClientId) -> List<Letter> {
+pub fn Room.leave(edit self, client: ClientId, now: MonotonicTime) -> List<Letter> {
   seat = @seat_of(client)
-  if @current is none {
+  if @sitting is none {
     player = @players.remove(seat)
     return @to_everyone("{player.name} leaves.")
   }
 
-  @players[seat].presence = :away
+  @players[seat].presence = :away(now)
   @to_everyone("{@players[seat].name} is away.")
 }
 
-pub fn Room.handle(edit self, client: ClientId, request: Request) -> List<Letter> fails Refusal {
+pub fn Room.handle(
+  edit self,
+  client: ClientId,
+  request: Request,
+  now: MonotonicTime,
+) -> List<Letter> fails Refusal {
   seat = @seat_of(client)
   match request {
     :say(message) => @to_everyone("<{@players[seat].name}> {message}")
-    :who => [Letter { to: client, text: @roll_call() }]
-    :start => @start(seat)
+    :who => [Letter { to: client, text: @status(now) }]
+    :start => @start(seat, now)
     :move(move) => {
-      edit current = @current else fail Refusal.no_game
-      notices = play.perform(edit current, seat, move)
+      edit sitting = @sitting else fail Refusal.no_game
+      stage = sitting.current.proceedings.stage()
+      notices = play.perform(edit sitting.current, seat, move)
+      if sitting.current.proceedings.stage() != stage { sitting.timer = Timer { started: now } }
       @publish(notices)
     }
   }
 }
 
-fn Room.start(edit self, starter: Seat) -> List<Letter> fails Refusal {
-  if @current is not none { fail Refusal.game_under_way }
+// Whether `tick` has anything to do.
+pub fn Room.is_due(self, now: MonotonicTime) -> Bool {
+  sitting = @sitting else return false
+  time_left = deadline(@players, sitting) - now
+  time_left <= if sitting.timer.has_warned { 0s } else { short_wait }
+}
+
+// Warns that time is short, or moves the game on if it has run out.
+pub fn Room.tick(edit self, now: MonotonicTime) -> List<Letter> {
+  if not @is_due(now) { return [] }
+  edit sitting = @sitting else panic("only a game has a time limit")
+  if now < deadline(@players, sitting) {
+    sitting.timer.has_warned = true
+    return @to_everyone(waiting_for(@players, sitting, now))
+  }
+
+  notices = play.time_up(edit sitting.current)
+  sitting.timer = Timer { started: now }
+  @publish(notices)
+}
+
+// When the game goes on without whoever is awaited. It depends only on what's public.
+fn deadline(players: [Player], sitting: Sitting) -> MonotonicTime {
+  // Nobody can hold the game up for longer than the stage's limit.
+  claim result <= sitting.timer.started + sitting.current.proceedings.time_limit()
+
+  proceedings = sitting.current.proceedings
+  limit = sitting.timer.started + proceedings.time_limit()
+  var last_seen = sitting.timer.started
+  for seat in proceedings.awaited() {
+    :away(since) = players[seat].presence else return limit
+    last_seen = max(last_seen, since)
+  }
+
+  min(limit, last_seen + short_wait)
+}
+
+fn waiting_for(players: [Player], sitting: Sitting, now: MonotonicTime) -> Text {
+  wording.waiting(
+    sitting.current.names,
+    sitting.current.proceedings,
+    deadline(players, sitting) - now,
+  )
+}
+
+fn Room.start(edit self, starter: Seat, now: MonotonicTime) -> List<Letter> fails Refusal {
+  if @sitting is not none { fail Refusal.game_under_way }
   if @players.size < min_players { fail Refusal.too_few_players }
 
   current = Game(@players.map(player => player.name))
   notices = play.opening(current, starter)
-  @current = current
+  @sitting = Sitting { current, timer: Timer { started: now } }
   @publish(notices)
 }
 
 // Addresses the game's notices. If they end it, the table is cleared for another.
 fn Room.publish(edit self, notices: [Notice]) -> List<Letter> {
-  current = @current else panic("only a game makes notices")
-  letters = address(@players, current, notices)
-  if current.proceedings.phase is :over {
-    @current = none
+  sitting = @sitting else panic("only a game makes notices")
+  letters = address(@players, sitting.current, notices)
+  if sitting.current.proceedings.phase is :over {
+    @sitting = none
     @players.retain(player => player.presence is :here(_))
   }
 
   letters
+}
+
+fn Room.status(self, now: MonotonicTime) -> Text {
+  sitting = @sitting else return @roll_call()
+  "{@roll_call()}\n{waiting_for(@players, sitting, now)}"
 }
 
 fn Room.seat_of(self, client: ClientId) -> Seat {
@@ -87,8 +153,9 @@ fn Room.seat_of(self, client: ClientId) -> Seat {
 }
 
 fn Room.roll_call(self) -> Text {
-  names =
-    @players.map(player => "{player.name}{if player.presence is :away { " (away)" } else { "" }}")
+  names = @players.map(
+    player => "{player.name}{if player.presence is :away(_) { " (away)" } else { "" }}"
+  )
   "At table {@name}: {names.join(", ")}."
 }
 

@@ -8,6 +8,8 @@ pub type Headcount = Int where min_players <= it <= max_players
 // A player's position at the table, from 0.
 pub type Seat = Size
 
+pub fn seats(players: Size) -> List<Seat> { List.filled_by(players, seat => seat) }
+
 pub fn visitor_count(players: Headcount) -> Size {
   // There's always a visitor for another to copy, and the originals are always the majority.
   claim 2 <= result and result < players - result

@@ -62,6 +62,21 @@ pub fn stage(names: [Name], proceedings: Meeting) -> Text? {
   }
 }
 
+pub fn waiting(names: [Name], proceedings: Meeting, time_left: Duration) -> Text {
+  action = match proceedings.phase {
+    :inspecting(_) => "inspect"
+    :reporting(_) => "report"
+    :recess => "be ready"
+    :voting => "vote"
+    :over => panic("a game that's over waits for nobody")
+  }
+
+  // The timekeeper may be up to a second late.
+  seconds = max(time_left.ms().ceil_div(1000), 0).with_noun("second", "seconds")
+  awaited = name_list(names, proceedings.awaited())
+  "Round {proceedings.round}: waiting {seconds} more for {awaited} to {action}."
+}
+
 pub fn your_turn() -> Text {
   "Your turn! Type: inspect NAME {Feature.all.map(feature => feature.name).join("|")}"
 }
