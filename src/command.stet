@@ -7,7 +7,13 @@ import ./refusal { Refusal }
 pub type Name = Text
   where 1 <= it.size <= 16 and it.bytes.all(byte => byte is 'a'..='z' | '0'..='9')
 
-pub type Command = blank | help | quit | join(table_name: Name, name: Name) | at_table(Request)
+pub type Command =
+  | blank
+  | help
+  | quit
+  | join(table_name: Name, name: Name)
+  | rejoin(table_name: Name, key: Text)
+  | at_table(Request)
 
 // A command that takes a seat at a table.
 pub type Request = say(Text) | who | start | move(Move)
@@ -26,6 +32,7 @@ pub type Move =
 // How each command is typed, and what `help` says about it.
 pub table Verb | form: Str              | purpose: Str {
   join         | "join TABLE NAME"      | "sit at a table, opening it if it's new"
+  rejoin       | "rejoin TABLE KEY"     | "take your seat again after being cut off"
   say          | "say TEXT"             | "talk to the table"
   who          | "who"                  | "list the players, and who is holding things up"
   start        | "start"                | "begin a game"
@@ -54,6 +61,7 @@ pub fn parse(line: [u8]) -> Command fails Refusal {
   arguments = words[1..].map(word => word.lower_ascii())
   match (verb, arguments[..]) {
     (:join, [table_name, name]) => :join(parse_name(table_name), parse_name(name))
+    (:rejoin, [table_name, key]) => :rejoin(parse_name(table_name), key)
     (:say, [_, ..]) => :at_table(:say(message))
     (:who, []) => :at_table(:who)
     (:start, []) => :at_table(:start)

@@ -4,7 +4,7 @@ import shared_state { SharedState, Table, Tx, Visitor }
 import tasks
 import ./command { Name, Request }
 import ./refusal { Refusal }
-import ./room { ClientId, Letter, Room }
+import ./room { ClientId, Letter, Return, Room }
 
 const max_outbox_size = 64 << 10  // A client that falls further behind than this is disconnected.
 const mail_added = tasks.Notify.new()
@@ -44,8 +44,9 @@ pub fn Hall.disconnect(edit self, edit tx: Tx, client: ClientId) {
   seated_at = (@clients.get(client) else return).table_name
   @clients.remove(client)
   table_name = seated_at else return
-  letters = @rooms.at_to_edit(table_name).leave(client, Clock.monotonic())
-  if @rooms.at(table_name).is_deserted() { @rooms.remove(table_name) }
+  now = Clock.monotonic()
+  letters = @rooms.at_to_edit(table_name).leave(client, now)
+  if @rooms.at(table_name).is_abandoned(now) { @rooms.remove(table_name) }
   @post(edit tx, letters)
 }
 
@@ -57,6 +58,21 @@ pub fn Hall.join(edit self, edit tx: Tx, client: ClientId, table_name: Name, nam
   @post(edit tx, letters)
 }
 
+pub fn Hall.rejoin(edit self, edit tx: Tx, client: ClientId, table_name: Name, key: Str)
+    fails Refusal {
+  if @clients.at(client).table_name is not none { fail Refusal.already_seated }
+  edit found = @rooms.get_to_edit(table_name) else fail Refusal.wrong_key
+  Return { displaced, letters } = found.rejoin(client, key, Clock.monotonic())
+  @clients.at_to_edit(client).table_name = table_name
+  @post(edit tx, letters)
+
+  previous = displaced else return
+  @post(edit tx, [Letter { to: previous, text: "Your seat was taken back with its key." }])
+  edit dismissed = @clients.at_to_edit(previous)
+  dismissed.table_name = none
+  dismissed.outbox.is_last = true
+}
+
 pub fn Hall.handle(edit self, edit tx: Tx, client: ClientId, request: Request) fails Refusal {
   table_name = @clients.at(client).table_name else fail Refusal.not_seated
   letters = @rooms.at_to_edit(table_name).handle(client, request, Clock.monotonic())
@@ -64,11 +80,12 @@ pub fn Hall.handle(edit self, edit tx: Tx, client: ClientId, request: Request) f
 }
 
 pub fn Hall.tables_due(self, now: MonotonicTime) -> List<Name> {
-  @rooms.keys_where((_, each) => each.is_due(now))
+  @rooms.keys_where((_, each) => each.is_due(now) or each.is_abandoned(now))
 }
 
 pub fn Hall.tick(edit self, edit tx: Tx, table_name: Name, now: MonotonicTime) {
   edit due = @rooms.get_to_edit(table_name) else return  // It may have closed since it was listed.
+  if due.is_abandoned(now) { return @rooms.remove(table_name) }
   letters = due.tick(now)
   @post(edit tx, letters)
 }

@@ -25,6 +25,12 @@ fn gather(count: Size) {
   for name in names[..count] { _ = receive(name) }
 }
 
+// Seats one more player, and returns the line that would get their seat back.
+fn join_with_key(name: Str) -> Text {
+  after = send(name, "join den {name}").cut_text("during a game, type: ").1 else panic("no key")
+  after.cut('\n').0
+}
+
 // Starts a game, and leaves its players nothing to read.
 fn begin_game(count: Size) {
   gather(count)
@@ -262,5 +268,55 @@ test "a player who has hung up is only given thirty seconds" with scenarios {
     expect send("cat", "who").contains("At table den: ann (away), bob, cat, dan, eve.")
     wait(4s)
     expect receive("cat") == "Time's up for ann.\nIt's bob's turn.\n"
+  })
+}
+
+test "a key gets a seat back, with its secrets, and nothing else does" with scenarios {
+  with_server(() => {
+    rejoin = join_with_key("ann")
+    begin_game(5)
+    _ = send("ann", "inspect bob hat")
+    briefing = send("ann", "me")
+    close("ann")
+
+    expect send("thief", "join den ann").ends_with("! That table is in the middle of a game.\n")
+    for guess in ["rejoin den {"0".repeat(32)}", rejoin[..rejoin.size - 1], "rejoin attic 1"] {
+      reply = write_bytes("thief", "{guess}\nme\n", 1s)
+      expect reply.bytes().ends_with("has that key. Goodbye.\n") and reply.is_closed()
+      close("thief")
+    }
+
+    expect send("ann", rejoin).contains(briefing)
+    expect send("ann", "report fez").starts_with("ann reports that bob's hat is a fez.")
+    expect receive("cat").contains("ann is away.\nann is back.\n")
+  })
+}
+
+test "of connections that use one key at once, one keeps the seat" with scenarios {
+  with_server(() => {
+    rejoin = join_with_key("ann")
+    begin_game(5)
+    _ = simulate(only: [], () => tasks.map_index(3, i => send("phone-{i}", rejoin)))
+
+    expect write_bytes("ann", "", 1s).is_closed()
+    for i in 0..3 { _ = write_bytes("phone-{i}", "say it's me\n", 1s) }
+    heard = receive("cat")
+    expect heard.count("<ann> it's me") == 1 and not heard.contains("away")
+  })
+}
+
+test "a game that everyone has left waits ten minutes for them" with scenarios {
+  with_server(() => {
+    rejoin = join_with_key("ann")
+    begin_game(5)
+    for name in names[..5] { close(name) }
+    wait(9m)
+    expect send("ann", rejoin).ends_with("Round 1: waiting 120 seconds more for ann to inspect.\n")
+
+    close("ann")
+    wait(9m)
+    expect send("fay", "join den fay").ends_with("middle of a game.\n")
+    wait(62s)
+    expect send("fay", "join den fay").starts_with("You are fay. At table den: fay.")
   })
 }

@@ -101,7 +101,7 @@ fn new_stage(current: Game) -> List<Notice> {
   notices
 }
 
-fn briefing(current: Game, seat: Seat) -> Notice {
+pub fn briefing(current: Game, seat: Seat) -> Notice {
   tell(seat, wording.dossier(current.names, current.dossier(seat)))
 }
 

@@ -1,4 +1,6 @@
 // One table and its players. It never touches a socket: each change returns the letters to send.
+import codec
+import sha256
 import ./command { Name, Request }
 import ./game { Game }
 import ./play { Notice }
@@ -9,6 +11,9 @@ import ./wording
 // How long a game waits for players who are all away, and how much warning a time limit gives.
 const short_wait = 30s
 
+// How long a game is kept, with its timer stopped, once everyone is away.
+const time_to_abandon = 10m
+
 // Identifies a connection, and is never used for another.
 pub type ClientId = distinct Int
 
@@ -18,7 +23,8 @@ pub data Letter { to: ClientId, text: Text }
 // During a game, a player keeps their seat even if they're away.
 type Presence = here(ClientId) | away(since: MonotonicTime)
 
-data Player { name: Name, presence: Presence }
+// `key` lets a player take their seat back.
+data Player { name: Name, key: Text, presence: Presence }
 
 // Times the stage that a game is at.
 data Timer { started: MonotonicTime, has_warned: Bool = false }
@@ -30,7 +36,12 @@ pub type Room { name: Name, players: List<Player> = [], sitting: Sitting? = none
 
 pub fn Room.new(name: Name) -> Room { Room { name } }
 
-pub fn Room.is_deserted(self) -> Bool { @players.all(player => player.presence is :away(_)) }
+// Whether the table can be forgotten.
+pub fn Room.is_abandoned(self, now: MonotonicTime) -> Bool {
+  @players.all(player => player.presence is :away(since) and now - since >= time_to_abandon)
+}
+
+fn Room.is_deserted(self) -> Bool { @players.all(player => player.presence is :away(_)) }
 
 pub fn Room.join(edit self, client: ClientId, name: Name) -> List<Letter> fails Refusal {
   if @sitting is not none { fail Refusal.game_under_way }
@@ -38,9 +49,35 @@ pub fn Room.join(edit self, client: ClientId, name: Name) -> List<Letter> fails 
   if @players.size >= max_players { fail Refusal.table_full }
 
   arrival = @to_everyone("{name} sits down.")
-  @players.push(Player { name, presence: :here(client) })
-  welcome = "You are {name}. {@roll_call()}\nWhen all your friends are here, type: start"
+  key = codec.hex(Random.bytes(16))
+  @players.push(Player { name, key, presence: :here(client) })
+  welcome = """
+    You are {name}. {@roll_call()}
+    {wording.secret(["If you're cut off during a game, type: rejoin {@name} {key}"])}
+    When all your friends are here, type: start
+    """
   arrival + [Letter { to: client, text: welcome }]
+}
+
+// `displaced` is the connection that had the seat, which may have died without our noticing.
+pub data Return { displaced: ClientId?, letters: List<Letter> }
+
+pub fn Room.rejoin(edit self, client: ClientId, key: Str, now: MonotonicTime) -> Return
+    fails Refusal {
+  seat = @players.find_where(player => sha256.constant_time_eq(player.key, key))
+    else fail Refusal.wrong_key
+  was_deserted = @is_deserted()
+  displaced = if @players[seat].presence is :here(previous) { previous } else { none }
+  @players[seat].presence = :here(client)
+
+  var letters = @to_everyone("{@players[seat].name} is back.")
+  if edit @sitting is some(sitting) {
+    sitting.timer = Timer { started: if was_deserted { now } else { sitting.timer.started } }
+    letters.append(address(@players, sitting.current, [play.briefing(sitting.current, seat)]))
+  }
+
+  letters.push(Letter { to: client, text: @status(now) })
+  Return { displaced, letters }
 }
 
 pub fn Room.leave(edit self, client: ClientId, now: MonotonicTime) -> List<Letter> {
@@ -78,6 +115,7 @@ pub fn Room.handle(
 // Whether `tick` has anything to do.
 pub fn Room.is_due(self, now: MonotonicTime) -> Bool {
   sitting = @sitting else return false
+  if @is_deserted() { return false }
   time_left = deadline(@players, sitting) - now
   time_left <= if sitting.timer.has_warned { 0s } else { short_wait }
 }

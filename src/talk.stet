@@ -40,8 +40,10 @@ pub fn handle_connection(edit connection: listener.Connection) {
       line = next_line(edit connection, visit.client) else continue
       if run(edit connection, visit.client, command.parse(line)) is :hang_up { return }
     } catch Refusal(refusal) {
-      // People type these lines, so a mistake doesn't cost them their connection.
+      // People type these lines, so a mistake doesn't cost them their connection. A guess at
+      // a key does.
       connection.send("! {refusal.explanation()}\n")
+      if refusal is :wrong_key { return }
     }
   }
 }
@@ -70,6 +72,8 @@ fn run(edit connection: listener.Connection, client: ClientId, given: Command) -
     }
     :join(table_name, name) =>
       shared_state.change(SharedHall, (state, tx) => state.join(edit tx, client, table_name, name))
+    :rejoin(table_name, key) =>
+      shared_state.change(SharedHall, (state, tx) => state.rejoin(edit tx, client, table_name, key))
     :at_table(request) =>
       shared_state.change(SharedHall, (state, tx) => state.handle(edit tx, client, request))
   }
