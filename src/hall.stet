@@ -6,6 +6,10 @@ import ./command { Name, Request }
 import ./refusal { Refusal }
 import ./room { ClientId, Letter, Return, Room }
 
+const max_tables = 1000
+
+// A table outlives its connections, so the listener can't limit it.
+const max_tables_per_source = 20
 const max_outbox_size = 64 << 10  // A client that falls further behind than this is disconnected.
 const mail_added = tasks.Notify.new()
 
@@ -14,7 +18,8 @@ pub shared port SharedHall = SharedState<Hall>
 // What a client has yet to be sent. If `is_last` is set, its connection ends after that.
 pub data Outbox { text: Text = "", is_last: Bool = false }
 
-data Client { outbox: Outbox = Outbox {}, table_name: Name? = none }
+// `source` stands for the address that the client connects from.
+data Client { source: u64, outbox: Outbox = Outbox {}, table_name: Name? = none }
 
 pub type Hall {
   clients: Table<ClientId, Client> = Table(),
@@ -32,10 +37,10 @@ pub fn new() -> SharedState<Hall> { shared_state.new(Hall {}, Hall.visit_tables)
 // Wakes a client's task when its outbox has something to send.
 pub fn doorbell(client: ClientId) -> tasks.Notify { mail_added.derive(Int(client)) }
 
-pub fn Hall.connect(edit self) -> ClientId {
+pub fn Hall.connect(edit self, source: u64) -> ClientId {
   client = ClientId(@next_client)
   @next_client += 1
-  @clients.put(client, Client {})
+  @clients.put(client, Client { source })
   client
 }
 
@@ -53,9 +58,16 @@ pub fn Hall.disconnect(edit self, edit tx: Tx, client: ClientId) {
 pub fn Hall.join(edit self, edit tx: Tx, client: ClientId, table_name: Name, name: Name)
     fails Refusal {
   if @clients.at(client).table_name is not none { fail Refusal.already_seated }
-  letters = @rooms.get_or_insert(table_name, Room(table_name)).join(client, name)
+  if not @rooms.has(table_name) { @open_table(table_name, @clients.at(client).source) }
+  letters = @rooms.at_to_edit(table_name).join(client, name)
   @clients.at_to_edit(client).table_name = table_name
   @post(edit tx, letters)
+}
+
+fn Hall.open_table(edit self, table_name: Name, source: u64) fails Refusal {
+  opened = @rooms.count((_, each) => each.opened_by == source)
+  if @rooms.size() >= max_tables or opened >= max_tables_per_source { fail Refusal.too_many_tables }
+  @rooms.put(table_name, Room(table_name, source))
 }
 
 pub fn Hall.rejoin(edit self, edit tx: Tx, client: ClientId, table_name: Name, key: Str)

@@ -320,3 +320,27 @@ test "a game that everyone has left waits ten minutes for them" with scenarios {
     expect send("fay", "join den fay").starts_with("You are fay. At table den: fay.")
   })
 }
+
+test "a flood of talk is slowed, and doesn't hold up anyone else" with scenarios {
+  with_server(() => {
+    gather(2)
+    _ = send("ann", "say spam\n".repeat(500))
+    wait(10s)
+    heard = send("bob", "who")
+    expect heard.contains("At table den: ann, bob.")
+    expect 90 <= heard.count("<ann> spam") <= 110
+  })
+}
+
+test "a player who stops reading is dropped, and the rest carry on" with scenarios {
+  with_server(() => {
+    gather(2)
+    for _ in 0..40 {
+      _ = send("ann", "say {"a".repeat(500)}\n".repeat(10))
+      wait(2s)
+    }
+
+    wait(60s)
+    expect send("ann", "who").ends_with("At table den: ann.\n")
+  })
+}

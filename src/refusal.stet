@@ -11,6 +11,7 @@ pub type Refusal =
   | already_seated
   | name_taken
   | table_full
+  | too_many_tables
   | wrong_key
   | too_few_players
   | game_under_way
@@ -41,6 +42,7 @@ pub fn Refusal.explanation(self) -> Text {
     :already_seated => "You already have a seat."
     :name_taken => "Someone at that table has that name."
     :table_full => "That table is full."
+    :too_many_tables => "You can't open another table just now."
     :wrong_key => "No seat at that table has that key. Goodbye."
     :too_few_players => "A game needs at least five players."
     :game_under_way => "That table is in the middle of a game."

@@ -32,9 +32,14 @@ data Timer { started: MonotonicTime, has_warned: Bool = false }
 data Sitting { current: Game, timer: Timer }
 
 // While there's a game, `players` is in the order of its seats.
-pub type Room { name: Name, players: List<Player> = [], sitting: Sitting? = none }
+pub type Room {
+  name: Name,
+  pub readonly opened_by: u64,
+  players: List<Player> = [],
+  sitting: Sitting? = none,
+}
 
-pub fn Room.new(name: Name) -> Room { Room { name } }
+pub fn Room.new(name: Name, opened_by: u64) -> Room { Room { name, opened_by } }
 
 // Whether the table can be forgotten.
 pub fn Room.is_abandoned(self, now: MonotonicTime) -> Bool {

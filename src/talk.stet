@@ -1,5 +1,6 @@
 // Handles one connection: it runs each line as a command, and sends what's in the client's outbox.
 import net
+import rate_limit { Bucket, BucketLimit }
 import shared_state
 import tasks
 import server/listener
@@ -10,6 +11,9 @@ import ./refusal { Refusal }
 import ./room { ClientId }
 
 const max_line_size = 512
+
+// A client that sends lines faster than this is slowed, so that it can't flood its table.
+const pace = BucketLimit { n: 5, per: 1s, burst: 50 }
 
 pub const options: listener.Options = listener.Options {
   idle_timeout: 1h,  // Friends may sit for a long time while they wait for the last of them.
@@ -28,7 +32,9 @@ fn disconnect(client: ClientId) {
 }
 
 pub fn handle_connection(edit connection: listener.Connection) {
-  visit = Visit { client: shared_state.change(SharedHall, (state, _) => state.connect()) }
+  source = connection.source()
+  visit = Visit { client: shared_state.change(SharedHall, (state, _) => state.connect(source)) }
+  var allowance = Bucket.full(pace, Clock.monotonic())
   connection.send("{help.welcome}\n")
   loop {
     outbox = shared_state.change(SharedHall, (state, _) => state.take_outbox(visit.client))
@@ -38,6 +44,7 @@ pub fn handle_connection(edit connection: listener.Connection) {
     connection.mark_idle()  // A shutdown doesn't wait for a connection that is between commands.
     {
       line = next_line(edit connection, visit.client) else continue
+      keep_pace(edit connection, edit allowance)
       if run(edit connection, visit.client, command.parse(line)) is :hang_up { return }
     } catch Refusal(refusal) {
       // People type these lines, so a mistake doesn't cost them their connection. A guess at
@@ -57,6 +64,13 @@ fn next_line(edit connection: listener.Connection, client: ClientId) -> List<u8>
   ) catch :too_long {
     connection.skip_line()
     fail Refusal.line_too_long
+  }
+}
+
+fn keep_pace(edit connection: listener.Connection, edit allowance: Bucket) {
+  while allowance.try_take(pace, Clock.monotonic()) is :wait(pause) {
+    connection.flush()
+    if tasks.sleep(pause) is not :woke { fail listener.EndReason.draining }
   }
 }
 
