@@ -10,6 +10,7 @@ pub type Name = Text
 pub type Command =
   | blank
   | help
+  | rules
   | quit
   | join(table_name: Name, name: Name)
   | rejoin(table_name: Name, key: Text)
@@ -44,6 +45,7 @@ pub table Verb | form: Str              | purpose: Str {
   whisper      | "whisper TEXT"         | "visitors: talk to the other visitors"
   ready        | "ready"                | "in a recess, say that the next round can begin"
   vote         | "vote NAME NAME ..."   | "after the last round, name the originals"
+  rules        | "rules"                | "explain the game"
   help         | "help"                 | "show this list"
   quit         | "quit"                 | "hang up"
 }
@@ -77,6 +79,7 @@ pub fn parse(line: [u8]) -> Command fails Refusal {
     (:ready, []) => :at_table(:move(:ready))
     (:vote, [_, ..]) => :at_table(:move(:vote(arguments.map(name => parse_name(name)))))
     (:help, _) => :help
+    (:rules, _) => :rules
     (:quit, []) => :quit
     else => fail Refusal.usage(verb.form)
   }

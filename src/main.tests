@@ -344,3 +344,12 @@ test "a player who stops reading is dropped, and the rest carry on" with scenari
     expect send("ann", "who").ends_with("At table den: ann.\n")
   })
 }
+
+test "a newcomer can read the rules and the commands, which fit a terminal" with scenarios {
+  with_server(() => {
+    text = send("ann", "rules\nhelp")
+    expect text.contains("  hat       beret, bonnet, bowler, fez\n")
+    expect text.contains("  inspect NAME FEATURE  on your turn")
+    expect text.lines().all(line => line.size < 80)
+  })
+}

@@ -80,6 +80,7 @@ fn run(edit connection: listener.Connection, client: ClientId, given: Command) -
   match given {
     :blank => {}
     :help => connection.send("{help.commands()}\n")
+    :rules => connection.send("{help.rules()}\n")
     :quit => {
       connection.send("Goodbye.\n")
       return :hang_up
