@@ -51,17 +51,22 @@ pub type Family { pub readonly members: List<Member>, pub readonly copies: List<
 
 pub fn deal(players: Headcount) -> Family {
   claim result.members.size == players
+  claim result.members.count(member => member.is_visitor) == seating.visitor_count(players)
 
   // A visitor never starts with a list of their own.
   claim every member in result.members { member.is_visitor == (member.wearing is not none) }
 
   var members = List<Member>()
   for _ in 0..players {
+    invariant members.count(member => member.is_visitor) == 0
+
     looks = features.draw_unlike(members.map(member => member.looks))
     members.push(Member { is_visitor: false, looks })
   }
 
   while members.count(member => member.is_visitor) < seating.visitor_count(players) {
+    invariant members.count(member => member.is_visitor) <= seating.visitor_count(players)
+
     members[Random.below(players)].is_visitor = true
   }
 
@@ -69,6 +74,7 @@ pub fn deal(players: Headcount) -> Family {
   var family = Family { members }
   originals = family.originals()
   for seat in 0..players {
+    invariant family.members.count(member => member.is_visitor) == seating.visitor_count(players)
     invariant every done in 0..seat {
       family.is_visitor(done) == (family.members[done].wearing is not none)
     }

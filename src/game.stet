@@ -28,6 +28,15 @@ pub type Game {
   findings: List<Finding> = [],
   ballots: Map<Seat, List<Seat>> = Map(),
 }
+  // Whatever happens in a game, an original stays an original, with the same list, and a visitor
+  // stays a visitor.
+  claim every method {
+    @secrets.members.size == (old @secrets).members.size
+      and every seat, member in (old @secrets).members {
+        @secrets.members[seat].is_visitor == member.is_visitor
+          and (member.is_visitor or @secrets.members[seat] == member)
+      }
+  }
 
 pub fn Game.new(names: [Name]) -> Game {
   players = Headcount.of(names.size) else panic("a game only starts with five to nine players")

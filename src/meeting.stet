@@ -22,6 +22,8 @@ pub type Meeting {
   pub readonly finished: List<Seat> = [],  // who is ready in this recess, or has voted
   pub readonly reports: List<Report> = [],
 }
+  // Turns go round the table in order.
+  claim if @phase is :inspecting(seat) { seat == whose_turn(@players, @round, @turns_taken) }
 
 pub fn Meeting.new(players: Headcount) -> Meeting { Meeting { players } }
 
@@ -108,7 +110,7 @@ pub fn Meeting.move_on(edit self) {
 fn Meeting.end_turn(edit self) {
   @turns_taken += 1
   if @turns_taken < @players {
-    @begin_turn()
+    @phase = :inspecting(whose_turn(@players, @round, @turns_taken))
   } else if @round < seating.round_count(@players) {
     @phase = :recess
   } else {
@@ -120,8 +122,10 @@ fn Meeting.begin_next_round(edit self) {
   @round += 1
   @turns_taken = 0
   @finished.clear()
-  @begin_turn()
+  @phase = :inspecting(whose_turn(@players, @round, 0))
 }
 
 // Each round starts one seat further on, so that the same player doesn't always have the last word.
-fn Meeting.begin_turn(edit self) { @phase = :inspecting((@round - 1 + @turns_taken) % @players) }
+fn whose_turn(players: Headcount, round: Int, turns_taken: Size) -> Seat {
+  (round - 1 + turns_taken).floor_mod(players)
+}

@@ -13,6 +13,10 @@ pub type Audience = everyone | visitors | only(Seat)
 pub data Notice { to: Audience, text: Text }
 
 pub fn hears(current: Game, seat: Seat, audience: Audience) -> Bool {
+  // What's meant for one player reaches only them, and what's meant for visitors no original.
+  claim if audience is :only(addressee) { result == (seat == addressee) }
+  claim if audience is :visitors { result == current.is_visitor(seat) }
+
   match audience {
     :everyone => true
     :visitors => current.is_visitor(seat)
@@ -29,6 +33,19 @@ pub fn opening(current: Game, starter: Seat) -> List<Notice> {
 }
 
 pub fn perform(edit current: Game, seat: Seat, move: Move) -> List<Notice> fails Refusal {
+  // The rest of the table is told where an inspector looks, and nothing more.
+  claim if succeeds and move is :inspect(_, _) {
+    current.proceedings.phase is :reporting(inspection) and every notice in result {
+      notice.to == :only(seat) or notice.text == wording.inspects(current.names, inspection)
+    }
+  }
+
+  // Nothing about a copy or a whisper is addressed to an original.
+  claim if succeeds and move is :imitate(_) | :whisper(_) {
+    current.is_visitor(seat)
+      and every notice in result { notice.to is :visitors or notice.to == :only(seat) }
+  }
+
   stage = current.proceedings.stage()
   notices: List<Notice> = match move {
     :me => [briefing(current, seat)]

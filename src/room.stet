@@ -211,6 +211,16 @@ fn Room.to_everyone(self, text: Str) -> List<Letter> {
 
 // Makes a letter of each notice for each player who is here and may hear it.
 fn address(players: [Player], current: Game, notices: [Notice]) -> List<Letter> {
+  claim every letter in result {
+    any notice in notices {
+      any seat in 0..players.size {
+        letter.text == notice.text
+          and players[seat].presence == :here(letter.to)
+          and play.hears(current, seat, notice.to)
+      }
+    }
+  }
+
   var letters = List<Letter>()
   for notice in notices {
     for seat, player in players {
