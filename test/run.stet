@@ -1,0 +1,63 @@
+// Checks the built server on real sockets: as many full tables as one address may open all play a
+// whole game at once, and then one client sends a huge line.
+//
+// It's given the program's path in PROGRAM, and a free port in PORT.
+import exec
+import net
+import settings
+import tasks
+import server/listener { Connection }
+
+const table_count = 20
+const names: List<Text> = ["ann", "bob", "cat", "dan", "eve", "fay", "gus", "hal", "ivy"]
+
+fn main() {
+  program = Env.get("PROGRAM") else panic("PROGRAM isn't set")
+  port = settings.port("PORT") else panic("PORT isn't set")
+  command = exec.any_program(program, ["--listen", "127.0.0.1:{port}"])
+  :started(server) = exec.start(command, exec.Start { output: :pipe, error: :inherit })
+    else panic("the server didn't start")
+  if Exec.stream(server, :output)?.next() is none { panic("the server didn't start") }
+
+  copies_shown = tasks.map_index(table_count * names.size, at => {
+    socket = net.connect("127.0.0.1", port)
+    var connection = listener.wrap_outgoing(socket.id(), 30s)
+    play(edit connection, "t{at / names.size}", at % names.size)
+  })
+
+  if not copies_shown.all(count => count == 3 * 3) { panic("a family tree is incomplete") }
+  send_huge_line(port)
+  if exec.stop(server, :term, 10s) is not :exited(0) { panic("the server didn't stop cleanly") }
+}
+
+// Answers each prompt until the game ends. Returns how many copies the family tree showed.
+fn play(edit connection: Connection, table_name: Str, seat: Int) -> Int {
+  neighbor = names[(seat + 1) % names.size]
+  var copies_shown = 0, is_visitor = false
+  connection.send("join {table_name} {names[seat]}\n")
+  loop {
+    line = connection.read_line(1000).utf8_lossy()
+    if line.starts_with("! ") { panic("a move was refused") }
+    if line.contains("You are a VISITOR") { is_visitor = true }
+    if line.contains("- ") and line.contains(" in round ") { copies_shown += 1 }
+    if line.starts_with("To play again") { return copies_shown }
+
+    if line.starts_with("You are ") and line.count(",") == names.size - 1 {
+      connection.send("start\n")
+    } else if line.starts_with("Your turn!") {
+      connection.send("inspect {neighbor} hat\nreport fez\n")
+    } else if line == "== Recess ==" {
+      connection.send(if is_visitor { "copy {neighbor}\nready\n" } else { "ready\n" })
+    } else if line == "== The vote ==" {
+      connection.send("board\nvote {names[..6].join(" ")}\n")
+    }
+  }
+}
+
+fn send_huge_line(port: net.Port) {
+  socket = net.connect("127.0.0.1", port)
+  var connection = listener.wrap_outgoing(socket.id(), 30s)
+  connection.send("say {"a".repeat(20 << 20)}\nquit\n")
+  while connection.read_line(1000) != "! That line is too long." {}
+  if connection.read_line(1000) != "Goodbye." { panic("the next line wasn't read") }
+}
