@@ -174,8 +174,8 @@ test "an inspector learns the truth, and the table hears only the report" with s
     heard = "ann inspects cat's hat.\nann reports that cat's hat is a {lie}.\nIt's bob's turn.\n"
     for name in names[2..5] { expect receive(name) == heard }
     expect receive("bob").starts_with("{heard}Your turn!")
-    expect send("ann", "me").contains("Round 1: You see that cat's hat is a {truth}.")
-    expect not send("bob", "me").contains("You see")
+    expect send("ann", "me").contains("You saw in round 1: cat's hat is a {truth}.")
+    expect not send("bob", "me").contains("You saw")
     board = send("bob", "board")
     expect board.contains(lie) and not board.contains(truth)
   })

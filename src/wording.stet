@@ -27,7 +27,9 @@ pub fn dossier(names: [Name], known: Dossier) -> Text {
     ]
   }
 
-  findings = known.findings.map(seen => "Round {seen.inspection.round}: {sighting(names, seen)}")
+  findings = known.findings.map(
+    seen => "You saw in round {seen.inspection.round}: {fact(names, seen.inspection, seen.value)}."
+  )
   secret(role + ["Your list: {looks(known.looks)}."] + findings)
 }
 
@@ -37,7 +39,8 @@ pub fn inspects(names: [Name], inspection: Inspection) -> Text {
 
 pub fn finding(names: [Name], seen: Finding) -> Text {
   choices = seen.inspection.feature.words.join("|")
-  secret([sighting(names, seen), "Tell the truth, or don't: report {choices}"])
+  truth = fact(names, seen.inspection, seen.value)
+  secret(["You see that {truth}.", "Tell the truth, or don't: report {choices}"])
 }
 
 pub fn report(names: [Name], said: Report) -> Text {
@@ -91,10 +94,6 @@ pub fn whisper(name: Name, message: Str) -> Text { secret(["<{name}> {message}"]
 
 pub fn ballot(names: [Name], named: [Seat]) -> Text {
   secret(["You name {name_list(names, named)}. You can change that until everyone has voted."])
-}
-
-fn sighting(names: [Name], seen: Finding) -> Text {
-  "You see that {fact(names, seen.inspection, seen.value)}."
 }
 
 fn subject(names: [Name], inspection: Inspection) -> Text {
