@@ -15,3 +15,21 @@ SPEC.md is a short brief, so these were decided here. The owner may want them ot
 5. If all the originals name exactly the originals, they win, however the visitors vote.
 6. The family tree at the end shows every copy, under the list that it was really taken from.
 7. Nobody can take my turn or my seat, and nobody who walks away can stall the game.
+
+## Other rules
+- Commands and names ignore case. A name is 1 to 16 ASCII letters or digits. A line has at most 512 bytes of UTF-8, with no control characters but tabs.
+- A refused line starts with `!`, is shown only to its sender, and changes nothing. The connection stays open, unless it gave a wrong key.
+- Lines that the table can't see and that hold a secret start with `(secret)`. Talk starts with `<name>`.
+- Anyone can join a table whose name they know, until a game starts there. Any seated player can start one.
+- Seats are in the order of joining. Each round starts one seat further on.
+- Any two originals differ in at least three features. Each visitor's first copy is of an original.
+- Everyone sees whom and what an inspector inspects. Nobody can inspect or copy themselves. A report has to be one of that feature's four words.
+- A visitor has to copy exactly once in each recess, and can't be ready until they have. The copy is taken at once, so the order in which visitors copy each other matters. Fellow visitors are told the source, but not the list.
+- A ballot names as many different players as there are originals, and may name the voter. It can be changed until the last one is in. Visitors vote too.
+- An inspection and a report get 2 minutes each, a recess 4 and the vote 10, with a warning 30 seconds before the end. A late player loses their turn or their vote, and a late visitor copies someone at random.
+- If everyone who is awaited is away, the game waits only 30 seconds for them. If the whole table is away, the game pauses, and is forgotten after 10 minutes.
+- Leaving frees a seat, except during a game, when it's kept until the end. A player who is away misses the talk, and the reveal if the game ends.
+- A key takes a seat even from a connection that's still open, which is then closed.
+- The reveal also shows every ballot and every false report.
+- The server holds 1,000 tables, and one address can have opened 20 of them.
+- After a burst of 50 lines, a client is slowed to 5 a second. One that falls 64 KB behind, stops reading for a minute, or sends nothing for an hour is disconnected.
