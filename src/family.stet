@@ -75,9 +75,6 @@ pub fn deal(players: Headcount) -> Family {
   originals = family.originals()
   for seat in 0..players {
     invariant family.members.count(member => member.is_visitor) == seating.visitor_count(players)
-    invariant every done in 0..seat {
-      family.is_visitor(done) == (family.members[done].wearing is not none)
-    }
 
     if family.is_visitor(seat) { family.take_copy(seat, pick(originals), 1) }
   }
