@@ -2,6 +2,9 @@ const names: List<Name> = ["a", "b", "c", "d", "e", "f", "g", "h", "i"]
 
 type Choice = Int where 0 <= it < 8
 
+// A real game has at most six copies after the deal.
+type Moves = List<(Choice, Choice)> where it.size <= 24
+
 // Reads a drawing as a player would, by following each mistake down from the root. Returns a line
 // for each copy, that says who took it, from whom, and what their whole list then was.
 fn read_back(drawing: Str) -> List<Text> {
@@ -28,11 +31,12 @@ fn read_back(drawing: Str) -> List<Text> {
   copies
 }
 
-test "the tree tells how every list came about" (moves: List<(Choice, Choice)>) {
+test "the tree tells how every list came about" (moves: Moves) {
   var secrets = family.deal(9)
   visitors = secrets.visitors()
   var happened = secrets.copies.map(made => {
-    "1 {names[made.visitor]} from {names[made.source]}: {wording.looks(secrets.looks_of(made.visitor))}"
+    list = wording.looks(secrets.looks_of(made.visitor))
+    "1 {names[made.visitor]} from {names[made.source]}: {list}"
   })
 
   for at, (who, whom) in moves {

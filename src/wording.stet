@@ -56,7 +56,11 @@ pub fn stage(names: [Name], proceedings: Meeting) -> Text? {
       "{if proceedings.turns_taken == 0 { heading } else { "" }}It's {names[seat]}'s turn."
     }
     :reporting(_) => none
-    :recess => "\n== Recess ==\nThe lights go down, and the visitors copy again. Talk it over, then type: ready"
+    :recess => """
+
+      == Recess ==
+      The lights go down, and the visitors copy again. Talk it over, then type: ready
+      """
     :voting => {
       originals = seating.original_count(proceedings.players)
       "\n== The vote ==\nName the {originals} originals. Type: vote{" NAME".repeat(originals)}"
