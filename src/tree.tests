@@ -1,9 +1,13 @@
+import clock { FakeRandom }
+
 const names: List<Name> = ["a", "b", "c", "d", "e", "f", "g", "h", "i"]
 
 type Choice = Int where 0 <= it < 8
 
-// A real game has at most six copies after the deal.
-type Moves = List<(Choice, Choice)> where it.size <= 24
+// Generated random numbers lean toward zero, so with them a deal has to draw each list many times.
+fn deal_nine(seed: u32) -> Family {
+  with Random = FakeRandom { seed } { return family.deal(9) }
+}
 
 // Reads a drawing as a player would, by following each mistake down from the root. Returns a line
 // for each copy, that says who took it, from whom, and what their whole list then was.
@@ -31,8 +35,8 @@ fn read_back(drawing: Str) -> List<Text> {
   copies
 }
 
-test "the tree tells how every list came about" (moves: Moves) {
-  var secrets = family.deal(9)
+test "the tree tells how every list came about" (moves: List<(Choice, Choice)>, seed: u32) {
+  var secrets = deal_nine(seed)
   visitors = secrets.visitors()
   var happened = secrets.copies.map(made => {
     list = wording.looks(secrets.looks_of(made.visitor))
