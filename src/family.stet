@@ -25,6 +25,15 @@ pub type Family { pub readonly members: List<Member>, pub readonly copies: List<
     made.source != made.visitor and distance(made.source_looks, made.looks) == 1
   }
 
+  // Any two originals differ in at least three features.
+  claim every seat, member in @members {
+    every earlier in 0..seat {
+      if not member.is_visitor and not @members[earlier].is_visitor {
+        distance(@members[earlier].looks, member.looks) >= 3
+      }
+    }
+  }
+
   // A visitor's list is the one on record. An original has none.
   claim every seat, member in @members {
     if member.wearing is some(at) {
@@ -56,6 +65,9 @@ pub fn deal(players: Headcount) -> Family {
   // A visitor never starts with a list of their own.
   claim every member in result.members { member.is_visitor == (member.wearing is not none) }
 
+  // Each first copy is of an original.
+  claim every made in result.copies { made.round == 1 and not result.is_visitor(made.source) }
+
   var members = List<Member>()
   for _ in 0..players {
     invariant members.count(member => member.is_visitor) == 0
@@ -75,6 +87,8 @@ pub fn deal(players: Headcount) -> Family {
   originals = family.originals()
   for seat in 0..players {
     invariant family.members.count(member => member.is_visitor) == seating.visitor_count(players)
+    invariant every made in family.copies { made.round == 1 and made.parent is none }
+    invariant every original in originals { not family.members[original].is_visitor }
 
     if family.is_visitor(seat) { family.take_copy(seat, pick(originals), 1) }
   }

@@ -11,6 +11,19 @@ test "a deal gives each visitor a copy of an original" {
   }
 }
 
+test "the originals of a deal differ in at least three features" {
+  players = each(5..=9)
+  for _ in 0..200 {
+    family = deal(players)
+    lists = family.originals().map(seat => family.looks_of(seat).values)
+    for at, list in lists {
+      for earlier in lists[..at] {
+        expect Feature.all.count(each => list[Int(each)] != earlier[Int(each)]) >= 3
+      }
+    }
+  }
+}
+
 test "every seat is dealt a visitor about as often" {
   var counts = [0; 5]
   for _ in 0..1000 {

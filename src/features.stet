@@ -30,6 +30,8 @@ pub data Looks { values: [Value; feature_count] }
 pub fn Looks.value(self, feature: Feature) -> Value { @values[Int(feature)] }
 
 pub fn Looks.differences(self, other: Looks) -> List<Feature> {
+  claim result.size == distance(self, other)
+
   Feature.all.filter(feature => @value(feature) != other.value(feature))
 }
 
@@ -51,6 +53,8 @@ spec fn mismatch(a: Looks, b: Looks, at: Int) -> Int {
 // Draws a list for an original. A table has at most eight others, which rule out under a third of
 // all lists, so this takes few tries.
 pub fn draw_unlike(others: [Looks]) -> Looks {
+  claim every other in others { distance(other, result) >= 3 }
+
   loop {
     var looks = Looks { values: [0; feature_count] }
     for at in 0..feature_count { looks.values[at] = Random.below(value_count) }
