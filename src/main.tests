@@ -260,6 +260,44 @@ test "a silent player is warned and then passed over, however much they talk" wi
   })
 }
 
+test "a recess lasts four minutes, and the vote ten" with scenarios {
+  with_server(() => {
+    begin_game(5)
+    play_round(5, 1)
+    wait(3m + 50s)
+    expect receive("cat").count("\n") == 1  // That's the warning.
+    wait(12s)
+    expect receive("cat").starts_with("Time's up for ann, bob, cat, dan, eve.\n\n== Round 2")
+
+    for round in 2..=4 {
+      play_round(5, round)
+      if round < 4 { wait(4m + 1s) }
+    }
+
+    wait(9m + 50s)
+    expect receive("cat").count("\n") == 1
+    wait(12s)
+    expect receive("cat").contains("THE VISITORS WIN")
+  })
+}
+
+test "a player can't gain time by rejoining" with scenarios {
+  with_server(() => {
+    rejoin = join_with_key("ann")
+    begin_game(5)
+    for _ in 0..5 {
+      wait(20s)
+      close("ann")
+      expect send("ann", rejoin).contains("ann is back.")
+    }
+
+    wait(10s)
+    expect not receive("cat").contains("Time's up")
+    wait(10s)
+    expect receive("cat") == "Time's up for ann.\nIt's bob's turn.\n"
+  })
+}
+
 test "a player who has hung up is only given thirty seconds" with scenarios {
   with_server(() => {
     begin_game(5)

@@ -25,12 +25,55 @@ pub type Meeting {
   // Turns go round the table in order.
   claim if @phase is :inspecting(seat) { seat == whose_turn(@players, @round, @turns_taken) }
 
+  // A recess comes between two rounds, and the vote after the last.
+  claim 1 <= @round and match @phase {
+    :inspecting(_) | :reporting(_) =>
+      @round <= seating.round_count(@players) and @turns_taken < @players
+    :recess => @round < seating.round_count(@players)
+    :voting | :over => @round == seating.round_count(@players)
+  }
+
+  // A meeting never goes back, and each new stage is nearer to the end.
+  claim every method { goes_forward(old self, self) }
+
+// The most stages that are still to come, counting this one. A round has an inspection and a report
+// for each player, and then a recess or the vote.
+pub spec fn stages_left(meeting: Meeting) -> Int {
+  claim 0 <= result <= 57 and (result == 0) == (meeting.phase is :over)
+
+  later_rounds = seating.round_count(meeting.players) - meeting.round
+  turns = meeting.players - meeting.turns_taken
+  later_rounds * (2 * meeting.players + 1) + match meeting.phase {
+    :inspecting(_) => 2 * turns + 1
+    :reporting(_) => 2 * turns
+    :recess | :voting => 1
+    :over => 0
+  }
+}
+
+pub spec fn goes_forward(before: Meeting, after: Meeting) -> Bool {
+  if after.round == before.round and after.phase == before.phase {
+    stages_left(after) == stages_left(before)
+  } else {
+    stages_left(after) < stages_left(before)
+  }
+}
+
 pub fn Meeting.new(players: Headcount) -> Meeting { Meeting { players } }
 
 pub fn Meeting.stage(self) -> Stage { Stage { round: @round, phase: @phase } }
 
 // Who has to act before the meeting can move on.
 pub fn Meeting.awaited(self) -> List<Seat> {
+  claim every seat in 0..@players {
+    result.has(seat) == match @phase {
+      :inspecting(inspector) => seat == inspector
+      :reporting(inspection) => seat == inspection.inspector
+      :recess | :voting => not @finished.has(seat)
+      :over => false
+    }
+  }
+
   match @phase {
     :inspecting(seat) => [seat]
     :reporting(inspection) => [inspection.inspector]
@@ -98,7 +141,7 @@ pub fn Meeting.mark_voted(edit self, seat: Seat) fails Refusal {
 
 // Goes on without whoever is awaited.
 pub fn Meeting.move_on(edit self) {
-  claim old @phase is :over or @stage() != (old self).stage()
+  claim old @phase is :over or stages_left(self) < stages_left(old self)
 
   match @phase {
     :inspecting(_) | :reporting(_) => @end_turn()
@@ -108,6 +151,8 @@ pub fn Meeting.move_on(edit self) {
 }
 
 fn Meeting.end_turn(edit self) {
+  proved require @phase is :inspecting(_) | :reporting(_)
+
   @turns_taken += 1
   if @turns_taken < @players {
     @phase = :inspecting(whose_turn(@players, @round, @turns_taken))
@@ -119,6 +164,8 @@ fn Meeting.end_turn(edit self) {
 }
 
 fn Meeting.begin_next_round(edit self) {
+  proved require @phase is :recess
+
   @round += 1
   @turns_taken = 0
   @finished.clear()

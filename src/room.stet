@@ -3,6 +3,7 @@ import codec
 import sha256
 import ./command { Name, Request }
 import ./game { Game }
+import ./meeting { stages_left }
 import ./play { Notice }
 import ./refusal { Refusal }
 import ./seating { Seat, max_players, min_players }
@@ -37,6 +38,38 @@ pub type Room {
   pub readonly opened_by: u64,
   players: List<Player> = [],
   sitting: Sitting? = none,
+}
+  // Nothing that a player does can stall a game. It never goes back, and its clock only starts
+  // again at a later stage, or when the whole table has been away.
+  claim every method {
+    if old @sitting is some(before) and @sitting is some(after) {
+      before.stages_left() > after.stages_left()
+        or (before.stages_left() == after.stages_left()
+          and (after.timer.started == before.timer.started or is_nobody_here(old @players)))
+    }
+  }
+
+spec fn Sitting.stages_left(self) -> Int { stages_left(@current.proceedings) }
+
+spec fn is_nobody_here(players: [Player]) -> Bool {
+  every player in players { player.presence is :away(_) }
+}
+
+// When a stage's time is up, by NOTES.md. The limits are repeated here, so that claims don't take
+// them from the code that they judge.
+spec fn Sitting.promised_until(self) -> MonotonicTime {
+  @timer.started + match @current.proceedings.phase {
+    :inspecting(_) | :reporting(_) => 2m
+    :recess => 4m
+    :voting => 10m
+    :over => forever
+  }
+}
+
+spec fn awaits_someone_here(players: [Player], sitting: Sitting) -> Bool {
+  any seat in sitting.current.proceedings.awaited() {
+    seat < players.size and players[seat].presence is :here(_)
+  }
 }
 
 pub fn Room.new(name: Name, opened_by: u64) -> Room { Room { name, opened_by } }
@@ -102,6 +135,12 @@ pub fn Room.handle(
   request: Request,
   now: MonotonicTime,
 ) -> List<Letter> fails Refusal {
+  // Each stage's time counts from the command that began it.
+  claim if succeeds and @sitting is some(after) {
+    after.timer.started == now
+      or (old @sitting is some(before) and after.stages_left() == before.stages_left())
+  }
+
   seat = @seat_of(client)
   match request {
     :say(message) => @to_everyone("<{@players[seat].name}> {message}")
@@ -127,6 +166,20 @@ pub fn Room.is_due(self, now: MonotonicTime) -> Bool {
 
 // Warns that time is short, or moves the game on if it has run out.
 pub fn Room.tick(edit self, now: MonotonicTime) -> List<Letter> {
+  // Once the time is up, the game ends or gets nearer to its end, unless it's paused.
+  claim if old @sitting is some(before) and @sitting is some(after) {
+    if now >= before.promised_until() and not is_nobody_here(old @players) {
+      after.stages_left() < before.stages_left() and after.timer.started == now
+    }
+  }
+
+  // Until then, it waits for a player who is here.
+  claim if old @sitting is some(before) and awaits_someone_here(old @players, before) {
+    if now < before.promised_until() {
+      @sitting is some(after) and identical(after.current, before.current)
+    }
+  }
+
   if not @is_due(now) { return [] }
   edit sitting = @sitting else panic("only a game has a time limit")
   if now < deadline(@players, sitting) {
@@ -141,8 +194,13 @@ pub fn Room.tick(edit self, now: MonotonicTime) -> List<Letter> {
 
 // When the game goes on without whoever is awaited. It depends only on what's public.
 fn deadline(players: [Player], sitting: Sitting) -> MonotonicTime {
-  // Nobody can hold the game up for longer than the stage's limit.
-  claim result <= sitting.timer.started + sitting.current.proceedings.time_limit()
+  // Nobody can hold the game up for longer than the stage's limit, and a player who is here gets
+  // all of it.
+  claim result <= sitting.promised_until()
+  claim if awaits_someone_here(players, sitting) { result == sitting.promised_until() }
+
+  // Even a player who is away gets 30 seconds.
+  claim result >= sitting.timer.started + 30s
 
   proceedings = sitting.current.proceedings
   limit = sitting.timer.started + proceedings.time_limit()
