@@ -1,6 +1,9 @@
 import clock { FakeRandom }
+import random { Rng }
 import ./command { Move }
 import ./features { Feature, Value }
+import ./meeting { Meeting }
+import ./seating { Headcount }
 
 const names: List<Name> = ["ann", "bob", "cat", "dan", "eve"]
 
@@ -117,4 +120,181 @@ test "a player who is away at the end gives up their seat" {
   _ = room.leave(ClientId(1), Clock.monotonic())
   for _ in 0..24 { _ = room.run_out_of_time() }
   expect room.roll_call() == "At table den: ann, cat, dan, eve."
+}
+
+// The tests below play whole games at tables of every size, where anyone may do anything, and where
+// players come and go.
+
+const nine_names: List<Name> = ["ann", "bob", "cat", "dan", "eve", "fay", "gus", "hal", "ivy"]
+
+type Event = ask(Seat, Request) | leave(Seat) | rejoin(Seat) | wait(Duration)
+
+// A room, and what its players know of it without looking inside.
+data Party {
+  room: Room,
+  keys: List<Text> = [],
+  clients: List<ClientId?> = [],  // who is connected in each seat
+  next_client: Int = 100,
+  now: MonotonicTime,
+}
+
+// `lines` has what each seat was sent.
+data Outcome { lines: List<List<Text>>, refusal: Refusal? = none }
+
+fn Party.new(players: Headcount) -> Party {
+  var party = Party { room: Room("den", 0), now: Clock.monotonic() }
+  for seat, name in nine_names[..players] {
+    sent = party.room.join(ClientId(seat), name)
+    party.clients.push(ClientId(seat))
+    party.keys.push(party.room.players[seat].key)
+    expect sent.filter(letter => letter.text.contains(party.keys[seat])).map(letter => letter.to)
+      == [ClientId(seat)]
+  }
+
+  party
+}
+
+fn Party.is_here(self, seat: Seat) -> Bool { @clients[seat] is not none }
+
+fn Party.is_over(self) -> Bool { @room.sitting is none }
+
+fn Party.run(edit self, event: Event) -> Outcome {
+  var lines = List.filled(@clients.size, List<Text>())
+  before = copy @room
+  letters = @letters_for(event) catch refusal {
+    expect @room == before
+    return Outcome { lines, refusal }
+  }
+
+  for letter in letters {
+    seat = @clients.find(letter.to) else panic("a letter went to someone who has no seat")
+    for line in letter.text.lines() { lines[seat].push(line) }
+  }
+
+  Outcome { lines }
+}
+
+fn Party.letters_for(edit self, event: Event) -> List<Letter> fails Refusal {
+  match event {
+    :ask(seat, request) => @room.handle(@clients[seat] else panic("away"), request, @now)
+    :leave(seat) => @room.leave(@clients[seat].take() else panic("away"), @now)
+    :rejoin(seat) => {
+      @next_client += 1
+      Return { displaced, letters } = @room.rejoin(ClientId(@next_client), @keys[seat], @now)
+      expect displaced == replace(edit @clients[seat], ClientId(@next_client))
+      letters
+    }
+    :wait(time) => {
+      @now += time
+      @room.tick(@now)
+    }
+  }
+}
+
+// Picks what happens next, from what's public. `absence` is how many players in ten stay away.
+fn Party.next_event(self, edit rng: Rng, absence: Int) -> Event {
+  proceedings = @room.game().proceedings
+  is_expected = rng.chance(0.5)
+  seat = if is_expected { pick(edit rng, proceedings.awaited()) } else { rng.below(@clients.size) }
+  if rng.chance(0.15) { return :wait(pick(edit rng, [1s, 10s, 29s, 30s, 90s, 3m])) }
+  if not @is_here(seat) {
+    return if rng.below(10) < absence { :wait(10s) } else { :rejoin(seat) }
+  }
+
+  if rng.below(30) < absence {
+    return if rng.chance(0.8) { :leave(seat) } else { :rejoin(seat) }
+  }
+
+  seated = nine_names[..@clients.size]
+  feature = match proceedings.phase {
+    :reporting(inspection) => inspection.feature
+    else => pick(edit rng, Feature.all)
+  }
+
+  inspect: Request = :move(:inspect(pick(edit rng, seated), feature))
+  report: Request = :move(:report(feature.word(rng.below(4))))
+  imitate: Request = :move(:imitate(pick(edit rng, seated)))
+  vote: Request = :move(:vote(rng.sample(seated, seating.original_count(proceedings.players))))
+  expected: List<Request> = match proceedings.phase {
+    :inspecting(_) => [inspect]
+    :reporting(_) => [report]
+    :recess => [imitate, :move(:ready)]
+    :voting | :over => [vote]
+  }
+
+  others: List<Request> = [
+    :say("hi"),
+    :who,
+    :start,
+    :move(:me),
+    :move(:board),
+    :move(:whisper("sh")),
+  ]
+  anything = others + [inspect, report, imitate, :move(:ready), vote]
+  :ask(seat, pick(edit rng, if is_expected { expected } else { anything }))
+}
+
+fn pick<T: Copy>(edit rng: Rng, items: [T]) -> T { items[rng.below(items.size)] }
+
+type Absence = Int where 0 <= it <= 8
+
+// The time limits as NOTES.md gives them.
+data Stopwatch {
+  started: MonotonicTime,
+  left_at: Map<Seat, MonotonicTime> = Map(),  // for those who are away
+  has_warned: Bool = false,
+}
+
+fn Stopwatch.time_left(self, proceedings: Meeting, now: MonotonicTime) -> Duration {
+  limit = if proceedings.phase is :voting {
+    10m
+  } else if proceedings.phase is :recess {
+    4m
+  } else {
+    2m
+  }
+
+  if proceedings.awaited().any(seat => not @left_at.has(seat)) { return @started + limit - now }
+  last_left = proceedings.awaited().filter_map(seat => @left_at.get(seat)).max() else @started
+  min(@started + limit, max(@started, last_left) + 30s) - now
+}
+
+test "warnings and time limits agree with a stopwatch" (
+  players: Headcount,
+  absence: Absence,
+  seed: u32,
+) {
+  with Random = FakeRandom { seed } {
+    var party = Party(players), rng = random.new(seed)
+    var watch = Stopwatch { started: party.now }
+    _ = party.run(:ask(0, :start))
+    while not party.is_over() {
+      before = copy party.room.game().proceedings
+      is_paused = watch.left_at.size == players
+      event = party.next_event(edit rng, absence)
+      heard = party.run(event).lines.flat_map(lines => copy lines)
+      has_moved_on = party.is_over() or party.room.game().proceedings.stage() != before.stage()
+      match event {
+        :ask(_, _) => {}
+        :leave(seat) => watch.left_at[seat] = party.now
+        :rejoin(seat) => {
+          _ = watch.left_at.swap_remove(seat)
+          watch.has_warned = false
+          if is_paused { watch.started = party.now }
+        }
+        :wait(_) => {
+          time_left = watch.time_left(before, party.now)
+          expect has_moved_on == (time_left <= 0s and not is_paused)
+          is_warning_due = 0s < time_left <= 30s and not watch.has_warned and not is_paused
+          expect heard.count(line => line.contains("waiting {time_left.seconds()} second"))
+            == if is_warning_due { players - watch.left_at.size } else { 0 }
+          if is_warning_due { watch.has_warned = true }
+        }
+      }
+
+      if has_moved_on {
+        watch = Stopwatch { started: party.now, left_at: watch.left_at }
+      }
+    }
+  }
 }
