@@ -1,7 +1,7 @@
 import clock { FakeRandom }
 import random { Rng }
 import ./command { Move }
-import ./features { Feature, Value }
+import ./features { Feature, Looks, Value }
 import ./meeting { Meeting }
 import ./seating { Headcount }
 
@@ -294,6 +294,206 @@ test "warnings and time limits agree with a stopwatch" (
 
       if has_moved_on {
         watch = Stopwatch { started: party.now, left_at: watch.left_at }
+      }
+    }
+  }
+}
+
+// The same event with other secret choices: another ballot, source or whisper.
+fn with_other_secrets(event: Event, players: Headcount, edit rng: Rng) -> Event {
+  :ask(seat, :move(move)) = event else return event
+  seated = nine_names[..players]
+  other: Move = match move {
+    :vote(named) => :vote(rng.sample(seated, named.size))
+    :imitate(source) if source != seated[seat] =>
+      :imitate(pick(edit rng, seated.filter(name => name != seated[seat])))
+    :whisper(_) => :whisper("psst")
+    else => move
+  }
+
+  :ask(seat, :move(other))
+}
+
+// What each seat was sent before the reveal, leaving out the lines that are marked as secret.
+fn Outcome.open_lines(self) -> List<List<Text>> {
+  @lines.map(lines => {
+    end = lines.find("== The lights come up ==") else lines.size
+    lines[..end].filter(line => not line.starts_with("(secret) "))
+  })
+}
+
+test "a line that isn't marked as secret doesn't depend on any secret, whoever hears it" (
+  players: Headcount,
+  absence: Absence,
+  seed: u32,
+) {
+  with Random = FakeRandom { seed } {
+    // These two are dealt different roles and lists.
+    var party = Party(players), twin = Party(players), rng = random.new(seed)
+    expect party.run(:ask(0, :start)).open_lines() == twin.run(:ask(0, :start)).open_lines()
+    while not party.is_over() {
+      event = party.next_event(edit rng, absence)
+      is_role_same = event is not :ask(seat, _)
+        or party.room.game().is_visitor(seat) == twin.room.game().is_visitor(seat)
+
+      // Someone who is a visitor in just one of the games has to copy there to be ready in both.
+      if event is :ask(seat, :move(:ready)) and not is_role_same {
+        imitate: Event = :ask(seat, :move(:imitate(nine_names[(seat + 1) % players])))
+        expect party.run(imitate).open_lines() == twin.run(imitate).open_lines()
+      }
+
+      outcome = party.run(event)
+      other = twin.run(with_other_secrets(event, players, edit rng))
+      expect outcome.open_lines() == other.open_lines()
+
+      // A refusal may depend on its sender's own role, but on no other secret.
+      if is_role_same { expect outcome.refusal == other.refusal }
+    }
+
+    expect twin.is_over()
+  }
+}
+
+// Follows a game from outside, and works out which secrets each player is owed, in its own words.
+data Referee {
+  visitors: List<Seat>,
+  lists: List<Looks>,
+  sources: Map<Seat, Seat> = Map(),
+  findings: List<List<Text>>,
+  due_to_copy: List<Seat> = [],
+}
+
+// The secret lines that one event owes to each seat.
+data Owed { lines: List<List<Text>> }
+
+fn Owed.add(edit self, seats: [Seat], lines: List<Text>) {
+  for seat in seats { @lines[seat].append(lines.map(line => "(secret) {line}")) }
+}
+
+fn Referee.new(dealt: Game) -> Referee {
+  seats = seating.seats(dealt.names.size)
+  var referee = Referee {
+    visitors: seats.filter(seat => dealt.is_visitor(seat)),
+    lists: seats.map(seat => dealt.dossier(seat).looks),
+    findings: seats.map(_ => List<Text>()),
+  }
+
+  for visitor in copy referee.visitors {
+    referee.note_copy(dealt, visitor, drawn_source(dealt, visitor))
+  }
+
+  referee
+}
+
+// Whom the server chose for a visitor.
+fn drawn_source(current: Game, visitor: Seat) -> Seat {
+  :visitor(_, source) = current.dossier(visitor).role else panic("only a visitor has a source")
+  source
+}
+
+fn Referee.note_copy(edit self, current: Game, visitor: Seat, source: Seat) {
+  list = current.dossier(visitor).looks
+  expect source != visitor
+  expect Feature.all.count(each => list.value(each) != @lists[source].value(each)) == 1
+  @lists[visitor] = list
+  @sources[visitor] = source
+  @due_to_copy.retain(seat => seat != visitor)
+}
+
+fn Referee.word(self, seat: Seat, feature: Feature) -> Text {
+  feature.words[@lists[seat].values[Int(feature)]]
+}
+
+fn Referee.briefing(self, seat: Seat) -> List<Text> {
+  fellows = @visitors.filter(other => other != seat).map(other => nine_names[other]).join(", ")
+  role: List<Text> = if @sources.get(seat) is some(source) {
+    [
+      "You are a VISITOR, along with {fellows}.",
+      "You copied {nine_names[source]}, and got one feature wrong.",
+    ]
+  } else {
+    ["You are an ORIGINAL. Your list will never change."]
+  }
+
+  list = Feature.all.map(feature => "{feature.name} {@word(seat, feature)}").join(", ")
+  role + ["Your list: {list}."] + @findings[seat]
+}
+
+fn seat_named(name: Name) -> Seat { nine_names.find(name) else panic("no such player") }
+
+// Follows an event that wasn't refused. `party` is as the event left it.
+fn Referee.follow(edit self, event: Event, before: Meeting, party: Party) -> Owed {
+  var owed = Owed { lines: @lists.map(_ => List<Text>()) }
+  var copies = List<(Seat, Seat)>()
+  is_recess = not party.is_over() and party.room.game().proceedings.phase is :recess
+  match event {
+    :rejoin(seat) | :ask(seat, :move(:me)) => owed.add([seat], @briefing(seat))
+    :ask(seat, :move(:inspect(target, feature))) => {
+      fact = "{target}'s {feature.name} {feature.verb} {@word(seat_named(target), feature)}"
+      @findings[seat].push("You saw in round {before.round}: {fact}.")
+      choices = feature.words.join("|")
+      owed.add([seat], ["You see that {fact}.", "Tell the truth, or don't: report {choices}"])
+    }
+    :ask(seat, :move(:whisper(message))) => {
+      expect @visitors.has(seat)
+      owed.add(@visitors, ["<{nine_names[seat]}> {message}"])
+    }
+    :ask(seat, :move(:vote(named))) => owed.add(
+      [seat],
+      ["You name {named.join(", ")}. You can change that until everyone has voted."],
+    )
+    :ask(seat, :move(:imitate(source))) => {
+      expect @due_to_copy.has(seat)
+      copies = [(seat, seat_named(source))]
+    }
+    :wait(_) if not is_recess =>
+      copies = @due_to_copy.map(late => (late, drawn_source(party.room.game(), late)))
+    else => {}
+  }
+
+  for (visitor, source) in copies {
+    @note_copy(party.room.game(), visitor, source)
+    owed.add(@visitors, ["{nine_names[visitor]} copies {nine_names[source]}."])
+    owed.add([visitor], @briefing(visitor))
+  }
+
+  if not is_recess {
+    expect @due_to_copy == []
+  } else if before.phase is not :recess {
+    @due_to_copy = @visitors
+    owed.add(@visitors, ["Choose whom to be next: copy NAME"])
+  }
+
+  owed
+}
+
+fn Outcome.secret_lines(self, seat: Seat) -> List<Text> {
+  @lines[seat].filter(line => line.starts_with("(secret) "))
+}
+
+test "each player is told exactly the secrets that are theirs, and they're true" (
+  players: Headcount,
+  absence: Absence,
+  seed: u32,
+) {
+  with Random = FakeRandom { seed } {
+    var party = Party(players), rng = random.new(seed)
+    opening = party.run(:ask(0, :start))
+    var referee = Referee(party.room.game())
+    for seat in 0..players {
+      expect opening.secret_lines(seat) == referee.briefing(seat).map(line => "(secret) {line}")
+    }
+
+    while not party.is_over() {
+      before = copy party.room.game().proceedings
+      expect referee.lists == List.filled_by(players, seat => party.room.game().dossier(seat).looks)
+      event = party.next_event(edit rng, absence)
+      outcome = party.run(event)
+      if outcome.refusal is not none { continue }
+
+      owed = referee.follow(event, before, party)
+      for seat in 0..players {
+        expect outcome.secret_lines(seat) == if party.is_here(seat) { owed.lines[seat] } else { [] }
       }
     }
   }
