@@ -13,6 +13,8 @@ pub data Likeness {
 }
 
 pub fn Likeness.mistake(self) -> Feature {
+  claim @source_looks.values[Int(result)] != @looks.values[Int(result)]
+
   @source_looks.differences(@looks).first() else panic("every copy has a mistake")
 }
 

@@ -113,6 +113,15 @@ pub fn Game.mark_ready(edit self, seat: Seat) fails Refusal {
 }
 
 pub fn Game.cast(edit self, voter: Seat, ballot: [Seat]) fails Refusal {
+  // During the vote, any ballot of the right size is taken, and replaces only this voter's.
+  claim succeeds == (old @proceedings.phase is :voting
+    and ballot.size == seating.original_count(@proceedings.players)
+    and Set.of(ballot).size == ballot.size)
+  claim if succeeds { @ballots.get(voter) is some(kept) and kept == ballot }
+  claim every seat: Seat {
+    if fails or seat != voter { @ballots.get(seat) == (old @ballots).get(seat) }
+  }
+
   if @proceedings.phase is not :voting { fail Refusal.not_voting }
   size = seating.original_count(@proceedings.players)
   if ballot.size != size or Set.of(ballot).size != size { fail Refusal.bad_ballot(size) }
@@ -131,6 +140,25 @@ pub fn Game.time_up(edit self) -> List<Seat> {
 pub fn Game.reveal_all(self) -> Reveal? {
   // The secrets are given out when the game is over, and never before.
   claim (result is not none) == (@proceedings.phase is :over)
+
+  // Each player is counted once, with their real role and their latest ballot.
+  claim if result is some(revealed) {
+    revealed.secrets == @secrets
+      and revealed.voters.size == @secrets.members.size
+      and every seat, voter in revealed.voters {
+        voter.is_visitor == @secrets.members[seat].is_visitor
+          and if @ballots.get(seat) is some(cast) { voter.ballot == cast } else { voter.ballot == [] }
+      }
+  }
+
+  // Nobody is shown as a liar unless they reported something other than what they saw.
+  claim if result is some(revealed) {
+    every lie in revealed.lies {
+      lie.truth != lie.said.value
+        and @proceedings.reports.has(lie.said)
+        and @findings.has(Finding { inspection: lie.said.inspection, value: lie.truth })
+    }
+  }
 
   if @proceedings.phase is not :over { return none }
   voters = @secrets.seats().map(seat => {

@@ -2,7 +2,7 @@ import clock { FakeRandom }
 import random { Rng }
 import ./command { Move }
 import ./features { Feature, Looks, Value }
-import ./meeting { Meeting }
+import ./meeting { Inspection, Meeting }
 import ./seating { Headcount }
 
 const names: List<Name> = ["ann", "bob", "cat", "dan", "eve"]
@@ -361,6 +361,10 @@ data Referee {
   sources: Map<Seat, Seat> = Map(),
   findings: List<List<Text>>,
   due_to_copy: List<Seat> = [],
+  mistakes: List<Text> = [],  // as the family tree should show them
+  seen: Text = "",            // by the latest inspector
+  lies: List<Text> = [],
+  ballots: Map<Seat, List<Name>> = Map(),
 }
 
 // The secret lines that one event owes to each seat.
@@ -394,8 +398,12 @@ fn drawn_source(current: Game, visitor: Seat) -> Seat {
 fn Referee.note_copy(edit self, current: Game, visitor: Seat, source: Seat) {
   list = current.dossier(visitor).looks
   expect source != visitor
-  expect Feature.all.count(each => list.value(each) != @lists[source].value(each)) == 1
+  wrong = Feature.all.filter(each => list.value(each) != @lists[source].value(each))
+  expect wrong.size == 1
   @lists[visitor] = list
+  round = @mistakes.count(line => line.starts_with(nine_names[visitor])) + 1
+  change = "{wrong[0].name} {@word(source, wrong[0])} -> {@word(visitor, wrong[0])}"
+  @mistakes.push("{nine_names[visitor]} in round {round}: {change}")
   @sources[visitor] = source
   @due_to_copy.retain(seat => seat != visitor)
 }
@@ -429,19 +437,26 @@ fn Referee.follow(edit self, event: Event, before: Meeting, party: Party) -> Owe
   match event {
     :rejoin(seat) | :ask(seat, :move(:me)) => owed.add([seat], @briefing(seat))
     :ask(seat, :move(:inspect(target, feature))) => {
-      fact = "{target}'s {feature.name} {feature.verb} {@word(seat_named(target), feature)}"
+      @seen = @word(seat_named(target), feature)
+      fact = "{target}'s {feature.name} {feature.verb} {@seen}"
       @findings[seat].push("You saw in round {before.round}: {fact}.")
       choices = feature.words.join("|")
       owed.add([seat], ["You see that {fact}.", "Tell the truth, or don't: report {choices}"])
+    }
+    :ask(seat, :move(:report(word))) if word != @seen => {
+      :reporting(Inspection { target, feature, .. }) = before.phase else panic("out of turn")
+      said = "{nine_names[target]}'s {feature.name} {feature.verb} {word}"
+      @lies.push("  Round {before.round}: {nine_names[seat]} said that {said}, but saw {@seen}.")
     }
     :ask(seat, :move(:whisper(message))) => {
       expect @visitors.has(seat)
       owed.add(@visitors, ["<{nine_names[seat]}> {message}"])
     }
-    :ask(seat, :move(:vote(named))) => owed.add(
-      [seat],
-      ["You name {named.join(", ")}. You can change that until everyone has voted."],
-    )
+    :ask(seat, :move(:vote(named))) => {
+      @ballots[seat] = named
+      ballot = named.join(", ")
+      owed.add([seat], ["You name {ballot}. You can change that until everyone has voted."])
+    }
     :ask(seat, :move(:imitate(source))) => {
       expect @due_to_copy.has(seat)
       copies = [(seat, seat_named(source))]
@@ -495,6 +510,55 @@ test "each player is told exactly the secrets that are theirs, and they're true"
       for seat in 0..players {
         expect outcome.secret_lines(seat) == if party.is_here(seat) { owed.lines[seat] } else { [] }
       }
+    }
+  }
+}
+
+fn Referee.votes(self, seat: Seat) -> Int {
+  @ballots.count((_, named) => named.has(nine_names[seat]))
+}
+
+// One player's row in the tally, with single spaces.
+fn Referee.row(self, seat: Seat) -> Text {
+  role = if @visitors.has(seat) { "a VISITOR" } else { "an original" }
+  named = if @ballots.get(seat) is some(ballot) { ballot.join(", ") } else { "nobody" }
+  "{nine_names[seat]} {role} {@votes(seat)} {named}"
+}
+
+test "the reveal shows every copy, false report and ballot as it was made" (
+  players: Headcount,
+  absence: Absence,
+  seed: u32,
+) {
+  with Random = FakeRandom { seed } {
+    var party = Party(players), rng = random.new(seed)
+    var outcome = party.run(:ask(0, :start))
+    var referee = Referee(party.room.game())
+    while not party.is_over() {
+      before = copy party.room.game().proceedings
+      event = party.next_event(edit rng, absence)
+      outcome = party.run(event)
+      if outcome.refusal is none { _ = referee.follow(event, before, party) }
+    }
+
+    seats = seating.seats(players)
+    has_committee_won = seats.all(seat => {
+      referee.visitors.has(seat)
+        or referee.visitors.all(visitor => referee.votes(seat) > referee.votes(visitor))
+    })
+
+    for seat in seats.filter(seat => party.is_here(seat)) {
+      lines = outcome.lines[seat]
+      expect lines.filter_map(line => line.cut_text("- ").1.map(rest => copy rest)).sorted()
+        == referee.mistakes.sorted()
+      expect lines.filter(line => line.starts_with("  Round ")) == referee.lies
+      expect lines.has("Every report was true.") == referee.lies.is_empty()
+
+      rows = lines.map(line => line.words().list().join(" "))
+      top = rows.find("player was votes named") else panic("no tally")
+      expect rows[top + 1..top + 1 + players] == seats.map(each => referee.row(each))
+      expect lines.any(line => line.starts_with("THE COMMITTEE WINS")) == has_committee_won
+      expect lines.any(line => line.starts_with("THE VISITORS WIN")) != has_committee_won
     }
   }
 }
