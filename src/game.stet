@@ -28,6 +28,10 @@ pub type Game {
   findings: List<Finding> = [],
   ballots: Map<Seat, List<Seat>> = Map(),
 }
+  claim @names.size == @proceedings.players and @secrets.members.size == @names.size
+  claim every member in @secrets.members { member.is_visitor == (member.wearing is not none) }
+  claim every method { @names == old @names }
+
   // Whatever happens in a game, an original stays an original, with the same list, and a visitor
   // stays a visitor.
   claim every method {
@@ -53,6 +57,12 @@ pub fn Game.dossier(self, seat: Seat) -> Dossier {
   // A player is given their own list and findings, and nobody else's.
   claim result.looks == @secrets.members[seat].looks
   claim every finding in result.findings { finding.inspection.inspector == seat }
+
+  // Only a visitor is told of the other visitors, and only of the source of their own list.
+  claim (result.role is :original) == not @secrets.members[seat].is_visitor
+  claim if result.role is :visitor(_, source) {
+    @secrets.members[seat].wearing is some(at) and source == @secrets.copies[at].source
+  }
 
   member = @secrets.members[seat]
   role: Role = if member.wearing is some(at) {
@@ -97,6 +107,10 @@ pub fn Game.imitate(edit self, visitor: Seat, source: Seat) fails Refusal {
 
   // The copy is of the player who was named, and has exactly one mistake.
   claim if succeeds {
+    @dossier(visitor).role is :visitor(_, copied) and copied == source
+  }
+
+  claim if succeeds {
     distance((old @secrets).members[source].looks, @secrets.members[visitor].looks) == 1
   }
 
@@ -114,9 +128,10 @@ pub fn Game.mark_ready(edit self, seat: Seat) fails Refusal {
 
 pub fn Game.cast(edit self, voter: Seat, ballot: [Seat]) fails Refusal {
   // During the vote, any ballot of the right size is taken, and replaces only this voter's.
-  claim succeeds == (old @proceedings.phase is :voting
-    and ballot.size == seating.original_count(@proceedings.players)
-    and Set.of(ballot).size == ballot.size)
+  claim succeeds
+    == (old @proceedings.phase is :voting
+      and ballot.size == seating.original_count(@proceedings.players)
+      and Set.of(ballot).size == ballot.size)
   claim if succeeds { @ballots.get(voter) is some(kept) and kept == ballot }
   claim every seat: Seat {
     if fails or seat != voter { @ballots.get(seat) == (old @ballots).get(seat) }
@@ -147,7 +162,11 @@ pub fn Game.reveal_all(self) -> Reveal? {
       and revealed.voters.size == @secrets.members.size
       and every seat, voter in revealed.voters {
         voter.is_visitor == @secrets.members[seat].is_visitor
-          and if @ballots.get(seat) is some(cast) { voter.ballot == cast } else { voter.ballot == [] }
+          and if @ballots.get(seat) is some(cast) {
+            voter.ballot == cast
+          } else {
+            voter.ballot == []
+          }
       }
   }
 
@@ -174,7 +193,9 @@ pub fn Game.reveal_all(self) -> Reveal? {
   Reveal { secrets: @secrets, voters, lies }
 }
 
-fn Game.is_due_to_copy(self, seat: Seat) -> Bool {
+pub fn Game.is_due_to_copy(self, seat: Seat) -> Bool {
+  claim if result { @is_visitor(seat) and @proceedings.phase is :recess }
+
   at = @secrets.members[seat].wearing else return false
   @proceedings.phase is :recess and @secrets.copies[at].round <= @proceedings.round
 }

@@ -7,6 +7,7 @@ import net
 import tasks
 import server/listener
 import ./hall { SharedHall }
+import ./secrecy
 import ./talk
 import ./timekeeper
 

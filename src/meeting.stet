@@ -134,6 +134,11 @@ pub fn Meeting.mark_ready(edit self, seat: Seat) fails Refusal {
 
 // A player may vote again, until the last ballot ends the game.
 pub fn Meeting.mark_voted(edit self, seat: Seat) fails Refusal {
+  claim if succeeds {
+    @finished == if (old @finished).has(seat) { old @finished } else { old @finished + [seat] }
+      and (@phase is :over) == (@finished.size == @players)
+  }
+
   if @phase is not :voting { fail Refusal.not_voting }
   @finished.push_unique(seat)
   if @finished.size == @players { @phase = :over }

@@ -1,9 +1,10 @@
 // Makes a player's move in a game, and decides who is told what about it.
 import ./board
-import ./command { Move }
+import ./command { Move, Name }
 import ./ending
 import ./features { Feature }
 import ./game { Game }
+import ./meeting { Meeting }
 import ./refusal { Refusal }
 import ./seating { Seat }
 import ./wording
@@ -38,6 +39,11 @@ pub fn perform(edit current: Game, seat: Seat, move: Move) -> List<Notice> fails
     current.proceedings.phase is :reporting(inspection) and every notice in result {
       notice.to == :only(seat) or notice.text == wording.inspects(current.names, inspection)
     }
+  }
+
+  claim current.names == old current.names
+  claim every each in 0..current.names.size {
+    current.is_visitor(each) == (old current).is_visitor(each)
   }
 
   // Nothing about a copy or a whisper is addressed to an original.
@@ -98,21 +104,23 @@ fn inspect(edit current: Game, seat: Seat, target: Seat, feature: Feature) -> Li
   ]
 }
 
-// Announces the stage that the meeting has just reached, and prompts whoever has to act.
 fn new_stage(current: Game) -> List<Notice> {
-  var notices = List<Notice>()
-  if wording.stage(current.names, current.proceedings) is some(text) {
-    notices.push(announce(text))
-  }
+  claim current.proceedings.phase is :over or result == prompts(current.names, current.proceedings)
 
-  match current.proceedings.phase {
+  notices = prompts(current.names, current.proceedings)
+  revealed = current.reveal_all() else return notices
+  notices + [announce(ending.text(current.names, revealed))]
+}
+
+// Announces the stage that the meeting has just reached, and prompts whoever has to act. It isn't
+// handed the game, so it can't give a secret away.
+pub fn prompts(names: [Name], proceedings: Meeting) -> List<Notice> {
+  var notices = List<Notice>()
+  if wording.stage(names, proceedings) is some(text) { notices.push(announce(text)) }
+  match proceedings.phase {
     :inspecting(seat) => notices.push(tell(seat, wording.your_turn()))
     :recess => notices.push(tell_visitors(wording.time_to_copy()))
-    :over => {
-      revealed = current.reveal_all() else panic("a game that's over can be revealed")
-      notices.push(announce(ending.text(current.names, revealed)))
-    }
-    :reporting(_) | :voting => {}
+    :reporting(_) | :voting | :over => {}
   }
 
   notices

@@ -1,0 +1,207 @@
+// Proves that a move tells nobody a secret that isn't theirs. Each function makes a move in two
+// games that have different secrets, and compares what one player hears. Nothing calls this code.
+import ./command { Move }
+import ./game { Game }
+import ./play { Notice }
+import ./refusal { Refusal }
+import ./seating { Seat }
+
+type Outcome = made(List<Notice>) | refused(Refusal)
+
+inline fn attempt(edit current: Game, seat: Seat, move: Move) -> Outcome {
+  :made(play.perform(edit current, seat, move) catch refusal { return :refused(refusal) })
+}
+
+// The two games may differ in every list, finding and ballot, and in the other players' roles.
+spec fn look_alike(one: Game, other: Game, listener: Seat) -> Bool {
+  listener < one.names.size
+    and identical(one.names, other.names)
+    and identical(one.proceedings, other.proceedings)
+    and one.is_visitor(listener) == other.is_visitor(listener)
+}
+
+// Whether the listener hears the same lines, in the same order.
+spec fn sound_alike(current: Game, listener: Seat, one: [Notice], other: [Notice]) -> Bool {
+  one.size == other.size and every at in 0..one.size {
+    one[at].to == other[at].to
+      and if play.hears(current, listener, one[at].to) { one[at].text == other[at].text }
+  }
+}
+
+// What a player hears of someone else's move doesn't depend on any secret, or on whom a ballot
+// names. The games still look alike afterwards, so that goes for every move until the reveal.
+pub fn a_move_tells_others_nothing(
+  edit one: Game,
+  edit other: Game,
+  listener: Seat,
+  mover: Seat,
+  move: Move,
+  other_move: Move,
+) -> ProofOnly<Bool> fails nothing {
+  claim if listener != mover and look_alike(old one, old other, listener) { result }
+
+  if move != other_move and not (move is :vote(_) and other_move is :vote(_)) {
+    return proof_only(true)
+  }
+
+  // Only the mover is told of a refusal.
+  :made(first) = attempt(edit one, mover, move) else return proof_only(true)
+  :made(second) = attempt(edit other, mover, other_move) else return proof_only(true)
+  if listener == mover { return proof_only(true) }
+  spec alike = look_alike(old one, old other, listener)
+  prove if alike { one.names == other.names }
+  prove if alike and move is :me { look_alike(one, other, listener) }
+  prove if alike and move is :me and one.proceedings.phase is not :over {
+    sound_alike(one, listener, first, second)
+  }
+
+  prove if alike and move is :board { look_alike(one, other, listener) }
+  prove if alike and move is :board and one.proceedings.phase is not :over {
+    sound_alike(one, listener, first, second)
+  }
+
+  prove if alike and move is :whisper(_) { look_alike(one, other, listener) }
+  prove if alike and move is :whisper(_) and one.proceedings.phase is not :over {
+    sound_alike(one, listener, first, second)
+  }
+
+  prove if alike and move is :imitate(_) { look_alike(one, other, listener) }
+  prove if alike and move is :imitate(_) and one.proceedings.phase is not :over {
+    sound_alike(one, listener, first, second)
+  }
+
+  prove if alike and move is :inspect(_, _) { look_alike(one, other, listener) }
+  prove if alike and move is :inspect(_, _) and one.proceedings.phase is not :over {
+    sound_alike(one, listener, first, second)
+  }
+
+  prove if alike and move is :report(_) { look_alike(one, other, listener) }
+  prove if alike and move is :report(_) and one.proceedings.phase is not :over {
+    sound_alike(one, listener, first, second)
+  }
+
+  prove if alike and move is :ready { look_alike(one, other, listener) }
+  prove if alike and move is :ready and one.proceedings.phase is not :over {
+    sound_alike(one, listener, first, second)
+  }
+
+  prove if alike and move is :vote(_) { look_alike(one, other, listener) }
+  prove if alike and move is :vote(_) and one.proceedings.phase is not :over {
+    sound_alike(one, listener, first, second)
+  }
+
+  proof_only(
+    look_alike(one, other, listener)
+      and (one.proceedings.phase is :over or sound_alike(one, listener, first, second))
+  )
+}
+
+// An original can't tell whether anyone else has whispered, copied or asked for their secrets.
+pub fn a_private_move_makes_no_sound(
+  edit current: Game,
+  listener: Seat,
+  mover: Seat,
+  move: Move,
+) -> ProofOnly<Bool> fails nothing {
+  claim if listener != mover and move is :whisper(_) | :imitate(_) | :me | :board { result }
+
+  if listener >= current.names.size or current.is_visitor(listener) { return proof_only(true) }
+  before = copy current
+  outcome = attempt(edit current, mover, move)
+  proof_only(
+    look_alike(before, current, listener)
+      and if outcome is :made(notices) {
+        every notice in notices { not play.hears(current, listener, notice.to) }
+      }
+  )
+}
+
+// Whether a move is refused, and why, depends on no secret but the mover's own role, and whether
+// they've copied yet.
+pub fn a_refusal_tells_nothing(
+  edit one: Game,
+  edit other: Game,
+  mover: Seat,
+  move: Move,
+) -> ProofOnly<Bool> fails nothing {
+  claim if look_alike(old one, old other, mover) { result }
+
+  if one.is_due_to_copy(mover) != other.is_due_to_copy(mover) { return proof_only(true) }
+  first = attempt(edit one, mover, move)
+  second = attempt(edit other, mover, move)
+  spec alike = look_alike(old one, old other, mover)
+  prove if alike and move is :me and first is :refused(_) { first == second }
+  prove if alike and move is :board and first is :refused(_) { first == second }
+  prove if alike and move is :whisper(_) and first is :refused(_) { first == second }
+  prove if alike and move is :imitate(_) and first is :refused(_) { first == second }
+  prove if alike and move is :inspect(_, _) and first is :refused(_) { first == second }
+  prove if alike and move is :report(_) and first is :refused(_) { first == second }
+  prove if alike and move is :ready and first is :refused(_) { first == second }
+  prove if alike and move is :vote(_) and first is :refused(_) { first == second }
+  proof_only(first is :made(_) or first == second)
+}
+
+// A player's own move tells them only what's then in their dossier, and the feature they inspect.
+pub fn a_move_tells_its_maker_only_their_own(
+  edit one: Game,
+  edit other: Game,
+  mover: Seat,
+  move: Move,
+) -> ProofOnly<Bool> fails nothing {
+  claim if look_alike(old one, old other, mover) { result }
+
+  if move is :inspect(name, feature) and one.names.find(name) is some(target) {
+    if one.dossier(target).looks.value(feature) != other.dossier(target).looks.value(feature) {
+      return proof_only(true)
+    }
+  }
+
+  :made(first) = attempt(edit one, mover, move) else return proof_only(true)
+  :made(second) = attempt(edit other, mover, move) else return proof_only(true)
+  if one.dossier(mover) != other.dossier(mover) { return proof_only(true) }
+  spec alike = look_alike(old one, old other, mover)
+  prove if alike and move is :me { look_alike(one, other, mover) }
+  prove if alike and move is :me and one.proceedings.phase is not :over {
+    sound_alike(one, mover, first, second)
+  }
+
+  prove if alike and move is :board { look_alike(one, other, mover) }
+  prove if alike and move is :board and one.proceedings.phase is not :over {
+    sound_alike(one, mover, first, second)
+  }
+
+  prove if alike and move is :whisper(_) { look_alike(one, other, mover) }
+  prove if alike and move is :whisper(_) and one.proceedings.phase is not :over {
+    sound_alike(one, mover, first, second)
+  }
+
+  prove if alike and move is :imitate(_) { look_alike(one, other, mover) }
+  prove if alike and move is :imitate(_) and one.proceedings.phase is not :over {
+    sound_alike(one, mover, first, second)
+  }
+
+  prove if alike and move is :inspect(_, _) { look_alike(one, other, mover) }
+  prove if alike and move is :inspect(_, _) and one.proceedings.phase is not :over {
+    sound_alike(one, mover, first, second)
+  }
+
+  prove if alike and move is :report(_) { look_alike(one, other, mover) }
+  prove if alike and move is :report(_) and one.proceedings.phase is not :over {
+    sound_alike(one, mover, first, second)
+  }
+
+  prove if alike and move is :ready { look_alike(one, other, mover) }
+  prove if alike and move is :ready and one.proceedings.phase is not :over {
+    sound_alike(one, mover, first, second)
+  }
+
+  prove if alike and move is :vote(_) { look_alike(one, other, mover) }
+  prove if alike and move is :vote(_) and one.proceedings.phase is not :over {
+    sound_alike(one, mover, first, second)
+  }
+
+  proof_only(
+    look_alike(one, other, mover)
+      and (one.proceedings.phase is :over or sound_alike(one, mover, first, second))
+  )
+}
