@@ -25,8 +25,33 @@ pub fn hears(current: Game, seat: Seat, audience: Audience) -> Bool {
   }
 }
 
+// Whether a notice tells one player their own secrets, and nobody else.
+spec fn is_own_dossier(current: Game, notice: Notice) -> Bool {
+  notice.to is :only(seat)
+    and seat < current.names.size
+    and notice.text == wording.dossier(current.names, current.dossier(seat))
+}
+
+// Whether a notice tells the visitors whom one of them copied, and nothing more.
+spec fn is_news_of_copy(current: Game, notice: Notice) -> Bool {
+  notice.to is :visitors and any visitor in 0..current.names.size {
+    current.dossier(visitor).role is :visitor(_, source)
+      and notice.text == wording.copies(current.names, visitor, source)
+  }
+}
+
 // What's said as a game begins.
 pub fn opening(current: Game, starter: Seat) -> List<Notice> {
+  // Apart from each player's own dossier, it's made from what's public.
+  claim current.proceedings.phase is :over or every notice in result {
+    notice.text == wording.opening(
+      current.names[starter],
+      seating.visitor_count(current.proceedings.players),
+    )
+      or prompts(current.names, current.proceedings).has(notice)
+      or is_own_dossier(current, notice)
+  }
+
   visitors = seating.visitor_count(current.names.size)
   [announce(wording.opening(current.names[starter], visitors))]
     + List.filled_by(current.names.size, seat => briefing(current, seat))
@@ -84,13 +109,25 @@ pub fn perform(edit current: Game, seat: Seat, move: Move) -> List<Notice> fails
 }
 
 pub fn time_up(edit current: Game) -> List<Notice> {
-  awaited = wording.name_list(current.names, current.proceedings.awaited())
-  var notices: List<Notice> = [announce("Time's up for {awaited}.")]
+  // A late visitor is told their new list, and their fellows only its source. The rest is made from
+  // what's public.
+  claim current.proceedings.phase is :over or every notice in result {
+    notice == announce(wording.time_up(current.names, old current.proceedings))
+      or prompts(current.names, current.proceedings).has(notice)
+      or is_own_dossier(current, notice)
+      or is_news_of_copy(current, notice)
+  }
+
+  var notices: List<Notice> = [announce(wording.time_up(current.names, current.proceedings))]
   for visitor in current.time_up() { notices.append(after_copy(current, visitor)) }
   notices + new_stage(current)
 }
 
 fn after_copy(current: Game, visitor: Seat) -> List<Notice> {
+  claim every notice in result {
+    is_own_dossier(current, notice) or is_news_of_copy(current, notice)
+  }
+
   :visitor(_, source) = current.dossier(visitor).role else panic("only visitors copy")
   [tell_visitors(wording.copies(current.names, visitor, source)), briefing(current, visitor)]
 }

@@ -102,13 +102,34 @@ pub data Return { displaced: ClientId?, letters: List<Letter> }
 
 pub fn Room.rejoin(edit self, client: ClientId, key: Str, now: MonotonicTime) -> Return
     fails Refusal {
+  // The others are only told who is back.
+  claim if succeeds {
+    every letter in result.letters {
+      letter.to == client or any player in @players {
+        player.key == key and letter.text == wording.is_back(player.name)
+      }
+    }
+  }
+
+  // The only secrets that the player is told are those of the seat that has their key.
+  claim if succeeds and @sitting is some(Sitting { current, .. }) {
+    every letter in result.letters {
+      any seat in 0..@players.size {
+        @players[seat].key == key
+          and (letter.text == wording.is_back(@players[seat].name)
+            or letter.text == @status(now)
+            or letter.text == wording.dossier(current.names, current.dossier(seat)))
+      }
+    }
+  }
+
   seat = @players.find_where(player => sha256.constant_time_eq(player.key, key))
     else fail Refusal.wrong_key
   was_deserted = @is_deserted()
   displaced = if @players[seat].presence is :here(previous) { previous } else { none }
   @players[seat].presence = :here(client)
 
-  var letters = @to_everyone("{@players[seat].name} is back.")
+  var letters = @to_everyone(wording.is_back(@players[seat].name))
   if edit @sitting is some(sitting) {
     sitting.timer = Timer { started: if was_deserted { now } else { sitting.timer.started } }
     letters.append(address(@players, sitting.current, [play.briefing(sitting.current, seat)]))
@@ -261,6 +282,8 @@ fn Room.roll_call(self) -> Text {
 }
 
 fn Room.to_everyone(self, text: Str) -> List<Letter> {
+  claim every letter in result { letter.text == text }
+
   @players.filter_map(player => {
     :here(client) = player.presence else return none
     Letter { to: client, text }

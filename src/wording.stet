@@ -84,6 +84,12 @@ pub fn waiting(names: [Name], proceedings: Meeting, time_left: Duration) -> Text
   "Round {proceedings.round}: waiting {seconds} more for {awaited} to {action}."
 }
 
+pub fn time_up(names: [Name], proceedings: Meeting) -> Text {
+  "Time's up for {name_list(names, proceedings.awaited())}."
+}
+
+pub fn is_back(name: Name) -> Text { "{name} is back." }
+
 pub fn your_turn() -> Text {
   "Your turn! Type: inspect NAME {Feature.all.map(feature => feature.name).join("|")}"
 }
