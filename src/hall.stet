@@ -109,6 +109,13 @@ pub fn Hall.take_outbox(edit self, client: ClientId) -> Outbox {
 }
 
 fn Hall.post(edit self, edit tx: Tx, letters: [Letter]) {
+  // A letter is put in no outbox but its addressee's.
+  claim every client: ClientId {
+    if letters.all(letter => letter.to != client) {
+      @clients.get(client) == (old @clients).get(client)
+    }
+  }
+
   for letter in letters {
     edit outbox = @clients.at_to_edit(letter.to).outbox
     if outbox.is_last { continue }

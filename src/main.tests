@@ -330,6 +330,37 @@ test "a key gets a seat back, with its secrets, and nothing else does" with scen
   })
 }
 
+test "when a seat is taken back, only the new connection is told its secrets" with scenarios {
+  with_server(() => {
+    rejoin = join_with_key("ann")
+    begin_game(5)
+    _ = send("fay", "join attic fay")
+    _ = receive("gus")
+    _ = send("ann", "inspect bob hat")
+    briefing = send("ann", "me")
+    for name in names[1..5] { _ = receive(name) }
+
+    expect send("phone", rejoin).contains("ann is back.\n{briefing}At table den:")
+    expect receive("ann") == "Your seat was taken back with its key.\n"
+    for name in names[1..5] { expect receive(name) == "ann is back.\n" }
+    for name in ["fay", "gus"] { expect receive(name) == "" }
+  })
+}
+
+test "a key is only good at its own table, and only while its seat is kept" with scenarios {
+  with_server(() => {
+    rejoin = join_with_key("ann")
+    _ = send("bob", "join den bob")
+    _ = send("fay", "join attic ann")
+    expect send("thief", rejoin.replace("den", "attic")).ends_with("has that key. Goodbye.\n")
+    expect send("bob", rejoin) == "! You already have a seat.\n"
+
+    close("ann")
+    expect join_with_key("ann") != rejoin
+    expect send("burglar", rejoin).ends_with("has that key. Goodbye.\n")
+  })
+}
+
 test "of connections that use one key at once, one keeps the seat" with scenarios {
   with_server(() => {
     rejoin = join_with_key("ann")

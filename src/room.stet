@@ -32,13 +32,23 @@ data Timer { started: MonotonicTime, has_warned: Bool = false }
 
 data Sitting { current: Game, timer: Timer }
 
-// While there's a game, `players` is in the order of its seats.
 pub type Room {
   name: Name,
   pub readonly opened_by: u64,
   players: List<Player> = [],
   sitting: Sitting? = none,
 }
+  // While there's a game, `players` is in the order of its seats.
+  claim if @sitting is some(sitting) {
+    @players.size == sitting.current.names.size
+      and every seat, player in @players { player.name == sitting.current.names[seat] }
+  }
+
+  // During a game, a seat only changes hands by its key, and only its holder can leave it.
+  claim every method except [rejoin, leave] {
+    if old @sitting is not none and @sitting is not none { @players == old @players }
+  }
+
   // Nothing that a player does can stall a game. It never goes back, and its clock only starts
   // again at a later stage, or when the whole table has been away.
   claim every method {
@@ -102,6 +112,17 @@ pub data Return { displaced: ClientId?, letters: List<Letter> }
 
 pub fn Room.rejoin(edit self, client: ClientId, key: Str, now: MonotonicTime) -> Return
     fails Refusal {
+  // A seat's key always gets it back, and nothing else does.
+  claim succeeds == (old @players).any(player => player.key == key)
+  claim if succeeds {
+    @players.any(player => player.key == key and player.presence == :here(client))
+  }
+
+  claim @players.size == (old @players).size and every seat, was in old @players {
+    @players[seat] == was
+      or (was.key == key and @players[seat] == Player { ..was, presence: :here(client) })
+  }
+
   // The others are only told who is back.
   claim if succeeds {
     every letter in result.letters {
@@ -140,6 +161,14 @@ pub fn Room.rejoin(edit self, client: ClientId, key: Str, now: MonotonicTime) ->
 }
 
 pub fn Room.leave(edit self, client: ClientId, now: MonotonicTime) -> List<Letter> {
+  claim if old @sitting is not none {
+    identical(@sitting, old @sitting) and every seat, was in old @players {
+      @players[seat] == was
+        or (was.presence == :here(client)
+          and @players[seat] == Player { ..was, presence: :away(now) })
+    }
+  }
+
   seat = @seat_of(client)
   if @sitting is none {
     player = @players.remove(seat)
@@ -156,6 +185,17 @@ pub fn Room.handle(
   request: Request,
   now: MonotonicTime,
 ) -> List<Letter> fails Refusal {
+  // A move is made for the seat that this connection holds, and the only letters that it causes are
+  // its notices, to those who may hear them.
+  claim before play.perform(_, seat, move) {
+    (old @players).get(seat)?.presence == :here(client) and request == :move(move)
+  }
+
+  claim if succeeds and request is :move(_) and old @sitting is some(before) {
+    last play.perform returned notices
+      and are_addressed(result, old @players, before.current, notices)
+  }
+
   // Each stage's time counts from the command that began it.
   claim if succeeds and @sitting is some(after) {
     after.timer.started == now
@@ -199,6 +239,13 @@ pub fn Room.tick(edit self, now: MonotonicTime) -> List<Letter> {
     if now < before.promised_until() {
       @sitting is some(after) and identical(after.current, before.current)
     }
+  }
+
+  // It sends nothing but a warning, or a time-out's notices to those who may hear them.
+  claim if old @sitting is some(before) {
+    (last play.time_up returned notices
+        and are_addressed(result, old @players, before.current, notices))
+      or every letter in result { letter.text == waiting_for(old @players, before, now) }
   }
 
   if not @is_due(now) { return [] }
@@ -254,6 +301,9 @@ fn Room.start(edit self, starter: Seat, now: MonotonicTime) -> List<Letter> fail
 
 // Addresses the game's notices. If they end it, the table is cleared for another.
 fn Room.publish(edit self, notices: [Notice]) -> List<Letter> {
+  claim old @sitting is some(before)
+    and are_addressed(result, old @players, before.current, notices)
+
   sitting = @sitting else panic("only a game makes notices")
   letters = address(@players, sitting.current, notices)
   if sitting.current.proceedings.phase is :over {
@@ -290,17 +340,31 @@ fn Room.to_everyone(self, text: Str) -> List<Letter> {
   })
 }
 
-// Makes a letter of each notice for each player who is here and may hear it.
-fn address(players: [Player], current: Game, notices: [Notice]) -> List<Letter> {
-  claim every letter in result {
+// Whether each letter is one of the notices, and is for a player who may hear it.
+spec fn are_addressed(
+  letters: [Letter],
+  players: [Player],
+  current: Game,
+  notices: [Notice],
+) -> Bool {
+  every letter in letters {
     any notice in notices {
       any seat in 0..players.size {
         letter.text == notice.text
           and players[seat].presence == :here(letter.to)
-          and play.hears(current, seat, notice.to)
+          and match notice.to {
+            :everyone => true
+            :visitors => seat < current.names.size and current.is_visitor(seat)
+            :only(addressee) => seat == addressee
+          }
       }
     }
   }
+}
+
+// Makes a letter of each notice for each player who is here and may hear it.
+fn address(players: [Player], current: Game, notices: [Notice]) -> List<Letter> {
+  claim are_addressed(result, players, current, notices)
 
   var letters = List<Letter>()
   for notice in notices {
