@@ -9,6 +9,8 @@ expect parse("inspect Bob HAT") == :at_table(:move(:inspect("bob", :hat)))
 expect parse("inspect bob tail") fails :no_such_feature
 expect parse("hello") fails :unknown_command
 expect parse("say hi\rann leaves.") fails :unreadable
+expect parse("say hi\u{1b}[2K") fails :unreadable
+expect parse("say hi\u{2028}ann leaves.") fails :unreadable
 expect parse([u8(255)]) fails :unreadable
 
 test "any line is parsed or refused" (line: List<u8>) {

@@ -401,6 +401,47 @@ test "a flood of talk is slowed, and doesn't hold up anyone else" with scenarios
   })
 }
 
+test "lines that are too long are slowed like any others" with scenarios {
+  with_server(() => {
+    gather(1)
+    var refusals = send("ann", "{"a".repeat(513)}\n".repeat(120)).count("too long")
+    wait(10s)
+    refusals += receive("ann").count("too long")
+    expect 90 <= refusals <= 110
+  })
+}
+
+test "a line can have 512 bytes" with scenarios {
+  with_server(() => {
+    gather(1)
+    ending = each("", "\r")
+    expect send("ann", "say {"a".repeat(508)}{ending}") == "<ann> {"a".repeat(508)}\n"
+    expect send("ann", "say {"a".repeat(509)}{ending}") == "! That line is too long.\n"
+  })
+}
+
+test "a player who sends nothing for an hour is dropped, even if others talk" with scenarios {
+  with_server(() => {
+    gather(2)
+    wait(59m)
+    expect send("ann", "say hello?\nwho").ends_with("At table den: ann, bob.\n")
+    wait(2m)
+    expect receive("bob") == "<ann> hello?\nYou've been silent for too long. Goodbye.\n"
+    expect receive("ann") == "bob leaves.\n"
+  })
+}
+
+test "a player who leaves a line unfinished for two minutes is dropped" with scenarios {
+  with_server(() => {
+    gather(2)
+    _ = write_bytes("bob", "say hel", 200ms)
+    wait(115s)
+    expect send("ann", "who") == "At table den: ann, bob.\n"
+    wait(10s)
+    expect receive("ann") == "bob leaves.\n"
+  })
+}
+
 test "a player who stops reading is dropped, and the rest carry on" with scenarios {
   with_server(() => {
     gather(2)

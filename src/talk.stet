@@ -43,8 +43,7 @@ pub fn handle_connection(edit connection: listener.Connection) {
 
     connection.mark_idle()  // A shutdown doesn't wait for a connection that is between commands.
     {
-      line = next_line(edit connection, visit.client) else continue
-      keep_pace(edit connection, edit allowance)
+      line = next_line(edit connection, edit allowance, visit.client) else continue
       if run(edit connection, visit.client, command.parse(line)) is :hang_up { return }
     } catch Refusal(refusal) {
       // People type these lines, so a mistake doesn't cost them their connection. A guess at
@@ -55,16 +54,25 @@ pub fn handle_connection(edit connection: listener.Connection) {
   }
 }
 
-// Returns none if there's mail to send before a line has arrived.
-fn next_line(edit connection: listener.Connection, client: ClientId) -> List<u8>? {
-  connection.read_line_or(
+// Returns none if there's mail to send before a line has arrived. Every line counts against the
+// allowance, even one that's too long.
+fn next_line(
+  edit connection: listener.Connection,
+  edit allowance: Bucket,
+  client: ClientId,
+) -> List<u8>? {
+  line = connection.read_line_or(
     max_line_size,
     hall.doorbell(client),
     () => shared_state.read(SharedHall, state => state.has_mail(client)),
   ) catch :too_long {
     connection.skip_line()
+    keep_pace(edit connection, edit allowance)
     fail Refusal.line_too_long
   }
+
+  if line is not none { keep_pace(edit connection, edit allowance) }
+  line
 }
 
 fn keep_pace(edit connection: listener.Connection, edit allowance: Bucket) {
