@@ -79,8 +79,6 @@ pub fn deal(players: Headcount) -> Family {
   }
 
   while members.count(member => member.is_visitor) < seating.visitor_count(players) {
-    invariant members.count(member => member.is_visitor) <= seating.visitor_count(players)
-
     members[Random.below(players)].is_visitor = true
   }
 

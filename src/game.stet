@@ -32,6 +32,16 @@ pub type Game {
   claim every member in @secrets.members { member.is_visitor == (member.wearing is not none) }
   claim every method { @names == old @names }
 
+  // Lists only change by copying, findings by inspecting, and ballots by voting.
+  claim every method except [imitate, time_up] { @secrets == old @secrets }
+  claim every method except [inspect] { @findings == old @findings }
+  claim every method except [cast] { identical(@ballots, old @ballots) }
+
+  // A copy on record is never changed or lost.
+  claim every method {
+    every at, made in (old @secrets).copies { @secrets.copies.get(at) == made }
+  }
+
   // Whatever happens in a game, an original stays an original, with the same list, and a visitor
   // stays a visitor.
   claim every method {
@@ -45,10 +55,6 @@ pub type Game {
 pub fn Game.new(names: [Name]) -> Game {
   players = Headcount.of(names.size) else panic("a game only starts with five to nine players")
   Game { names: copy names, proceedings: Meeting(players), secrets: family.deal(players) }
-}
-
-pub fn Game.seat_named(self, name: Name) -> Seat fails Refusal {
-  @names.find(name) else fail Refusal.no_such_player(name)
 }
 
 pub fn Game.is_visitor(self, seat: Seat) -> Bool { @secrets.is_visitor(seat) }
@@ -83,6 +89,8 @@ pub fn Game.inspect(edit self, inspector: Seat, target: Seat, feature: Feature) 
       and result.inspection == Inspection { round: @proceedings.round, inspector, target, feature }
   }
 
+  // It adds that to the inspector's findings, and nothing else.
+  claim @findings == if succeeds { old @findings + [result] } else { old @findings }
   claim @secrets == old @secrets
 
   inspection = @proceedings.inspect(inspector, target, feature)
@@ -104,6 +112,23 @@ pub fn Game.imitate(edit self, visitor: Seat, source: Seat) fails Refusal {
   }
 
   claim @proceedings == old @proceedings
+
+  // A visitor who hasn't copied yet can copy anyone else, and only their own list changes.
+  claim if not (old self).is_visitor(visitor) {
+    fails :not_a_visitor
+  } else if @proceedings.phase is not :recess {
+    fails :not_in_recess
+  } else if not (old self).is_due_to_copy(visitor) {
+    fails :already_copied
+  } else if source == visitor {
+    fails :yourself
+  } else {
+    succeeds
+  }
+
+  claim every seat, member in (old @secrets).members {
+    if fails or seat != visitor { @secrets.members[seat] == member }
+  }
 
   // The copy is of the player who was named, and has exactly one mistake.
   claim if succeeds {
@@ -146,6 +171,11 @@ pub fn Game.cast(edit self, voter: Seat, ballot: [Seat]) fails Refusal {
 
 // Goes on without whoever is awaited. Returns the visitors who had a source chosen for them.
 pub fn Game.time_up(edit self) -> List<Seat> {
+  // A visitor who has already copied keeps that copy.
+  claim every seat, member in (old @secrets).members {
+    if not (old self).is_due_to_copy(seat) { @secrets.members[seat] == member }
+  }
+
   late = @secrets.seats().filter(seat => @is_due_to_copy(seat))
   for visitor in late { @secrets.take_random_copy(visitor, @proceedings.round + 1) }
   @proceedings.move_on()

@@ -15,6 +15,7 @@ pub data Notice { to: Audience, text: Text }
 
 pub fn hears(current: Game, seat: Seat, audience: Audience) -> Bool {
   // What's meant for one player reaches only them, and what's meant for visitors no original.
+  claim if audience is :everyone { result }
   claim if audience is :only(addressee) { result == (seat == addressee) }
   claim if audience is :visitors { result == current.is_visitor(seat) }
 
@@ -66,6 +67,7 @@ pub fn perform(edit current: Game, seat: Seat, move: Move) -> List<Notice> fails
     }
   }
 
+  // A move changes nobody's name or role.
   claim current.names == old current.names
   claim every each in 0..current.names.size {
     current.is_visitor(each) == (old current).is_visitor(each)
@@ -81,13 +83,16 @@ pub fn perform(edit current: Game, seat: Seat, move: Move) -> List<Notice> fails
   notices: List<Notice> = match move {
     :me => [briefing(current, seat)]
     :board => [tell(seat, board.draw(current.names, current.proceedings.reports))]
-    :inspect(target, feature) => inspect(edit current, seat, current.seat_named(target), feature)
+    :inspect(name, feature) => {
+      target = seat_named(current.names, name)
+      inspect(edit current, seat, target, feature)
+    }
     :report(word) => {
       report = current.report(seat, word)
       [announce(wording.report(current.names, report))]
     }
     :imitate(source) => {
-      current.imitate(seat, current.seat_named(source))
+      current.imitate(seat, seat_named(current.names, source))
       after_copy(current, seat)
     }
     :whisper(message) => {
@@ -99,7 +104,7 @@ pub fn perform(edit current: Game, seat: Seat, move: Move) -> List<Notice> fails
       [announce("{current.names[seat]} is ready.")]
     }
     :vote(named) => {
-      ballot = named.map(name => current.seat_named(name))
+      ballot = seats_named(current.names, named)
       current.cast(seat, ballot)
       [tell(seat, wording.ballot(current.names, ballot)), announce("{current.names[seat]} votes.")]
     }
@@ -121,6 +126,16 @@ pub fn time_up(edit current: Game) -> List<Notice> {
   var notices: List<Notice> = [announce(wording.time_up(current.names, current.proceedings))]
   for visitor in current.time_up() { notices.append(after_copy(current, visitor)) }
   notices + new_stage(current)
+}
+
+fn seat_named(names: [Name], name: Name) -> Seat fails Refusal {
+  claim if names.has(name) { succeeds and names.get(result) == name } else { fails }
+
+  names.find(name) else fail Refusal.no_such_player(name)
+}
+
+fn seats_named(names: [Name], named: [Name]) -> List<Seat> fails Refusal {
+  named.map(name => seat_named(names, name))
 }
 
 fn after_copy(current: Game, visitor: Seat) -> List<Notice> {

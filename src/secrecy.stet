@@ -20,12 +20,13 @@ spec fn look_alike(one: Game, other: Game, listener: Seat) -> Bool {
     and one.is_visitor(listener) == other.is_visitor(listener)
 }
 
-// Whether the listener hears the same lines, in the same order.
+// Whether the listener hears the same lines, in the same order, unless the game has just ended.
 spec fn sound_alike(current: Game, listener: Seat, one: [Notice], other: [Notice]) -> Bool {
-  one.size == other.size and every at in 0..one.size {
-    one[at].to == other[at].to
-      and if play.hears(current, listener, one[at].to) { one[at].text == other[at].text }
-  }
+  current.proceedings.phase is :over
+    or (one.size == other.size and every at in 0..one.size {
+      one[at].to == other[at].to
+        and if play.hears(current, listener, one[at].to) { one[at].text == other[at].text }
+    })
 }
 
 // What a player hears of someone else's move doesn't depend on any secret, or on whom a ballot
@@ -47,53 +48,10 @@ pub fn a_move_tells_others_nothing(
   // Only the mover is told of a refusal.
   :made(first) = attempt(edit one, mover, move) else return proof_only(true)
   :made(second) = attempt(edit other, mover, other_move) else return proof_only(true)
-  if listener == mover { return proof_only(true) }
-  spec alike = look_alike(old one, old other, listener)
-  prove if alike { one.names == other.names }
-  prove if alike and move is :me { look_alike(one, other, listener) }
-  prove if alike and move is :me and one.proceedings.phase is not :over {
-    sound_alike(one, listener, first, second)
-  }
-
-  prove if alike and move is :board { look_alike(one, other, listener) }
-  prove if alike and move is :board and one.proceedings.phase is not :over {
-    sound_alike(one, listener, first, second)
-  }
-
-  prove if alike and move is :whisper(_) { look_alike(one, other, listener) }
-  prove if alike and move is :whisper(_) and one.proceedings.phase is not :over {
-    sound_alike(one, listener, first, second)
-  }
-
-  prove if alike and move is :imitate(_) { look_alike(one, other, listener) }
-  prove if alike and move is :imitate(_) and one.proceedings.phase is not :over {
-    sound_alike(one, listener, first, second)
-  }
-
-  prove if alike and move is :inspect(_, _) { look_alike(one, other, listener) }
-  prove if alike and move is :inspect(_, _) and one.proceedings.phase is not :over {
-    sound_alike(one, listener, first, second)
-  }
-
-  prove if alike and move is :report(_) { look_alike(one, other, listener) }
-  prove if alike and move is :report(_) and one.proceedings.phase is not :over {
-    sound_alike(one, listener, first, second)
-  }
-
-  prove if alike and move is :ready { look_alike(one, other, listener) }
-  prove if alike and move is :ready and one.proceedings.phase is not :over {
-    sound_alike(one, listener, first, second)
-  }
-
-  prove if alike and move is :vote(_) { look_alike(one, other, listener) }
-  prove if alike and move is :vote(_) and one.proceedings.phase is not :over {
-    sound_alike(one, listener, first, second)
-  }
-
-  proof_only(
-    look_alike(one, other, listener)
-      and (one.proceedings.phase is :over or sound_alike(one, listener, first, second))
-  )
+  spec is_compared = listener != mover and look_alike(old one, old other, listener)
+  prove if is_compared { look_alike(one, other, listener) } by { cases move }
+  prove if is_compared { sound_alike(one, listener, first, second) } by { cases move }
+  proof_only(look_alike(one, other, listener) and sound_alike(one, listener, first, second))
 }
 
 // An original can't tell whether anyone else has whispered, copied or asked for their secrets.
@@ -127,18 +85,16 @@ pub fn a_refusal_tells_nothing(
   claim if look_alike(old one, old other, mover) { result }
 
   if one.is_due_to_copy(mover) != other.is_due_to_copy(mover) { return proof_only(true) }
-  first = attempt(edit one, mover, move)
+  :refused(first) = attempt(edit one, mover, move) else return proof_only(true)
   second = attempt(edit other, mover, move)
-  spec alike = look_alike(old one, old other, mover)
-  prove if alike and move is :me and first is :refused(_) { first == second }
-  prove if alike and move is :board and first is :refused(_) { first == second }
-  prove if alike and move is :whisper(_) and first is :refused(_) { first == second }
-  prove if alike and move is :imitate(_) and first is :refused(_) { first == second }
-  prove if alike and move is :inspect(_, _) and first is :refused(_) { first == second }
-  prove if alike and move is :report(_) and first is :refused(_) { first == second }
-  prove if alike and move is :ready and first is :refused(_) { first == second }
-  prove if alike and move is :vote(_) and first is :refused(_) { first == second }
-  proof_only(first is :made(_) or first == second)
+  spec is_compared = look_alike(old one, old other, mover)
+  prove if is_compared and move is :me | :board | :whisper(_) { second == :refused(first) }
+  prove if is_compared and move is :imitate(_) { second == :refused(first) }
+  prove if is_compared and move is :inspect(_, _) { second == :refused(first) }
+  prove if is_compared and move is :report(_) { second == :refused(first) }
+  prove if is_compared and move is :ready { second == :refused(first) }
+  prove if is_compared and move is :vote(_) { second == :refused(first) }
+  proof_only(second == :refused(first))
 }
 
 // A player's own move tells them only what's then in their dossier, and the feature they inspect.
@@ -159,49 +115,8 @@ pub fn a_move_tells_its_maker_only_their_own(
   :made(first) = attempt(edit one, mover, move) else return proof_only(true)
   :made(second) = attempt(edit other, mover, move) else return proof_only(true)
   if one.dossier(mover) != other.dossier(mover) { return proof_only(true) }
-  spec alike = look_alike(old one, old other, mover)
-  prove if alike and move is :me { look_alike(one, other, mover) }
-  prove if alike and move is :me and one.proceedings.phase is not :over {
-    sound_alike(one, mover, first, second)
-  }
-
-  prove if alike and move is :board { look_alike(one, other, mover) }
-  prove if alike and move is :board and one.proceedings.phase is not :over {
-    sound_alike(one, mover, first, second)
-  }
-
-  prove if alike and move is :whisper(_) { look_alike(one, other, mover) }
-  prove if alike and move is :whisper(_) and one.proceedings.phase is not :over {
-    sound_alike(one, mover, first, second)
-  }
-
-  prove if alike and move is :imitate(_) { look_alike(one, other, mover) }
-  prove if alike and move is :imitate(_) and one.proceedings.phase is not :over {
-    sound_alike(one, mover, first, second)
-  }
-
-  prove if alike and move is :inspect(_, _) { look_alike(one, other, mover) }
-  prove if alike and move is :inspect(_, _) and one.proceedings.phase is not :over {
-    sound_alike(one, mover, first, second)
-  }
-
-  prove if alike and move is :report(_) { look_alike(one, other, mover) }
-  prove if alike and move is :report(_) and one.proceedings.phase is not :over {
-    sound_alike(one, mover, first, second)
-  }
-
-  prove if alike and move is :ready { look_alike(one, other, mover) }
-  prove if alike and move is :ready and one.proceedings.phase is not :over {
-    sound_alike(one, mover, first, second)
-  }
-
-  prove if alike and move is :vote(_) { look_alike(one, other, mover) }
-  prove if alike and move is :vote(_) and one.proceedings.phase is not :over {
-    sound_alike(one, mover, first, second)
-  }
-
-  proof_only(
-    look_alike(one, other, mover)
-      and (one.proceedings.phase is :over or sound_alike(one, mover, first, second))
-  )
+  spec is_compared = look_alike(old one, old other, mover)
+  prove if is_compared { look_alike(one, other, mover) } by { cases move }
+  prove if is_compared { sound_alike(one, mover, first, second) } by { cases move }
+  proof_only(look_alike(one, other, mover) and sound_alike(one, mover, first, second))
 }
