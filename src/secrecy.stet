@@ -1,5 +1,7 @@
 // Proves that a move tells nobody a secret that isn't theirs. Each function makes a move in two
 // games that have different secrets, and compares what one player hears. Nothing calls this code.
+//
+// The steps take one kind of move at a time, since all of them at once is a very long search.
 import ./command { Move }
 import ./game { Game }
 import ./play { Notice }
@@ -49,9 +51,15 @@ pub fn a_move_tells_others_nothing(
   :made(first) = attempt(edit one, mover, move) else return proof_only(true)
   :made(second) = attempt(edit other, mover, other_move) else return proof_only(true)
   spec is_compared = listener != mover and look_alike(old one, old other, listener)
-  prove if is_compared { look_alike(one, other, listener) } by { cases move }
-  prove if is_compared { sound_alike(one, listener, first, second) } by { cases move }
-  proof_only(look_alike(one, other, listener) and sound_alike(one, listener, first, second))
+  spec agree = look_alike(one, other, listener) and sound_alike(one, listener, first, second)
+  prove if is_compared and move is :me | :board { agree }
+  prove if is_compared and move is :whisper(_) { agree }
+  prove if is_compared and move is :imitate(_) { agree }
+  prove if is_compared and move is :inspect(_, _) { agree }
+  prove if is_compared and move is :report(_) { agree }
+  prove if is_compared and move is :ready { agree }
+  prove if is_compared and move is :vote(_) { agree }
+  proof_only(agree)
 }
 
 // An original can't tell whether anyone else has whispered, copied or asked for their secrets.
@@ -116,7 +124,13 @@ pub fn a_move_tells_its_maker_only_their_own(
   :made(second) = attempt(edit other, mover, move) else return proof_only(true)
   if one.dossier(mover) != other.dossier(mover) { return proof_only(true) }
   spec is_compared = look_alike(old one, old other, mover)
-  prove if is_compared { look_alike(one, other, mover) } by { cases move }
-  prove if is_compared { sound_alike(one, mover, first, second) } by { cases move }
-  proof_only(look_alike(one, other, mover) and sound_alike(one, mover, first, second))
+  spec agree = look_alike(one, other, mover) and sound_alike(one, mover, first, second)
+  prove if is_compared and move is :me | :board { agree }
+  prove if is_compared and move is :whisper(_) { agree }
+  prove if is_compared and move is :imitate(_) { agree }
+  prove if is_compared and move is :inspect(_, _) { agree }
+  prove if is_compared and move is :report(_) { agree }
+  prove if is_compared and move is :ready { agree }
+  prove if is_compared and move is :vote(_) { agree }
+  proof_only(agree)
 }
