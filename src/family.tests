@@ -33,6 +33,21 @@ test "every seat is dealt a visitor about as often" {
   expect counts.all(count => 300 < count < 500)
 }
 
+// A source that could be predicted would tell the table most of a visitor's list.
+test "a first copy is of any original, and a late one of anyone else" {
+  var firsts = [0; 3], lates = [0; 4]
+  for _ in 0..1200 {
+    var family = deal(5)
+    Likeness { visitor, source, .. } = family.copies[0]
+    firsts[family.originals().count(seat => seat < source)] += 1
+    family.take_random_copy(visitor, 2)
+    lates[(family.copies[2].source - visitor - 1).floor_mod(5)] += 1
+  }
+
+  expect firsts.all(count => 300 < count < 500)
+  expect lates.all(count => 225 < count < 375)
+}
+
 test "a copy of a visitor stays as it is when that visitor changes" {
   var family = deal(5)
   [first, second] = family.visitors() else panic("five players have two visitors")

@@ -1,4 +1,4 @@
-// Plays the turns that are left in this round, and and the recess after it. Returns who took the
+// Plays the turns that are left in this round, and the recess after it. Returns who took the
 // turns.
 fn Meeting.play_round(edit self) -> List<Seat> {
   var order = List<Seat>()
@@ -22,6 +22,13 @@ test "everyone has one turn in each round, and the first turn moves on" {
   expect meeting.play_round() == [2, 3, 4, 5, 6, 0, 1]
   expect meeting.phase == :voting
   expect meeting.reports.size == 21
+}
+
+test "five or six players get four rounds, and more get three" {
+  players = each(5..=9)
+  var meeting = Meeting(players)
+  while meeting.phase is not :voting { _ = meeting.play_round() }
+  expect meeting.round == [4, 4, 3, 3, 3][players - 5]
 }
 
 test "a turn is one inspection of someone else, and then one report" {

@@ -92,6 +92,11 @@ pub fn Room.is_abandoned(self, now: MonotonicTime) -> Bool {
 fn Room.is_deserted(self) -> Bool { @players.all(player => player.presence is :away(_)) }
 
 pub fn Room.join(edit self, client: ClientId, name: Name) -> List<Letter> fails Refusal {
+  // A key can't be guessed, since it's 16 fresh random bytes.
+  claim if succeeds {
+    last Random.bytes(16) returned drawn and @players.last()?.key == codec.hex(drawn)
+  }
+
   if @sitting is not none { fail Refusal.game_under_way }
   if @players.any(player => player.name == name) { fail Refusal.name_taken }
   if @players.size >= max_players { fail Refusal.table_full }

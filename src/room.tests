@@ -115,6 +115,15 @@ test "whatever players try, originals keep their lists and the game can end" (st
   expect room.sitting is none
 }
 
+test "the table hears an inspection and its report as they were typed" {
+  var room = started_room()
+  feature = each(Feature.all)
+  word = feature.words[each(0..4)]
+  expect room.attempt(0, :inspect("dan", feature))[0].text == "ann inspects dan's {feature.name}."
+  expect room.attempt(0, :report(word))[0].text
+    == "ann reports that dan's {feature.name} {feature.verb} {word}."
+}
+
 test "a player who is away at the end gives up their seat" {
   var room = started_room()
   _ = room.leave(ClientId(1), Clock.monotonic())
@@ -542,6 +551,7 @@ test "the reveal shows every copy, false report and ballot as it was made" (
     }
 
     seats = seating.seats(players)
+    visitors = referee.visitors.map(seat => nine_names[seat]).join(", ")
     has_committee_won = seats.all(seat => {
       referee.visitors.has(seat)
         or referee.visitors.all(visitor => referee.votes(seat) > referee.votes(visitor))
@@ -559,6 +569,7 @@ test "the reveal shows every copy, false report and ballot as it was made" (
       expect rows[top + 1..top + 1 + players] == seats.map(each => referee.row(each))
       expect lines.any(line => line.starts_with("THE COMMITTEE WINS")) == has_committee_won
       expect lines.any(line => line.starts_with("THE VISITORS WIN")) != has_committee_won
+      expect lines.any(line => line.starts_with("THE ") and line.contains("({visitors})"))
     }
   }
 }
