@@ -31,19 +31,45 @@ When everyone is there, someone types `start`, and the server prompts for each m
 
 ## What's proved
 
-- Every copy differs from its source in exactly one feature when it's made, and no visitor starts with a list of their own.
-- Taking a copy changes nobody else's list, and no earlier copy. Roles never change during a game, and nor does an original's list.
+The proofs are about calls that return. A panic is rolled back, and ends only that connection.
+
+**Lists and copies**
+- Any two originals differ in at least three features, and each visitor starts with a copy of an original. That the deal and the mistakes are random is only tested.
+- Every copy differs from its source in exactly one feature when it's made.
+- A copy changes nobody else's list, and no earlier copy. Nothing but copying changes a list. Roles never change during a game, and nor does an original's list.
 - The record behind the family tree files each copy under the list that it was taken from. Drawing the tree is only tested.
 - An inspection finds the target's true feature. Putting it into words is only tested.
-- Of an inspection, the other players are addressed only the line that says where the inspector looked. Copies and whispers are addressed only to visitors, and a notice is only turned into letters for those it's addressed to. The game hands out its reveal only once it's over. That no other message gives a secret away, and that letters reach the right sockets, is only tested.
-- Only the player whose turn it is can inspect, and only the inspector can report. Matching a connection to its seat is only tested.
-- The committee wins exactly when every original has more votes than every visitor. The originals are always dealt a majority, and a majority who all name exactly the originals always win. Collecting the ballots is only tested.
-- No deadline is later than its stage's time limit, and moving on always leaves that stage. That the server keeps those deadlines is only tested.
+
+**Secrets** (src/secrecy.stet has the first three)
+- Until the reveal, what you hear of another player's move is the same whatever anyone's list, findings or ballot, and whatever the others' roles. An original hears nothing at all of a whisper, a copy or a `me`.
+- Whether your move is refused, and in what words, depends on no secret but your own role and whether you've copied yet. So the proof would allow a public move that only one side can make, which would give its maker away. That there's none is only tested.
+- Your own move tells you only the feature that you inspect, and what `me` would show: your role, list and findings, and if you're a visitor, your source and your fellows. That the fellows are the right ones is only tested.
+- At the deal and when time runs out, each list goes only to its owner, and a late visitor's source only to the visitors. When a player rejoins, the others are only told who is back, and the player gets no other seat's briefing.
+- What a move or a time-out addresses to some players is made into letters for them alone, and posting a letter touches nobody else's outbox. The game hands out its reveal only once it's over.
+- Only tested: that `say`, `who`, warnings and news of joining or leaving give nothing away, that the opening's letters go to the right players, that everyone gets all that they're owed, and the rest of the way from a table to a socket. How long a reply takes isn't checked at all.
+
+**Turns and seats**
+- Only the player whose turn it is can inspect, and only the inspector can report. A move is made for the seat that its connection holds.
+- During a game, only a seat's key gives it to another connection, and that key always does. A key is 16 random bytes. Finding the table, and closing the old connection, is only tested.
+
+**Time**
+- A game has at most 57 stages, and never goes back. A stage's clock only starts again if the whole table has been away, so a player can only gain time by rejoining while nobody else is there.
+- A player who is here and is awaited gets the full 2, 4 or 10 minutes. The first check of the clock after that moves the game on, unless everyone is away. That the server checks every second is only tested, as are the warnings and the shorter wait for players who are away.
+
+**The end**
+- During the vote, any ballot of the right size is taken, and each player's latest is counted once.
+- The committee wins exactly when every original has more votes than every visitor. The originals are always dealt a majority, and a majority who all name exactly the originals always win.
+- A report is only listed as false if it differs from what its inspector saw. That every false one is listed is only tested, as is the printing of the whole reveal.
 
 ## What's tested
 
-Generated games check that what an original overhears is the same whatever was dealt, whispered, copied or voted, and that the printed tree can be read back into every list. Tests on a simulated network cover whole games, simultaneous commands, time limits, rejoining, floods and shutdown. test/run.stet plays twenty full games at once against the built server. Nobody has checked that the two sides are evenly matched.
+src/room.tests plays whole random games at every size of table, in which players make any move, leave, rejoin and run out of time. For every seat, and after every event:
+- Lines that aren't marked `(secret)` have to match those of a twin game with other roles, lists, sources and ballots.
+- Lines that are have to be exactly those that a referee works out. The referee also checks the printed mistakes, false reports, tally and verdict.
+- Warnings and time-outs have to agree with a plain stopwatch, and a refused command has to change nothing.
+
+Other generated tests read the printed tree back into every list, and follow letters from two tables into their outboxes. Tests on a simulated network cover whole games, simultaneous commands, time limits, rejoining, floods, a connection's limits and shutdown. test/run.stet plays twenty full games at once against the built server. Nobody has checked that the two sides are evenly matched.
 
 ## The code
 
-From the outside in, under src/: `talk` serves a connection, `hall` holds the tables and outboxes, `room` seats players and keeps time, and `play` decides who is told what. `game` joins the public `meeting` to the secret `family`.
+From the outside in, under src/: `talk` serves a connection, `hall` holds the tables and outboxes, `room` seats players and keeps time, and `play` decides who is told what. `game` joins the public `meeting` to the secret `family`. `secrecy` holds only proofs.

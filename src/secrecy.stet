@@ -101,6 +101,8 @@ pub fn a_refusal_tells_nothing(
   prove if is_compared and move is :inspect(_, _) { second == :refused(first) }
   prove if is_compared and move is :report(_) { second == :refused(first) }
   prove if is_compared and move is :ready { second == :refused(first) }
+
+  // The prover doesn't need this step, which is here to complete the list of moves.
   prove if is_compared and move is :vote(_) { second == :refused(first) }
   proof_only(second == :refused(first))
 }
@@ -130,7 +132,9 @@ pub fn a_move_tells_its_maker_only_their_own(
   prove if is_compared and move is :imitate(_) { agree }
   prove if is_compared and move is :inspect(_, _) { agree }
   prove if is_compared and move is :report(_) { agree }
-  prove if is_compared and move is :ready { agree }
   prove if is_compared and move is :vote(_) { agree }
+
+  // The prover doesn't need this step, which is here to complete the list of moves.
+  prove if is_compared and move is :ready { agree }
   proof_only(agree)
 }
