@@ -31,7 +31,7 @@ When everyone is there, someone types `start`, and the server prompts for each m
 
 ## What's proved
 
-The proofs are about calls that return. A panic is rolled back, and ends only that connection.
+The proofs are about calls that return. A command that panics is rolled back, and ends only its own connection.
 
 **Lists and copies**
 - Any two originals differ in at least three features, and each visitor starts with a copy of an original. That the deal and the mistakes are random is only tested.
@@ -54,10 +54,10 @@ The proofs are about calls that return. A panic is rolled back, and ends only th
 
 **Time**
 - A game has at most 57 stages, and never goes back. A stage's clock only starts again if the whole table has been away, so a player can only gain time by rejoining while nobody else is there.
-- A player who is here and is awaited gets the full 2, 4 or 10 minutes. The first check of the clock after that moves the game on, unless everyone is away. That the server checks every second is only tested, as are the warnings and the shorter wait for players who are away.
+- The clock gives a player who is here and is awaited the full 2, 4 or 10 minutes. The first check of the clock after that moves the game on, unless everyone is away. That the server checks every second is only tested, as are the warnings and the shorter wait for players who are away.
 
 **The end**
-- During the vote, any ballot of the right size is taken, and each player's latest is counted once.
+- During the vote, any ballot that names the right number of different players is taken, and each player's latest is counted once. That a recess or the vote waits for every player is only tested.
 - The committee wins exactly when every original has more votes than every visitor. The originals are always dealt a majority, and a majority who all name exactly the originals always win.
 - A report is only listed as false if it differs from what its inspector saw. That every false one is listed is only tested, as is the printing of the whole reveal.
 

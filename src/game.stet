@@ -224,7 +224,11 @@ pub fn Game.reveal_all(self) -> Reveal? {
 }
 
 pub fn Game.is_due_to_copy(self, seat: Seat) -> Bool {
-  claim if result { @is_visitor(seat) and @proceedings.phase is :recess }
+  // The secrecy proofs let a player know this, so it has to depend only on their own copy.
+  claim result
+    == (@proceedings.phase is :recess
+      and @secrets.members[seat].wearing is some(at)
+      and @secrets.copies[at].round <= @proceedings.round)
 
   at = @secrets.members[seat].wearing else return false
   @proceedings.phase is :recess and @secrets.copies[at].round <= @proceedings.round

@@ -109,19 +109,19 @@ pub fn Hall.take_outbox(edit self, client: ClientId) -> Outbox {
 }
 
 fn Hall.post(edit self, edit tx: Tx, letters: [Letter]) {
+  for letter in letters { @deliver(edit tx, letter) }
+}
+
+fn Hall.deliver(edit self, edit tx: Tx, letter: Letter) {
   // A letter is put in no outbox but its addressee's.
   claim every client: ClientId {
-    if letters.all(letter => letter.to != client) {
-      @clients.get(client) == (old @clients).get(client)
-    }
+    if client != letter.to { @clients.get(client) == (old @clients).get(client) }
   }
 
-  for letter in letters {
-    edit outbox = @clients.at_to_edit(letter.to).outbox
-    if outbox.is_last { continue }
-    outbox.is_last = outbox.text.size + letter.text.size >= max_outbox_size
-    outbox.text.add(if outbox.is_last { "You fell too far behind." } else { letter.text })
-    outbox.text.add("\n")
-    tx.wake_all(doorbell(letter.to))
-  }
+  edit outbox = @clients.at_to_edit(letter.to).outbox
+  if outbox.is_last { return }
+  outbox.is_last = outbox.text.size + letter.text.size >= max_outbox_size
+  outbox.text.add(if outbox.is_last { "You fell too far behind." } else { letter.text })
+  outbox.text.add("\n")
+  tx.wake_all(doorbell(letter.to))
 }

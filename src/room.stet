@@ -128,6 +128,13 @@ pub fn Room.rejoin(edit self, client: ClientId, key: Str, now: MonotonicTime) ->
       or (was.key == key and @players[seat] == Player { ..was, presence: :here(client) })
   }
 
+  // The game stays as it was, and nobody loses any time.
+  claim if old @sitting is some(before) {
+    @sitting is some(after)
+      and identical(after.current, before.current)
+      and (after.timer.started == before.timer.started or after.timer.started == now)
+  }
+
   // The others are only told who is back.
   claim if succeeds {
     every letter in result.letters {
@@ -235,8 +242,13 @@ pub fn Room.tick(edit self, now: MonotonicTime) -> List<Letter> {
   // Once the time is up, the game ends or gets nearer to its end, unless it's paused.
   claim if old @sitting is some(before) and @sitting is some(after) {
     if now >= before.promised_until() and not is_nobody_here(old @players) {
-      after.stages_left() < before.stages_left() and after.timer.started == now
+      after.stages_left() < before.stages_left()
     }
+  }
+
+  // The next stage's time counts from now.
+  claim if old @sitting is some(before) and @sitting is some(after) {
+    after.stages_left() == before.stages_left() or after.timer.started == now
   }
 
   // Until then, it waits for a player who is here.
