@@ -401,6 +401,20 @@ test "a flood of talk is slowed, and doesn't hold up anyone else" with scenarios
   })
 }
 
+test "a player can't get the others dropped by rejoining to talk" with scenarios {
+  with_server(() => {
+    rejoin = join_with_key("ann")
+    begin_game(5)
+    talk = "say {"a".repeat(500)}\n".repeat(45)
+    for i in 0..10 { _ = send("phone-{i}", "{rejoin}\n{talk}quit") }
+
+    // That took a few seconds, in which cat wasn't reading.
+    heard = send("cat", "who")
+    expect not heard.contains("You fell too far behind.")
+    expect heard.contains(", bob, cat, dan, eve.")
+  })
+}
+
 test "lines that are too long are slowed like any others" with scenarios {
   with_server(() => {
     gather(1)
