@@ -415,6 +415,36 @@ test "a player can't get the others dropped by rejoining to talk" with scenarios
   })
 }
 
+// What a pest does with one new connection, after taking a seat. They don't wait for the replies.
+data Pestering { lines: Int where 0 <= it <= 60, ending: Ending }
+
+type Ending = quits | hangs_up | lingers
+
+test "a table hears no more from a seat than its pace, however many connections use it" (
+  is_playing: Bool,
+  pesterings: [Pestering; 6],
+) with scenarios {
+  with_server(() => {
+    rejoin = join_with_key("ivy")
+    if is_playing { begin_game(8) } else { gather(8) }
+    close("ivy")
+    started = checkpoint().at
+    for i, pestering in pesterings {
+      sit: Text = if is_playing { rejoin } else { "join den pest{i}" }
+      last = if pestering.ending is :quits { "quit" } else { "" }
+      _ = send("pest-{i}", "{sit}\n{"say spam\n".repeat(pestering.lines)}{last}")
+      if pestering.ending is :hangs_up { close("pest-{i}") }
+    }
+
+    // Nobody else is slowed.
+    heard = send("cat", "say hush\n".repeat(20))
+    expect heard.count("<cat> hush") == 20
+
+    lines = heard.count("> spam") + heard.count(" is back.") + heard.count(" sits down.")
+    expect lines <= 50 + 5 * (checkpoint().at - started) / 1000 + 1
+  })
+}
+
 test "lines that are too long are slowed like any others" with scenarios {
   with_server(() => {
     gather(1)
