@@ -33,4 +33,5 @@ SPEC.md is a short brief, so these were decided here. The owner may want them ot
 - A key takes a seat even from a connection that's still open, which is then closed.
 - The reveal also shows every ballot and every false report.
 - The server holds 1,000 tables, and one address can have opened 20 of them.
-- After a burst of 50 lines, a client is slowed to 5 a second. One that falls 64 KB behind, stops reading for a minute, stops for 2 minutes in the middle of a line, or sends nothing for an hour is disconnected.
+- After a burst of 50 lines, a client is slowed to 5 a second. So is a seat, however many connections use it, and joining or rejoining counts as one of its lines.
+- A client that falls 64 KB behind, stops reading for a minute, stops for 2 minutes in the middle of a line, or sends nothing for an hour is disconnected.

@@ -1,10 +1,12 @@
 // The state that all connections share: every table, and an outbox for each client. A change runs
 // on a draft, so a command that's refused, or that panics, leaves everything as it was.
+import rate_limit { Bucket, BucketLimit }
 import shared_state { SharedState, Table, Tx, Visitor }
 import tasks
 import ./command { Name, Request }
 import ./refusal { Refusal }
 import ./room { ClientId, Letter, Return, Room }
+import ./seating { Seat }
 
 const max_tables = 1000
 
@@ -12,6 +14,12 @@ const max_tables = 1000
 const max_tables_per_source = 20
 const max_outbox_size = 64 << 10  // A client that falls further behind than this is disconnected.
 const mail_added = tasks.Notify.new()
+
+// How fast lines may come from one seat, or from one connection.
+pub const pace = BucketLimit { n: 5, per: 1s, burst: 50 }
+
+// A seat has used up its allowance of lines, and has another after `pause`.
+pub data TooSoon { pause: Duration }
 
 pub shared port SharedHall = SharedState<Hall>
 
@@ -24,12 +32,16 @@ data Client { source: u64, outbox: Outbox = Outbox {}, table_name: Name? = none 
 pub type Hall {
   clients: Table<ClientId, Client> = Table(),
   rooms: Table<Name, Room> = Table(),
+
+  // For each table. An allowance stays with its seat, so a new connection doesn't bring a new one.
+  allowances: Table<Name, Map<Seat, Bucket>> = Table(),
   next_client: Int = 0,
 }
 
 fn Hall.visit_tables(edit self, edit visitor: Visitor) {
   @clients.visit(edit visitor)
   @rooms.visit(edit visitor)
+  @allowances.visit(edit visitor)
 }
 
 pub fn new() -> SharedState<Hall> { shared_state.new(Hall {}, Hall.visit_tables) }
@@ -51,7 +63,7 @@ pub fn Hall.disconnect(edit self, edit tx: Tx, client: ClientId) {
   table_name = seated_at else return
   now = Clock.monotonic()
   letters = @rooms.at_to_edit(table_name).leave(client, now)
-  if @rooms.at(table_name).is_abandoned(now) { @rooms.remove(table_name) }
+  if @rooms.at(table_name).is_abandoned(now) { @close_table(table_name) }
   @post(edit tx, letters)
 }
 
@@ -68,6 +80,12 @@ fn Hall.open_table(edit self, table_name: Name, source: u64) fails Refusal {
   opened = @rooms.count((_, each) => each.opened_by == source)
   if @rooms.size() >= max_tables or opened >= max_tables_per_source { fail Refusal.too_many_tables }
   @rooms.put(table_name, Room(table_name, source))
+  @allowances.put(table_name, Map())
+}
+
+fn Hall.close_table(edit self, table_name: Name) {
+  @rooms.remove(table_name)
+  @allowances.remove(table_name)
 }
 
 pub fn Hall.rejoin(edit self, edit tx: Tx, client: ClientId, table_name: Name, key: Str)
@@ -91,13 +109,22 @@ pub fn Hall.handle(edit self, edit tx: Tx, client: ClientId, request: Request) f
   @post(edit tx, letters)
 }
 
+// Counts a line against the seat that a client holds, so that nobody can flood a table.
+pub fn Hall.count_line(edit self, client: ClientId) fails TooSoon {
+  table_name = @clients.at(client).table_name else panic("only a seated client's lines are counted")
+  seat = @rooms.at(table_name).seat_of(client)
+  now = Clock.monotonic()
+  edit allowance = @allowances.at_to_edit(table_name).get_or_insert(seat, Bucket.full(pace, now))
+  if allowance.try_take(pace, now) is :wait(pause) { fail TooSoon { pause } }
+}
+
 pub fn Hall.tables_due(self, now: MonotonicTime) -> List<Name> {
   @rooms.keys_where((_, each) => each.is_due(now) or each.is_abandoned(now))
 }
 
 pub fn Hall.tick(edit self, edit tx: Tx, table_name: Name, now: MonotonicTime) {
   edit due = @rooms.get_to_edit(table_name) else return  // It may have closed since it was listed.
-  if due.is_abandoned(now) { return @rooms.remove(table_name) }
+  if due.is_abandoned(now) { return @close_table(table_name) }
   letters = due.tick(now)
   @post(edit tx, letters)
 }

@@ -445,6 +445,21 @@ test "a table hears no more from a seat than its pace, however many connections 
   })
 }
 
+test "a key that has to wait for its seat's pace still gets the seat, once" with scenarios {
+  with_server(() => {
+    rejoin = join_with_key("ann")
+    begin_game(5)
+    _ = send("ann", "say spam\n".repeat(50))
+    _ = simulate(only: [], () => tasks.map_index(10, i => send("phone-{i}", rejoin)))
+
+    wait(3s)
+    for i in 0..10 { _ = write_bytes("phone-{i}", "say it's me\n", 1s) }
+    heard = receive("cat")
+    expect heard.count("ann is back.") == 10
+    expect heard.count("<ann> it's me") == 1 and not heard.contains("away")
+  })
+}
+
 test "lines that are too long are slowed like any others" with scenarios {
   with_server(() => {
     gather(1)

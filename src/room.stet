@@ -336,7 +336,7 @@ fn Room.status(self, now: MonotonicTime) -> Text {
   "{@roll_call()}\n{waiting_for(@players, sitting, now)}"
 }
 
-fn Room.seat_of(self, client: ClientId) -> Seat {
+pub fn Room.seat_of(self, client: ClientId) -> Seat {
   @players.find_where(player => player.presence == :here(client))
     else panic("the hall only passes on a client who is seated here")
 }

@@ -1,19 +1,17 @@
 // Handles one connection: it runs each line as a command, and sends what's in the client's outbox.
+import clock
 import net
-import rate_limit { Bucket, BucketLimit }
-import shared_state
+import rate_limit { Bucket }
+import shared_state { Tx }
 import tasks
 import server/listener
 import ./command { Command }
-import ./hall { SharedHall }
+import ./hall { Hall, SharedHall, TooSoon, pace }
 import ./help
 import ./refusal { Refusal }
 import ./room { ClientId }
 
 const max_line_size = 512
-
-// A client that sends lines faster than this is slowed, so that it can't flood its table.
-const pace = BucketLimit { n: 5, per: 1s, burst: 50 }
 
 pub const options: listener.Options = listener.Options {
   idle_timeout: 1h,  // Friends may sit for a long time while they wait for the last of them.
@@ -76,10 +74,12 @@ fn next_line(
 }
 
 fn keep_pace(edit connection: listener.Connection, edit allowance: Bucket) {
-  while allowance.try_take(pace, Clock.monotonic()) is :wait(pause) {
-    connection.flush()
-    if tasks.sleep(pause) is not :woke { fail listener.EndReason.draining }
-  }
+  while allowance.try_take(pace, Clock.monotonic()) is :wait(pause) { hold(edit connection, pause) }
+}
+
+fn hold(edit connection: listener.Connection, pause: Duration) {
+  connection.flush()
+  if tasks.sleep(pause) is not :woke { fail listener.EndReason.draining }
 }
 
 type Next = carry_on | hang_up
@@ -93,15 +93,39 @@ fn run(edit connection: listener.Connection, client: ClientId, given: Command) -
       connection.send("Goodbye.\n")
       return :hang_up
     }
-    :join(table_name, name) =>
-      shared_state.change(SharedHall, (state, tx) => state.join(edit tx, client, table_name, name))
-    :rejoin(table_name, key) =>
-      shared_state.change(SharedHall, (state, tx) => state.rejoin(edit tx, client, table_name, key))
+    :join(table_name, name) => from_seat(
+      edit connection,
+      client,
+      (state, tx) => state.join(edit tx, client, table_name, name),
+    )
+    :rejoin(table_name, key) => from_seat(
+      edit connection,
+      client,
+      (state, tx) => state.rejoin(edit tx, client, table_name, key),
+    )
     :at_table(request) =>
-      shared_state.change(SharedHall, (state, tx) => state.handle(edit tx, client, request))
+      from_seat(edit connection, client, (state, tx) => state.handle(edit tx, client, request))
   }
 
   :carry_on
+}
+
+// Runs a command at the pace of the seat that it's made from, or that it takes. If it's too soon,
+// the change is dropped, and made again after a pause.
+fn from_seat(
+  edit connection: listener.Connection,
+  client: ClientId,
+  act: pure fn(edit Hall, edit Tx) fails Refusal allowing clock.Rerunnable,
+) {
+  loop {
+    return shared_state.change(SharedHall, (state, tx) => {
+      act(edit state, edit tx)
+      state.count_line(client)
+    }) catch TooSoon(soon) {
+      hold(edit connection, soon.pause)
+      continue
+    }
+  }
 }
 
 // The listener calls this whenever a connection ends, unless handle_connection returned normally.
