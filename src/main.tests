@@ -309,6 +309,22 @@ test "a player who has hung up is only given thirty seconds" with scenarios {
   })
 }
 
+test "a vote that's left waiting for someone who is away still gives a warning" with scenarios {
+  with_server(() => {
+    rejoin = join_with_key("ann")
+    begin_game(5)
+    play_until_vote(5)
+    close("ann")
+    wait(1m)
+    for name in names[1..5] { _ = send(name, "vote ann bob cat") }
+
+    wait(20s)
+    expect receive("cat")
+      .ends_with("eve votes.\nRound 4: waiting 30 seconds more for ann to vote.\n")
+    expect send("ann", "{rejoin}\nvote ann bob cat").contains("The family tree of mistakes:")
+  })
+}
+
 test "a key gets a seat back, with its secrets, and nothing else does" with scenarios {
   with_server(() => {
     rejoin = join_with_key("ann")
