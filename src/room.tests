@@ -308,6 +308,48 @@ test "warnings and time limits agree with a stopwatch" (
   }
 }
 
+// The number of seconds in a warning.
+fn seconds_promised(line: Str) -> Int? { (try line.cut_text(": waiting ").1).cut(' ').0.to_int() }
+
+// This knows nothing of the limits. It only listens, while the clock is checked every second.
+test "time never runs out without a fair warning, or sooner than a warning said" (
+  players: Headcount,
+  absence: Absence,
+  seed: u32,
+) {
+  with Random = FakeRandom { seed } {
+    var party = Party(players), rng = random.new(seed)
+    var promises = List<MonotonicTime>(), first_warned: MonotonicTime? = none
+    _ = party.run(:ask(0, :start))
+    while not party.is_over() {
+      stage = party.room.game().proceedings.stage()
+      event = party.next_event(edit rng, absence)
+      if event is :wait(time) {
+        for _ in 0..time.seconds() {
+          party.now += 1s
+          letter = party.room.tick(party.now).first() else continue
+          if letter.text.starts_with("Time's up") {
+            expect first_warned is some(warned) and party.now - warned >= 29s
+            expect promises.all(promise => promise <= party.now)
+            break
+          }
+
+          seconds = seconds_promised(letter.text) else panic("that wasn't a warning")
+          promises.push(party.now + 1s * seconds)
+          first_warned = first_warned else party.now
+        }
+      } else {
+        _ = party.run(event)
+      }
+
+      if party.is_over() or party.room.game().proceedings.stage() != stage {
+        promises.clear()
+        first_warned = none
+      }
+    }
+  }
+}
+
 // The same event with other secret choices: another ballot, source or whisper.
 fn with_other_secrets(event: Event, players: Headcount, edit rng: Rng) -> Event {
   :ask(seat, :move(move)) = event else return event
