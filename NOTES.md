@@ -27,7 +27,7 @@ SPEC.md is a short brief, so these were decided here. The owner may want them ot
 - A visitor has to copy exactly once in each recess, and can't be ready until they have. The copy is taken at once, so the order in which visitors copy each other matters. Fellow visitors are told the source, but not the list.
 - A ballot names as many different players as there are originals, and may name the voter. It can be changed until the last one is in. Visitors vote too.
 - An inspection and a report get 2 minutes each, a recess 4 and the vote 10, with a warning 30 seconds before the end. A late player loses their turn or their vote, and a late visitor copies someone at random.
-- If everyone who is awaited is away, the game waits only 30 seconds for them, from when the stage began or the last of them left. That time may already be over when the last player who is here has acted, and then there's no warning.
+- If everyone who is awaited is away, the game waits only 30 seconds for them, with a warning. That counts from when it last awaited someone who was here, or else from when the stage began.
 - If the whole table is away, the game pauses, and is forgotten after 10 minutes. The first player back starts that stage's clock again. No other return does, though each one has the warning repeated.
 - Leaving frees a seat, except during a game, when it's kept until the end. A player who is away misses the talk, and the reveal if the game ends.
 - A key takes a seat even from a connection that's still open, which is then closed.

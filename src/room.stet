@@ -28,7 +28,11 @@ type Presence = here(ClientId) | away(since: MonotonicTime)
 data Player { name: Name, key: Text, presence: Presence }
 
 // Times the stage that a game is at.
-data Timer { started: MonotonicTime, has_warned: Bool = false }
+data Timer {
+  started: MonotonicTime,
+  last_answered: MonotonicTime? = none,  // when a player last stopped being awaited
+  has_warned: Bool = false,
+}
 
 data Sitting { current: Game, timer: Timer }
 
@@ -164,7 +168,8 @@ pub fn Room.rejoin(edit self, client: ClientId, key: Str, now: MonotonicTime) ->
 
   var letters = @to_everyone(wording.is_back(@players[seat].name))
   if edit @sitting is some(sitting) {
-    sitting.timer = Timer { started: if was_deserted { now } else { sitting.timer.started } }
+    if was_deserted { sitting.timer.started = now }
+    sitting.timer.has_warned = false
     letters.append(address(@players, sitting.current, [play.briefing(sitting.current, seat)]))
   }
 
@@ -222,8 +227,14 @@ pub fn Room.handle(
     :move(move) => {
       edit sitting = @sitting else fail Refusal.no_game
       stage = sitting.current.proceedings.stage()
+      answers = sitting.current.proceedings.finished.size
       notices = play.perform(edit sitting.current, seat, move)
-      if sitting.current.proceedings.stage() != stage { sitting.timer = Timer { started: now } }
+      if sitting.current.proceedings.stage() != stage {
+        sitting.timer = Timer { started: now }
+      } else if sitting.current.proceedings.finished.size > answers {
+        sitting.timer.last_answered = now
+      }
+
       @publish(notices)
     }
   }
@@ -289,7 +300,9 @@ fn deadline(players: [Player], sitting: Sitting) -> MonotonicTime {
 
   proceedings = sitting.current.proceedings
   limit = sitting.timer.started + proceedings.time_limit()
-  var last_seen = sitting.timer.started
+
+  // The short wait begins once nobody who is here is awaited.
+  var last_seen = max(sitting.timer.started, sitting.timer.last_answered else sitting.timer.started)
   for seat in proceedings.awaited() {
     :away(since) = players[seat].presence else return limit
     last_seen = max(last_seen, since)

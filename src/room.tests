@@ -251,6 +251,7 @@ type Absence = Int where 0 <= it <= 8
 data Stopwatch {
   started: MonotonicTime,
   left_at: Map<Seat, MonotonicTime> = Map(),  // for those who are away
+  answered_at: List<MonotonicTime> = [],      // for those who are ready, or have voted
   has_warned: Bool = false,
 }
 
@@ -264,8 +265,9 @@ fn Stopwatch.time_left(self, proceedings: Meeting, now: MonotonicTime) -> Durati
   }
 
   if proceedings.awaited().any(seat => not @left_at.has(seat)) { return @started + limit - now }
-  last_left = proceedings.awaited().filter_map(seat => @left_at.get(seat)).max() else @started
-  min(@started + limit, max(@started, last_left) + 30s) - now
+  departures = proceedings.awaited().filter_map(seat => @left_at.get(seat))
+  last_here = (departures + @answered_at).max() else @started
+  min(@started + limit, max(@started, last_here) + 30s) - now
 }
 
 test "warnings and time limits agree with a stopwatch" (
@@ -284,7 +286,10 @@ test "warnings and time limits agree with a stopwatch" (
       heard = party.run(event).lines.flat_map(lines => copy lines)
       has_moved_on = party.is_over() or party.room.game().proceedings.stage() != before.stage()
       match event {
-        :ask(_, _) => {}
+        :ask(seat, _) => {
+          is_awaited = not party.is_over() and party.room.game().proceedings.awaited().has(seat)
+          if before.awaited().has(seat) and not is_awaited { watch.answered_at.push(party.now) }
+        }
         :leave(seat) => watch.left_at[seat] = party.now
         :rejoin(seat) => {
           _ = watch.left_at.swap_remove(seat)
