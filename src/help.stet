@@ -30,8 +30,9 @@ pub fn rules() -> Text {
     you look, but only you see the truth. Then you REPORT it, or lie.
 
     Between rounds, each visitor has to COPY again, from anyone at all. A copy
-    of a visitor inherits their mistakes, and adds a new one. A copy stays as it
-    is when its source changes.
+    of a visitor starts from the list they have now, mistakes and all. Its own
+    mistake may change or undo an earlier one. A copy stays as it is when its
+    source changes.
 
     After the last round, everyone VOTES in secret for those they take to be the
     originals. The committee wins if every original gets more votes than every
