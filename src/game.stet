@@ -100,6 +100,11 @@ pub fn Game.inspect(edit self, inspector: Seat, target: Seat, feature: Feature) 
 }
 
 pub fn Game.report(edit self, reporter: Seat, word: Str) -> Report fails Refusal {
+  // Only the player who has just inspected can report.
+  claim if succeeds {
+    old @proceedings.phase is :reporting(open) and open.inspector == reporter
+  }
+
   @proceedings.report(reporter, word)
 }
 

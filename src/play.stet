@@ -67,6 +67,21 @@ pub fn perform(edit current: Game, seat: Seat, move: Move) -> List<Notice> fails
     }
   }
 
+  // Nobody can take another player's turn.
+  claim if succeeds and move is :inspect(_, _) {
+    (old current).proceedings.phase == :inspecting(seat)
+  }
+
+  claim if succeeds and move is :report(_) {
+    (old current).proceedings.phase is :reporting(open) and open.inspector == seat
+  }
+
+  // A ballot is cast as the mover's own, and for the players that they named.
+  claim if succeeds and move is :vote(_) { Game.cast returned _ }
+  claim before Game.cast(_, voter, ballot) {
+    voter == seat and move is :vote(named) and are_seats_of((old current).names, ballot, named)
+  }
+
   // A move changes nobody's name or role.
   claim current.names == old current.names
   claim every each in 0..current.names.size {
@@ -135,7 +150,13 @@ fn seat_named(names: [Name], name: Name) -> Seat fails Refusal {
 }
 
 fn seats_named(names: [Name], named: [Name]) -> List<Seat> fails Refusal {
+  claim if succeeds { are_seats_of(names, result, named) }
+
   named.map(name => seat_named(names, name))
+}
+
+spec fn are_seats_of(names: [Name], seats: [Seat], named: [Name]) -> Bool {
+  seats.size == named.size and every at, seat in seats { names.get(seat) == named[at] }
 }
 
 fn after_copy(current: Game, visitor: Seat) -> List<Notice> {
