@@ -31,7 +31,7 @@ When everyone is there, someone types `start`, and the server prompts for each m
 
 ## What's proved
 
-The proofs are about calls that return. A command that panics is rolled back, and ends only its own connection.
+The proofs are about calls that return. A command that panics is rolled back, and ends only its own connection. Reading a typed line as a command is only tested.
 
 **Lists and copies**
 - Any two originals differ in at least three features, and each visitor starts with a copy of an original. That the deal and the mistakes are random is only tested.
@@ -50,14 +50,14 @@ The proofs are about calls that return. A command that panics is rolled back, an
 
 **Turns and seats**
 - Only the player whose turn it is can inspect, and only the inspector can report. A move is made for the seat that its connection holds.
-- During a game, only a seat's key gives it to another connection, and that key always does. A key is 16 random bytes. Finding the table, and closing the old connection, is only tested.
+- During a game, only a seat's key gives it to another connection, and that key always does. A key is 16 random bytes. Finding the table, closing the old connection and slowing a seat that floods its table are only tested.
 
 **Time**
 - A game has at most 57 stages, and never goes back. A stage's clock only starts again if the whole table has been away, so a player can only gain time by rejoining while nobody else is there.
 - The clock gives a player who is here and is awaited the full 2, 4 or 10 minutes. The first check of the clock after that moves the game on, unless everyone is away. That the server checks every second is only tested, as are the warnings and the shorter wait for players who are away.
 
 **The end**
-- During the vote, any ballot that names the right number of different players is taken, and each player's latest is counted once. That a recess or the vote waits for every player is only tested.
+- During the vote, any ballot that names the right number of different players is taken, and each player's latest is counted once, for the players that it names. That a recess or the vote waits for every player is only tested.
 - The committee wins exactly when every original has more votes than every visitor. The originals are always dealt a majority, and a majority who all name exactly the originals always win.
 - A report is only listed as false if it differs from what its inspector saw. That every false one is listed is only tested, as is the printing of the whole reveal.
 
@@ -67,8 +67,9 @@ src/room.tests plays whole random games at every size of table, in which players
 - Lines that aren't marked `(secret)` have to match those of a twin game with other roles, lists, sources and ballots.
 - Lines that are have to be exactly those that a referee works out. The referee also checks the printed mistakes, false reports, tally and verdict.
 - Warnings and time-outs have to agree with a plain stopwatch, and a refused command has to change nothing.
+- Time may only run out after a warning, and no sooner than the warning said.
 
-Other generated tests read the printed tree back into every list, and follow letters from two tables into their outboxes. Tests on a simulated network cover whole games, simultaneous commands, time limits, rejoining, floods, a connection's limits and shutdown. test/run.stet plays twenty full games at once against the built server. Nobody has checked that the two sides are evenly matched.
+Other generated tests read the printed tree back into every list, and follow letters from two tables into their outboxes. Tests on a simulated network cover whole games, simultaneous commands, time limits, rejoining, floods from one connection or many, a connection's limits and shutdown. test/run.stet plays twenty full games at once against the built server. Nobody has checked that the two sides are evenly matched.
 
 ## The code
 
