@@ -9,7 +9,7 @@ SPEC.md is a short brief, so these were decided here. The owner may want them ot
 - **Can a mistake undo an earlier one?** Yes. A copy of a visitor's first copy matches the original one time in eighteen, and `rules` warns that it can happen. The server could instead prefer a feature that's still right.
 - **May a player who is alone keep a game waiting?** Yes. If everyone else is away, they can leave and rejoin to restart the stage's clock, as often as they like, until anyone else returns. Resuming the clock wouldn't stop that, since leaving pauses it. A cap on pauses would, but could end a game whose players share a bad connection.
 - **Should a player who is away at the end get the reveal?** They don't, and their key stops working. The table could keep their seat and the reveal until its next game.
-- **Should talk be wrapped by the server?** It isn't. A player can pad a message with no-break spaces, so that on a terminal of a known width its end looks like a line from the server. `board` and `me` still show the truth.
+- **Should talk be wrapped by the server?** It isn't. A player can pad a message with no-break spaces, so that on a terminal of a known width its end looks like a line from the server. They can't alter what `board` and `me` show.
 
 ## What must always hold
 1. Every copy differs from its source in exactly one feature at the moment it's made.
