@@ -2,12 +2,6 @@
 
 ## Open questions
 SPEC.md is a short brief, so these were decided here. The owner may want them otherwise.
-- **How many visitors and rounds?** Two visitors among five to seven players, and three among eight or nine. Four rounds for five or six players, and three for more.
-- **Who wins?** The committee, if every original gets more votes than every visitor. A tie goes to the visitors.
-- **Who picks the mistake?** The server, at random. A visitor picks the source, and isn't told which feature came out wrong.
-- **Do visitors know each other?** Yes, and they can whisper.
-- **Can a mistake undo an earlier one?** Yes. A copy of a visitor's first copy matches the original one time in eighteen, and `rules` warns that it can happen. The server could instead prefer a feature that's still right.
-- **May a player who is alone keep a game waiting?** Yes. If everyone else is away, they can leave and rejoin to restart the stage's clock, as often as they like, until anyone else returns. Resuming the clock wouldn't stop that, since leaving pauses it. A cap on pauses would, but could end a game whose players share a bad connection.
 - **Should a player who is away at the end get the reveal?** They don't, and their key stops working. The table could keep their seat and the reveal until its next game.
 - **Should talk be wrapped by the server?** It isn't. A player can pad a message with no-break spaces, so that on a terminal of a known width its end looks like a line from the server. They can't alter what `board` and `me` show.
 
@@ -26,13 +20,18 @@ SPEC.md is a short brief, so these were decided here. The owner may want them ot
 - Lines that the table can't see and that hold a secret start with `(secret)`. Talk starts with `<name>`.
 - Anyone can join a table whose name they know, until a game starts there. Any seated player can start one.
 - Seats are in the order of joining. Each round starts one seat further on.
+- There are two visitors among five to seven players, and three among eight or nine. Five or six players have four rounds, and more have three.
+- Visitors know each other, and can whisper.
 - Any two originals differ in at least three features. Each visitor's first copy is of an original.
+- A visitor picks the source of a copy, and the server picks its mistake, at random. The visitor isn't told which feature came out wrong.
+- A mistake can change or undo an earlier one, so a copy of a visitor can match the original.
 - Everyone sees whom and what an inspector inspects. Nobody can inspect or copy themselves. A report has to be one of that feature's four words.
 - A visitor has to copy exactly once in each recess, and can't be ready until they have. The copy is taken at once, so the order in which visitors copy each other matters. Fellow visitors are told the source, but not the list.
 - A ballot names as many different players as there are originals, and may name the voter. It can be changed until the last one is in. Visitors vote too.
+- The committee wins if every original gets more votes than every visitor. A tie goes to the visitors.
 - An inspection and a report get 2 minutes each, a recess 4 and the vote 10, with a warning 30 seconds before the end. A late player loses their turn or their vote, and a late visitor copies someone at random.
 - If everyone who is awaited is away, the game waits only 30 seconds for them, with a warning. That counts from when it last awaited someone who was here, or else from when the stage began.
-- If the whole table is away, the game pauses, and is forgotten after 10 minutes. The first player back starts that stage's clock again. No other return does, though each one has the warning repeated.
+- If the whole table is away, the game pauses, and is forgotten after 10 minutes. The first player back starts that stage's clock again. No other return does, though each one has the warning repeated. So a player who is alone can restart the clock as often as they like, until anyone else returns.
 - Leaving frees a seat, except during a game, when it's kept until the end. A player who is away misses the talk, and the reveal if the game ends.
 - A key takes a seat even from a connection that's still open, which is then closed.
 - The reveal also shows every ballot and every false report.
