@@ -31,6 +31,14 @@ fn join_with_key(name: Str) -> Text {
   after.cut('\n').0
 }
 
+// Seats five players and starts a game. Returns each one's `rejoin` line.
+fn begin_game_with_keys() -> List<Text> {
+  rejoins = names[..5].map(name => join_with_key(name))
+  _ = send("ann", "start")
+  for name in names[..5] { _ = receive(name) }
+  rejoins
+}
+
 // Starts a game, and leaves its players nothing to read.
 fn begin_game(count: Size) {
   gather(count)
@@ -73,6 +81,22 @@ fn play_until_vote(count: Size) {
 
     play_round(count, round)
   }
+}
+
+// Plays a game of five to its end. ann votes first, and then hangs up unless she stays. Returns the
+// lines that bob got from the heading of the reveal to the verdict, and leaves nothing to read.
+fn play_to_end(ann_stays: Bool) -> Text {
+  play_until_vote(5)
+  _ = send("ann", "vote ann bob cat")
+  if not ann_stays { close("ann") }
+  for name in names[1..5] { _ = send(name, "vote ann bob cat") }
+
+  heading = "== The lights come up ==\n"
+  after = receive("bob").cut_text("eve votes.\n\n{heading}").1 else panic("no reveal")
+  shown = after.strip_suffix("To play again, type: start\n") else panic("no prompt")
+  expect shown.lines().last() is some(verdict) and verdict.contains(" WIN")
+  for name in names[..5] { _ = receive(name) }
+  "{heading}{shown}"
 }
 
 test "players at a table hear each other, and nobody else does" with scenarios {
@@ -403,6 +427,58 @@ test "a game that everyone has left waits ten minutes for them" with scenarios {
     expect send("fay", "join den fay").ends_with("middle of a game.\n")
     wait(62s)
     expect send("fay", "join den fay").starts_with("You are fay. At table den: fay.")
+  })
+}
+
+const ann_is_too_late = "That game is over. To sit down again, type: join den ann\n"
+
+test "a key gets its game's reveal for ten minutes, even if everyone has left" with scenarios {
+  with_server(() => {
+    rejoins = begin_game_with_keys()
+    shown = play_to_end(ann_stays: false)
+    for name in names[1..5] { _ = send(name, "quit") }
+
+    wait(9m)
+    expect send("phone", rejoins[0]) == "{help.welcome}\n{shown}{ann_is_too_late}"
+    expect send("phone", "who") == "! Sit down first: join TABLE NAME\n"
+    expect send("phone", rejoins[0]) == "{shown}{ann_is_too_late}"
+    expect send("phone", "join den ann").starts_with("You are ann. At table den: ann.\n")
+
+    wait(2m)
+    reply = write_bytes("laptop", "{rejoins[0]}\n", 1s)
+    expect reply.bytes() == "{help.welcome}\n! No seat at that table has that key. Goodbye.\n"
+    expect reply.is_closed()
+  })
+}
+
+test "during a later game, a key gets either the old reveal or its seat" with scenarios {
+  with_server(() => {
+    rejoins = begin_game_with_keys()
+    shown = play_to_end(ann_stays: false)
+    _ = send("fay", "join den fay\nstart")
+    for name in names[1..6] { _ = receive(name) }
+
+    expect send("phone", rejoins[0]) == "{help.welcome}\n{shown}{ann_is_too_late}"
+    for name in names[1..6] { expect receive(name) == "" }
+
+    briefing = send("bob", "me")
+    expect send("laptop", rejoins[1]).starts_with(
+      "{help.welcome}\nbob is back.\n{briefing}At table den: bob, cat, dan, eve, fay.\nRound 1: "
+    )
+    expect receive("phone") == ""
+  })
+}
+
+test "between games, a seat is taken back with the reveal, if its player played" with scenarios {
+  with_server(() => {
+    rejoins = begin_game_with_keys()
+    shown = play_to_end(ann_stays: true)
+    expect send("phone", rejoins[2])
+      == "{help.welcome}\ncat is back.\n{shown}At table den: ann, bob, cat, dan, eve.\n"
+    for name in ["ann", "bob", "dan", "eve"] { expect receive(name) == "cat is back.\n" }
+
+    expect send("laptop", join_with_key("fay"))
+      == "{help.welcome}\nfay is back.\nAt table den: ann, bob, cat, dan, eve, fay.\n"
   })
 }
 
