@@ -1,5 +1,7 @@
 import clock { FakeRandom }
 import random
+import ./command { Move }
+import ./seating { Headcount }
 
 // Connects a client from `source`, and seats them at a table with this number.
 fn Hall.seat_newcomer(edit self, source: u64, table_number: Int) -> ClientId {
@@ -92,6 +94,165 @@ test "each outbox gets its own letters from its own table, and nothing else" (se
       }
 
       if not hall.clients.has(each) { each = hall.connect(1) }
+    }
+  }
+}
+
+// The rest of this file follows one table through several games, knowing only what its players did
+// and were sent.
+
+// Someone who sat down once, and kept their key.
+data Guest { name: Name, key: Text, client: ClientId?, has_seat: Bool = true }
+
+// A game that ended. `shown` is its reveal, as the table got it.
+data Memory { shown: Text, keys: List<Text>, ended: MonotonicTime }
+
+data Evening {
+  hall: Hall = Hall {},
+  guests: List<Guest> = [],
+  is_playing: Bool = false,
+  last_departure: MonotonicTime,
+  memory: Memory? = none,
+}
+
+const heading = "== The lights come up ==\n"
+
+fn Evening.present(self) -> List<ClientId> { @guests.filter_map(guest => guest.client) }
+
+fn Evening.remembered(self) -> Memory? {
+  if @memory is some(memory) and Clock.monotonic() - memory.ended < 10m { memory } else { none }
+}
+
+// Empties the outboxes, and notes if a game began or ended.
+fn Evening.listen(edit self) {
+  heard = @present().map(client => @hall.take_outbox(client).text).first() else return
+  if heard.contains("calls the committee to order") { @is_playing = true }
+  after = heard.cut_text(heading).1 else return
+  @memory = Memory {
+    shown: "{heading}{after.cut_text("To play again").0}",
+    keys: @guests.filter(guest => guest.has_seat).map(guest => guest.key),
+    ended: Clock.monotonic(),
+  }
+
+  @end_game()
+}
+
+fn Evening.end_game(edit self) {
+  @is_playing = false
+  for edit guest in @guests { guest.has_seat = guest.client is not none }
+}
+
+fn Evening.arrive(edit self) {
+  var tx = Tx.for_test()
+  client = @hall.connect(1)
+  name: Name = "p{Int(client)}"
+  @hall.join(edit tx, client, "den", name)
+  after = @hall.take_outbox(client).text.cut_text("rejoin den ").1 else panic("no key")
+  @guests.push(Guest { name, key: after.cut('\n').0, client })
+}
+
+fn Evening.hang_up(edit self, at: Size) {
+  var tx = Tx.for_test()
+  @hall.disconnect(edit tx, @guests[at].client.take() else return)
+  @guests[at].has_seat = @is_playing
+  @last_departure = Clock.monotonic()
+}
+
+// Everyone who is here tries each kind of move, this many times over.
+fn Evening.play(edit self, laps: Int) {
+  var tx = Tx.for_test()
+  seated = @guests.filter(guest => guest.has_seat).map(guest => guest.name)
+  players = Headcount.of(seated.size) else return
+  for _ in 0..laps {
+    for guest in @guests {
+      client = guest.client else continue
+      other = if guest.name == seated[0] { seated[1] } else { seated[0] }
+      ballot = copy seated[..seating.original_count(players)]
+      moves: List<Move> = [
+        :inspect(other, :hat),
+        :report("fez"),
+        :imitate(other),
+        :ready,
+        :vote(ballot),
+      ]
+      for move in moves {
+        @hall.handle(edit tx, client, :move(move)) catch _ {}
+      }
+    }
+  }
+}
+
+fn Evening.wait(edit self, time: Duration) {
+  var tx = Tx.for_test()
+  _ = tasks.sleep(time)
+  now = Clock.monotonic()
+  for table_name in @hall.tables_due(now) { @hall.tick(edit tx, table_name, now) }
+  if @present() == [] and now - @last_departure >= 10m { @end_game() }
+}
+
+// Sends a guest's key on a new connection, and checks what everyone is told.
+fn Evening.use_key(edit self, at: Size) {
+  var tx = Tx.for_test()
+  guest = @guests[at]
+  shown = if @remembered() is some(game) and game.keys.has(guest.key) { game.shown } else { "" }
+  before = copy @hall.rooms.get("den")
+  client = @hall.connect(1)
+  if not guest.has_seat and shown == "" {
+    expect @hall.rejoin(edit tx, client, "den", guest.key) fails :wrong_key
+    return
+  }
+
+  expect @hall.rejoin(edit tx, client, "den", guest.key) succeeds
+  told = @hall.take_outbox(client)
+  expect not told.is_last
+  news = if guest.has_seat { "{guest.name} is back.\n" } else { "" }
+  for other in @present().filter(each => each != guest.client) {
+    expect @hall.take_outbox(other).text == news
+  }
+
+  if not guest.has_seat {
+    expect told.text == "{shown}That game is over. To sit down again, type: join den {guest.name}\n"
+    expect @hall.handle(edit tx, client, :who) fails :not_seated
+    expect @hall.rooms.get("den") == before
+    return
+  }
+
+  @guests[at].client = client
+  if @is_playing {
+    expect told.text.starts_with("{news}(secret) You are ") and not told.text.contains(heading)
+  } else {
+    seated = @guests.filter(each => each.has_seat).map(each => each.name)
+    expect told.text == "{news}{shown}At table den: {seated.join(", ")}.\n"
+  }
+}
+
+test "a key gets exactly its seat and its latest reveal, whoever comes and goes" (seed: u32) {
+  with Random = FakeRandom { seed } {
+    var evening = Evening { last_departure: Clock.monotonic() }
+    var tx = Tx.for_test(), rng = random.new(seed)
+    for _ in 0..5 { evening.arrive() }
+    evening.listen()
+    for _ in 0..150 {
+      at = evening.guests.size - 1 - rng.below(min(evening.guests.size, 12))
+      match rng.below(20) {
+        0..=2 => evening.arrive() catch _ {}
+        3..=4 => evening.hang_up(at)
+        5 => if rng.chance(0.5) {
+          for each in 0..evening.guests.size { evening.hang_up(each) }
+        }
+        6..=7 => if rng.choice(evening.present()) is some(client) {
+          evening.hall.handle(edit tx, client, :start) catch _ {}
+        }
+        8..=10 => evening.play(rng.below(20))
+        11..=13 => evening.wait([1s, 30s, 1m, 5m, 9m][rng.below(5)])
+        else => evening.use_key(at)
+      }
+
+      evening.listen()
+
+      // A table is kept for as long as it has a seat or a reveal, and no longer.
+      expect evening.hall.rooms.has("den")
+        == (evening.guests.any(guest => guest.has_seat) or evening.remembered() is not none)
     }
   }
 }
