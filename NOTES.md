@@ -2,7 +2,6 @@
 
 ## Open questions
 SPEC.md is a short brief, so these were decided here. The owner may want them otherwise.
-- **Should a player who is away at the end get the reveal?** They don't, and their key stops working. The table could keep their seat and the reveal until its next game.
 - **Should talk be wrapped by the server?** It isn't. A player can pad a message with no-break spaces, so that on a terminal of a known width its end looks like a line from the server. They can't alter what `board` and `me` show.
 
 ## What must always hold
@@ -13,6 +12,7 @@ SPEC.md is a short brief, so these were decided here. The owner may want them ot
 5. If all the originals name exactly the originals, they win, however the visitors vote.
 6. The family tree at the end shows every copy, under the list that it was really taken from.
 7. Nobody can take my turn or my seat, and nobody who walks away can stall the game.
+8. My key gets me the reveal of a game that I played in, and never another player's secrets from a game that isn't over.
 
 ## Other rules
 - Commands and names ignore case. A name is 1 to 16 ASCII letters or digits. A line has at most 512 bytes of UTF-8, with no control characters but tabs.
@@ -32,9 +32,12 @@ SPEC.md is a short brief, so these were decided here. The owner may want them ot
 - An inspection and a report get 2 minutes each, a recess 4 and the vote 10, with a warning 30 seconds before the end. A late player loses their turn or their vote, and a late visitor copies someone at random.
 - If everyone who is awaited is away, the game waits only 30 seconds for them, with a warning. That counts from when it last awaited someone who was here, or else from when the stage began.
 - If the whole table is away, the game pauses, and is forgotten after 10 minutes. The first player back starts that stage's clock again. No other return does, though each one has the warning repeated. So a player who is alone can restart the clock as often as they like, until anyone else returns.
-- Leaving frees a seat, except during a game, when it's kept until the end. A player who is away misses the talk, and the reveal if the game ends.
+- Leaving frees a seat, except during a game, when it's kept until the end. A player who is away misses the talk.
 - A key takes a seat even from a connection that's still open, which is then closed.
+- For 10 minutes after a game ends, `rejoin` with the key of anyone who played in it gets its reveal, from its heading to the verdict. A table keeps only its latest finished game.
+- If that key no longer holds a seat, the reveal is followed by the `join` line to sit down again. The connection stays open without a seat, and nobody else is told, even during a later game.
+- If it still holds a seat, it takes the seat. The reveal then comes just before the `At table` line, and is left out during a later game.
 - The reveal also shows every ballot and every false report.
-- The server holds 1,000 tables, and one address can have opened 20 of them.
+- The server holds 1,000 tables, and one address can have opened 20 of them. An empty table that keeps a reveal can be joined as usual, and counts towards both limits until its 10 minutes are up.
 - After a burst of 50 lines, a client is slowed to 5 a second. So is a seat, however many connections use it, and joining or rejoining counts as one of its lines.
 - A client that falls 64 KB behind, stops reading for a minute, stops for 2 minutes in the middle of a line, or sends nothing for an hour is disconnected.

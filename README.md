@@ -27,7 +27,7 @@ When everyone is there, someone types `start`, and the server prompts for each m
 | In the recess between rounds | `ready`. A visitor first types `copy bob` |
 | At the end | `vote ann bob dan`, with one name for each original |
 | At any time in a game | `say TEXT`, `me` for your secrets, `board` for all reports, `who`. Visitors can `whisper TEXT` |
-| After being cut off | The `rejoin` line that you were given as you sat down |
+| After being cut off | The `rejoin` line that you were given as you sat down. For 10 minutes after the game, it gets you the reveal |
 
 ## What's proved
 

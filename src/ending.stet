@@ -6,6 +6,7 @@ import ./tree
 import ./vote { Voter }
 import ./wording
 
+// The reveal, from its heading to the verdict.
 pub fn text(names: [Name], revealed: Reveal) -> Text {
   visitors = wording.name_list(names, revealed.secrets.visitors())
   verdict = match vote.winner(revealed.voters) {
@@ -14,10 +15,10 @@ pub fn text(names: [Name], revealed: Reveal) -> Text {
   }
 
   sections = [
-    "The family tree of mistakes:\n{tree.draw(names, revealed.secrets)}",
+    "== The lights come up ==\nThe family tree of mistakes:\n{tree.draw(names, revealed.secrets)}",
     false_reports(names, revealed.lies),
     tally(names, revealed.voters).trim_end(),
-    "{verdict}\nTo play again, type: start",
+    verdict,
   ]
 
   sections.join("\n\n")

@@ -7,6 +7,7 @@ import ./command { Name, Request }
 import ./refusal { Refusal }
 import ./room { ClientId, Letter, Return, Room }
 import ./seating { Seat }
+import ./wording
 
 const max_tables = 1000
 
@@ -92,7 +93,14 @@ pub fn Hall.rejoin(edit self, edit tx: Tx, client: ClientId, table_name: Name, k
     fails Refusal {
   if @clients.at(client).table_name is not none { fail Refusal.already_seated }
   edit found = @rooms.get_to_edit(table_name) else fail Refusal.wrong_key
-  Return { displaced, letters } = found.rejoin(client, key, Clock.monotonic())
+  now = Clock.monotonic()
+  Return { displaced, letters } = found.rejoin(client, key, now) catch :wrong_key {
+    // A key that has lost its seat may still get a reveal. The client stays without a seat.
+    recap = found.recap(key, now) else fail Refusal.wrong_key
+    text = "{recap.text}\n{wording.game_is_over(table_name, recap.name)}"
+    return @post(edit tx, [Letter { to: client, text }])
+  }
+
   @clients.at_to_edit(client).table_name = table_name
   @post(edit tx, letters)
 
@@ -111,7 +119,8 @@ pub fn Hall.handle(edit self, edit tx: Tx, client: ClientId, request: Request) f
 
 // Counts a line against the seat that a client holds, so that nobody can flood a table.
 pub fn Hall.count_line(edit self, client: ClientId) fails TooSoon {
-  table_name = @clients.at(client).table_name else panic("only a seated client's lines are counted")
+  // A client who only got a reveal has no seat, and the table heard nothing.
+  table_name = @clients.at(client).table_name else return
   seat = @rooms.at(table_name).seat_of(client)
   now = Clock.monotonic()
   edit allowance = @allowances.at_to_edit(table_name).get_or_insert(seat, Bucket.full(pace, now))

@@ -256,3 +256,17 @@ test "a key gets exactly its seat and its latest reveal, whoever comes and goes"
     }
   }
 }
+
+test "an empty table counts towards the limits until its reveal is ten minutes old" {
+  var evening = Evening { last_departure: Clock.monotonic() }, tx = Tx.for_test()
+  for _ in 0..5 { evening.arrive() }
+  evening.hall.handle(edit tx, evening.present()[0], :start)
+  evening.play(30)
+  for at in 0..5 { evening.hang_up(at) }
+  for number in 1..20 { _ = evening.hall.seat_newcomer(1, number) }
+
+  evening.wait(10m - 1s)
+  expect evening.hall.seat_newcomer(1, 20) fails :too_many_tables
+  evening.wait(1s)
+  _ = evening.hall.seat_newcomer(1, 20)
+}

@@ -387,7 +387,7 @@ test "when a seat is taken back, only the new connection is told its secrets" wi
   })
 }
 
-test "a key is only good at its own table, and only while its seat is kept" with scenarios {
+test "a key is only good at its own table, and is lost by leaving before a game" with scenarios {
   with_server(() => {
     rejoin = join_with_key("ann")
     _ = send("bob", "join den bob")

@@ -180,10 +180,12 @@ fn inspect(edit current: Game, seat: Seat, target: Seat, feature: Feature) -> Li
 fn new_stage(current: Game) -> List<Notice> {
   claim current.proceedings.phase is :over or result == prompts(current.names, current.proceedings)
 
-  notices = prompts(current.names, current.proceedings)
-  revealed = current.reveal_all() else return notices
-  notices + [announce(ending.text(current.names, revealed))]
+  shown = reveal_text(current) else return prompts(current.names, current.proceedings)
+  [announce("\n{shown}\nTo play again, type: start")]
 }
+
+// Returns none until the game is over.
+pub fn reveal_text(current: Game) -> Text? { ending.text(current.names, try current.reveal_all()) }
 
 // Announces the stage that the meeting has just reached, and prompts whoever has to act. It isn't
 // handed the game, so it can't give a secret away.

@@ -15,6 +15,9 @@ const short_wait = 30s
 // How long a game is kept, with its timer stopped, once everyone is away.
 const time_to_abandon = 10m
 
+// How long the players of a game that's over can still get its reveal.
+const time_to_keep_reveal = 10m
+
 // Identifies a connection, and is never used for another.
 pub type ClientId = distinct Int
 
@@ -36,11 +39,15 @@ data Timer {
 
 data Sitting { current: Game, timer: Timer }
 
+// A game that's over. `keys` is in the order of its seats, and outlasts them.
+data PastGame { played: Game, keys: List<Text>, ended: MonotonicTime }
+
 pub type Room {
   name: Name,
   pub readonly opened_by: u64,
   players: List<Player> = [],
   sitting: Sitting? = none,
+  last_game: Frozen<PastGame>? = none,  // frozen, since every command copies its room
 }
   // While there's a game, `players` is in the order of its seats.
   claim if @sitting is some(sitting) {
@@ -90,7 +97,14 @@ pub fn Room.new(name: Name, opened_by: u64) -> Room { Room { name, opened_by } }
 
 // Whether the table can be forgotten.
 pub fn Room.is_abandoned(self, now: MonotonicTime) -> Bool {
-  @players.all(player => player.presence is :away(since) and now - since >= time_to_abandon)
+  @recent_game(now) is none
+    and @players.all(player => player.presence is :away(since) and now - since >= time_to_abandon)
+}
+
+// The game whose reveal can still be asked for.
+fn Room.recent_game(self, now: MonotonicTime) -> Frozen<PastGame>? {
+  past = try @last_game
+  if now - past.ended < time_to_keep_reveal { past } else { none }
 }
 
 fn Room.is_deserted(self) -> Bool { @players.all(player => player.presence is :away(_)) }
@@ -171,10 +185,23 @@ pub fn Room.rejoin(edit self, client: ClientId, key: Str, now: MonotonicTime) ->
     if was_deserted { sitting.timer.started = now }
     sitting.timer.has_warned = false
     letters.append(address(@players, sitting.current, [play.briefing(sitting.current, seat)]))
+  } else if @recap(key, now) is some(recap) {
+    letters.push(Letter { to: client, text: recap.text })
   }
 
   letters.push(Letter { to: client, text: @status(now) })
   Return { displaced, letters }
+}
+
+// A game's reveal, and the name that a key's owner played under.
+pub data Recap { text: Text, name: Name }
+
+// Returns none unless the key was used in a recent game.
+pub fn Room.recap(self, key: Str, now: MonotonicTime) -> Recap? {
+  past = try @recent_game(now)
+  seat = try past.keys.find_where(each => sha256.constant_time_eq(each, key))
+  text = play.reveal_text(past.played) else panic("a game is only kept once it's over")
+  Recap { text, name: past.played.names[seat] }
 }
 
 pub fn Room.leave(edit self, client: ClientId, now: MonotonicTime) -> List<Letter> {
@@ -235,7 +262,7 @@ pub fn Room.handle(
         sitting.timer.last_answered = now
       }
 
-      @publish(notices)
+      @publish(notices, now)
     }
   }
 }
@@ -285,7 +312,7 @@ pub fn Room.tick(edit self, now: MonotonicTime) -> List<Letter> {
 
   notices = play.time_up(edit sitting.current)
   sitting.timer = Timer { started: now }
-  @publish(notices)
+  @publish(notices, now)
 }
 
 // When the game goes on without whoever is awaited. It depends only on what's public.
@@ -326,17 +353,19 @@ fn Room.start(edit self, starter: Seat, now: MonotonicTime) -> List<Letter> fail
   current = Game(@players.map(player => player.name))
   notices = play.opening(current, starter)
   @sitting = Sitting { current, timer: Timer { started: now } }
-  @publish(notices)
+  @publish(notices, now)
 }
 
-// Addresses the game's notices. If they end it, the table is cleared for another.
-fn Room.publish(edit self, notices: [Notice]) -> List<Letter> {
+// Addresses the game's notices. If they end it, it's put by, and the table is cleared for another.
+fn Room.publish(edit self, notices: [Notice], now: MonotonicTime) -> List<Letter> {
   claim old @sitting is some(before)
     and are_addressed(result, old @players, before.current, notices)
 
   sitting = @sitting else panic("only a game makes notices")
   letters = address(@players, sitting.current, notices)
   if sitting.current.proceedings.phase is :over {
+    keys = @players.map(player => player.key)
+    @last_game = Frozen.of(PastGame { played: sitting.current, keys, ended: now })
     @sitting = none
     @players.retain(player => player.presence is :here(_))
   }

@@ -55,7 +55,7 @@ pub fn stage(names: [Name], proceedings: Meeting) -> Text? {
       heading = "\n== Round {proceedings.round} of {rounds} ==\n"
       "{if proceedings.turns_taken == 0 { heading } else { "" }}It's {names[seat]}'s turn."
     }
-    :reporting(_) => none
+    :reporting(_) | :over => none
     :recess => """
 
       == Recess ==
@@ -65,7 +65,6 @@ pub fn stage(names: [Name], proceedings: Meeting) -> Text? {
       originals = seating.original_count(proceedings.players)
       "\n== The vote ==\nName the {originals} originals. Type: vote{" NAME".repeat(originals)}"
     }
-    :over => "\n== The lights come up =="
   }
 }
 
@@ -89,6 +88,10 @@ pub fn time_up(names: [Name], proceedings: Meeting) -> Text {
 }
 
 pub fn is_back(name: Name) -> Text { "{name} is back." }
+
+pub fn game_is_over(table_name: Name, name: Name) -> Text {
+  "That game is over. To sit down again, type: join {table_name} {name}"
+}
 
 pub fn your_turn() -> Text {
   "Your turn! Type: inspect NAME {Feature.all.map(feature => feature.name).join("|")}"
