@@ -430,6 +430,52 @@ test "a game that everyone has left waits ten minutes for them" with scenarios {
   })
 }
 
+// Hangs up and rejoins, and returns what comes after the waiting line.
+fn reminder(name: Text, rejoins: [Text]) -> Text {
+  close(name)
+  reply = send(name, rejoins[names.find(name) else panic("no such player")])
+  waiting = reply.cut_text(": waiting ").1 else panic("no waiting line")
+  waiting.cut('\n').1 else panic("no line ending")
+}
+
+test "a player who rejoins on their turn is told what to type" with scenarios {
+  with_server(() => {
+    rejoins = begin_game_with_keys()
+    expect reminder("ann", rejoins)
+      == "Your turn! Type: inspect NAME eyes|hat|flower|greeting|laugh|walk\n"
+    _ = send("ann", "inspect bob hat")
+    expect reminder("ann", rejoins)
+      == "(secret) Tell the truth, or don't: report beret|bonnet|bowler|fez\n"
+    expect reminder("bob", rejoins) == ""
+  })
+}
+
+test "a player who rejoins in a recess is told what they have yet to do" with scenarios {
+  with_server(() => {
+    rejoins = begin_game_with_keys()
+    (originals, visitors) = roles(5)
+    play_round(5, 1)
+    lights = "The lights go down, and the visitors copy again. Talk it over, then type: ready\n"
+    expect reminder(visitors[0], rejoins) == "{lights}(secret) Choose whom to be next: copy NAME\n"
+    _ = send(visitors[0], "copy {originals[0]}")
+    expect reminder(visitors[0], rejoins) == lights
+    expect reminder(originals[0], rejoins) == lights
+    _ = send(visitors[0], "ready")
+    expect reminder(visitors[0], rejoins) == ""
+  })
+}
+
+test "a player who rejoins in the vote is told how to vote, or how they did" with scenarios {
+  with_server(() => {
+    rejoins = begin_game_with_keys()
+    play_until_vote(5)
+    expect reminder("bob", rejoins) == "Name the 3 originals. Type: vote NAME NAME NAME\n"
+    _ = send("bob", "vote ann bob cat\nvote dan bob eve")
+    expect reminder("bob", rejoins)
+      == "(secret) You name dan, bob, eve. You can change that until everyone has voted.\n"
+  })
+}
+
 const ann_is_too_late = "That game is over. To sit down again, type: join den ann\n"
 
 test "a key gets its game's reveal for ten minutes, even if everyone has left" with scenarios {
