@@ -570,6 +570,54 @@ test "each player is told exactly the secrets that are theirs, and they're true"
   }
 }
 
+// What a player who rejoins is owed after the waiting line.
+fn Referee.reminder(self, seat: Seat, proceedings: Meeting) -> List<Text> {
+  if @ballots.get(seat) is some(named) {
+    return ["(secret) You name {named.join(", ")}. You can change that until everyone has voted."]
+  }
+
+  if not proceedings.awaited().has(seat) { return [] }
+  originals = @lists.size - @visitors.size
+  lights = "The lights go down, and the visitors copy again. Talk it over, then type: ready"
+  match proceedings.phase {
+    :inspecting(_) => ["Your turn! Type: inspect NAME eyes|hat|flower|greeting|laugh|walk"]
+    :reporting(Inspection { feature, .. }) => [
+      "(secret) Tell the truth, or don't: report {feature.words.join("|")}",
+    ]
+    :recess if @due_to_copy.has(seat) => [lights, "(secret) Choose whom to be next: copy NAME"]
+    :recess => [lights]
+    :voting | :over => ["Name the {originals} originals. Type: vote{" NAME".repeat(originals)}"]
+  }
+}
+
+test "whenever a player rejoins, they're told what they have to type, or how they voted" (
+  players: Headcount,
+  absence: Absence,
+  seed: u32,
+) {
+  with Random = FakeRandom { seed } {
+    var party = Party(players), rng = random.new(seed)
+    _ = party.run(:ask(0, :start))
+    var referee = Referee(party.room.game())
+    while not party.is_over() {
+      before = copy party.room.game().proceedings
+      seat = rng.below(players)
+      var trial = copy party
+      for each, lines in trial.run(:rejoin(seat)).lines {
+        if each == seat {
+          at = lines.find_where(line => line.contains(": waiting ")) else panic("no waiting line")
+          expect lines[at + 1..] == referee.reminder(seat, before)
+        } else {
+          expect lines == if party.is_here(each) { ["{nine_names[seat]} is back."] } else { [] }
+        }
+      }
+
+      event = party.next_event(edit rng, absence)
+      if party.run(event).refusal is none { _ = referee.follow(event, before, party) }
+    }
+  }
+}
+
 fn Referee.votes(self, seat: Seat) -> Int {
   @ballots.count((_, named) => named.has(nine_names[seat]))
 }
