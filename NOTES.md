@@ -33,6 +33,7 @@ SPEC.md is a short brief, so these were decided here. The owner may want them ot
 - If everyone who is awaited is away, the game waits only 30 seconds for them, with a warning. That counts from when it last awaited someone who was here, or else from when the stage began.
 - If the whole table is away, the game pauses, and is forgotten after 10 minutes. The first player back starts that stage's clock again. No other return does, though each one has the warning repeated. So a player who is alone can restart the clock as often as they like, until anyone else returns.
 - Leaving frees a seat, except during a game, when it's kept until the end. A player who is away misses the talk.
+- After the waiting line, a player who rejoins a game gets the prompt for whatever they have yet to do: inspect, report, be ready, copy or vote. One who has voted gets their latest ballot instead.
 - A key takes a seat even from a connection that's still open, which is then closed.
 - For 10 minutes after a game ends, `rejoin` with the key of anyone who played in it gets its reveal, from its heading to the verdict. A table keeps only its latest finished game.
 - If that key no longer holds a seat, the reveal is followed by the `join` line to sit down again. The connection stays open without a seat, and nobody else is told, even during a later game.

@@ -16,6 +16,9 @@ pub data Finding { inspection: Inspection, value: Value }
 // All that one player knows and the table doesn't.
 pub data Dossier { role: Role, looks: Looks, findings: List<Finding> }
 
+// How far one player has got with the moves that are made in secret.
+pub data Progress { is_due_to_copy: Bool, ballot: List<Seat>? }
+
 pub data Lie { said: Report, truth: Value }
 
 // What everyone is shown once the game is over.
@@ -79,6 +82,13 @@ pub fn Game.dossier(self, seat: Seat) -> Dossier {
 
   findings = @findings.filter(finding => finding.inspection.inspector == seat)
   Dossier { role, looks: member.looks, findings }
+}
+
+pub fn Game.progress(self, seat: Seat) -> Progress {
+  // A player is only reminded of their own copy and their own latest ballot.
+  claim result.is_due_to_copy == @is_due_to_copy(seat) and result.ballot == @ballots.get(seat)
+
+  Progress { is_due_to_copy: @is_due_to_copy(seat), ballot: @ballots.get(seat) }
 }
 
 pub fn Game.inspect(edit self, inspector: Seat, target: Seat, feature: Feature) -> Finding

@@ -420,7 +420,11 @@ test "a game that everyone has left waits ten minutes for them" with scenarios {
     begin_game(5)
     for name in names[..5] { close(name) }
     wait(9m)
-    expect send("ann", rejoin).ends_with("Round 1: waiting 120 seconds more for ann to inspect.\n")
+    expect send("ann", rejoin).ends_with("""
+      Round 1: waiting 120 seconds more for ann to inspect.
+      Your turn! Type: inspect NAME eyes|hat|flower|greeting|laugh|walk
+
+      """)
 
     close("ann")
     wait(9m)

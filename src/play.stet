@@ -205,6 +205,10 @@ pub fn briefing(current: Game, seat: Seat) -> Notice {
   tell(seat, wording.dossier(current.names, current.dossier(seat)))
 }
 
+pub fn reminder(current: Game, seat: Seat) -> Text? {
+  wording.reminder(current.names, current.proceedings, seat, current.progress(seat))
+}
+
 fn announce(text: Str) -> Notice { Notice { to: :everyone, text } }
 
 fn tell_visitors(text: Str) -> Notice { Notice { to: :visitors, text } }

@@ -169,7 +169,9 @@ pub fn Room.rejoin(edit self, client: ClientId, key: Str, now: MonotonicTime) ->
         @players[seat].key == key
           and (letter.text == wording.is_back(@players[seat].name)
             or letter.text == @status(now)
-            or letter.text == wording.dossier(current.names, current.dossier(seat)))
+            or letter.text == wording.dossier(current.names, current.dossier(seat))
+            or letter.text
+              == wording.reminder(current.names, current.proceedings, seat, current.progress(seat)))
       }
     }
   }
@@ -190,6 +192,10 @@ pub fn Room.rejoin(edit self, client: ClientId, key: Str, now: MonotonicTime) ->
   }
 
   letters.push(Letter { to: client, text: @status(now) })
+  if @sitting is some(sitting) and play.reminder(sitting.current, seat) is some(text) {
+    letters.push(Letter { to: client, text })
+  }
+
   Return { displaced, letters }
 }
 

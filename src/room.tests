@@ -491,7 +491,11 @@ fn Referee.follow(edit self, event: Event, before: Meeting, party: Party) -> Owe
   var copies = List<(Seat, Seat)>()
   is_recess = not party.is_over() and party.room.game().proceedings.phase is :recess
   match event {
-    :rejoin(seat) | :ask(seat, :move(:me)) => owed.add([seat], @briefing(seat))
+    :ask(seat, :move(:me)) => owed.add([seat], @briefing(seat))
+    :rejoin(seat) => {
+      owed.add([seat], @briefing(seat))
+      owed.lines[seat].append(@reminder(seat, before).filter(line => line.starts_with("(secret) ")))
+    }
     :ask(seat, :move(:inspect(target, feature))) => {
       @seen = @word(seat_named(target), feature)
       fact = "{target}'s {feature.name} {feature.verb} {@seen}"

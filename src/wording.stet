@@ -1,9 +1,9 @@
 // Puts a game into words. Nothing here can reach a game's secrets, beyond those that it's handed.
 import ./command { Name }
 import ./features { Feature, Looks, Value }
-import ./game { Dossier, Finding }
+import ./game { Dossier, Finding, Progress }
 import ./meeting { Inspection, Meeting, Report }
-import ./seating { Seat }
+import ./seating { Headcount, Seat }
 
 pub fn name_list(names: [Name], seats: [Seat]) -> Text { seats.map(seat => names[seat]).join(", ") }
 
@@ -38,9 +38,8 @@ pub fn inspects(names: [Name], inspection: Inspection) -> Text {
 }
 
 pub fn finding(names: [Name], seen: Finding) -> Text {
-  choices = seen.inspection.feature.words.join("|")
   truth = fact(names, seen.inspection, seen.value)
-  secret(["You see that {truth}.", "Tell the truth, or don't: report {choices}"])
+  secret(["You see that {truth}.", time_to_report(seen.inspection.feature)])
 }
 
 pub fn report(names: [Name], said: Report) -> Text {
@@ -56,15 +55,22 @@ pub fn stage(names: [Name], proceedings: Meeting) -> Text? {
       "{if proceedings.turns_taken == 0 { heading } else { "" }}It's {names[seat]}'s turn."
     }
     :reporting(_) | :over => none
-    :recess => """
+    :recess => "\n== Recess ==\n{time_to_talk}"
+    :voting => "\n== The vote ==\n{time_to_vote(proceedings.players)}"
+  }
+}
 
-      == Recess ==
-      The lights go down, and the visitors copy again. Talk it over, then type: ready
-      """
-    :voting => {
-      originals = seating.original_count(proceedings.players)
-      "\n== The vote ==\nName the {originals} originals. Type: vote{" NAME".repeat(originals)}"
-    }
+// What a player who has rejoined has yet to type, or else how they voted.
+pub fn reminder(names: [Name], proceedings: Meeting, seat: Seat, own: Progress) -> Text? {
+  if own.ballot is some(named) { return ballot(names, named) }
+  if not proceedings.awaited().has(seat) { return none }
+  match proceedings.phase {
+    :inspecting(_) => your_turn()
+    :reporting(inspection) => secret([time_to_report(inspection.feature)])
+    :recess if own.is_due_to_copy => "{time_to_talk}\n{time_to_copy()}"
+    :recess => time_to_talk
+    :voting => time_to_vote(proceedings.players)
+    :over => none
   }
 }
 
@@ -97,7 +103,19 @@ pub fn your_turn() -> Text {
   "Your turn! Type: inspect NAME {Feature.all.map(feature => feature.name).join("|")}"
 }
 
+fn time_to_report(feature: Feature) -> Text {
+  "Tell the truth, or don't: report {feature.words.join("|")}"
+}
+
+const time_to_talk =
+  "The lights go down, and the visitors copy again. Talk it over, then type: ready"
+
 pub fn time_to_copy() -> Text { secret(["Choose whom to be next: copy NAME"]) }
+
+fn time_to_vote(players: Headcount) -> Text {
+  originals = seating.original_count(players)
+  "Name the {originals} originals. Type: vote{" NAME".repeat(originals)}"
+}
 
 pub fn copies(names: [Name], visitor: Seat, source: Seat) -> Text {
   secret(["{names[visitor]} copies {names[source]}."])
