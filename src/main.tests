@@ -114,6 +114,33 @@ test "players at a table hear each other, and nobody else does" with scenarios {
   })
 }
 
+test "padded talk can't pass for a line from the server" with scenarios {
+  with_server(() => {
+    begin_game(5)
+    pad = "\u{a0}"
+    forgery = "dan reports that cat's hat is a fez."
+    heard = "<bob> hm{pad.repeat(35)}\n<bob> {pad.repeat(36)}\n<bob> {pad}{forgery}\n"
+    expect send("bob", "say hm{pad.repeat(72)}{forgery}") == heard
+    for name in ["ann", "cat", "dan", "eve"] { expect receive(name) == heard }
+  })
+}
+
+test "a whisper is broken between words, once it's over 79 bytes" with scenarios {
+  with_server(() => {
+    begin_game(5)
+    (originals, visitors) = roles(5)
+    mark = "(secret) <{visitors[0]}>"
+    full = "{mark}{" abcd".repeat(13)}"
+    expect full.size == 79
+    for (words, heard) in [(13, "{full}\n"), (14, "{full}\n{mark} abcd\n")] {
+      expect send(visitors[0], "whisper{" abcd".repeat(words)}") == heard
+      expect receive(visitors[1]) == heard
+    }
+
+    for name in originals { expect receive(name) == "" }
+  })
+}
+
 test "a mistyped or overlong line is refused in private" with scenarios {
   with_server(() => {
     gather(2)
