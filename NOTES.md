@@ -1,8 +1,7 @@
 # Notes
 
 ## Open questions
-SPEC.md is a short brief, so these were decided here. The owner may want them otherwise.
-- **Should talk be wrapped by the server?** It isn't. A player can pad a message with no-break spaces, so that on a terminal of a known width its end looks like a line from the server. They can't alter what `board` and `me` show.
+None.
 
 ## What must always hold
 1. Every copy differs from its source in exactly one feature at the moment it's made.
@@ -13,11 +12,13 @@ SPEC.md is a short brief, so these were decided here. The owner may want them ot
 6. The family tree at the end shows every copy, under the list that it was really taken from.
 7. Nobody can take my turn or my seat, and nobody who walks away can stall the game.
 8. My key gets me the reveal of a game that I played in, and never another player's secrets from a game that isn't over.
+9. Every line of talk names its speaker and fits in 79 bytes, and nothing that was said is lost or reordered.
 
 ## Other rules
 - Commands and names ignore case. A name is 1 to 16 ASCII letters or digits. A line has at most 512 bytes of UTF-8, with no control characters but tabs.
 - A refused line starts with `!`, is shown only to its sender, and changes nothing. The connection stays open, unless it gave a wrong key.
-- Lines that the table can't see and that hold a secret start with `(secret)`. Talk starts with `<name>`.
+- Lines that the table can't see and that hold a secret start with `(secret)`.
+- A `say` or a `whisper` is broken into lines of at most 79 bytes, not counting the line ending. Each starts with `<name> ` or `(secret) <name> `, and takes as many whole words as fit, with one space between them. A word too long for a line of its own starts a new line and fills it, without splitting a character, and what's left of it is the next word.
 - Anyone can join a table whose name they know, until a game starts there. Any seated player can start one.
 - Seats are in the order of joining. Each round starts one seat further on.
 - There are two visitors among five to seven players, and three among eight or nine. Five or six players have four rounds, and more have three.
@@ -40,5 +41,5 @@ SPEC.md is a short brief, so these were decided here. The owner may want them ot
 - If it still holds a seat, it takes the seat. The reveal then comes just before the `At table` line, and is left out during a later game.
 - The reveal also shows every ballot and every false report.
 - The server holds 1,000 tables, and one address can have opened 20 of them. An empty table that keeps a reveal can be joined as usual, and counts towards both limits until its 10 minutes are up.
-- After a burst of 50 lines, a client is slowed to 5 a second. So is a seat, however many connections use it, and joining or rejoining counts as one of its lines.
+- After a burst of 50 lines, a client is slowed to 5 a second. So is a seat, however many connections use it, and joining or rejoining counts as one of its lines. A message counts as one line, however many it's broken into.
 - A client that falls 64 KB behind, stops reading for a minute, stops for 2 minutes in the middle of a line, or sends nothing for an hour is disconnected.

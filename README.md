@@ -29,6 +29,8 @@ When everyone is there, someone types `start`, and the server prompts for each m
 | At any time in a game | `say TEXT`, `me` for your secrets, `board` for all reports, `who`. Visitors can `whisper TEXT` |
 | After being cut off | The `rejoin` line that you were given as you sat down. For 10 minutes after the game, it gets you the reveal |
 
+Talk is broken into lines of at most 79 bytes, each marked with its speaker's name, so that on a terminal of 80 columns or more it can't pass for the server's or another player's. Narrower terminals aren't covered: they wrap those lines again, and the rest of a line has no mark.
+
 ## What's proved
 
 The proofs are about calls that return. A command that panics is rolled back, and ends only its own connection. Reading a typed line as a command is only tested.
@@ -73,4 +75,4 @@ Other generated tests read the printed tree back into every list, and follow let
 
 ## The code
 
-From the outside in, under src/: `talk` serves a connection, `hall` holds the tables and outboxes, `room` seats players and keeps time, and `play` decides who is told what. `game` joins the public `meeting` to the secret `family`. `secrecy` holds only proofs.
+From the outside in, under src/: `talk` serves a connection, `hall` holds the tables and outboxes, `room` seats players and keeps time, and `play` decides who is told what. `speech` breaks talk into lines. `game` joins the public `meeting` to the secret `family`. `secrecy` holds only proofs.

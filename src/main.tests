@@ -570,6 +570,13 @@ test "a flood of talk is slowed, and doesn't hold up anyone else" with scenarios
   })
 }
 
+test "a message counts as one line towards the pace, however many it's broken into" with scenarios {
+  with_server(() => {
+    gather(1)
+    expect send("ann", "say {"a".repeat(3 * 73)}\n".repeat(45)).count("<ann> ") == 3 * 45
+  })
+}
+
 test "a player can't get the others dropped by rejoining to talk" with scenarios {
   with_server(() => {
     rejoin = join_with_key("ann")
@@ -643,7 +650,8 @@ test "a line can have 512 bytes" with scenarios {
   with_server(() => {
     gather(1)
     ending = each("", "\r")
-    expect send("ann", "say {"a".repeat(508)}{ending}") == "<ann> {"a".repeat(508)}\n"
+    expect send("ann", "say {"a".repeat(508)}{ending}")
+      == "{"<ann> {"a".repeat(73)}\n".repeat(6)}<ann> {"a".repeat(70)}\n"
     expect send("ann", "say {"a".repeat(509)}{ending}") == "! That line is too long.\n"
   })
 }

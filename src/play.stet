@@ -7,6 +7,7 @@ import ./game { Game }
 import ./meeting { Meeting }
 import ./refusal { Refusal }
 import ./seating { Seat }
+import ./speech
 import ./wording
 
 pub type Audience = everyone | visitors | only(Seat)
@@ -112,7 +113,7 @@ pub fn perform(edit current: Game, seat: Seat, move: Move) -> List<Notice> fails
     }
     :whisper(message) => {
       if not current.is_visitor(seat) { fail Refusal.not_a_visitor }
-      [tell_visitors(wording.whisper(current.names[seat], message))]
+      [tell_visitors(speech.whisper(current.names[seat], message))]
     }
     :ready => {
       current.mark_ready(seat)

@@ -7,6 +7,7 @@ import ./meeting { stages_left }
 import ./play { Notice }
 import ./refusal { Refusal }
 import ./seating { Seat, max_players, min_players }
+import ./speech
 import ./wording
 
 // How long a game waits for players who are all away, and how much warning a time limit gives.
@@ -254,7 +255,7 @@ pub fn Room.handle(
 
   seat = @seat_of(client)
   match request {
-    :say(message) => @to_everyone("<{@players[seat].name}> {message}")
+    :say(message) => @to_everyone(speech.say(@players[seat].name, message))
     :who => [Letter { to: client, text: @status(now) }]
     :start => @start(seat, now)
     :move(move) => {

@@ -121,8 +121,6 @@ pub fn copies(names: [Name], visitor: Seat, source: Seat) -> Text {
   secret(["{names[visitor]} copies {names[source]}."])
 }
 
-pub fn whisper(name: Name, message: Str) -> Text { secret(["<{name}> {message}"]) }
-
 pub fn ballot(names: [Name], named: [Seat]) -> Text {
   secret(["You name {name_list(names, named)}. You can change that until everyone has voted."])
 }
