@@ -46,9 +46,13 @@ The proofs are about calls that return. A command that panics is rolled back, an
 - Until the reveal, what you hear of another player's move is the same whatever anyone's list, findings or ballot, and whatever the others' roles. An original hears nothing at all of a whisper, a copy or a `me`.
 - Whether your move is refused, and in what words, depends on no secret but your own role and whether you've copied yet. So the proof would allow a public move that only one side can make, which would give its maker away. That there's none is only tested.
 - Your own move tells you only the feature that you inspect, and what `me` would show: your role, list and findings, and if you're a visitor, your source and your fellows. That the fellows are the right ones is only tested.
-- At the deal and when time runs out, each list goes only to its owner, and a late visitor's source only to the visitors. When a player rejoins, the others are only told who is back, and the player gets no other seat's briefing.
-- What a move or a time-out addresses to some players is made into letters for them alone, and posting a letter touches nobody else's outbox. The game hands out its reveal only once it's over.
+- At the deal and when time runs out, each list goes only to its owner, and a late visitor's source only to the visitors. When a player rejoins, the others are only told who is back, and during a game the player gets no other seat's briefing, ballot or prompt to copy. That they get the right prompt is only tested.
+- What a move or a time-out addresses to some players is made into letters for them alone, and posting a letter touches nobody else's outbox. A game hands out its reveal only once it's over, and a table never keeps an unfinished game for one.
 - Only tested: that `say`, `who`, warnings and news of joining or leaving give nothing away, that the opening's letters go to the right players, that everyone gets all that they're owed, and the rest of the way from a table to a socket. How long a reply takes isn't checked at all.
+
+**Talk**
+- The lines that a message is broken into each start with the mark that they're given, and have at most 79 bytes. Between them they hold every byte that was said, apart from spaces, in order and with nothing added.
+- Only tested: that `say` and `whisper` are both broken up in this way, with the right speaker's mark, where the lines break, and that the spaces between words are kept.
 
 **Turns and seats**
 - Only the player whose turn it is can inspect, and only the inspector can report. A move is made for the seat that its connection holds.
@@ -62,16 +66,19 @@ The proofs are about calls that return. A command that panics is rolled back, an
 - During the vote, any ballot that names the right number of different players is taken, and each player's latest is counted once, for the players that it names. That a recess or the vote waits for every player is only tested.
 - The committee wins exactly when every original has more votes than every visitor. The originals are always dealt a majority, and a majority who all name exactly the originals always win.
 - A report is only listed as false if it differs from what its inspector saw. That every false one is listed is only tested, as is the printing of the whole reveal.
+- A table keeps a game from when it ends until another one does. For the first 10 minutes it gives that game's reveal to every key that played in it, and to no other, and doesn't count as abandoned. Between games, a key that takes its seat back is sent that reveal.
+- Only tested: that a key with no seat is sent the reveal, that it's the same text as the table got, and that an empty table is closed when the 10 minutes are up and no sooner.
 
 ## What's tested
 
 src/room.tests plays whole random games at every size of table, in which players make any move, leave, rejoin and run out of time. For every seat, and after every event:
 - Lines that aren't marked `(secret)` have to match those of a twin game with other roles, lists, sources and ballots.
 - Lines that are have to be exactly those that a referee works out. The referee also checks the printed mistakes, false reports, tally and verdict.
+- A player who rejoins has to get exactly the prompt or the ballot that the referee expects.
 - Warnings and time-outs have to agree with a plain stopwatch, and a refused command has to change nothing.
 - Time may only run out after a warning, and no sooner than the warning said.
 
-Other generated tests read the printed tree back into every list, and follow letters from two tables into their outboxes. Tests on a simulated network cover whole games, simultaneous commands, time limits, rejoining, floods from one connection or many, a connection's limits and shutdown. test/run.stet plays twenty full games at once against the built server. Nobody has checked that the two sides are evenly matched.
+Other generated tests read the printed tree back into every list, follow letters from two tables into their outboxes, check what every key gets at a table that plays one game after another, and compare the lines of talk with a plain version of the rule. Tests on a simulated network cover whole games, simultaneous commands, time limits, rejoining, floods from one connection or many, a connection's limits and shutdown. test/run.stet plays twenty full games at once against the built server. Nobody has checked that the two sides are evenly matched.
 
 ## The code
 

@@ -185,8 +185,11 @@ fn new_stage(current: Game) -> List<Notice> {
   [announce("\n{shown}\nTo play again, type: start")]
 }
 
-// Returns none until the game is over.
-pub fn reveal_text(current: Game) -> Text? { ending.text(current.names, try current.reveal_all()) }
+pub fn reveal_text(current: Game) -> Text? {
+  claim (result is not none) == (current.proceedings.phase is :over)
+
+  ending.text(current.names, try current.reveal_all())
+}
 
 // Announces the stage that the meeting has just reached, and prompts whoever has to act. It isn't
 // handed the game, so it can't give a secret away.

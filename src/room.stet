@@ -56,6 +56,22 @@ pub type Room {
       and every seat, player in @players { player.name == sitting.current.names[seat] }
   }
 
+  // The game that's kept for its reveal is over, so it has no secrets left to keep.
+  claim if @last_game is some(past) {
+    past.played.proceedings.phase is :over and past.keys.size == past.played.names.size
+  }
+
+  // A game is kept as it ends, with the keys of all who played in it, until another one ends.
+  claim every method {
+    if old @sitting is some(before) and @sitting is none {
+      @last_game is some(past)
+        and past.played.names == before.current.names
+        and past.keys == (old @players).map(player => player.key)
+    } else {
+      identical(@last_game, old @last_game)
+    }
+  }
+
   // During a game, a seat only changes hands by its key, and only its holder can leave it.
   claim every method except [rejoin, leave] {
     if old @sitting is not none and @sitting is not none { @players == old @players }
@@ -98,6 +114,9 @@ pub fn Room.new(name: Name, opened_by: u64) -> Room { Room { name, opened_by } }
 
 // Whether the table can be forgotten.
 pub fn Room.is_abandoned(self, now: MonotonicTime) -> Bool {
+  // A reveal isn't lost with its table, even if everyone has left.
+  claim if @last_game is some(past) and now < past.ended + 10m { not result }
+
   @recent_game(now) is none
     and @players.all(player => player.presence is :away(since) and now - since >= time_to_abandon)
 }
@@ -105,7 +124,7 @@ pub fn Room.is_abandoned(self, now: MonotonicTime) -> Bool {
 // The game whose reveal can still be asked for.
 fn Room.recent_game(self, now: MonotonicTime) -> Frozen<PastGame>? {
   past = try @last_game
-  if now - past.ended < time_to_keep_reveal { past } else { none }
+  if now < past.ended + time_to_keep_reveal { past } else { none }
 }
 
 fn Room.is_deserted(self) -> Bool { @players.all(player => player.presence is :away(_)) }
@@ -177,6 +196,11 @@ pub fn Room.rejoin(edit self, client: ClientId, key: Str, now: MonotonicTime) ->
     }
   }
 
+  // Between games, they're sent the reveal if their key is owed it.
+  claim if succeeds and @sitting is none and @recap(key, now) is some(recap) {
+    result.letters.has(Letter { to: client, text: recap.text })
+  }
+
   seat = @players.find_where(player => sha256.constant_time_eq(player.key, key))
     else fail Refusal.wrong_key
   was_deserted = @is_deserted()
@@ -205,6 +229,14 @@ pub data Recap { text: Text, name: Name }
 
 // Returns none unless the key was used in a recent game.
 pub fn Room.recap(self, key: Str, now: MonotonicTime) -> Recap? {
+  // For ten minutes, the key of anyone who played gets that game's reveal. No other key does.
+  claim (result is not none)
+    == (@last_game is some(past) and past.keys.has(key) and now < past.ended + 10m)
+  claim if result is some(recap) and @last_game is some(past) {
+    recap.text == play.reveal_text(past.played)
+      and any seat, each in past.keys { each == key and recap.name == past.played.names[seat] }
+  }
+
   past = try @recent_game(now)
   seat = try past.keys.find_where(each => sha256.constant_time_eq(each, key))
   text = play.reveal_text(past.played) else panic("a game is only kept once it's over")
@@ -236,6 +268,9 @@ pub fn Room.handle(
   request: Request,
   now: MonotonicTime,
 ) -> List<Letter> fails Refusal {
+  // A reveal's ten minutes count from the command that ended its game.
+  claim if old @sitting is not none and @sitting is none { @last_game?.ended == now }
+
   // A move is made for the seat that this connection holds, and the only letters that it causes are
   // its notices, to those who may hear them.
   claim before play.perform(_, seat, move) {
@@ -291,7 +326,8 @@ pub fn Room.tick(edit self, now: MonotonicTime) -> List<Letter> {
     }
   }
 
-  // The next stage's time counts from now.
+  // The next stage's time counts from now, and so do a reveal's ten minutes.
+  claim if old @sitting is not none and @sitting is none { @last_game?.ended == now }
   claim if old @sitting is some(before) and @sitting is some(after) {
     after.stages_left() == before.stages_left() or after.timer.started == now
   }
@@ -367,6 +403,11 @@ fn Room.start(edit self, starter: Seat, now: MonotonicTime) -> List<Letter> fail
 fn Room.publish(edit self, notices: [Notice], now: MonotonicTime) -> List<Letter> {
   claim old @sitting is some(before)
     and are_addressed(result, old @players, before.current, notices)
+
+  // The game that's kept is the very one that ended.
+  claim if old @sitting is some(before) and @sitting is none {
+    @last_game is some(past) and identical(past.played, before.current)
+  }
 
   sitting = @sitting else panic("only a game makes notices")
   letters = address(@players, sitting.current, notices)

@@ -12,21 +12,57 @@ pub fn whisper(name: Name, message: Str) -> Text {
 
 // The words of `message` have single spaces between them, as `command.parse` leaves them.
 fn marked_lines(mark: Str, message: Str) -> List<Text> {
-  // There has to be room for any one character.
   proved require mark.size + 4 <= max_line_size
 
-  width = max_line_size - mark.size
+  claim terminates
+
+  // Every line names its speaker, and fits.
+  claim every line in result { line.starts_with(mark) and line.size <= 79 }
+
+  // Between them, the lines have all that was said, in order, and nothing else.
+  claim without_spaces(after_marks(result, mark)) == without_spaces(message.bytes)
+
   var lines = List<Text>(), rest = message
-  while rest.size > width {
-    if rest.bytes[..width + 1].find_last(' ') is some(space) {
-      lines.push("{mark}{rest[..space]}")
-      rest = rest[space + 1..]
-    } else {
-      start_of_word = rest.first_bytes(width)
-      lines.push("{mark}{start_of_word}")
-      rest = rest[start_of_word.size..]
-    }
+  while not rest.is_empty() {
+    invariant every line in lines { line.starts_with(mark) and line.size <= 79 }
+    invariant without_spaces(after_marks(lines, mark)) + without_spaces(rest.bytes)
+      == without_spaces(message.bytes)
+    decreases rest.size
+
+    (first, later) = first_line(rest, max_line_size - mark.size)
+    line = "{mark}{first}"
+    prove after_marks([line], mark) == first.bytes
+    prove after_marks(lines + [line], mark) == after_marks(lines, mark) + first.bytes
+    prove without_spaces(after_marks(lines + [line], mark))
+      == without_spaces(after_marks(lines, mark)) + without_spaces(first.bytes)
+    lines.push(line)
+    rest = later
   }
 
-  lines + ["{mark}{rest}"]
+  lines
 }
+
+// Returns as much of `text` as belongs on one line, and what's left.
+fn first_line(text: Str, width: Int) -> (Str, Str) {
+  // There has to be room for any one character.
+  proved require width >= 4
+
+  claim result.0.size <= width and (text.is_empty() or result.1.size < text.size)
+  claim without_spaces(result.0.bytes) + without_spaces(result.1.bytes)
+    == without_spaces(text.bytes)
+
+  if text.size > width and text.bytes[..width + 1].find_last(' ') is some(space) {
+    prove text.bytes == text.bytes[..space] + [' '] + text.bytes[space + 1..]
+    return (text[..space], text[space + 1..])
+  }
+
+  first = text.first_bytes(width)
+  prove text.bytes == first.bytes + text.bytes[first.size..]
+  (first, text[first.size..])
+}
+
+spec fn after_marks(lines: [Text], mark: Str) -> [u8] {
+  lines.flat_map(line => line.bytes[min(mark.size, line.size)..])
+}
+
+spec fn without_spaces(bytes: [u8]) -> [u8] { bytes.filter(byte => byte != ' ') }
