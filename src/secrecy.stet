@@ -57,8 +57,10 @@ pub fn a_move_tells_others_nothing(
   prove if is_compared and move is :imitate(_) { agree }
   prove if is_compared and move is :inspect(_, _) { agree }
   prove if is_compared and move is :report(_) { agree }
-  prove if is_compared and move is :ready { agree }
   prove if is_compared and move is :vote(_) { agree }
+
+  // The prover doesn't need this step, which is here to complete the list of moves.
+  prove if is_compared and move is :ready { agree }
   proof_only(agree)
 }
 
@@ -100,9 +102,9 @@ pub fn a_refusal_tells_nothing(
   prove if is_compared and move is :imitate(_) { second == :refused(first) }
   prove if is_compared and move is :inspect(_, _) { second == :refused(first) }
   prove if is_compared and move is :report(_) { second == :refused(first) }
-  prove if is_compared and move is :ready { second == :refused(first) }
 
-  // The prover doesn't need this step, which is here to complete the list of moves.
+  // The prover doesn't need these steps, which are here to complete the list of moves.
+  prove if is_compared and move is :ready { second == :refused(first) }
   prove if is_compared and move is :vote(_) { second == :refused(first) }
   proof_only(second == :refused(first))
 }

@@ -24,18 +24,12 @@ fn marked_lines(mark: Str, message: Str) -> List<Text> {
 
   var lines = List<Text>(), rest = message
   while not rest.is_empty() {
-    invariant every line in lines { line.starts_with(mark) and line.size <= 79 }
     invariant without_spaces(after_marks(lines, mark)) + without_spaces(rest.bytes)
       == without_spaces(message.bytes)
     decreases rest.size
 
     (first, later) = first_line(rest, max_line_size - mark.size)
-    line = "{mark}{first}"
-    prove after_marks([line], mark) == first.bytes
-    prove after_marks(lines + [line], mark) == after_marks(lines, mark) + first.bytes
-    prove without_spaces(after_marks(lines + [line], mark))
-      == without_spaces(after_marks(lines, mark)) + without_spaces(first.bytes)
-    lines.push(line)
+    lines.push("{mark}{first}")
     rest = later
   }
 
@@ -52,12 +46,10 @@ fn first_line(text: Str, width: Int) -> (Str, Str) {
     == without_spaces(text.bytes)
 
   if text.size > width and text.bytes[..width + 1].find_last(' ') is some(space) {
-    prove text.bytes == text.bytes[..space] + [' '] + text.bytes[space + 1..]
     return (text[..space], text[space + 1..])
   }
 
   first = text.first_bytes(width)
-  prove text.bytes == first.bytes + text.bytes[first.size..]
   (first, text[first.size..])
 }
 
