@@ -78,7 +78,7 @@ src/room.tests plays whole random games at every size of table, in which players
 - Warnings and time-outs have to agree with a plain stopwatch, and a refused command has to change nothing.
 - Time may only run out after a warning, and no sooner than the warning said.
 
-Other generated tests read the printed tree back into every list, follow letters from two tables into their outboxes, check what every key gets at a table that plays one game after another, and compare the lines of talk with a plain version of the rule. Tests on a simulated network cover whole games, simultaneous commands, time limits, rejoining, floods from one connection or many, a connection's limits and shutdown. test/run.stet plays twenty full games at once against the built server. Nobody has checked that the two sides are evenly matched.
+Other generated tests read the printed tree back into every list, follow letters from two tables into their outboxes, check what every key gets at a table that plays one game after another, and compare the lines of talk with a plain version of the rule. Tests on a simulated network cover whole games, simultaneous commands, time limits, rejoining, floods from one connection or many, a connection's limits and shutdown. test/run.stet plays twenty full games at once against the built server, with the longest talk, and then fetches each player's reveal with their key. Nobody has checked that the two sides are evenly matched.
 
 ## The code
 

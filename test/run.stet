@@ -1,5 +1,6 @@
 // Checks the built server on real sockets: as many full tables as one address may open all play a
-// whole game at once, and then one client sends a huge line.
+// whole game at once, with the longest talk. Then each player leaves and fetches the reveal with
+// their key, and one client sends a huge line.
 //
 // It's given the program's path in PROGRAM, and a free port in PORT.
 import exec
@@ -10,6 +11,10 @@ import server/listener { Connection }
 
 const table_count = 20
 const names: List<Text> = ["ann", "bob", "cat", "dan", "eve", "fay", "gus", "hal", "ivy"]
+const longest_message: Text = "\u{1f47d}".repeat(127)
+
+// What one player got from a game. `shown` is its reveal, and `bytes_heard` counts its talk.
+data Played { rejoin: Text = "", shown: List<Text> = [], bytes_heard: Int = 0 }
 
 fn main() {
   program = Env.get("PROGRAM") else panic("PROGRAM isn't set")
@@ -19,28 +24,39 @@ fn main() {
     else panic("the server didn't start")
   if Exec.stream(server, :output)?.next() is none { panic("the server didn't start") }
 
-  copies_shown = tasks.map_index(table_count * names.size, at => {
+  games = tasks.map_index(table_count * names.size, at => {
     socket = net.connect("127.0.0.1", port)
     var connection = listener.wrap_outgoing(socket.id(), 30s)
     play(edit connection, "t{at / names.size}", at % names.size)
   })
 
-  if not copies_shown.all(count => count == 3 * 3) { panic("a family tree is incomplete") }
+  for game in games {
+    copies_shown = game.shown.count(line => line.contains("- ") and line.contains(" in round "))
+    if copies_shown != 3 * 3 { panic("a family tree is incomplete") }
+    if game.bytes_heard != names.size * longest_message.size { panic("some talk was lost") }
+    fetch_reveal(port, game)
+  }
+
   send_huge_line(port)
   if exec.stop(server, :term, 10s) is not :exited(0) { panic("the server didn't stop cleanly") }
 }
 
-// Answers each prompt until the game ends. Returns how many copies the family tree showed.
-fn play(edit connection: Connection, table_name: Str, seat: Int) -> Int {
+// Answers each prompt until the game ends.
+fn play(edit connection: Connection, table_name: Str, seat: Int) -> Played {
   neighbor = names[(seat + 1) % names.size]
-  var copies_shown = 0, is_visitor = false
+  var game = Played {}, is_visitor = false
   connection.send("join {table_name} {names[seat]}\n")
   loop {
     line = connection.read_line(1000).utf8_lossy()
     if line.starts_with("! ") { panic("a move was refused") }
     if line.contains("You are a VISITOR") { is_visitor = true }
-    if line.contains("- ") and line.contains(" in round ") { copies_shown += 1 }
-    if line.starts_with("To play again") { return copies_shown }
+    if line.cut_text("during a game, type: ").1 is some(rejoin) { game.rejoin = rejoin }
+    if line.starts_with("To play again") { return game }
+    if line == "== The lights come up ==" or game.shown != [] { game.shown.push(line) }
+    if line.starts_with("<") {
+      if line.size > 79 { panic("a line of talk is too long") }
+      game.bytes_heard += line.size - "<ann> ".size
+    }
 
     if line.starts_with("You are ") and line.count(",") == names.size - 1 {
       connection.send("start\n")
@@ -49,8 +65,18 @@ fn play(edit connection: Connection, table_name: Str, seat: Int) -> Int {
     } else if line == "== Recess ==" {
       connection.send(if is_visitor { "copy {neighbor}\nready\n" } else { "ready\n" })
     } else if line == "== The vote ==" {
-      connection.send("board\nvote {names[..6].join(" ")}\n")
+      connection.send("say {longest_message}\nboard\nvote {names[..6].join(" ")}\n")
     }
+  }
+}
+
+fn fetch_reveal(port: net.Port, game: Played) {
+  socket = net.connect("127.0.0.1", port)
+  var connection = listener.wrap_outgoing(socket.id(), 30s)
+  connection.send("{game.rejoin}\n")
+  while connection.read_line(1000) != game.shown[0] {}
+  for line in game.shown[1..] {
+    if connection.read_line(1000) != line { panic("a kept reveal isn't what the table got") }
   }
 }
 
