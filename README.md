@@ -66,7 +66,7 @@ The proofs are about calls that return. A command that panics is rolled back, an
 - During the vote, any ballot that names the right number of different players is taken, and each player's latest is counted once, for the players that it names. That a recess or the vote waits for every player is only tested.
 - The committee wins exactly when every original has more votes than every visitor. The originals are always dealt a majority, and a majority who all name exactly the originals always win.
 - A report is only listed as false if it differs from what its inspector saw. That every false one is listed is only tested, as is the printing of the whole reveal.
-- A table keeps a game from when it ends until another one does. For the first 10 minutes it gives that game's reveal to every key that played in it, and to no other, and doesn't count as abandoned. Between games, a key that takes its seat back is sent that reveal.
+- While a table is open, it keeps the latest game that ended there. For 10 minutes from the end it gives that game's reveal to every key that played in it, and to no other, and doesn't count as abandoned. Between games, a key that takes its seat back is sent that reveal.
 - Only tested: that a key with no seat is sent the reveal, that it's the same text as the table got, and that an empty table is closed when the 10 minutes are up and no sooner.
 
 ## What's tested
