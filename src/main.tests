@@ -559,6 +559,21 @@ test "between games, a seat is taken back with the reveal, if its player played"
   })
 }
 
+test "a player who rejoins just as the last ballot is cast sees the reveal once" with scenarios {
+  with_server(() => {
+    rejoins = begin_game_with_keys()
+    play_until_vote(5)
+    for name in names[..4] { _ = send(name, "vote ann bob cat") }
+    close("ann")
+
+    senders: List<(Text, Text)> = [("phone", rejoins[0]), ("eve", "vote ann bob cat")]
+    replies = simulate(only: [], () => tasks.map(senders, ((name, line)) => send(name, line)))
+    told = replies[0] + receive("phone")
+    expect told.count("== The lights come up ==") == 1
+    expect told.contains("ann is back.") != told.ends_with(ann_is_too_late)
+  })
+}
+
 test "a flood of talk is slowed, and doesn't hold up anyone else" with scenarios {
   with_server(() => {
     gather(2)
