@@ -13,6 +13,9 @@ None.
 7. Nobody can take my turn or my seat, and nobody who walks away can stall the game.
 8. My key gets me the reveal of a game that I played in, and never another player's secrets from a game that isn't over.
 9. Every line of talk names its speaker and fits in 79 bytes, and nothing that was said is lost or reordered.
+10. Until the reveal, nobody else learns what I traced or that I did, and nothing that the server says of a trace or a declaration shows whether it's true.
+11. My points are exactly what the real copies, the traces held at the end and the verdict earn me.
+12. A declaration stays as I made it, and is shown as false exactly when it differs from the list that I wore in its round.
 
 ## Other rules
 - Commands and names ignore case. A name is 1 to 16 ASCII letters or digits. A line has at most 512 bytes of UTF-8, with no control characters but tabs.
@@ -28,6 +31,14 @@ None.
 - A mistake can change or undo an earlier one, so a copy of a visitor can match the original.
 - Everyone sees whom and what an inspector inspects. Nobody can inspect or copy themselves. A report has to be one of that feature's four words.
 - A visitor has to copy exactly once in each recess, and can't be ready until they have. The copy is taken at once, so the order in which visitors copy each other matters. Fellow visitors are told the source, but not the list.
+- `declare`, `trace` and `untrace` work at any stage of a game, take no turn and affect no clock. Each game starts with no declarations, traces or points.
+- A declaration is one to six words, in any order, and everyone gets them in the order of features. It's about the list worn in the latest round to have begun, even if its maker has since copied. Each feature can be declared once a round, and a line with a repeated feature or an unknown word is refused whole.
+- `board` has one row for all that a player declared in a round, before that round's reports about them.
+- A trace is of a round that has begun. Its NAME can't be the tracer or the SOURCE, but its SOURCE can be the tracer. An original holds one for each NAME and ROUND, and a later one replaces it, even after they've voted. `untrace` is refused if there's none.
+- A visitor's `trace` or `untrace` gets `Only originals can do that`, whichever players and round it names. A line that isn't in the command's form is refused for that, whoever sends it. A round is written in digits.
+- `me` and a rejoin repeat a player's traces after their findings, by round and then NAME's seat. The prompt to vote is always followed by a reminder to trace, for visitors too.
+- A trace is right only if NAME's copy for that round was taken directly from SOURCE, whether by choice, at the deal or on a time-out. So a trace of an original is wrong. Traces held at the end count, even if their owner is away or never voted.
+- An original gets 2 points for each right trace and loses 1 for each wrong one, so a total can be negative. A visitor gets 3 for each of their copies that nobody traced rightly. Everyone on the winning side gets 5, and points never decide which side that is.
 - A ballot names as many different players as there are originals, and may name the voter. It can be changed until the last one is in. Visitors vote too.
 - The committee wins if every original gets more votes than every visitor. A tie goes to the visitors.
 - An inspection and a report get 2 minutes each, a recess 4 and the vote 10, with a warning 30 seconds before the end. A late player loses their turn or their vote, and a late visitor copies someone at random.
@@ -39,7 +50,7 @@ None.
 - For 10 minutes after a game ends, `rejoin` with the key of anyone who played in it gets its reveal, from its heading to the verdict. A table keeps only its latest finished game.
 - If that key no longer holds a seat, the reveal is followed by the `join` line to sit down again. The connection stays open without a seat, and nobody else is told, even during a later game.
 - If it still holds a seat, it takes the seat. The reveal then comes just before the `At table` line, and is left out during a later game.
-- The reveal also shows every ballot and every false report.
+- The reveal's tree names those who traced each copy rightly, in seat order. Then come every false report, any false declarations by round and then seat, every ballot, everyone's points from the highest with ties in seat order, and the verdict.
 - The server holds 1,000 tables, and one address can have opened 20 of them. An empty table that keeps a reveal can be joined as usual, and counts towards both limits until its 10 minutes are up.
 - After a burst of 50 lines, a client is slowed to 5 a second. So is a seat, however many connections use it, and joining or rejoining counts as one of its lines. A message counts as one line, however many it's broken into.
 - A client that falls 64 KB behind, stops reading for a minute, stops for 2 minutes in the middle of a line, or sends nothing for an hour is disconnected.
