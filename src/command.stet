@@ -1,5 +1,5 @@
 // Turns a line from a client into a command.
-import ./features { Feature }
+import ./features { Detail, Feature }
 import ./refusal { Refusal }
 
 // The name of a player or a table. It's shown to everyone, so it can't hold any punctuation that
@@ -25,6 +25,7 @@ pub type Move =
   | board
   | inspect(target: Name, feature: Feature)
   | report(word: Text)
+  | declare(List<Detail>)
   | imitate(source: Name)
   | whisper(Text)
   | ready
@@ -38,9 +39,10 @@ pub table Verb | form: Str              | purpose: Str {
   who          | "who"                  | "list the players, and who is holding things up"
   start        | "start"                | "begin a game"
   me           | "me"                   | "show your role and your list, in secret"
-  board        | "board"                | "show every report so far"
+  board        | "board"                | "show every report and declaration so far"
   inspect      | "inspect NAME FEATURE" | "on your turn, learn the truth about one feature"
   report       | "report WORD"          | "tell the table what you saw, or lie"
+  declare      | "declare WORD ..."     | "tell the table your own features, or lie"
   copy         | "copy NAME"            | "visitors: in a recess, take on someone's list"
   whisper      | "whisper TEXT"         | "visitors: talk to the other visitors"
   ready        | "ready"                | "in a recess, say that the next round can begin"
@@ -74,6 +76,7 @@ pub fn parse(line: [u8]) -> Command fails Refusal {
       :at_table(:move(:inspect(parse_name(target), known)))
     }
     (:report, [word]) => :at_table(:move(:report(word)))
+    (:declare, [_, ..]) => :at_table(:move(:declare(arguments.map(word => parse_detail(word)))))
     (:copy, [source]) => :at_table(:move(:imitate(parse_name(source))))
     (:whisper, [_, ..]) => :at_table(:move(:whisper(message)))
     (:ready, []) => :at_table(:move(:ready))
@@ -86,3 +89,7 @@ pub fn parse(line: [u8]) -> Command fails Refusal {
 }
 
 fn parse_name(word: Str) -> Name fails Refusal { Name.of(word) else fail Refusal.bad_name }
+
+fn parse_detail(word: Str) -> Detail fails Refusal {
+  features.detail_named(word) else fail Refusal.no_such_word(word)
+}

@@ -7,6 +7,8 @@ expect parse("join den <ann>") fails :bad_name
 expect parse("join den abcdefghijklmnopq") fails :bad_name
 expect parse("inspect Bob HAT") == :at_table(:move(:inspect("bob", :hat)))
 expect parse("inspect bob tail") fails :no_such_feature
+expect parse("declare FEZ") == :at_table(:move(:declare([Detail { feature: :hat, value: 3 }])))
+expect parse("declare hat fez") fails :no_such_word("hat")
 expect parse("hello") fails :unknown_command
 expect parse("say hi\rann leaves.") fails :unreadable
 expect parse("say hi\u{1b}[2K") fails :unreadable

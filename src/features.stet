@@ -24,6 +24,20 @@ pub fn Feature.word(self, value: Value) -> Str { @words[value] }
 
 pub fn Feature.value_of(self, word: Str) -> Value? { Value.of(try @words.find(word)) }
 
+// One entry that a list could have, such as a fez for a hat.
+pub data Detail { feature: Feature, value: Value }
+
+pub fn Detail.word(self) -> Str { @feature.word(@value) }
+
+// No two features share a word, so a word is enough.
+pub fn detail_named(word: Str) -> Detail? {
+  for feature in Feature.all {
+    if feature.value_of(word) is some(value) { return Detail { feature, value } }
+  }
+
+  none
+}
+
 // One player's list.
 pub data Looks { values: [Value; feature_count] }
 

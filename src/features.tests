@@ -26,3 +26,8 @@ test "originals don't resemble each other" {
     }
   }
 }
+
+test "each word belongs to just one feature" {
+  detail = Detail { feature: each(Feature.all), value: each(0..4) }
+  expect detail_named(detail.word()) == detail
+}

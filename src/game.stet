@@ -1,7 +1,7 @@
 // One game. Its secrets are private to this module, which gives each player only their own.
 import ./command { Name }
 import ./family { Family }
-import ./features { Feature, Looks, Value, distance }
+import ./features { Detail, Feature, Looks, Value, distance }
 import ./meeting { Inspection, Meeting, Report }
 import ./refusal { Refusal }
 import ./seating { Headcount, Seat }
@@ -116,6 +116,10 @@ pub fn Game.report(edit self, reporter: Seat, word: Str) -> Report fails Refusal
   }
 
   @proceedings.report(reporter, word)
+}
+
+pub fn Game.declare(edit self, speaker: Seat, details: [Detail]) fails Refusal {
+  @proceedings.declare(speaker, details)
 }
 
 // A copy is taken at once, so its source may be a visitor who has already changed in this recess,

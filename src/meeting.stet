@@ -1,6 +1,6 @@
-// The public side of a game: whose turn it is, and what has been reported. It holds no secrets, so
-// any of it can be shown to anyone.
-import ./features { Feature, Value }
+// The public side of a game: whose turn it is, and what has been reported or declared. It holds no
+// secrets, so any of it can be shown to anyone.
+import ./features { Detail, Feature, Value }
 import ./refusal { Refusal }
 import ./seating { Headcount, Seat }
 
@@ -8,6 +8,9 @@ pub data Inspection { round: Int, inspector: Seat, target: Seat, feature: Featur
 
 // What an inspector says they saw.
 pub data Report { inspection: Inspection, value: Value }
+
+// What a player says of one feature of the list that they wore in a round.
+pub data Declaration { round: Int, speaker: Seat, detail: Detail }
 
 pub type Phase = inspecting(Seat) | reporting(Inspection) | recess | voting | over
 
@@ -21,6 +24,7 @@ pub type Meeting {
   pub readonly phase: Phase = :inspecting(0),
   pub readonly finished: List<Seat> = [],  // who is ready in this recess, or has voted
   pub readonly reports: List<Report> = [],
+  pub readonly declarations: List<Declaration> = [],
 }
   // Turns go round the table in order.
   claim if @phase is :inspecting(seat) { seat == whose_turn(@players, @round, @turns_taken) }
@@ -122,6 +126,31 @@ pub fn Meeting.report(edit self, reporter: Seat, word: Str) -> Report fails Refu
   @reports.push(report)
   @end_turn()
   report
+}
+
+// A declaration may be a lie too. In a recess, it's about the round that has just been played.
+pub fn Meeting.declare(edit self, speaker: Seat, details: [Detail]) fails Refusal {
+  if @objection(speaker, details) is some(refusal) { fail refusal }
+  @declarations.append(details.map(detail => Declaration { round: @round, speaker, detail }))
+}
+
+// Why a player can't declare these details now, if they can't.
+fn Meeting.objection(self, speaker: Seat, details: [Detail]) -> Refusal? {
+  for at, Detail { feature, .. } in details {
+    if details[..at].any(earlier => earlier.feature == feature) {
+      return :feature_repeated(feature)
+    }
+
+    if @has_declared(speaker, feature) { return :already_declared(feature) }
+  }
+
+  none
+}
+
+fn Meeting.has_declared(self, speaker: Seat, feature: Feature) -> Bool {
+  @declarations.any(said => {
+    said.round == @round and said.speaker == speaker and said.detail.feature == feature
+  })
 }
 
 // Everyone has to say that they're ready, so that the length of a recess doesn't point at anyone.

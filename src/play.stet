@@ -98,7 +98,10 @@ pub fn perform(edit current: Game, seat: Seat, move: Move) -> List<Notice> fails
   stage = current.proceedings.stage()
   notices: List<Notice> = match move {
     :me => [briefing(current, seat)]
-    :board => [tell(seat, board.draw(current.names, current.proceedings.reports))]
+    :board => {
+      Meeting { reports, declarations, .. } = current.proceedings
+      [tell(seat, board.draw(current.names, reports, declarations))]
+    }
     :inspect(name, feature) => {
       target = seat_named(current.names, name)
       inspect(edit current, seat, target, feature)
@@ -106,6 +109,10 @@ pub fn perform(edit current: Game, seat: Seat, move: Move) -> List<Notice> fails
     :report(word) => {
       report = current.report(seat, word)
       [announce(wording.report(current.names, report))]
+    }
+    :declare(details) => {
+      current.declare(seat, details)
+      [announce(wording.declares(current.names[seat], current.proceedings.round, details))]
     }
     :imitate(source) => {
       current.imitate(seat, seat_named(current.names, source))

@@ -19,6 +19,9 @@ pub type Refusal =
   | no_such_player(Text)
   | no_such_feature
   | no_such_value(Feature)
+  | no_such_word(Text)
+  | feature_repeated(Feature)
+  | already_declared(Feature)
   | not_your_turn
   | inspect_first
   | report_first
@@ -50,6 +53,10 @@ pub fn Refusal.explanation(self) -> Text {
     :no_such_player(name) => "Nobody in this game is called {name}."
     :no_such_feature => "The features are: {Feature.all.map(feature => feature.name).join(", ")}."
     :no_such_value(feature) => "Report one of these: {feature.words.join(", ")}."
+    :no_such_word(word) => "You can't declare {word}. For the words that you can, type: rules"
+    :feature_repeated(feature) => "Give just one word for your {feature.name}."
+    :already_declared(feature) =>
+      "You've declared your {feature.name} for this round. Leave it out."
     :not_your_turn => "It isn't your turn."
     :inspect_first => "Inspect someone first: inspect NAME FEATURE"
     :report_first => "You've had your look. Now type: report WORD"

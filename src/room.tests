@@ -1,8 +1,8 @@
 import clock { FakeRandom }
 import random { Rng }
 import ./command { Move }
-import ./features { Feature, Looks, Value }
-import ./meeting { Inspection, Meeting }
+import ./features { Detail, Feature, Looks, Value }
+import ./meeting { Inspection, Meeting, Phase, Stage }
 import ./seating { Headcount }
 
 const names: List<Name> = ["ann", "bob", "cat", "dan", "eve"]
@@ -231,6 +231,10 @@ fn Party.next_event(self, edit rng: Rng, absence: Int) -> Event {
     :voting | :over => [vote]
   }
 
+  details = List.filled_by(1 + rng.below(3), _ => {
+    Detail { feature: pick(edit rng, Feature.all), value: rng.below(4) }
+  })
+
   others: List<Request> = [
     :say("hi"),
     :who,
@@ -238,6 +242,7 @@ fn Party.next_event(self, edit rng: Rng, absence: Int) -> Event {
     :move(:me),
     :move(:board),
     :move(:whisper("sh")),
+    :move(:declare(details)),
   ]
   anything = others + [inspect, report, imitate, :move(:ready), vote]
   :ask(seat, pick(edit rng, if is_expected { expected } else { anything }))
@@ -671,6 +676,103 @@ test "the reveal shows every copy, false report and ballot as it was made" (
       expect lines.any(line => line.starts_with("THE ") and line.contains("({visitors})"))
     }
   }
+}
+
+// The next tests play one known deal, by typing lines.
+
+// Makes the next copy go wrong by turning the word `was` into `became`.
+fn rig_mistake(was: Str, became: Str) {
+  [from, to] = [was, became].filter_map(word => features.detail_named(word)) else panic("no word")
+  Random.below.answer_next(Int(from.feature))
+  Random.below.answer_next((to.value - from.value - 1).floor_mod(4))
+}
+
+// Starts a game in which cat is a copy of bob, and eve of ann.
+fn Party.start_known_deal(edit self) {
+  lists = [
+    "amber bowler tulip bow wheeze shuffle",
+    "green bonnet rose curtsy giggle skip",
+    "grey bowler thistle salute snort strut",
+    "grey beret daisy wink cackle waddle",
+    "violet fez tulip wink wheeze waddle",
+  ]
+  for word in lists.join(" ").words() {
+    Random.below.answer_next(features.detail_named(word)?.value else panic("no such word"))
+  }
+
+  for visitor in [2, 4] { Random.below.answer_next(visitor) }
+  Random.below.answer_next(1)
+  rig_mistake("skip", "strut")
+  Random.below.answer_next(0)
+  rig_mistake("amber", "violet")
+  _ = @send("ann", "start")
+}
+
+fn known_deal() -> Party {
+  var party = Party(5)
+  party.start_known_deal()
+  party
+}
+
+fn Party.attempt(edit self, name: Name, line: Str) -> Outcome {
+  parsed = command.parse(line) catch refusal { return refused(refusal) }
+  :at_table(request) = parsed else panic("that isn't for a table")
+  @run(:ask(seat_named(name), request))
+}
+
+fn refused(refusal: Refusal) -> Outcome { Outcome { lines: List.filled(5, List<Text>()), refusal } }
+
+fn all_hear(line: Text) -> Outcome { Outcome { lines: List.filled_by(5, _ => [line]) } }
+
+// Types a line that has to be taken, and returns what its sender is told.
+fn Party.send(edit self, name: Name, line: Str) -> List<Text> {
+  outcome = @attempt(name, line)
+  expect outcome.refusal is none
+  outcome.lines[seat_named(name)]
+}
+
+// The rows under the board's heading, with single spaces.
+fn Party.board(edit self) -> List<Text> {
+  @send("dan", "board")[1..].map(line => line.words().list().join(" "))
+}
+
+// Lets time run out until the game is at this stage.
+fn Party.skip_to(edit self, round: Int, phase: Phase) {
+  while @room.game().proceedings.stage() != (Stage { round, phase }) { _ = @run(:wait(10m)) }
+}
+
+test "a declaration is heard by all and goes on the board, and takes no turn or time" {
+  var party = known_deal()
+  for line in ["inspect bob hat", "report fez"] { _ = party.send("ann", line) }
+  _ = party.run(:wait(20s))
+  expect party.attempt("ann", "DECLARE Fez amber")
+    == all_hear("ann declares for round 1: eyes amber, hat fez.")
+  expect party.send("cat", "who").last() == "Round 1: waiting 100 seconds more for bob to inspect."
+
+  for line in ["inspect ann hat", "report bowler"] { _ = party.send("bob", line) }
+  _ = party.send("ann", "declare shuffle")
+  expect party.board()
+    == ["ann 1 amber fez . . . shuffle ann", "1 . bowler . . . . bob", "bob 1 . fez . . . . ann"]
+}
+
+test "each feature is declared once a round, and a bad line is refused whole" {
+  var party = known_deal()
+  _ = party.send("ann", "declare fez")
+  expect party.board() == ["ann 1 . fez . . . . ann"]
+  expect party.attempt("ann", "declare") == refused(:usage("declare WORD ..."))
+  expect party.attempt("ann", "declare amber green") == refused(:feature_repeated(:eyes))
+  expect party.attempt("ann", "declare rose rose") == refused(:feature_repeated(:flower))
+  expect party.attempt("ann", "declare rose banana") == refused(:no_such_word("banana"))
+  expect party.attempt("ann", "declare fez") == refused(:already_declared(:hat))
+  expect party.attempt("ann", "declare rose bowler") == refused(:already_declared(:hat))
+  expect party.board() == ["ann 1 . fez . . . . ann"]
+
+  _ = party.send("ann", "declare rose")
+  party.skip_to(1, :recess)
+  expect party.attempt("ann", "declare bowler") == refused(:already_declared(:hat))
+  party.skip_to(2, :inspecting(1))
+  _ = party.send("ann", "declare bowler")
+  expect party.board() == ["ann 1 . fez rose . . . ann", "2 . bowler . . . . ann"]
 }
 
 // The last test is about the lines that talk is broken into.

@@ -1,6 +1,6 @@
 // Puts a game into words. Nothing here can reach a game's secrets, beyond those that it's handed.
 import ./command { Name }
-import ./features { Feature, Looks, Value }
+import ./features { Detail, Feature, Looks, Value }
 import ./game { Dossier, Finding, Progress }
 import ./meeting { Inspection, Meeting, Report }
 import ./seating { Headcount, Seat }
@@ -45,6 +45,13 @@ pub fn finding(names: [Name], seen: Finding) -> Text {
 pub fn report(names: [Name], said: Report) -> Text {
   "{names[said.inspection.inspector]} reports that {fact(names, said.inspection, said.value)}."
 }
+
+pub fn declares(speaker: Name, round: Int, details: [Detail]) -> Text {
+  in_order = details.sorted_by(each => Int(each.feature))
+  "{speaker} declares for round {round}: {in_order.map(each => detail(each)).join(", ")}."
+}
+
+pub fn detail(said: Detail) -> Text { "{said.feature.name} {said.word()}" }
 
 // What the table is told when the meeting has moved on.
 pub fn stage(names: [Name], proceedings: Meeting) -> Text? {
