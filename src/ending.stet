@@ -1,7 +1,7 @@
 // Puts the end of a game into words.
 import unicode
 import ./command { Name }
-import ./game { Lie, Reveal }
+import ./game { FalseDeclaration, Lie, Reveal }
 import ./tree
 import ./vote { Voter }
 import ./wording
@@ -14,14 +14,15 @@ pub fn text(names: [Name], revealed: Reveal) -> Text {
     :visitors => "THE VISITORS WIN ({visitors}). The committee welcomes its new members."
   }
 
-  sections = [
+  sections: List<Text?> = [
     "== The lights come up ==\nThe family tree of mistakes:\n{tree.draw(names, revealed.secrets)}",
     false_reports(names, revealed.lies),
+    false_declarations(names, revealed.false_declarations),
     tally(names, revealed.voters).trim_end(),
     verdict,
   ]
 
-  sections.join("\n\n")
+  sections.filter_map(section => section).join("\n\n")
 }
 
 fn false_reports(names: [Name], lies: [Lie]) -> Text {
@@ -34,6 +35,22 @@ fn false_reports(names: [Name], lies: [Lie]) -> Text {
   })
 
   "The false reports:\n{lines.join("\n")}"
+}
+
+// Has a line for each player and round, with its features in order.
+fn false_declarations(names: [Name], lies: [FalseDeclaration]) -> Text? {
+  if lies.is_empty() { return none }
+  in_order = lies.sorted_by(lie => (lie.said.round, lie.said.speaker, Int(lie.said.detail.feature)))
+  lines = in_order.chunks_by(lie => (lie.said.round, lie.said.speaker)).map(together => {
+    details = together.map(lie => {
+      "{wording.detail(lie.said.detail)} (really {lie.said.detail.feature.word(lie.truth)})"
+    })
+
+    said = together[0].said
+    "  Round {said.round}: {names[said.speaker]} declared {details.join(", ")}."
+  })
+
+  "The false declarations:\n{lines.join("\n")}"
 }
 
 fn tally(names: [Name], voters: [Voter]) -> Text {

@@ -100,6 +100,13 @@ pub fn Family.is_visitor(self, seat: Seat) -> Bool { @members[seat].is_visitor }
 
 pub fn Family.looks_of(self, seat: Seat) -> Looks { @members[seat].looks }
 
+// The list that a player wore in a round that has begun.
+pub fn Family.looks_in(self, seat: Seat, round: Int) -> Looks {
+  if not @is_visitor(seat) { return @looks_of(seat) }
+  @copies.first_where(made => made.visitor == seat and made.round == round)?.looks
+    else panic("a visitor has a copy for every round")
+}
+
 pub fn Family.seats(self) -> List<Seat> { seating.seats(@members.size) }
 
 pub fn Family.visitors(self) -> List<Seat> { @seats().filter(seat => @is_visitor(seat)) }

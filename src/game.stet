@@ -2,7 +2,7 @@
 import ./command { Name }
 import ./family { Family }
 import ./features { Detail, Feature, Looks, Value, distance }
-import ./meeting { Inspection, Meeting, Report }
+import ./meeting { Declaration, Inspection, Meeting, Report }
 import ./refusal { Refusal }
 import ./seating { Headcount, Seat }
 import ./vote { Voter }
@@ -21,8 +21,15 @@ pub data Progress { is_due_to_copy: Bool, ballot: List<Seat>? }
 
 pub data Lie { said: Report, truth: Value }
 
+pub data FalseDeclaration { said: Declaration, truth: Value }
+
 // What everyone is shown once the game is over.
-pub data Reveal { secrets: Family, voters: List<Voter>, lies: List<Lie> }
+pub data Reveal {
+  secrets: Family,
+  voters: List<Voter>,
+  lies: List<Lie>,
+  false_declarations: List<FalseDeclaration>,
+}
 
 pub type Game {
   pub readonly names: List<Name>,
@@ -239,7 +246,12 @@ pub fn Game.reveal_all(self) -> Reveal? {
     if seen.value == said.value { none } else { Lie { said, truth: seen.value } }
   })
 
-  Reveal { secrets: @secrets, voters, lies }
+  false_declarations = @proceedings.declarations.filter_map(said => {
+    truth = @secrets.looks_in(said.speaker, said.round).value(said.detail.feature)
+    if truth == said.detail.value { none } else { FalseDeclaration { said, truth } }
+  })
+
+  Reveal { secrets: @secrets, voters, lies, false_declarations }
 }
 
 pub fn Game.is_due_to_copy(self, seat: Seat) -> Bool {

@@ -426,6 +426,8 @@ data Referee {
   seen: Text = "",            // by the latest inspector
   lies: List<Text> = [],
   ballots: Map<Seat, List<Name>> = Map(),
+  worn: List<List<Looks>> = [],  // everyone's list as each round began
+  declared: Map<(Int, Seat, Feature), Value> = Map(),
 }
 
 // The secret lines that one event owes to each seat.
@@ -447,6 +449,7 @@ fn Referee.new(dealt: Game) -> Referee {
     referee.note_copy(dealt, visitor, drawn_source(dealt, visitor))
   }
 
+  referee.worn.push(referee.lists)
   referee
 }
 
@@ -513,6 +516,12 @@ fn Referee.follow(edit self, event: Event, before: Meeting, party: Party) -> Owe
       said = "{nine_names[target]}'s {feature.name} {feature.verb} {word}"
       @lies.push("  Round {before.round}: {nine_names[seat]} said that {said}, but saw {@seen}.")
     }
+    :ask(seat, :move(:declare(details))) => {
+      for detail in details {
+        expect not @declared.has((before.round, seat, detail.feature))
+        @declared[(before.round, seat, detail.feature)] = detail.value
+      }
+    }
     :ask(seat, :move(:whisper(message))) => {
       expect @visitors.has(seat)
       owed.add(@visitors, ["<{nine_names[seat]}> {message}"])
@@ -539,6 +548,7 @@ fn Referee.follow(edit self, event: Event, before: Meeting, party: Party) -> Owe
 
   if not is_recess {
     expect @due_to_copy == []
+    if before.phase is :recess { @worn.push(@lists) }
   } else if before.phase is not :recess {
     @due_to_copy = @visitors
     owed.add(@visitors, ["Choose whom to be next: copy NAME"])
@@ -638,7 +648,25 @@ fn Referee.row(self, seat: Seat) -> Text {
   "{nine_names[seat]} {role} {@votes(seat)} {named}"
 }
 
-test "the reveal shows every copy, false report and ballot as it was made" (
+fn Referee.false_declarations(self) -> List<Text> {
+  var lines = List<Text>()
+  for at, lists in @worn {
+    for seat, list in lists {
+      wrong = Feature.all.filter_map(feature => {
+        said = feature.word(try @declared.get((at + 1, seat, feature)))
+        truth = feature.word(list.value(feature))
+        if said == truth { none } else { "{feature.name} {said} (really {truth})" }
+      })
+
+      if wrong.is_empty() { continue }
+      lines.push("  Round {at + 1}: {nine_names[seat]} declared {wrong.join(", ")}.")
+    }
+  }
+
+  lines
+}
+
+test "the reveal shows every copy, lie and ballot as it was made" (
   players: Headcount,
   absence: Absence,
   seed: u32,
@@ -665,7 +693,9 @@ test "the reveal shows every copy, false report and ballot as it was made" (
       lines = outcome.lines[seat]
       expect lines.filter_map(line => line.cut_text("- ").1.map(rest => copy rest)).sorted()
         == referee.mistakes.sorted()
-      expect lines.filter(line => line.starts_with("  Round ")) == referee.lies
+      expect lines.filter(line => line.starts_with("  Round "))
+        == referee.lies + referee.false_declarations()
+      expect lines.has("The false declarations:") == (referee.false_declarations() != [])
       expect lines.has("Every report was true.") == referee.lies.is_empty()
 
       rows = lines.map(line => line.words().list().join(" "))
@@ -773,6 +803,37 @@ test "each feature is declared once a round, and a bad line is refused whole" {
   party.skip_to(2, :inspecting(1))
   _ = party.send("ann", "declare bowler")
   expect party.board() == ["ann 1 . fez rose . . . ann", "2 . bowler . . . . ann"]
+}
+
+// Lets time run out until the game ends, and returns what ann is then told.
+fn Party.skip_to_end(edit self) -> List<Text> {
+  @skip_to(4, :voting)
+  @run(:wait(10m)).lines[0]
+}
+
+// The lines between a heading and the next empty line.
+fn section(lines: [Text], heading: Text) -> List<Text> {
+  top = lines.find(heading) else panic("no such heading")
+  expect lines[top - 1] == ""
+  below = lines[top + 1..]
+  copy below[..below.find("") else panic("the section doesn't end")]
+}
+
+test "a declaration is judged by the list that was worn in its round" {
+  var party = known_deal()
+  _ = party.send("ann", "declare fez amber skip")
+  party.skip_to(1, :recess)
+  rig_mistake("wink", "bow")
+  _ = party.send("eve", "copy dan")
+  expect party.attempt("eve", "declare violet bowler")
+    == all_hear("eve declares for round 1: eyes violet, hat bowler.")
+  party.skip_to(2, :inspecting(1))
+  _ = party.send("eve", "declare violet")
+
+  expect section(party.skip_to_end(), "The false declarations:") == [
+    "  Round 1: ann declared hat fez (really bowler), walk skip (really shuffle).",
+    "  Round 2: eve declared eyes violet (really grey).",
+  ]
 }
 
 // The last test is about the lines that talk is broken into.
