@@ -26,30 +26,34 @@ pub type Move =
   | inspect(target: Name, feature: Feature)
   | report(word: Text)
   | declare(List<Detail>)
+  | trace(suspect: Name, round: Int, source: Name)
+  | untrace(suspect: Name, round: Int)
   | imitate(source: Name)
   | whisper(Text)
   | ready
   | vote(List<Name>)
 
 // How each command is typed, and what `help` says about it.
-pub table Verb | form: Str              | purpose: Str {
-  join         | "join TABLE NAME"      | "sit at a table, opening it if it's new"
-  rejoin       | "rejoin TABLE KEY"     | "take your seat again after being cut off"
-  say          | "say TEXT"             | "talk to the table"
-  who          | "who"                  | "list the players, and who is holding things up"
-  start        | "start"                | "begin a game"
-  me           | "me"                   | "show your role and your list, in secret"
-  board        | "board"                | "show every report and declaration so far"
-  inspect      | "inspect NAME FEATURE" | "on your turn, learn the truth about one feature"
-  report       | "report WORD"          | "tell the table what you saw, or lie"
-  declare      | "declare WORD ..."     | "tell the table your own features, or lie"
-  copy         | "copy NAME"            | "visitors: in a recess, take on someone's list"
-  whisper      | "whisper TEXT"         | "visitors: talk to the other visitors"
-  ready        | "ready"                | "in a recess, say that the next round can begin"
-  vote         | "vote NAME NAME ..."   | "after the last round, name the originals"
-  rules        | "rules"                | "explain the game"
-  help         | "help"                 | "show this list"
-  quit         | "quit"                 | "hang up"
+pub table Verb | form: Str                 | purpose: Str {
+  join         | "join TABLE NAME"         | "sit at a table, opening it if it's new"
+  rejoin       | "rejoin TABLE KEY"        | "take your seat again after being cut off"
+  say          | "say TEXT"                | "talk to the table"
+  who          | "who"                     | "list the players, and who is holding things up"
+  start        | "start"                   | "begin a game"
+  me           | "me"                      | "show your role, list and traces, in secret"
+  board        | "board"                   | "show every report and declaration so far"
+  inspect      | "inspect NAME FEATURE"    | "on your turn, learn the truth about one feature"
+  report       | "report WORD"             | "tell the table what you saw, or lie"
+  declare      | "declare WORD ..."        | "tell the table your own features, or lie"
+  trace        | "trace NAME ROUND SOURCE" | "originals: guess in secret whom NAME copied"
+  untrace      | "untrace NAME ROUND"      | "originals: withdraw that guess"
+  copy         | "copy NAME"               | "visitors: in a recess, take on someone's list"
+  whisper      | "whisper TEXT"            | "visitors: talk to the other visitors"
+  ready        | "ready"                   | "in a recess, say that the next round can begin"
+  vote         | "vote NAME NAME ..."      | "after the last round, name the originals"
+  rules        | "rules"                   | "explain the game"
+  help         | "help"                    | "show this list"
+  quit         | "quit"                    | "hang up"
 }
 
 pub fn parse(line: [u8]) -> Command fails Refusal {
@@ -77,6 +81,10 @@ pub fn parse(line: [u8]) -> Command fails Refusal {
     }
     (:report, [word]) => :at_table(:move(:report(word)))
     (:declare, [_, ..]) => :at_table(:move(:declare(arguments.map(word => parse_detail(word)))))
+    (:trace, [suspect, round, source]) =>
+      :at_table(:move(:trace(parse_name(suspect), parse_round(round), parse_name(source))))
+    (:untrace, [suspect, round]) =>
+      :at_table(:move(:untrace(parse_name(suspect), parse_round(round))))
     (:copy, [source]) => :at_table(:move(:imitate(parse_name(source))))
     (:whisper, [_, ..]) => :at_table(:move(:whisper(message)))
     (:ready, []) => :at_table(:move(:ready))
@@ -92,4 +100,8 @@ fn parse_name(word: Str) -> Name fails Refusal { Name.of(word) else fail Refusal
 
 fn parse_detail(word: Str) -> Detail fails Refusal {
   features.detail_named(word) else fail Refusal.no_such_word(word)
+}
+
+fn parse_round(word: Str) -> Int fails Refusal {
+  word.bytes.parse_digits(10) else fail Refusal.bad_round
 }

@@ -9,6 +9,10 @@ expect parse("inspect Bob HAT") == :at_table(:move(:inspect("bob", :hat)))
 expect parse("inspect bob tail") fails :no_such_feature
 expect parse("declare FEZ") == :at_table(:move(:declare([Detail { feature: :hat, value: 3 }])))
 expect parse("declare hat fez") fails :no_such_word("hat")
+expect parse("Trace EVE 2 Bob") == :at_table(:move(:trace("eve", 2, "bob")))
+expect parse("trace eve -1 bob") fails :bad_round
+expect parse("untrace eve {"9".repeat(30)}") fails :bad_round
+expect parse("untrace eve 2 bob") fails :usage("untrace NAME ROUND")
 expect parse("hello") fails :unknown_command
 expect parse("say hi\rann leaves.") fails :unreadable
 expect parse("say hi\u{1b}[2K") fails :unreadable

@@ -5,6 +5,7 @@ import ./features { Detail, Feature, Looks, Value, distance }
 import ./meeting { Declaration, Inspection, Meeting, Report }
 import ./refusal { Refusal }
 import ./seating { Headcount, Seat }
+import ./tracing { Notebook, Trace }
 import ./vote { Voter }
 
 // `source` is whose list the visitor last copied.
@@ -14,7 +15,7 @@ pub type Role = original | visitor(fellows: List<Seat>, source: Seat)
 pub data Finding { inspection: Inspection, value: Value }
 
 // All that one player knows and the table doesn't.
-pub data Dossier { role: Role, looks: Looks, findings: List<Finding> }
+pub data Dossier { role: Role, looks: Looks, findings: List<Finding>, traces: List<Trace> }
 
 // How far one player has got with the moves that are made in secret.
 pub data Progress { is_due_to_copy: Bool, ballot: List<Seat>? }
@@ -37,6 +38,7 @@ pub type Game {
   secrets: Family,
   findings: List<Finding> = [],
   ballots: Map<Seat, List<Seat>> = Map(),
+  notebooks: List<Notebook>,  // one for each seat
 }
   claim @names.size == @proceedings.players and @secrets.members.size == @names.size
   claim every member in @secrets.members { member.is_visitor == (member.wearing is not none) }
@@ -64,7 +66,12 @@ pub type Game {
 
 pub fn Game.new(names: [Name]) -> Game {
   players = Headcount.of(names.size) else panic("a game only starts with five to nine players")
-  Game { names: copy names, proceedings: Meeting(players), secrets: family.deal(players) }
+  Game {
+    names: copy names,
+    proceedings: Meeting(players),
+    secrets: family.deal(players),
+    notebooks: List.filled(players, Notebook()),
+  }
 }
 
 pub fn Game.is_visitor(self, seat: Seat) -> Bool { @secrets.is_visitor(seat) }
@@ -88,7 +95,7 @@ pub fn Game.dossier(self, seat: Seat) -> Dossier {
   }
 
   findings = @findings.filter(finding => finding.inspection.inspector == seat)
-  Dossier { role, looks: member.looks, findings }
+  Dossier { role, looks: member.looks, findings, traces: @notebooks[seat].traces }
 }
 
 pub fn Game.progress(self, seat: Seat) -> Progress {
@@ -127,6 +134,20 @@ pub fn Game.report(edit self, reporter: Seat, word: Str) -> Report fails Refusal
 
 pub fn Game.declare(edit self, speaker: Seat, details: [Detail]) fails Refusal {
   @proceedings.declare(speaker, details)
+}
+
+pub fn Game.trace(edit self, tracer: Seat, guess: Trace) fails Refusal {
+  require not @is_visitor(tracer)
+
+  latest = @proceedings.round
+  if not (1 <= guess.round <= latest) { fail Refusal.round_not_begun(latest) }
+  if guess.suspect == tracer { fail Refusal.own_list }
+  if guess.suspect == guess.source { fail Refusal.own_source }
+  @notebooks[tracer].note(guess)
+}
+
+pub fn Game.untrace(edit self, tracer: Seat, suspect: Seat, round: Int) fails Refusal {
+  @notebooks[tracer].withdraw(suspect, round)
 }
 
 // A copy is taken at once, so its source may be a visitor who has already changed in this recess,

@@ -10,7 +10,7 @@ pub const welcome = """
   """
 
 pub fn commands() -> Text {
-  Verb.all.map(verb => "  {verb.form.pad_end(22)}{verb.purpose}").join("\n")
+  Verb.all.map(verb => "  {verb.form.pad_end(25)}{verb.purpose}").join("\n")
 }
 
 pub fn rules() -> Text {

@@ -500,7 +500,11 @@ test "a player who rejoins in the vote is told how to vote, or how they did" wit
   with_server(() => {
     rejoins = begin_game_with_keys()
     play_until_vote(5)
-    expect reminder("bob", rejoins) == "Name the 3 originals. Type: vote NAME NAME NAME\n"
+    expect reminder("bob", rejoins) == """
+      Name the 3 originals. Type: vote NAME NAME NAME
+      Originals, trace before you vote: trace NAME ROUND SOURCE
+
+      """
     _ = send("bob", "vote ann bob cat\nvote dan bob eve")
     expect reminder("bob", rejoins)
       == "(secret) You name dan, bob, eve. You can change that until everyone has voted.\n"
@@ -710,7 +714,8 @@ test "a newcomer can read the rules and the commands, which fit a terminal" with
   with_server(() => {
     text = send("ann", "rules\nhelp")
     expect text.contains("  hat       beret, bonnet, bowler, fez\n")
-    expect text.contains("  inspect NAME FEATURE  on your turn")
+    expect text.contains("  inspect NAME FEATURE     on your turn")
+    expect text.contains("  trace NAME ROUND SOURCE  originals:")
     expect text.lines().all(line => line.size < 80)
   })
 }

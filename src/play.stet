@@ -8,6 +8,7 @@ import ./meeting { Meeting }
 import ./refusal { Refusal }
 import ./seating { Seat }
 import ./speech
+import ./tracing { Trace }
 import ./wording
 
 pub type Audience = everyone | visitors | only(Seat)
@@ -114,6 +115,22 @@ pub fn perform(edit current: Game, seat: Seat, move: Move) -> List<Notice> fails
       current.declare(seat, details)
       [announce(wording.declares(current.names[seat], current.proceedings.round, details))]
     }
+    :trace(suspect, round, source) => {
+      if current.is_visitor(seat) { fail Refusal.not_an_original }
+      guess = Trace {
+        suspect: seat_in_trace(current.names, suspect),
+        round,
+        source: seat_in_trace(current.names, source),
+      }
+
+      current.trace(seat, guess)
+      [tell(seat, wording.traced(current.names, guess))]
+    }
+    :untrace(suspect, round) => {
+      if current.is_visitor(seat) { fail Refusal.not_an_original }
+      current.untrace(seat, seat_in_trace(current.names, suspect), round)
+      [tell(seat, wording.untraced(suspect, round))]
+    }
     :imitate(source) => {
       current.imitate(seat, seat_named(current.names, source))
       after_copy(current, seat)
@@ -155,6 +172,10 @@ fn seat_named(names: [Name], name: Name) -> Seat fails Refusal {
   claim if names.has(name) { succeeds and names.get(result) == name } else { fails }
 
   names.find(name) else fail Refusal.no_such_player(name)
+}
+
+fn seat_in_trace(names: [Name], name: Name) -> Seat fails Refusal {
+  names.find(name) else fail Refusal.stranger_in_trace(name)
 }
 
 fn seats_named(names: [Name], named: [Name]) -> List<Seat> fails Refusal {

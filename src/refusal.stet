@@ -31,6 +31,13 @@ pub type Refusal =
   | not_a_visitor
   | already_copied
   | copy_first
+  | not_an_original
+  | bad_round
+  | round_not_begun(latest: Int)
+  | stranger_in_trace(Text)
+  | own_list
+  | own_source
+  | no_such_trace
   | not_voting
   | bad_ballot(size: Size)
 
@@ -66,6 +73,13 @@ pub fn Refusal.explanation(self) -> Text {
     :not_a_visitor => "Only visitors can do that. Nobody saw you try."
     :already_copied => "You've taken your copy for this recess."
     :copy_first => "Your shape is slipping. First type: copy NAME"
+    :not_an_original => "Only originals can do that. Nobody saw you try."
+    :bad_round => "Give the round as its number, such as 1."
+    :round_not_begun(latest) => "Choose a round that has begun. The latest is round {latest}."
+    :stranger_in_trace(name) => "Nobody in this game is called {name}. For the names, type: who"
+    :own_list => "Trace someone else's list. You can only be its source."
+    :own_source => "Nobody copies themselves. Choose another source."
+    :no_such_trace => "You hold no such trace. To see those that you do, type: me"
     :not_voting => "The vote comes after the last round."
     :bad_ballot(size) => "Name exactly {size} different players. You can name yourself."
   }

@@ -38,6 +38,8 @@ fn Room.play_stage(edit self, choices: Choices) -> List<Letter> {
   var letters = List<Letter>()
   for seat in 1..5 {
     letters.append(@attempt(seat, :me))
+    letters.append(@attempt(seat, :trace(names[Random.below(5)], 1, names[Random.below(5)])))
+    letters.append(@attempt(seat, :untrace(names[Random.below(5)], 1)))
     letters.append(@attempt(seat, :whisper("{Random.below(1000)}")))
     if not choices.is_idle {
       letters.append(@attempt(seat, :imitate(names[(seat + 1 + Random.below(4)) % 5])))
@@ -243,6 +245,8 @@ fn Party.next_event(self, edit rng: Rng, absence: Int) -> Event {
     :move(:board),
     :move(:whisper("sh")),
     :move(:declare(details)),
+    :move(:trace(pick(edit rng, seated), rng.below(5), pick(edit rng, seated))),
+    :move(:untrace(pick(edit rng, seated), rng.below(5))),
   ]
   anything = others + [inspect, report, imitate, :move(:ready), vote]
   :ask(seat, pick(edit rng, if is_expected { expected } else { anything }))
@@ -368,6 +372,8 @@ fn with_other_secrets(event: Event, players: Headcount, edit rng: Rng) -> Event 
     :vote(named) => :vote(rng.sample(seated, named.size))
     :imitate(source) if source != seated[seat] =>
       :imitate(pick(edit rng, seated.filter(name => name != seated[seat])))
+    :trace(suspect, round, source) if source != suspect =>
+      :trace(suspect, round, pick(edit rng, seated.filter(name => name != suspect)))
     :whisper(_) => :whisper("psst")
     else => move
   }
@@ -407,7 +413,7 @@ test "a line that isn't marked as secret doesn't depend on any secret, whoever h
       other = twin.run(with_other_secrets(event, players, edit rng))
       expect outcome.open_lines() == other.open_lines()
 
-      // A refusal may depend on its sender's own role, but on no other secret.
+      // A refusal may depend on its sender's own role and traces, but on no other secret.
       if is_role_same { expect outcome.refusal == other.refusal }
     }
 
@@ -428,6 +434,7 @@ data Referee {
   ballots: Map<Seat, List<Name>> = Map(),
   worn: List<List<Looks>> = [],  // everyone's list as each round began
   declared: Map<(Int, Seat, Feature), Value> = Map(),
+  traces: Map<(Seat, Name, Int), Name> = Map(),  // from a tracer, a name and a round to a source
 }
 
 // The secret lines that one event owes to each seat.
@@ -488,7 +495,15 @@ fn Referee.briefing(self, seat: Seat) -> List<Text> {
   }
 
   list = Feature.all.map(feature => "{feature.name} {@word(seat, feature)}").join(", ")
-  role + ["Your list: {list}."] + @findings[seat]
+  var lines = role + ["Your list: {list}."] + @findings[seat]
+  for round in 1..=4 {
+    for name in nine_names {
+      source = @traces.get((seat, name, round)) else continue
+      lines.push("You trace {name} in round {round} to {source}.")
+    }
+  }
+
+  lines
 }
 
 fn seat_named(name: Name) -> Seat { nine_names.find(name) else panic("no such player") }
@@ -521,6 +536,16 @@ fn Referee.follow(edit self, event: Event, before: Meeting, party: Party) -> Owe
         expect not @declared.has((before.round, seat, detail.feature))
         @declared[(before.round, seat, detail.feature)] = detail.value
       }
+    }
+    :ask(seat, :move(:trace(name, round, source))) => {
+      expect not @visitors.has(seat) and 1 <= round <= before.round
+      expect name != nine_names[seat] and name != source
+      @traces[(seat, name, round)] = source
+      owed.add([seat], ["You trace {name} in round {round} to {source}."])
+    }
+    :ask(seat, :move(:untrace(name, round))) => {
+      expect @traces.swap_remove((seat, name, round)) is not none
+      owed.add([seat], ["You no longer trace {name} in round {round}."])
     }
     :ask(seat, :move(:whisper(message))) => {
       expect @visitors.has(seat)
@@ -605,7 +630,10 @@ fn Referee.reminder(self, seat: Seat, proceedings: Meeting) -> List<Text> {
     ]
     :recess if @due_to_copy.has(seat) => [lights, "(secret) Choose whom to be next: copy NAME"]
     :recess => [lights]
-    :voting | :over => ["Name the {originals} originals. Type: vote{" NAME".repeat(originals)}"]
+    :voting | :over => [
+      "Name the {originals} originals. Type: vote{" NAME".repeat(originals)}",
+      "Originals, trace before you vote: trace NAME ROUND SOURCE",
+    ]
   }
 }
 
@@ -834,6 +862,52 @@ test "a declaration is judged by the list that was worn in its round" {
     "  Round 1: ann declared hat fez (really bowler), walk skip (really shuffle).",
     "  Round 2: eve declared eyes violet (really grey).",
   ]
+}
+
+fn only_ann_hears(line: Text) -> Outcome { Outcome { lines: [[line], [], [], [], []] } }
+
+test "an original holds one trace for each player and round, and nobody else hears of it" {
+  var party = known_deal()
+  party.skip_to(1, :recess)
+  for name in ["cat", "eve"] { _ = party.send(name, "copy dan") }
+
+  of_dan = "(secret) You trace dan in round 1 to eve."
+  of_eve = "(secret) You trace eve in round 1 to ann."
+  expect party.attempt("ann", "trace eve 1 bob")
+    == only_ann_hears("(secret) You trace eve in round 1 to bob.")
+  expect party.attempt("ann", "trace dan 1 eve") == only_ann_hears(of_dan)
+  expect party.attempt("ann", "trace eve 1 ann") == only_ann_hears(of_eve)
+
+  expect party.attempt("ann", "trace eve 2 bob") == refused(:round_not_begun(1))
+  expect party.attempt("ann", "trace eve 0 bob") == refused(:round_not_begun(1))
+  expect party.attempt("ann", "trace eve one bob") == refused(:bad_round)
+  expect party.attempt("ann", "trace ann 1 bob") == refused(:own_list)
+  expect party.attempt("ann", "trace eve 1 eve") == refused(:own_source)
+  expect party.attempt("ann", "trace zed 1 bob") == refused(:stranger_in_trace("zed"))
+  expect party.attempt("ann", "untrace cat 1") == refused(:no_such_trace)
+  expect party.send("ann", "me")[2..] == [of_dan, of_eve]
+
+  expect party.attempt("ann", "untrace dan 1")
+    == only_ann_hears("(secret) You no longer trace dan in round 1.")
+  expect party.run(:rejoin(0)).lines[0].filter(line => line.contains("You trace")) == [of_eve]
+}
+
+test "a visitor can't trace or untrace, whatever they name" {
+  var party = known_deal()
+  line = each("trace eve 1 ann", "trace zed 9 zed", "untrace eve 1", "untrace zed 0")
+  expect party.attempt("cat", line) == refused(:not_an_original)
+  expect Refusal.not_an_original.explanation() == "Only originals can do that. Nobody saw you try."
+}
+
+test "the prompt to vote is followed by one to trace, whoever gets it" {
+  var party = known_deal()
+  prompt: List<Text> = [
+    "Name the 3 originals. Type: vote NAME NAME NAME",
+    "Originals, trace before you vote: trace NAME ROUND SOURCE",
+  ]
+  party.skip_to(4, :inspecting(2))
+  for lines in party.run(:wait(2m)).lines { expect lines.last_items(2) == prompt }
+  expect party.run(:rejoin(2)).lines[2].last_items(2) == prompt
 }
 
 // The last test is about the lines that talk is broken into.

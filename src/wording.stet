@@ -4,6 +4,7 @@ import ./features { Detail, Feature, Looks, Value }
 import ./game { Dossier, Finding, Progress }
 import ./meeting { Inspection, Meeting, Report }
 import ./seating { Headcount, Seat }
+import ./tracing { Trace }
 
 pub fn name_list(names: [Name], seats: [Seat]) -> Text { seats.map(seat => names[seat]).join(", ") }
 
@@ -30,7 +31,9 @@ pub fn dossier(names: [Name], known: Dossier) -> Text {
   findings = known.findings.map(
     seen => "You saw in round {seen.inspection.round}: {fact(names, seen.inspection, seen.value)}."
   )
-  secret(role + ["Your list: {looks(known.looks)}."] + findings)
+  traces =
+    known.traces.sorted_by(held => (held.round, held.suspect)).map(held => you_trace(names, held))
+  secret(role + ["Your list: {looks(known.looks)}."] + findings + traces)
 }
 
 pub fn inspects(names: [Name], inspection: Inspection) -> Text {
@@ -52,6 +55,16 @@ pub fn declares(speaker: Name, round: Int, details: [Detail]) -> Text {
 }
 
 pub fn detail(said: Detail) -> Text { "{said.feature.name} {said.word()}" }
+
+pub fn traced(names: [Name], guess: Trace) -> Text { secret([you_trace(names, guess)]) }
+
+pub fn untraced(suspect: Name, round: Int) -> Text {
+  secret(["You no longer trace {suspect} in round {round}."])
+}
+
+fn you_trace(names: [Name], guess: Trace) -> Text {
+  "You trace {names[guess.suspect]} in round {guess.round} to {names[guess.source]}."
+}
 
 // What the table is told when the meeting has moved on.
 pub fn stage(names: [Name], proceedings: Meeting) -> Text? {
@@ -121,7 +134,10 @@ pub fn time_to_copy() -> Text { secret(["Choose whom to be next: copy NAME"]) }
 
 fn time_to_vote(players: Headcount) -> Text {
   originals = seating.original_count(players)
-  "Name the {originals} originals. Type: vote{" NAME".repeat(originals)}"
+  """
+    Name the {originals} originals. Type: vote{" NAME".repeat(originals)}
+    Originals, trace before you vote: trace NAME ROUND SOURCE
+    """
 }
 
 pub fn copies(names: [Name], visitor: Seat, source: Seat) -> Text {
