@@ -2,6 +2,7 @@
 import unicode
 import ./command { Name }
 import ./game { FalseDeclaration, Lie, Reveal }
+import ./points { Score }
 import ./tree
 import ./vote { Voter }
 import ./wording
@@ -14,11 +15,13 @@ pub fn text(names: [Name], revealed: Reveal) -> Text {
     :visitors => "THE VISITORS WIN ({visitors}). The committee welcomes its new members."
   }
 
+  drawing = tree.draw(names, revealed.secrets, revealed.notebooks)
   sections: List<Text?> = [
-    "== The lights come up ==\nThe family tree of mistakes:\n{tree.draw(names, revealed.secrets)}",
+    "== The lights come up ==\nThe family tree of mistakes:\n{drawing}",
     false_reports(names, revealed.lies),
     false_declarations(names, revealed.false_declarations),
     tally(names, revealed.voters).trim_end(),
+    scoreboard(names, points.ranking(revealed)),
     verdict,
   ]
 
@@ -65,4 +68,18 @@ fn tally(names: [Name], voters: [Voter]) -> Text {
   }
 
   unicode.format_table(rows, [:left, :left, :right])
+}
+
+fn scoreboard(names: [Name], scores: [Score]) -> Text {
+  lines = scores.map(score => {
+    outcome = if score.has_won { "won" } else { "lost" }
+    merit = match score.merit {
+      :original(right, wrong) => "{right} right, {wrong} wrong"
+      :visitor(untraced) => "{untraced} untraced"
+    }
+
+    "  {names[score.seat]}: {score.points()} ({outcome}, {merit})"
+  })
+
+  "The points:\n{lines.join("\n")}"
 }

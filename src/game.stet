@@ -30,6 +30,7 @@ pub data Reveal {
   voters: List<Voter>,
   lies: List<Lie>,
   false_declarations: List<FalseDeclaration>,
+  notebooks: List<Notebook>,
 }
 
 pub type Game {
@@ -272,7 +273,7 @@ pub fn Game.reveal_all(self) -> Reveal? {
     if truth == said.detail.value { none } else { FalseDeclaration { said, truth } }
   })
 
-  Reveal { secrets: @secrets, voters, lies, false_declarations }
+  Reveal { secrets: @secrets, voters, lies, false_declarations, notebooks: @notebooks }
 }
 
 pub fn Game.is_due_to_copy(self, seat: Seat) -> Bool {

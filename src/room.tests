@@ -421,6 +421,9 @@ test "a line that isn't marked as secret doesn't depend on any secret, whoever h
   }
 }
 
+// `mistake` is as the family tree should show it.
+data Copied { visitor: Name, round: Int, source: Name, mistake: Text }
+
 // Follows a game from outside, and works out which secrets each player is owed, in its own words.
 data Referee {
   visitors: List<Seat>,
@@ -428,8 +431,8 @@ data Referee {
   sources: Map<Seat, Seat> = Map(),
   findings: List<List<Text>>,
   due_to_copy: List<Seat> = [],
-  mistakes: List<Text> = [],  // as the family tree should show them
-  seen: Text = "",            // by the latest inspector
+  copied: List<Copied> = [],
+  seen: Text = "",  // by the latest inspector
   lies: List<Text> = [],
   ballots: Map<Seat, List<Name>> = Map(),
   worn: List<List<Looks>> = [],  // everyone's list as each round began
@@ -472,9 +475,9 @@ fn Referee.note_copy(edit self, current: Game, visitor: Seat, source: Seat) {
   wrong = Feature.all.filter(each => list.value(each) != @lists[source].value(each))
   expect wrong.size == 1
   @lists[visitor] = list
-  round = @mistakes.count(line => line.starts_with(nine_names[visitor])) + 1
-  change = "{wrong[0].name} {@word(source, wrong[0])} -> {@word(visitor, wrong[0])}"
-  @mistakes.push("{nine_names[visitor]} in round {round}: {change}")
+  round = @copied.count(made => made.visitor == nine_names[visitor]) + 1
+  mistake = "{wrong[0].name} {@word(source, wrong[0])} -> {@word(visitor, wrong[0])}"
+  @copied.push(Copied { visitor: nine_names[visitor], round, source: nine_names[source], mistake })
   @sources[visitor] = source
   @due_to_copy.retain(seat => seat != visitor)
 }
@@ -694,7 +697,30 @@ fn Referee.false_declarations(self) -> List<Text> {
   lines
 }
 
-test "the reveal shows every copy, lie and ballot as it was made" (
+fn Referee.tracers(self, made: Copied) -> List<Name> {
+  nine_names.filter(
+    name => @traces.get((seat_named(name), made.visitor, made.round)) == made.source
+  )
+}
+
+// A copy's line in the family tree, without its indent.
+fn Referee.branch(self, made: Copied) -> Text {
+  line = "{made.visitor} in round {made.round}: {made.mistake}"
+  if @tracers(made) == [] { line } else { "{line} (traced by {@tracers(made).join(", ")})" }
+}
+
+// One player's points, and their line in the reveal.
+fn Referee.score(self, seat: Seat, has_won: Bool) -> (Int, Text) {
+  name = nine_names[seat]
+  untraced = @copied.count(made => made.visitor == name and @tracers(made) == [])
+  right = @copied.count(made => @tracers(made).has(name))
+  wrong = @traces.count((key, _) => key.0 == seat) - right
+  total = 3 * untraced + 2 * right - wrong + if has_won { 5 } else { 0 }
+  merit = if @visitors.has(seat) { "{untraced} untraced" } else { "{right} right, {wrong} wrong" }
+  (total, "  {name}: {total} ({if has_won { "won" } else { "lost" }}, {merit})")
+}
+
+test "the reveal shows every copy, lie and ballot as it was made, and the points that were earned" (
   players: Headcount,
   absence: Absence,
   seed: u32,
@@ -720,7 +746,7 @@ test "the reveal shows every copy, lie and ballot as it was made" (
     for seat in seats.filter(seat => party.is_here(seat)) {
       lines = outcome.lines[seat]
       expect lines.filter_map(line => line.cut_text("- ").1.map(rest => copy rest)).sorted()
-        == referee.mistakes.sorted()
+        == referee.copied.map(made => referee.branch(made)).sorted()
       expect lines.filter(line => line.starts_with("  Round "))
         == referee.lies + referee.false_declarations()
       expect lines.has("The false declarations:") == (referee.false_declarations() != [])
@@ -732,6 +758,10 @@ test "the reveal shows every copy, lie and ballot as it was made" (
       expect lines.any(line => line.starts_with("THE COMMITTEE WINS")) == has_committee_won
       expect lines.any(line => line.starts_with("THE VISITORS WIN")) != has_committee_won
       expect lines.any(line => line.starts_with("THE ") and line.contains("({visitors})"))
+
+      scores =
+        seats.map(each => referee.score(each, has_committee_won != referee.visitors.has(each)))
+      expect section(lines, "The points:") == scores.sorted_by(each => -each.0).map(each => each.1)
     }
   }
 }
@@ -908,6 +938,120 @@ test "the prompt to vote is followed by one to trace, whoever gets it" {
   party.skip_to(4, :inspecting(2))
   for lines in party.run(:wait(2m)).lines { expect lines.last_items(2) == prompt }
   expect party.run(:rejoin(2)).lines[2].last_items(2) == prompt
+}
+
+// Plays the known deal up to the vote, with these copies and traces.
+fn traced_game() -> Party {
+  var party = known_deal()
+  for at, (cats, eves) in [("eve", "dan"), ("ann", "ann"), ("dan", "bob")] {
+    party.skip_to(at + 1, :recess)
+    _ = party.send("cat", "copy {cats}")
+    _ = party.send("eve", "copy {eves}")
+  }
+
+  party.skip_to(4, :voting)
+  for guess in ["eve 1 ann", "cat 2 eve", "dan 3 bob"] { _ = party.send("ann", "trace {guess}") }
+  _ = party.send("bob", "trace cat 2 ann")
+  for guess in ["eve 1 ann", "eve 4 bob"] { _ = party.send("dan", "trace {guess}") }
+  party
+}
+
+// Everyone who has yet to vote names the originals. Returns what the last of them is told.
+fn Party.vote_rightly(edit self) -> List<Text> {
+  var told = List<Text>()
+  for seat in @room.game().proceedings.awaited() { told = @send(names[seat], "vote ann bob dan") }
+  told
+}
+
+// Each marked line of the family tree, without its indent or its mistake.
+fn marks(lines: [Text]) -> List<Text> {
+  lines.filter_map(line => {
+    tracers = try line.cut_text(" (traced by ").1
+    "{(try line.cut_text("- ").1).cut(':').0} (traced by {tracers}"
+  })
+}
+
+test "right traces are marked in the tree, and everyone gets their points" {
+  var party = traced_game()
+  shown = party.vote_rightly()
+  expect shown.has("  |- eve in round 1: eyes amber -> violet (traced by ann, dan)")
+  expect marks(shown) == [
+    "eve in round 1 (traced by ann, dan)",
+    "cat in round 2 (traced by ann)",
+    "eve in round 4 (traced by dan)",
+  ]
+  expect section(shown, "The points:") == [
+    "  cat: 9 (lost, 3 untraced)",
+    "  dan: 9 (won, 2 right, 0 wrong)",
+    "  ann: 8 (won, 2 right, 1 wrong)",
+    "  eve: 6 (lost, 2 untraced)",
+    "  bob: 4 (won, 0 right, 1 wrong)",
+  ]
+}
+
+test "traces count even if their owner is away and nobody votes" {
+  var party = traced_game()
+  _ = party.run(:leave(3))
+  shown = party.skip_to_end()
+  expect section(shown, "The points:") == [
+    "  cat: 14 (won, 3 untraced)",
+    "  eve: 11 (won, 2 untraced)",
+    "  dan: 4 (lost, 2 right, 0 wrong)",
+    "  ann: 3 (lost, 2 right, 1 wrong)",
+    "  bob: -1 (lost, 0 right, 1 wrong)",
+  ]
+  expect party.room.recap(party.keys[3], party.now)?.text == shown[2..shown.size - 1].join("\n")
+}
+
+test "a trace counts after its owner has voted, and for a copy that a time-out made" {
+  var party = known_deal()
+  party.skip_to(4, :voting)
+  late_source = names[drawn_source(party.room.game(), 2)]
+  for line in ["vote ann bob dan", "trace eve 1 ann", "trace cat 4 {late_source}"] {
+    _ = party.send("ann", line)
+  }
+
+  expect party.vote_rightly().has("  ann: 9 (won, 2 right, 0 wrong)")
+}
+
+test "the reveal's sections come in order" {
+  var party = traced_game()
+  _ = party.send("ann", "declare fez")
+  shown = party.vote_rightly().join("\n")
+  sections = shown.split_text("\n\n").list()[1..]
+  openings = [
+    "== The lights",
+    "Every report",
+    "The false declarations",
+    "player",
+    "The points",
+    "THE ",
+  ]
+  expect sections.size == openings.size
+  for at, opening in openings { expect sections[at].starts_with(opening) }
+}
+
+test "a new game has no declarations, traces or points from the last" {
+  var party = traced_game()
+  _ = party.send("ann", "declare fez")
+  _ = party.vote_rightly()
+
+  party.start_known_deal()
+  expect party.send("ann", "board") == ["Nothing has been reported yet."]
+  for name in names {
+    expect not party.send(name, "me").any(line => line.contains("trace"))
+  }
+
+  party.skip_to(4, :voting)
+  shown = party.vote_rightly()
+  expect marks(shown) == [] and not shown.has("The false declarations:")
+  expect section(shown, "The points:") == [
+    "  cat: 12 (lost, 4 untraced)",
+    "  eve: 12 (lost, 4 untraced)",
+    "  ann: 5 (won, 0 right, 0 wrong)",
+    "  bob: 5 (won, 0 right, 0 wrong)",
+    "  dan: 5 (won, 0 right, 0 wrong)",
+  ]
 }
 
 // The last test is about the lines that talk is broken into.

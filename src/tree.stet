@@ -1,15 +1,17 @@
 // Draws the family tree of mistakes.
 import ./command { Name }
 import ./family { Family }
+import ./points
 import ./seating { Seat }
+import ./tracing { Notebook }
 import ./wording
 
 // Each original is a root. Below each list come the copies that were taken of it, oldest first.
-pub fn draw(names: [Name], secrets: Family) -> Text {
+pub fn draw(names: [Name], secrets: Family, notebooks: [Notebook]) -> Text {
   var lines = List<Text>()
   for seat in secrets.originals() {
     lines.push("{names[seat]}: {wording.looks(secrets.looks_of(seat))}")
-    lines.append(branches(names, secrets, seat, none, "  "))
+    lines.append(branches(names, secrets, notebooks, seat, none, "  "))
   }
 
   lines.join("\n")
@@ -20,6 +22,7 @@ pub fn draw(names: [Name], secrets: Family) -> Text {
 fn branches(
   names: [Name],
   secrets: Family,
+  notebooks: [Notebook],
   source: Seat,
   parent: Size?,
   indent: Str,
@@ -37,8 +40,10 @@ fn branches(
     became = feature.word(made.looks.value(feature))
     (branch, trunk) = if at == children.last() { ("`- ", "   ") } else { ("|- ", "|  ") }
     wearer = "{names[made.visitor]} in round {made.round}"
-    lines.push("{indent}{branch}{wearer}: {feature.name} {was} -> {became}")
-    lines.append(branches(names, secrets, made.visitor, at, "{indent}{trunk}"))
+    tracers = points.tracers(notebooks, made)
+    mark = if tracers.is_empty() { "" } else { " (traced by {wording.name_list(names, tracers)})" }
+    lines.push("{indent}{branch}{wearer}: {feature.name} {was} -> {became}{mark}")
+    lines.append(branches(names, secrets, notebooks, made.visitor, at, "{indent}{trunk}"))
   }
 
   lines

@@ -51,5 +51,5 @@ test "the tree tells how every list came about" (moves: List<(Choice, Choice)>, 
     happened.push("{at + 2} {names[visitor]} from {names[source]}: {list}")
   }
 
-  expect read_back(draw(names, secrets)).sorted() == happened.sorted()
+  expect read_back(draw(names, secrets, [])).sorted() == happened.sorted()
 }
