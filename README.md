@@ -1,12 +1,14 @@
 # Copies of the Committee
 
-A TCP server for a hidden-role game. Five to nine friends are a welcoming committee, and two or three of them are shapeshifting visitors. Everyone has a secret list of six features and manners, and a visitor's is a copy of someone else's, with one mistake. Players take turns to inspect a feature and report it, or lie. Visitors copy again between rounds. The committee wins if the final vote puts every original above every visitor, and then the server shows who copied whom:
+A TCP server for a hidden-role game. Five to nine friends are a welcoming committee, and two or three of them are shapeshifting visitors. Everyone has a secret list of six features and manners, and a visitor's is a copy of someone else's, with one mistake. Players take turns to inspect a feature and report it, or lie, and can declare their own, or lie. Visitors copy again between rounds, and originals secretly trace each copy to its source, for points. The committee wins if the final vote puts every original above every visitor, and then the server shows who copied whom:
 
     The family tree of mistakes:
     ann: eyes amber, hat bowler, flower tulip, greeting bow, laugh wheeze, walk shuffle
-      |- eve in round 1: eyes amber -> violet
+      |- eve in round 1: eyes amber -> violet (traced by ann, dan)
       |  `- cat in round 2: walk shuffle -> waddle
       `- cat in round 3: flower tulip -> thistle
+
+An original gets 2 points for each right trace, and loses 1 for each wrong one. A trace is right only if that round's copy was taken directly from the player that it names. A visitor gets 3 for each of their copies that nobody traced rightly, and everyone on the winning side gets 5. The reveal lists the points, after the false reports, the false declarations and the ballots.
 
 ## Running it
 
@@ -26,7 +28,9 @@ When everyone is there, someone types `start`, and the server prompts for each m
 | On your turn | `inspect bob hat`, and then `report fez` |
 | In the recess between rounds | `ready`. A visitor first types `copy bob` |
 | At the end | `vote ann bob dan`, with one name for each original |
-| At any time in a game | `say TEXT`, `me` for your secrets, `board` for all reports, `who`. Visitors can `whisper TEXT` |
+| At any time in a game | `say TEXT`, `me` for your secrets, `board` for all reports and declarations, `who`. Visitors can `whisper TEXT` |
+| To state your own features, at any time | `declare amber fez`, with one to six words. You can declare each feature once a round. It's about the list that you wore in the latest round to have begun |
+| To guess a source, at any time, as an original | `trace eve 2 bob`, if you think that eve's list in round 2 was copied from bob. Another `trace eve 2` replaces it, and `untrace eve 2` withdraws it. The last ballot ends the game, so trace before you vote |
 | After being cut off | The `rejoin` line that you were given as you sat down. For 10 minutes after the game, it gets you the reveal |
 
 Talk is broken into lines of at most 79 bytes, each marked with its speaker's name, so that on a terminal of 80 columns or more it can't pass for the server's or another player's. Narrower terminals aren't covered: they wrap those lines again, and the rest of a line has no mark.

@@ -34,9 +34,23 @@ pub fn rules() -> Text {
     mistake may change or undo an earlier one. A copy stays as it is when its
     source changes.
 
+    At any time, you can DECLARE your own features, or lie about them: each one
+    once a round. That's about the list you wore in the latest round to have
+    begun, even if you've since copied. The board shows what has been declared,
+    and the end of the game shows what was false.
+
+    At any time, an original can also TRACE a copy in secret, for a round that
+    has begun. To guess that eve's list in round 2 was copied directly from bob,
+    type: trace eve 2 bob. You hold one trace for each player and round, and can
+    replace it, or UNTRACE it, until the game ends.
+
     After the last round, everyone VOTES in secret for those they take to be the
     originals. The committee wins if every original gets more votes than every
     visitor. Otherwise the visitors win.
+
+    Then come the POINTS. An original gets 2 for each right trace, and loses 1
+    for each wrong one. A visitor gets 3 for each of their copies that nobody
+    traced rightly. Everyone on the winning side gets 5.
 
     Two lists that are nearly alike hide at least one visitor. A feature that
     changes between rounds means a visitor too. Or a liar.

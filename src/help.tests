@@ -10,3 +10,7 @@ test "the rules warn that a copy of a copy can match the original" {
 
   expect rules().replace("\n", " ").contains("may change or undo an earlier one")
 }
+
+test "the rules teach declaring, tracing and the points" {
+  expect rules().contains(each("DECLARE", " TRACE", "UNTRACE", "POINTS"))
+}
