@@ -578,6 +578,50 @@ test "a player who rejoins just as the last ballot is cast sees the reveal once"
   })
 }
 
+test "players who all declare and trace at once hear only their own traces" with scenarios {
+  with_server(() => {
+    begin_game(5)
+    (originals, visitors) = roles(5)
+    replies = simulate(only: [], () => tasks.map(names[..5], name => {
+      send(name, "declare fez\ntrace {visitors[0]} 1 {name}") + receive(name)
+    }))
+
+    for seat, reply in replies {
+      for name in names[..5] {
+        expect reply.count("{name} declares for round 1: hat fez.\n") == 1
+      }
+
+      own: Text = if originals.has(names[seat]) {
+        "(secret) You trace {visitors[0]} in round 1 to {names[seat]}."
+      } else {
+        "! Only originals can do that. Nobody saw you try."
+      }
+
+      expect reply.lines().filter(line => not line.contains(" declares ")).join("\n") == own
+    }
+  })
+}
+
+test "a trace that races with the last ballot counts exactly if it was taken" with scenarios {
+  with_server(() => {
+    begin_game(5)
+    play_until_vote(5)
+    (originals, visitors) = roles(5)
+    for name in originals + visitors[1..] { _ = send(name, "vote ann bob cat") }
+
+    senders: List<(Text, Text)> = [
+      (originals[0], "trace {visitors[0]} 2 {originals[0]}"),
+      (visitors[0], "vote ann bob cat"),
+    ]
+    replies = simulate(only: [], () => tasks.map(senders, ((name, line)) => send(name, line)))
+    told = replies[0] + receive(originals[0])
+    was_taken = told.contains("(secret) You trace")
+    expect told.contains("! No game has started.") != was_taken
+    expect told.contains("(traced by {originals[0]})") == was_taken
+    expect told.contains("1 right, 0 wrong") == was_taken
+  })
+}
+
 test "a flood of talk is slowed, and doesn't hold up anyone else" with scenarios {
   with_server(() => {
     gather(2)

@@ -1,6 +1,6 @@
 // Checks the built server on real sockets: as many full tables as one address may open all play a
-// whole game at once, with the longest talk. Then each player leaves and fetches the reveal with
-// their key, and one client sends a huge line.
+// whole game at once, with the longest talk and every declaration and trace that a game allows.
+// Then each player leaves and fetches the reveal with their key, and one client sends a huge line.
 //
 // It's given the program's path in PROGRAM, and a free port in PORT.
 import exec
@@ -34,6 +34,7 @@ fn main() {
     copies_shown = game.shown.count(line => line.contains("- ") and line.contains(" in round "))
     if copies_shown != 3 * 3 { panic("a family tree is incomplete") }
     if game.bytes_heard != names.size * longest_message.size { panic("some talk was lost") }
+    check_points(game.shown)
     fetch_reveal(port, game)
   }
 
@@ -60,6 +61,9 @@ fn play(edit connection: Connection, table_name: Str, seat: Int) -> Played {
 
     if line.starts_with("You are ") and line.count(",") == names.size - 1 {
       connection.send("start\n")
+    } else if line.strip_prefix("== Round ") is some(rest) {
+      connection.send("declare violet bonnet thistle curtsy cackle shuffle\n")
+      if not is_visitor { trace_everyone(edit connection, seat, rest.cut(' ').0) }
     } else if line.starts_with("Your turn!") {
       connection.send("inspect {neighbor} hat\nreport fez\n")
     } else if line == "== Recess ==" {
@@ -67,6 +71,24 @@ fn play(edit connection: Connection, table_name: Str, seat: Int) -> Played {
     } else if line == "== The vote ==" {
       connection.send("say {longest_message}\nboard\nvote {names[..6].join(" ")}\n")
     }
+  }
+}
+
+// Traces each other player to their neighbor, whom a visitor copies in every recess.
+fn trace_everyone(edit connection: Connection, tracer: Int, round: Str) {
+  for seat, name in names {
+    if seat != tracer {
+      connection.send("trace {name} {round} {names[(seat + 1) % names.size]}\n")
+    }
+  }
+}
+
+// All six originals hold 24 traces, and get the same ones right.
+fn check_points(shown: [Text]) {
+  traced = shown.count(line => line.contains(" (traced by "))
+  if traced < 3 * 2 { panic("a right trace isn't marked") }
+  if shown.count(line => line.ends_with(", {traced} right, {24 - traced} wrong)")) != 6 {
+    panic("some traces weren't counted")
   }
 }
 
