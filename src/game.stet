@@ -43,12 +43,14 @@ pub type Game {
 }
   claim @names.size == @proceedings.players and @secrets.members.size == @names.size
   claim every member in @secrets.members { member.is_visitor == (member.wearing is not none) }
+  claim @notebooks.size == @names.size
   claim every method { @names == old @names }
 
-  // Lists only change by copying, findings by inspecting, and ballots by voting.
+  // Lists only change by copying, findings by inspecting, ballots by voting and traces by tracing.
   claim every method except [imitate, time_up] { @secrets == old @secrets }
   claim every method except [inspect] { @findings == old @findings }
   claim every method except [cast] { identical(@ballots, old @ballots) }
+  claim every method except [trace, untrace] { @notebooks == old @notebooks }
 
   // A copy on record is never changed or lost.
   claim every method {
@@ -78,9 +80,10 @@ pub fn Game.new(names: [Name]) -> Game {
 pub fn Game.is_visitor(self, seat: Seat) -> Bool { @secrets.is_visitor(seat) }
 
 pub fn Game.dossier(self, seat: Seat) -> Dossier {
-  // A player is given their own list and findings, and nobody else's.
+  // A player is given their own list, findings and traces, and nobody else's.
   claim result.looks == @secrets.members[seat].looks
   claim every finding in result.findings { finding.inspection.inspector == seat }
+  claim result.traces == @notebooks[seat].traces
 
   // Only a visitor is told of the other visitors, and only of the source of their own list.
   claim (result.role is :original) == not @secrets.members[seat].is_visitor
@@ -140,6 +143,13 @@ pub fn Game.declare(edit self, speaker: Seat, details: [Detail]) fails Refusal {
 pub fn Game.trace(edit self, tracer: Seat, guess: Trace) fails Refusal {
   require not @is_visitor(tracer)
 
+  // A trace is held as its maker's own, and leaves no public sign.
+  claim if succeeds { @notebooks[tracer].traces.has(guess) }
+  claim identical(@proceedings, old @proceedings)
+  claim every seat, was in old @notebooks {
+    if fails or seat != tracer { @notebooks[seat] == was }
+  }
+
   latest = @proceedings.round
   if not (1 <= guess.round <= latest) { fail Refusal.round_not_begun(latest) }
   if guess.suspect == tracer { fail Refusal.own_list }
@@ -148,6 +158,11 @@ pub fn Game.trace(edit self, tracer: Seat, guess: Trace) fails Refusal {
 }
 
 pub fn Game.untrace(edit self, tracer: Seat, suspect: Seat, round: Int) fails Refusal {
+  claim identical(@proceedings, old @proceedings)
+  claim every seat, was in old @notebooks {
+    if fails or seat != tracer { @notebooks[seat] == was }
+  }
+
   @notebooks[tracer].withdraw(suspect, round)
 }
 

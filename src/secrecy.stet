@@ -14,7 +14,8 @@ inline fn attempt(edit current: Game, seat: Seat, move: Move) -> Outcome {
   :made(play.perform(edit current, seat, move) catch refusal { return :refused(refusal) })
 }
 
-// The two games may differ in every list, finding and ballot, and in the other players' roles.
+// The two games may differ in every list, finding, trace and ballot, and in the other players'
+// roles.
 spec fn look_alike(one: Game, other: Game, listener: Seat) -> Bool {
   listener < one.names.size
     and identical(one.names, other.names)
@@ -57,6 +58,8 @@ pub fn a_move_tells_others_nothing(
   prove if is_compared and move is :imitate(_) { agree }
   prove if is_compared and move is :inspect(_, _) { agree }
   prove if is_compared and move is :report(_) { agree }
+  prove if is_compared and move is :declare(_) { agree }
+  prove if is_compared and move is :trace(_, _, _) | :untrace(_, _) { agree }
   prove if is_compared and move is :vote(_) { agree }
 
   // The prover doesn't need this step, which is here to complete the list of moves.
@@ -84,8 +87,49 @@ pub fn a_private_move_makes_no_sound(
   )
 }
 
-// Whether a move is refused, and why, depends on no secret but the mover's own role, and whether
-// they've copied yet.
+// Nobody, of either side, can tell that someone else has traced or untraced: they hear nothing, and
+// what they can ask for stays the same.
+pub fn a_trace_makes_no_sound(
+  edit current: Game,
+  listener: Seat,
+  mover: Seat,
+  move: Move,
+) -> ProofOnly<Bool> fails nothing {
+  claim if listener != mover { result }
+
+  if move is not :trace(_, _, _) | :untrace(_, _) { return proof_only(true) }
+  if listener >= current.names.size { return proof_only(true) }
+  before = copy current
+  outcome = attempt(edit current, mover, move)
+  is_unchanged = current.dossier(listener) == before.dossier(listener)
+    and current.progress(listener) == before.progress(listener)
+  proof_only(
+    is_unchanged
+      and look_alike(before, current, listener)
+      and if outcome is :made(notices) {
+        every notice in notices { not play.hears(current, listener, notice.to) }
+      }
+  )
+}
+
+// A trace or a declaration gets the same answer in a game where it's true as in one where it's
+// false. The two may differ even in the mover's own list.
+pub fn a_lie_sounds_like_the_truth(
+  edit one: Game,
+  edit other: Game,
+  mover: Seat,
+  move: Move,
+) -> ProofOnly<Bool> fails nothing {
+  claim if look_alike(old one, old other, mover) { result }
+
+  if move is not :declare(_) | :trace(_, _, _) { return proof_only(true) }
+  first = attempt(edit one, mover, move)
+  second = attempt(edit other, mover, move)
+  proof_only(first == second)
+}
+
+// Whether a move is refused, and why, depends on no secret but the mover's own role, whether
+// they've copied yet, and for `untrace`, their own traces.
 pub fn a_refusal_tells_nothing(
   edit one: Game,
   edit other: Game,
@@ -95,6 +139,10 @@ pub fn a_refusal_tells_nothing(
   claim if look_alike(old one, old other, mover) { result }
 
   if one.is_due_to_copy(mover) != other.is_due_to_copy(mover) { return proof_only(true) }
+  if move is :untrace(_, _) and one.dossier(mover).traces != other.dossier(mover).traces {
+    return proof_only(true)
+  }
+
   :refused(first) = attempt(edit one, mover, move) else return proof_only(true)
   second = attempt(edit other, mover, move)
   spec is_compared = look_alike(old one, old other, mover)
@@ -102,6 +150,8 @@ pub fn a_refusal_tells_nothing(
   prove if is_compared and move is :imitate(_) { second == :refused(first) }
   prove if is_compared and move is :inspect(_, _) { second == :refused(first) }
   prove if is_compared and move is :report(_) { second == :refused(first) }
+  prove if is_compared and move is :declare(_) { second == :refused(first) }
+  prove if is_compared and move is :trace(_, _, _) | :untrace(_, _) { second == :refused(first) }
 
   // The prover doesn't need these steps, which are here to complete the list of moves.
   prove if is_compared and move is :ready { second == :refused(first) }
@@ -134,6 +184,8 @@ pub fn a_move_tells_its_maker_only_their_own(
   prove if is_compared and move is :imitate(_) { agree }
   prove if is_compared and move is :inspect(_, _) { agree }
   prove if is_compared and move is :report(_) { agree }
+  prove if is_compared and move is :declare(_) { agree }
+  prove if is_compared and move is :trace(_, _, _) | :untrace(_, _) { agree }
   prove if is_compared and move is :vote(_) { agree }
 
   // The prover doesn't need this step, which is here to complete the list of moves.
