@@ -249,9 +249,11 @@ pub fn Game.reveal_all(self) -> Reveal? {
   // The secrets are given out when the game is over, and never before.
   claim (result is not none) == (@proceedings.phase is :over)
 
-  // Each player is counted once, with their real role and their latest ballot.
+  // Each player is counted once, with their real role, the traces that they hold and their latest
+  // ballot.
   claim if result is some(revealed) {
     revealed.secrets == @secrets
+      and revealed.notebooks == @notebooks
       and revealed.voters.size == @secrets.members.size
       and every seat, voter in revealed.voters {
         voter.is_visitor == @secrets.members[seat].is_visitor
