@@ -102,6 +102,14 @@ pub fn Family.looks_of(self, seat: Seat) -> Looks { @members[seat].looks }
 
 // The list that a player wore in a round that has begun.
 pub fn Family.looks_in(self, seat: Seat, round: Int) -> Looks {
+  claim if @members[seat].is_visitor {
+    any made in @copies {
+      made.visitor == seat and made.round == round and made.looks == result
+    }
+  } else {
+    result == @members[seat].looks
+  }
+
   if not @is_visitor(seat) { return @looks_of(seat) }
   @copies.first_where(made => made.visitor == seat and made.round == round)?.looks
     else panic("a visitor has a copy for every round")

@@ -52,6 +52,11 @@ pub type Game {
   claim every method except [cast] { identical(@ballots, old @ballots) }
   claim every method except [trace, untrace] { @notebooks == old @notebooks }
 
+  // A declaration stays as it was made.
+  claim every method {
+    every at, said in (old @proceedings).declarations { @proceedings.declarations.get(at) == said }
+  }
+
   // A copy on record is never changed or lost.
   claim every method {
     every at, made in (old @secrets).copies { @secrets.copies.get(at) == made }
@@ -274,6 +279,22 @@ pub fn Game.reveal_all(self) -> Reveal? {
     }
   }
 
+  // A declaration is shown as false exactly when it differs from its maker's list in its round.
+  claim if result is some(revealed) {
+    every lie in revealed.false_declarations {
+      @proceedings.declarations.has(lie.said)
+        and lie.truth == truth_of(@secrets, lie.said)
+        and lie.truth != lie.said.detail.value
+    }
+  }
+
+  claim if result is some(revealed) {
+    every said in @proceedings.declarations {
+      said.detail.value == truth_of(@secrets, said)
+        or any lie in revealed.false_declarations { lie.said == said }
+    }
+  }
+
   if @proceedings.phase is not :over { return none }
   voters = @secrets.seats().map(seat => {
     Voter { is_visitor: @is_visitor(seat), ballot: @ballots.get(seat) else [] }
@@ -286,11 +307,17 @@ pub fn Game.reveal_all(self) -> Reveal? {
   })
 
   false_declarations = @proceedings.declarations.filter_map(said => {
-    truth = @secrets.looks_in(said.speaker, said.round).value(said.detail.feature)
+    truth = truth_of(@secrets, said)
     if truth == said.detail.value { none } else { FalseDeclaration { said, truth } }
   })
 
   Reveal { secrets: @secrets, voters, lies, false_declarations, notebooks: @notebooks }
+}
+
+fn truth_of(secrets: Family, said: Declaration) -> Value {
+  claim result == secrets.looks_in(said.speaker, said.round).values[Int(said.detail.feature)]
+
+  secrets.looks_in(said.speaker, said.round).value(said.detail.feature)
 }
 
 pub fn Game.is_due_to_copy(self, seat: Seat) -> Bool {

@@ -40,6 +40,9 @@ pub type Meeting {
   // A meeting never goes back, and each new stage is nearer to the end.
   claim every method { goes_forward(old self, self) }
 
+  // Declarations only change by declaring.
+  claim every method except [declare] { @declarations == old @declarations }
+
 // The most stages that are still to come, counting this one. A round has an inspection and a report
 // for each player, and then a recess or the vote.
 pub spec fn stages_left(meeting: Meeting) -> Int {
@@ -130,12 +133,33 @@ pub fn Meeting.report(edit self, reporter: Seat, word: Str) -> Report fails Refu
 
 // A declaration may be a lie too. In a recess, it's about the round that has just been played.
 pub fn Meeting.declare(edit self, speaker: Seat, details: [Detail]) fails Refusal {
+  // It's taken at any stage, unless it would declare a feature twice in one round.
+  claim succeeds == are_new(old self, speaker, details)
+
+  // All of it or none is added to the record, for this round, and nothing else changes.
+  spec added = details.map(detail => Declaration { round: old @round, speaker, detail })
+  claim @declarations == if succeeds { old @declarations + added } else { old @declarations }
+  claim identical(self, Meeting { ..old self, declarations: @declarations })
+
   if @objection(speaker, details) is some(refusal) { fail refusal }
   @declarations.append(details.map(detail => Declaration { round: @round, speaker, detail }))
 }
 
+spec fn are_new(meeting: Meeting, speaker: Seat, details: [Detail]) -> Bool {
+  every at, detail in details {
+    (every earlier in 0..at { details[earlier].feature != detail.feature })
+      and every said in meeting.declarations {
+        said.round != meeting.round
+          or said.speaker != speaker
+          or said.detail.feature != detail.feature
+      }
+  }
+}
+
 // Why a player can't declare these details now, if they can't.
 fn Meeting.objection(self, speaker: Seat, details: [Detail]) -> Refusal? {
+  claim (result is none) == are_new(self, speaker, details)
+
   for at, Detail { feature, .. } in details {
     if details[..at].any(earlier => earlier.feature == feature) {
       return :feature_repeated(feature)

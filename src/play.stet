@@ -84,6 +84,20 @@ pub fn perform(edit current: Game, seat: Seat, move: Move) -> List<Notice> fails
     voter == seat and move is :vote(named) and are_seats_of((old current).names, ballot, named)
   }
 
+  // A declaration or a trace is the mover's own, as they typed it.
+  claim if succeeds and move is :declare(_) { Meeting.declare returned _ }
+  claim before Meeting.declare(_, speaker, details) {
+    speaker == seat and move is :declare(typed) and details == typed
+  }
+
+  claim if succeeds and move is :trace(_, _, _) { Game.trace returned _ }
+  claim before Game.trace(_, tracer, guess) {
+    tracer == seat
+      and move is :trace(suspect, round, source)
+      and guess.round == round
+      and are_seats_of((old current).names, [guess.suspect, guess.source], [suspect, source])
+  }
+
   // A move changes nobody's name or role.
   claim current.names == old current.names
   claim every each in 0..current.names.size {

@@ -288,6 +288,15 @@ pub fn Room.handle(
       or (old @sitting is some(before) and after.stages_left() == before.stages_left())
   }
 
+  // Declaring and tracing take no turn, and affect no clock.
+  claim if request is :move(:declare(_) | :trace(_, _, _) | :untrace(_, _))
+      and old @sitting is some(before)
+      and @sitting is some(after) {
+    after.timer == before.timer
+      and after.current.proceedings.stage() == before.current.proceedings.stage()
+      and after.current.proceedings.finished == before.current.proceedings.finished
+  }
+
   seat = @seat_of(client)
   match request {
     :say(message) => @to_everyone(speech.say(@players[seat].name, message))
