@@ -60,6 +60,26 @@ pub type Family { pub readonly members: List<Member>, pub readonly copies: List<
     }
   }
 
+// The round of the copy that a player is wearing, or 0 if they have none.
+pub spec fn Family.worn_for(self, seat: Int) -> Int {
+  at = @members.get(seat)?.wearing else return 0
+  @copies.get(at)?.round else 0
+}
+
+// Whether each visitor has exactly one copy for each round, up to that of the one they're wearing.
+pub spec fn Family.has_one_copy_a_round(self) -> Bool {
+  (every seat in 0..@members.size {
+    every round in 1..@worn_for(seat) + 1 {
+      any made in @copies { made.visitor == seat and made.round == round }
+    }
+  })
+    and every at, made in @copies {
+      1 <= made.round <= @worn_for(made.visitor) and every earlier in 0..at {
+        @copies[earlier].visitor != made.visitor or @copies[earlier].round < made.round
+      }
+    }
+}
+
 pub fn deal(players: Headcount) -> Family {
   claim result.members.size == players
   claim result.members.count(member => member.is_visitor) == seating.visitor_count(players)
@@ -69,6 +89,7 @@ pub fn deal(players: Headcount) -> Family {
 
   // Each first copy is of an original.
   claim every made in result.copies { made.round == 1 and not result.is_visitor(made.source) }
+  claim result.has_one_copy_a_round()
 
   var members = List<Member>()
   for _ in 0..players {
@@ -89,6 +110,8 @@ pub fn deal(players: Headcount) -> Family {
     invariant family.members.count(member => member.is_visitor) == seating.visitor_count(players)
     invariant every made in family.copies { made.round == 1 and made.parent is none }
     invariant every original in originals { not family.members[original].is_visitor }
+    invariant every later in seat..players { family.members[later].wearing is none }
+    invariant family.has_one_copy_a_round()
 
     if family.is_visitor(seat) { family.take_copy(seat, pick(originals), 1) }
   }
@@ -144,6 +167,11 @@ pub fn Family.take_copy(edit self, visitor: Seat, source: Seat, round: Int) {
     and made.source == source
     and made.round == round
     and made.source_looks == (old self).looks_of(source)
+
+  claim @worn_for(visitor) == round
+  claim if (old self).has_one_copy_a_round() and round == (old self).worn_for(visitor) + 1 {
+    @has_one_copy_a_round()
+  }
 
   Member { looks: source_looks, wearing: parent, .. } = @members[source]
   looks = features.miscopy(source_looks)

@@ -52,6 +52,13 @@ pub type Game {
   claim every method except [cast] { identical(@ballots, old @ballots) }
   claim every method except [trace, untrace] { @notebooks == old @notebooks }
 
+  // A visitor wears the copy for this round. In a recess they change to the next round's, which
+  // they have to do before they're ready.
+  claim @secrets.has_one_copy_a_round()
+  claim every seat, member in @secrets.members {
+    if member.is_visitor { is_up_to_date(@proceedings, seat, @secrets.worn_for(seat)) }
+  }
+
   // A declaration stays as it was made.
   claim every method {
     every at, said in (old @proceedings).declarations { @proceedings.declarations.get(at) == said }
@@ -71,6 +78,15 @@ pub type Game {
           and (member.is_visitor or @secrets.members[seat] == member)
       }
   }
+
+spec fn is_up_to_date(proceedings: Meeting, seat: Seat, worn_for: Int) -> Bool {
+  if proceedings.phase is :recess {
+    worn_for == proceedings.round + 1
+      or (worn_for == proceedings.round and not proceedings.finished.has(seat))
+  } else {
+    worn_for == proceedings.round
+  }
+}
 
 pub fn Game.new(names: [Name]) -> Game {
   players = Headcount.of(names.size) else panic("a game only starts with five to nine players")
@@ -120,6 +136,11 @@ pub fn Game.inspect(edit self, inspector: Seat, target: Seat, feature: Feature) 
   claim if succeeds {
     result.value == @secrets.members[target].looks.values[Int(feature)]
       and result.inspection == Inspection { round: @proceedings.round, inspector, target, feature }
+  }
+
+  // It sees the same list that the round's declarations are judged by.
+  claim if succeeds {
+    @secrets.looks_in(target, @proceedings.round) == @secrets.members[target].looks
   }
 
   // It adds that to the inspector's findings, and nothing else.
@@ -245,7 +266,18 @@ pub fn Game.time_up(edit self) -> List<Seat> {
   }
 
   late = @secrets.seats().filter(seat => @is_due_to_copy(seat))
-  for visitor in late { @secrets.take_random_copy(visitor, @proceedings.round + 1) }
+  for at, visitor in late {
+    invariant @secrets.has_one_copy_a_round()
+    invariant every seat in 0..@secrets.members.size {
+      @secrets.worn_for(seat)
+        == (old @secrets).worn_for(seat) + if late[..at].has(seat) { 1 } else { 0 }
+    }
+
+    prove not late[..at].has(visitor)
+    prove @secrets.worn_for(visitor) == @proceedings.round
+    @secrets.take_random_copy(visitor, @proceedings.round + 1)
+  }
+
   @proceedings.move_on()
   late
 }

@@ -37,6 +37,12 @@ pub type Meeting {
     :voting | :over => @round == seating.round_count(@players)
   }
 
+  // Nobody is ready before a recess, or is counted twice in one.
+  claim if @phase is :inspecting(_) | :reporting(_) { @finished.is_empty() }
+  claim if @phase is :recess {
+    @finished.all_distinct(seat => seat) and every seat in @finished { seat < @players }
+  }
+
   // A meeting never goes back, and each new stage is nearer to the end.
   claim every method { goes_forward(old self, self) }
 
@@ -179,9 +185,17 @@ fn Meeting.has_declared(self, speaker: Seat, feature: Feature) -> Bool {
 
 // Everyone has to say that they're ready, so that the length of a recess doesn't point at anyone.
 pub fn Meeting.mark_ready(edit self, seat: Seat) fails Refusal {
+  require seat < @players
+
+  // The next round only begins once every other player is ready too.
+  claim if @round != old @round {
+    every other in 0..@players { other == seat or (old @finished).has(other) }
+  }
+
   if @phase is not :recess { fail Refusal.not_in_recess }
   if @finished.has(seat) { fail Refusal.already_ready }
   @finished.push(seat)
+  proof pigeonhole_in_range(@finished, each => each, 0, @players)
   if @finished.size == @players { @begin_next_round() }
 }
 
