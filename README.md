@@ -43,13 +43,16 @@ The proofs are about calls that return. A command that panics is rolled back, an
 - Any two originals differ in at least three features, and each visitor starts with a copy of an original. That the deal and the mistakes are random is only tested.
 - Every copy differs from its source in exactly one feature when it's made.
 - A copy changes nobody else's list, and no earlier copy. Nothing but copying changes a list. Roles never change during a game, and nor does an original's list.
+- A visitor has exactly one copy on record for each round so far, and it's the list that they wear during that round's turns.
 - The record behind the family tree files each copy under the list that it was taken from. Drawing the tree is only tested.
 - An inspection finds the target's true feature. Putting it into words is only tested.
 
-**Secrets** (src/secrecy.stet has the first three)
-- Until the reveal, what you hear of another player's move is the same whatever anyone's list, findings or ballot, and whatever the others' roles. An original hears nothing at all of a whisper, a copy or a `me`.
-- Whether your move is refused, and in what words, depends on no secret but your own role and whether you've copied yet. So the proof would allow a public move that only one side can make, which would give its maker away. That there's none is only tested.
-- Your own move tells you only the feature that you inspect, and what `me` would show: your role, list and findings, and if you're a visitor, your source and your fellows. That the fellows are the right ones is only tested.
+**Secrets** (src/secrecy.stet has the first five)
+- Until the reveal, what you hear of another player's move is the same whatever anyone's list, findings, traces or ballot, and whatever the others' roles. An original hears nothing at all of a whisper, a copy or a `me`.
+- Whether your move is refused, and in what words, depends on no secret but your own role, whether you've copied yet, and for `untrace`, your own traces. So the proof would allow a public move that only one side can make, which would give its maker away. That there's none is only tested.
+- Your own move tells you only the feature that you inspect, and what `me` would show: your role, list, findings and traces, and if you're a visitor, your source and your fellows. That the fellows are the right ones is only tested.
+- Nobody else, of either side, hears anything of your `trace` or `untrace`. It changes nothing that's public, and nothing in their `me`.
+- A trace or a declaration gets the same answer, for every player, whether it's true or false.
 - At the deal and when time runs out, each list goes only to its owner, and a late visitor's source only to the visitors. When a player rejoins, the others are only told who is back, and during a game the player gets no other seat's briefing, ballot or prompt to copy. That they get the right prompt is only tested.
 - What a move or a time-out addresses to some players is made into letters for them alone, and posting a letter touches nobody else's outbox. A game hands out its reveal only once it's over, and a table never keeps an unfinished game for one.
 - Only tested: that `say`, `who`, warnings and news of joining or leaving give nothing away, that the opening's letters go to the right players, that everyone gets all that they're owed, and the rest of the way from a table to a socket. How long a reply takes isn't checked at all.
@@ -64,10 +67,18 @@ The proofs are about calls that return. A command that panics is rolled back, an
 
 **Time**
 - A game has at most 57 stages, and never goes back. A stage's clock only starts again if the whole table has been away, so a player can only gain time by rejoining while nobody else is there.
+- Declaring, tracing and untracing change neither the stage, nor who is awaited, nor the clock.
 - The clock gives a player who is here and is awaited the full 2, 4 or 10 minutes. The first check of the clock after that moves the game on, unless everyone is away. That the server checks every second is only tested, as are the warnings and the shorter wait for players who are away.
 
+**Declarations, traces and points**
+- A declaration is refused, whole, exactly when it would declare a feature twice in a round. Otherwise it's recorded as its maker's, for the latest round to have begun, and never changes.
+- The reveal counts a declaration as false exactly when it differs from the list that its maker wore in its round.
+- A trace that's taken is held as its maker's, for the players and the round that they named. It replaces their trace of that player and round, and no other, so nobody holds two. Only your own `trace` and `untrace` change your traces.
+- The points list everyone once, highest first and with ties in seat order. Each total is exactly what the copies on record, the traces held at the end and the vote earn.
+- Only tested: which traces are refused, that `untrace` finds the player that you named, the board, and the wording of all this, including the marks in the tree and the counts beside each total.
+
 **The end**
-- During the vote, any ballot that names the right number of different players is taken, and each player's latest is counted once, for the players that it names. That a recess or the vote waits for every player is only tested.
+- During the vote, any ballot that names the right number of different players is taken, and each player's latest is counted once, for the players that it names. That the vote waits for every player is only tested.
 - The committee wins exactly when every original has more votes than every visitor. The originals are always dealt a majority, and a majority who all name exactly the originals always win.
 - A report is only listed as false if it differs from what its inspector saw. That every false one is listed is only tested, as is the printing of the whole reveal.
 - While a table is open, it keeps the latest game that ended there. For 10 minutes from the end it gives that game's reveal to every key that played in it, and to no other, and doesn't count as abandoned. Between games, a key that takes its seat back is sent that reveal.
@@ -76,13 +87,15 @@ The proofs are about calls that return. A command that panics is rolled back, an
 ## What's tested
 
 src/room.tests plays whole random games at every size of table, in which players make any move, leave, rejoin and run out of time. For every seat, and after every event:
-- Lines that aren't marked `(secret)` have to match those of a twin game with other roles, lists, sources and ballots.
-- Lines that are have to be exactly those that a referee works out. The referee also checks the printed mistakes, false reports, tally and verdict.
+- Lines that aren't marked `(secret)` have to match those of a twin game with other roles, lists, sources, traces and ballots.
+- Lines that are have to be exactly those that a referee works out. The referee also checks the printed mistakes and who traced them, the false reports and declarations, the tally, the points and the verdict.
 - A player who rejoins has to get exactly the prompt or the ballot that the referee expects.
 - Warnings and time-outs have to agree with a plain stopwatch, and a refused command has to change nothing.
 - Time may only run out after a warning, and no sooner than the warning said.
 
-Other generated tests read the printed tree back into every list, follow letters from two tables into their outboxes, check what every key gets at a table that plays one game after another, and compare the lines of talk with a plain version of the rule. Tests on a simulated network cover whole games, simultaneous commands, time limits, rejoining, floods from one connection or many, a connection's limits and shutdown. test/run.stet plays twenty full games at once against the built server, with the longest talk, and then fetches each player's reveal with their key. Nobody has checked that the two sides are evenly matched.
+It also plays one known deal line by line, for the exact wording of declarations, traces and points.
+
+Other generated tests read the printed tree back into every list, follow letters from two tables into their outboxes, check what every key gets at a table that plays one game after another, and compare the lines of talk with a plain version of the rule. Tests on a simulated network cover whole games, simultaneous commands, time limits, rejoining, floods from one connection or many, a connection's limits and shutdown. test/run.stet plays twenty full games at once against the built server, with the longest talk and as many declarations and traces as a game allows, and then fetches each player's reveal with their key. Nobody has checked that the two sides are evenly matched.
 
 ## The code
 
