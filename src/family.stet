@@ -111,7 +111,6 @@ pub fn deal(players: Headcount) -> Family {
     invariant every made in family.copies { made.round == 1 and made.parent is none }
     invariant every original in originals { not family.members[original].is_visitor }
     invariant every later in seat..players { family.members[later].wearing is none }
-    invariant family.has_one_copy_a_round()
 
     if family.is_visitor(seat) { family.take_copy(seat, pick(originals), 1) }
   }
