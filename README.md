@@ -75,7 +75,7 @@ The proofs are about calls that return. A command that panics is rolled back, an
 - The reveal counts a declaration as false exactly when it differs from the list that its maker wore in its round.
 - A trace that's taken is held as its maker's, for the players and the round that they named. It replaces their trace of that player and round, and no other, so nobody holds two. Only your own `trace` and `untrace` change your traces.
 - The points list everyone once, highest first and with ties in seat order. Each total is exactly what the copies on record, the traces held at the end and the vote earn.
-- Only tested: which traces are refused, that `untrace` finds the player that you named, the board, and the wording of all this, including the marks in the tree and the counts beside each total.
+- Only tested: which traces are refused, the board, and the wording of all this, including the marks in the tree and the counts beside each total.
 
 **The end**
 - During the vote, any ballot that names the right number of different players is taken, and each player's latest is counted once, for the players that it names. That the vote waits for every player is only tested.

@@ -2,7 +2,7 @@
 import ./command { Name }
 import ./family { Family }
 import ./features { Detail, Feature, Looks, Value, distance }
-import ./meeting { Declaration, Inspection, Meeting, Report }
+import ./meeting { Declaration, Inspection, Meeting, Report, stages_left }
 import ./refusal { Refusal }
 import ./seating { Headcount, Seat }
 import ./tracing { Notebook, Trace }
@@ -184,6 +184,7 @@ pub fn Game.trace(edit self, tracer: Seat, guess: Trace) fails Refusal {
 }
 
 pub fn Game.untrace(edit self, tracer: Seat, suspect: Seat, round: Int) fails Refusal {
+  claim every held in @notebooks[tracer].traces { held.suspect != suspect or held.round != round }
   claim identical(@proceedings, old @proceedings)
   claim every seat, was in old @notebooks {
     if fails or seat != tracer { @notebooks[seat] == was }
@@ -260,6 +261,8 @@ pub fn Game.cast(edit self, voter: Seat, ballot: [Seat]) fails Refusal {
 
 // Goes on without whoever is awaited. Returns the visitors who had a source chosen for them.
 pub fn Game.time_up(edit self) -> List<Seat> {
+  claim old @proceedings.phase is :over or stages_left(@proceedings) < stages_left(old @proceedings)
+
   // A visitor who has already copied keeps that copy.
   claim every seat, member in (old @secrets).members {
     if not (old self).is_due_to_copy(seat) { @secrets.members[seat] == member }

@@ -4,7 +4,7 @@ import ./command { Move, Name }
 import ./ending
 import ./features { Feature }
 import ./game { Game }
-import ./meeting { Meeting }
+import ./meeting { Meeting, stages_left }
 import ./refusal { Refusal }
 import ./seating { Seat }
 import ./speech
@@ -98,6 +98,15 @@ pub fn perform(edit current: Game, seat: Seat, move: Move) -> List<Notice> fails
       and are_seats_of((old current).names, [guess.suspect, guess.source], [suspect, source])
   }
 
+  // A trace is only withdrawn by its maker, and as they typed it.
+  claim if succeeds and move is :untrace(_, _) { Game.untrace returned _ }
+  claim before Game.untrace(_, tracer, suspect, round) {
+    tracer == seat
+      and move is :untrace(name, typed)
+      and (old current).names.get(suspect) == name
+      and round == typed
+  }
+
   // A move changes nobody's name or role.
   claim current.names == old current.names
   claim every each in 0..current.names.size {
@@ -109,6 +118,9 @@ pub fn perform(edit current: Game, seat: Seat, move: Move) -> List<Notice> fails
     current.is_visitor(seat)
       and every notice in result { notice.to is :visitors or notice.to == :only(seat) }
   }
+
+  // A copy makes just the news of it and its maker's briefing.
+  claim if succeeds and move is :imitate(_) { result.size == 2 }
 
   stage = current.proceedings.stage()
   notices: List<Notice> = match move {
@@ -168,6 +180,9 @@ pub fn perform(edit current: Game, seat: Seat, move: Move) -> List<Notice> fails
 }
 
 pub fn time_up(edit current: Game) -> List<Notice> {
+  claim old current.proceedings.phase is :over
+    or stages_left(current.proceedings) < stages_left(old current.proceedings)
+
   // A late visitor is told their new list, and their fellows only its source. The rest is made from
   // what's public.
   claim current.proceedings.phase is :over or every notice in result {

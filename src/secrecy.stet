@@ -55,6 +55,12 @@ pub fn a_move_tells_others_nothing(
   spec agree = look_alike(one, other, listener) and sound_alike(one, listener, first, second)
   prove if is_compared and move is :me | :board { agree }
   prove if is_compared and move is :whisper(_) { agree }
+
+  // The news of a copy is the same in both games. This spares the next step a long search.
+  prove if is_compared and move is :imitate(_) {
+    first.size == 2 and second.size == 2 and first[0] == second[0]
+  }
+
   prove if is_compared and move is :imitate(_) { agree }
   prove if is_compared and move is :inspect(_, _) { agree }
   prove if is_compared and move is :report(_) { agree }
@@ -181,6 +187,12 @@ pub fn a_move_tells_its_maker_only_their_own(
   spec agree = look_alike(one, other, mover) and sound_alike(one, mover, first, second)
   prove if is_compared and move is :me | :board { agree }
   prove if is_compared and move is :whisper(_) { agree }
+
+  // The news of a copy is the same in both games. This spares the next step a long search.
+  prove if is_compared and move is :imitate(_) {
+    first.size == 2 and second.size == 2 and first[0] == second[0]
+  }
+
   prove if is_compared and move is :imitate(_) { agree }
   prove if is_compared and move is :inspect(_, _) { agree }
   prove if is_compared and move is :report(_) { agree }
