@@ -97,6 +97,7 @@ test "what an original overhears doesn't depend on anyone's secrets" (
 type Step = act(AnySeat, Move) | advance(Choices) | run_out_of_time
 
 test "whatever players try, originals keep their lists and the game can end" (steps: List<Step>) {
+  set_time_limit(120s)
   var room = started_room()
   dealt = List.filled_by(5, seat => room.game().dossier(seat))
   for step in steps {
