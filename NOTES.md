@@ -1,7 +1,7 @@
 # Notes
 
 ## Open questions
-None.
+- Who recalls a whisper? The ticket for `recall` says that a whisper counts as a message, but not for whom. Showing one to an original would give a visitor away, against rule 4, and even a gap in their 20 would show that someone had whispered. So only visitors recall whispers, and an original's `recall` is just as if there had been none.
 
 ## What must always hold
 1. Every copy differs from its source in exactly one feature at the moment it's made.
@@ -16,12 +16,16 @@ None.
 10. Until the reveal, nobody else learns what I traced or that I did, and nothing that the server says of a trace or a declaration shows whether it's true.
 11. My points are exactly what the real copies, the traces held at the end and the verdict earn me.
 12. A declaration stays as I made it, and is shown as false exactly when it differs from the list that I wore in its round.
+13. Whatever I recall was really said in this game, by that speaker, in that round and in that order.
+14. Recalling changes nothing, and nobody else can tell that I did it.
 
 ## Other rules
 - Commands and names ignore case. A name is 1 to 16 ASCII letters or digits. A line has at most 512 bytes of UTF-8, with no control characters but tabs.
 - A refused line starts with `!`, is shown only to its sender, and changes nothing. The connection stays open, unless it gave a wrong key.
 - Lines that the table can't see and that hold a secret start with `(secret)`.
 - A `say` or a `whisper` is broken into lines of at most 79 bytes, not counting the line ending. Each starts with `<name> ` or `(secret) <name> `, and takes as many whole words as fit, with one space between them. A word too long for a line of its own starts a new line and fills it, without splitting a character, and what's left of it is the next word.
+- `recall` works at any stage of a game, takes no turn and affects no clock. It gives the last 20 messages since that game's `start`, oldest first, including any from while its sender was away. A message is a `say`, or for a visitor, a `say` or a `whisper`, however many lines it takes.
+- A recalled message is labelled with the latest round to have begun when it was said. It's broken into lines afresh, by the rule for talk, and each starts with `[round N] <name> ` or `(secret) [round N] <name> `, which counts towards its 79 bytes.
 - Anyone can join a table whose name they know, until a game starts there. Any seated player can start one.
 - Seats are in the order of joining. Each round starts one seat further on.
 - There are two visitors among five to seven players, and three among eight or nine. Five or six players have four rounds, and more have three.
@@ -44,7 +48,7 @@ None.
 - An inspection and a report get 2 minutes each, a recess 4 and the vote 10, with a warning 30 seconds before the end. A late player loses their turn or their vote, and a late visitor copies someone at random.
 - If everyone who is awaited is away, the game waits only 30 seconds for them, with a warning. That counts from when it last awaited someone who was here, or else from when the stage began.
 - If the whole table is away, the game pauses, and is forgotten after 10 minutes. The first player back starts that stage's clock again. No other return does, though each one has the warning repeated. So a player who is alone can restart the clock as often as they like, until anyone else returns.
-- Leaving frees a seat, except during a game, when it's kept until the end. A player who is away misses the talk.
+- Leaving frees a seat, except during a game, when it's kept until the end. A player who is away misses the talk, and a rejoin doesn't repeat it, but `recall` does.
 - After the waiting line, a player who rejoins a game gets the prompt for whatever they have yet to do: inspect, report, be ready, copy or vote. One who has voted gets their latest ballot instead.
 - A key takes a seat even from a connection that's still open, which is then closed.
 - For 10 minutes after a game ends, `rejoin` with the key of anyone who played in it gets its reveal, from its heading to the verdict. A table keeps only its latest finished game.
