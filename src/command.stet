@@ -23,6 +23,7 @@ pub type Request = say(Text) | who | start | move(Move)
 pub type Move =
   | me
   | board
+  | recall
   | inspect(target: Name, feature: Feature)
   | report(word: Text)
   | declare(List<Detail>)
@@ -42,6 +43,7 @@ pub table Verb | form: Str                 | purpose: Str {
   start        | "start"                   | "begin a game"
   me           | "me"                      | "show your role, list and traces, in secret"
   board        | "board"                   | "show every report and declaration so far"
+  recall       | "recall"                  | "repeat this game's latest talk, just for you"
   inspect      | "inspect NAME FEATURE"    | "on your turn, learn the truth about one feature"
   report       | "report WORD"             | "tell the table what you saw, or lie"
   declare      | "declare WORD ..."        | "tell the table your own features, or lie"
@@ -75,6 +77,7 @@ pub fn parse(line: [u8]) -> Command fails Refusal {
     (:start, []) => :at_table(:start)
     (:me, []) => :at_table(:move(:me))
     (:board, []) => :at_table(:move(:board))
+    (:recall, []) => :at_table(:move(:recall))
     (:inspect, [target, feature]) => {
       known = Feature.from_name(feature) else fail Refusal.no_such_feature
       :at_table(:move(:inspect(parse_name(target), known)))

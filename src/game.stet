@@ -6,6 +6,7 @@ import ./meeting { Declaration, Inspection, Meeting, Report, stages_left }
 import ./refusal { Refusal }
 import ./seating { Headcount, Seat }
 import ./tracing { Notebook, Trace }
+import ./transcript { Message, Transcript }
 import ./vote { Voter }
 
 // `source` is whose list the visitor last copied.
@@ -40,6 +41,7 @@ pub type Game {
   findings: List<Finding> = [],
   ballots: Map<Seat, List<Seat>> = Map(),
   notebooks: List<Notebook>,  // one for each seat
+  talk: Transcript = Transcript(),
 }
   claim @names.size == @proceedings.players and @secrets.members.size == @names.size
   claim every member in @secrets.members { member.is_visitor == (member.wearing is not none) }
@@ -129,6 +131,12 @@ pub fn Game.progress(self, seat: Seat) -> Progress {
 
   Progress { is_due_to_copy: @is_due_to_copy(seat), ballot: @ballots.get(seat) }
 }
+
+pub fn Game.say(edit self, speaker: Seat, text: Str) {
+  @talk.add(Message { round: @proceedings.round, speaker: @names[speaker], text })
+}
+
+pub fn Game.recall(self) -> List<Message> { @talk.latest() }
 
 pub fn Game.inspect(edit self, inspector: Seat, target: Seat, feature: Feature) -> Finding
     fails Refusal {

@@ -622,6 +622,32 @@ test "a trace that races with the last ballot counts exactly if it was taken" wi
   })
 }
 
+test "a recall takes a game, and leaves out what isn't talk" with scenarios {
+  with_server(() => {
+    expect send("ann", "recall") == "{help.welcome}\n! Sit down first: join TABLE NAME\n"
+    gather(5)
+    _ = send("ann", "say shall we begin")
+    expect send("ann", "recall")
+      == "! No game has started. When all your friends are here, type: start\n"
+
+    expect send("ann", "start\ninspect bob hat\nreport fez\ndeclare amber")
+      .ends_with("It's bob's turn.\nann declares for round 1: eyes amber.\n")
+    expect send("bob", "say").ends_with("! Type it like this: say TEXT\n")
+    expect send("ann", "recall") == "Nothing has been said yet.\n"
+    expect send("ann", "recall 5") == "! Type it like this: recall\n"
+  })
+}
+
+test "a player who rejoins isn't sent the talk that they missed, but can recall it" with scenarios {
+  with_server(() => {
+    rejoins = begin_game_with_keys()
+    close("dan")
+    expect send("ann", "say dan has gone quiet") == "dan is away.\n<ann> dan has gone quiet\n"
+    expect not send("dan", rejoins[3]).contains("quiet")
+    expect send("dan", "recall") == "The latest talk:\n[round 1] <ann> dan has gone quiet\n"
+  })
+}
+
 test "a flood of talk is slowed, and doesn't hold up anyone else" with scenarios {
   with_server(() => {
     gather(2)
@@ -760,6 +786,7 @@ test "a newcomer can read the rules and the commands, which fit a terminal" with
     expect text.contains("  hat       beret, bonnet, bowler, fez\n")
     expect text.contains("  inspect NAME FEATURE     on your turn")
     expect text.contains("  trace NAME ROUND SOURCE  originals:")
+    expect text.contains("  recall                   repeat this game's latest talk")
     expect text.lines().all(line => line.size < 80)
   })
 }

@@ -129,6 +129,7 @@ pub fn perform(edit current: Game, seat: Seat, move: Move) -> List<Notice> fails
       Meeting { reports, declarations, .. } = current.proceedings
       [tell(seat, board.draw(current.names, reports, declarations))]
     }
+    :recall => [tell(seat, speech.recall(current.recall()))]
     :inspect(name, feature) => {
       target = seat_named(current.names, name)
       inspect(edit current, seat, target, feature)

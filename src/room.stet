@@ -299,7 +299,10 @@ pub fn Room.handle(
 
   seat = @seat_of(client)
   match request {
-    :say(message) => @to_everyone(speech.say(@players[seat].name, message))
+    :say(message) => {
+      if edit @sitting is some(sitting) { sitting.current.say(seat, message) }
+      @to_everyone(speech.say(@players[seat].name, message))
+    }
     :who => [Letter { to: client, text: @status(now) }]
     :start => @start(seat, now)
     :move(move) => {

@@ -1055,6 +1055,76 @@ test "a new game has no declarations, traces or points from the last" {
   ]
 }
 
+// Only the named player is answered, with these lines under the heading.
+fn recalled_by(name: Name, lines: List<Text>) -> Outcome {
+  Outcome { lines: names.map(each => if each == name { ["The latest talk:"] + lines } else { [] }) }
+}
+
+test "a recall repeats the talk to its sender alone, and changes nothing" {
+  var party = known_deal()
+  _ = party.send("ann", "say hello all")
+  _ = party.send("bob", "say I don't trust Eve")
+  _ = party.run(:wait(20s))
+
+  before = copy party.room
+  for name in ["dan", "ann", "dan"] {
+    expect party.attempt(name, "RECALL")
+      == recalled_by(name, ["[round 1] <ann> hello all", "[round 1] <bob> I don't trust Eve"])
+  }
+
+  expect party.room == before
+  expect party.send("cat", "who").last() == "Round 1: waiting 100 seconds more for ann to inspect."
+}
+
+test "talk is recalled with the latest round to have begun when it was said" {
+  var party = known_deal()
+  stages: List<(Int, Phase, Text)> = [
+    (1, :inspecting(0), "one"),
+    (1, :recess, "two"),
+    (2, :inspecting(1), "three"),
+    (4, :voting, "four"),
+  ]
+  for (round, phase, word) in stages {
+    party.skip_to(round, phase)
+    expect party.attempt("bob", "say {word}") == all_hear("<bob> {word}")
+  }
+
+  _ = party.send("ann", "vote ann bob dan")
+  expect party.send("ann", "recall") == [
+    "The latest talk:",
+    "[round 1] <bob> one",
+    "[round 1] <bob> two",
+    "[round 2] <bob> three",
+    "[round 4] <bob> four",
+  ]
+}
+
+test "only the last twenty messages are recalled" {
+  var party = known_deal()
+  for at in 0..23 { _ = party.send(names[at % 2], "say {at + 1}") }
+  lines = party.send("dan", "recall")[1..]
+  expect lines.size == 20 and lines[0] == "[round 1] <bob> 4" and lines[19] == "[round 1] <ann> 23"
+}
+
+test "a long message is recalled with a label on each line, and counts as one" {
+  var party = known_deal()
+  for _ in 0..21 { expect party.send("ann", "say {"a".repeat(73)}").size == 1 }
+  lines = party.send("dan", "recall")[1..]
+  expect lines.size == 40
+  expect lines[..2] == ["[round 1] <ann> {"a".repeat(63)}", "[round 1] <ann> {"a".repeat(10)}"]
+}
+
+test "a new game has none of the talk from before its start" {
+  var party = known_deal()
+  _ = party.send("bob", "say good luck")
+  _ = party.skip_to_end()
+  _ = party.send("ann", "say again?")
+  party.start_known_deal()
+  for name in names {
+    expect party.send(name, "recall") == ["Nothing has been said yet."]
+  }
+}
+
 // The last test is about the lines that talk is broken into.
 
 type NameSize = Int where 1 <= it <= 16
