@@ -29,7 +29,7 @@ When everyone is there, someone types `start`, and the server prompts for each m
 | In the recess between rounds | `ready`. A visitor first types `copy bob` |
 | At the end | `vote ann bob dan`, with one name for each original |
 | At any time in a game | `say TEXT`, `me` for your secrets, `board` for all reports and declarations, `who`. Visitors can `whisper TEXT` |
-| To read back the talk, at any time | `recall`, for this game's last 20 messages, even those from while you were away. Each has its round, as in `[round 2] <bob> I don't trust eve`. Nobody else is told |
+| To read back the talk, at any time | `recall`, for this game's last 20 messages, even those from while you were away. Each has its round, as in `[round 2] <bob> I don't trust eve`. Only visitors get the whispers, and nobody else is told |
 | To state your own features, at any time | `declare amber fez`, with one to six words. You can declare each feature once a round. It's about the list that you wore in the latest round to have begun |
 | To guess a source, at any time, as an original | `trace eve 2 bob`, if you think that eve's list in round 2 was copied from bob. Another `trace eve 2` replaces it, and `untrace eve 2` withdraws it. The last ballot ends the game, so trace before you vote |
 | After being cut off | The `rejoin` line that you were given as you sat down. For 10 minutes after the game, it gets you the reveal |

@@ -6,7 +6,7 @@ import ./meeting { Declaration, Inspection, Meeting, Report, stages_left }
 import ./refusal { Refusal }
 import ./seating { Headcount, Seat }
 import ./tracing { Notebook, Trace }
-import ./transcript { Message, Transcript }
+import ./transcript { Message, Transcript, Voice }
 import ./vote { Voter }
 
 // `source` is whose list the visitor last copied.
@@ -132,11 +132,11 @@ pub fn Game.progress(self, seat: Seat) -> Progress {
   Progress { is_due_to_copy: @is_due_to_copy(seat), ballot: @ballots.get(seat) }
 }
 
-pub fn Game.say(edit self, speaker: Seat, text: Str) {
-  @talk.add(Message { round: @proceedings.round, speaker: @names[speaker], text })
+pub fn Game.say(edit self, speaker: Seat, voice: Voice, text: Str) {
+  @talk.add(Message { round: @proceedings.round, speaker: @names[speaker], voice, text })
 }
 
-pub fn Game.recall(self) -> List<Message> { @talk.latest() }
+pub fn Game.recall(self, seat: Seat) -> List<Message> { @talk.latest(@is_visitor(seat)) }
 
 pub fn Game.inspect(edit self, inspector: Seat, target: Seat, feature: Feature) -> Finding
     fails Refusal {

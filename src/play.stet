@@ -129,7 +129,7 @@ pub fn perform(edit current: Game, seat: Seat, move: Move) -> List<Notice> fails
       Meeting { reports, declarations, .. } = current.proceedings
       [tell(seat, board.draw(current.names, reports, declarations))]
     }
-    :recall => [tell(seat, speech.recall(current.recall()))]
+    :recall => [tell(seat, speech.recall(current.recall(seat)))]
     :inspect(name, feature) => {
       target = seat_named(current.names, name)
       inspect(edit current, seat, target, feature)
@@ -164,6 +164,7 @@ pub fn perform(edit current: Game, seat: Seat, move: Move) -> List<Notice> fails
     }
     :whisper(message) => {
       if not current.is_visitor(seat) { fail Refusal.not_a_visitor }
+      current.say(seat, :whispered, message)
       [tell_visitors(speech.whisper(current.names[seat], message))]
     }
     :ready => {

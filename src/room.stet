@@ -300,7 +300,7 @@ pub fn Room.handle(
   seat = @seat_of(client)
   match request {
     :say(message) => {
-      if edit @sitting is some(sitting) { sitting.current.say(seat, message) }
+      if edit @sitting is some(sitting) { sitting.current.say(seat, :aloud, message) }
       @to_everyone(speech.say(@players[seat].name, message))
     }
     :who => [Letter { to: client, text: @status(now) }]

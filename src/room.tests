@@ -38,6 +38,7 @@ fn Room.play_stage(edit self, choices: Choices) -> List<Letter> {
   var letters = List<Letter>()
   for seat in 1..5 {
     letters.append(@attempt(seat, :me))
+    letters.append(@attempt(seat, :recall))
     letters.append(@attempt(seat, :trace(names[Random.below(5)], 1, names[Random.below(5)])))
     letters.append(@attempt(seat, :untrace(names[Random.below(5)], 1)))
     letters.append(@attempt(seat, :whisper("{Random.below(1000)}")))
@@ -60,7 +61,9 @@ fn Room.play_stage(edit self, choices: Choices) -> List<Letter> {
     letters.append(@attempt(seat, move))
   }
 
+  letters.append(@handle(ClientId(1), :say(choices.feature.name), Clock.monotonic()))
   letters.append(@attempt(0, :board))
+  letters.append(@attempt(0, :recall))
   if stage.phase is not :voting and @game().proceedings.stage() == stage {
     letters.append(@run_out_of_time())
   }
@@ -239,12 +242,13 @@ fn Party.next_event(self, edit rng: Rng, absence: Int) -> Event {
   })
 
   others: List<Request> = [
-    :say("hi"),
+    :say("hi {rng.below(1000)}"),
     :who,
     :start,
     :move(:me),
     :move(:board),
-    :move(:whisper("sh")),
+    :move(:recall),
+    :move(:whisper("sh {rng.below(1000)}")),
     :move(:declare(details)),
     :move(:trace(pick(edit rng, seated), rng.below(5), pick(edit rng, seated))),
     :move(:untrace(pick(edit rng, seated), rng.below(5))),
@@ -412,7 +416,18 @@ test "a line that isn't marked as secret doesn't depend on any secret, whoever h
 
       outcome = party.run(event)
       other = twin.run(with_other_secrets(event, players, edit rng))
-      expect outcome.open_lines() == other.open_lines()
+      var open = outcome.open_lines(), other_open = other.open_lines()
+
+      // Whispers count as messages for a visitor, who may therefore recall less of the open talk,
+      // and get a heading when there's none.
+      if event is :ask(seat, :move(:recall))
+          and outcome.secret_lines(seat).size != other.secret_lines(seat).size {
+        in_both = min(open[seat].size, other_open[seat].size) - 1
+        open[seat] = copy open[seat].last_items(in_both)
+        other_open[seat] = copy other_open[seat].last_items(in_both)
+      }
+
+      expect open == other_open
 
       // A refusal may depend on its sender's own role and traces, but on no other secret.
       if is_role_same { expect outcome.refusal == other.refusal }
@@ -439,6 +454,7 @@ data Referee {
   worn: List<List<Looks>> = [],  // everyone's list as each round began
   declared: Map<(Int, Seat, Feature), Value> = Map(),
   traces: Map<(Seat, Name, Int), Name> = Map(),  // from a tracer, a name and a round to a source
+  talk: List<Text> = [],                         // all of it, with its labels
 }
 
 // The secret lines that one event owes to each seat.
@@ -510,6 +526,12 @@ fn Referee.briefing(self, seat: Seat) -> List<Text> {
   lines
 }
 
+fn Referee.recall(self, seat: Seat) -> List<Text> {
+  heard = @talk.filter(line => @visitors.has(seat) or not line.starts_with("(secret) "))
+  if heard == [] { return ["Nothing has been said yet."] }
+  ["The latest talk:"] + heard.last_items(20)
+}
+
 fn seat_named(name: Name) -> Seat { nine_names.find(name) else panic("no such player") }
 
 // Follows an event that wasn't refused. `party` is as the event left it.
@@ -551,8 +573,12 @@ fn Referee.follow(edit self, event: Event, before: Meeting, party: Party) -> Owe
       expect @traces.swap_remove((seat, name, round)) is not none
       owed.add([seat], ["You no longer trace {name} in round {round}."])
     }
+    :ask(seat, :move(:recall)) =>
+      owed.lines[seat] = @recall(seat).filter(line => line.starts_with("(secret) "))
+    :ask(seat, :say(message)) => @talk.push("[round {before.round}] <{nine_names[seat]}> {message}")
     :ask(seat, :move(:whisper(message))) => {
       expect @visitors.has(seat)
+      @talk.push("(secret) [round {before.round}] <{nine_names[seat]}> {message}")
       owed.add(@visitors, ["<{nine_names[seat]}> {message}"])
     }
     :ask(seat, :move(:vote(named))) => {
@@ -665,6 +691,39 @@ test "whenever a player rejoins, they're told what they have to type, or how the
 
       event = party.next_event(edit rng, absence)
       if party.run(event).refusal is none { _ = referee.follow(event, before, party) }
+    }
+  }
+}
+
+test "whenever a player recalls, they alone get the latest talk, and nothing changes" (
+  players: Headcount,
+  absence: Absence,
+  seed: u32,
+) {
+  with Random = FakeRandom { seed } {
+    var party = Party(players), rng = random.new(seed)
+    _ = party.run(:ask(0, :start))
+    var referee = Referee(party.room.game())
+    while not party.is_over() {
+      before = copy party.room
+      seat = rng.below(players)
+      var event = party.next_event(edit rng, absence)
+      if party.is_here(seat) {
+        for each, lines in party.run(:ask(seat, :move(:recall))).lines {
+          expect lines == if each == seat { referee.recall(seat) } else { [] }
+        }
+
+        expect party.room == before
+
+        // This table talks a lot, so that most of its talk is too old to recall.
+        text = "{referee.talk.size}"
+        chatter: List<Request> = [:say(text), :move(:whisper(text))]
+        if rng.chance(0.3) { event = :ask(seat, pick(edit rng, chatter)) }
+      }
+
+      if party.run(event).refusal is none {
+        _ = referee.follow(event, before.game().proceedings, party)
+      }
     }
   }
 }
@@ -1114,9 +1173,40 @@ test "a long message is recalled with a label on each line, and counts as one" {
   expect lines[..2] == ["[round 1] <ann> {"a".repeat(63)}", "[round 1] <ann> {"a".repeat(10)}"]
 }
 
+test "a visitor recalls a whisper in its place, and an original doesn't" {
+  var party = known_deal()
+  party.skip_to(1, :recess)
+  _ = party.send("ann", "say who wears a fez")
+  for line in ["copy dan", "whisper copy me next"] { _ = party.send("eve", line) }
+  _ = party.send("bob", "say not me")
+
+  expect party.attempt("cat", "recall") == recalled_by("cat", [
+    "[round 1] <ann> who wears a fez",
+    "(secret) [round 1] <eve> copy me next",
+    "[round 1] <bob> not me",
+  ])
+  expect party.attempt("dan", "recall")
+    == recalled_by("dan", ["[round 1] <ann> who wears a fez", "[round 1] <bob> not me"])
+}
+
+test "whispers count towards a visitor's twenty, and leave no sign in an original's" {
+  var party = known_deal()
+  expect party.attempt("dan", "whisper anyone?") == refused(:not_a_visitor)
+  _ = party.send("eve", "whisper sh")
+  expect party.send("cat", "recall")[1..] == ["(secret) [round 1] <eve> sh"]
+  expect party.send("dan", "recall") == ["Nothing has been said yet."]
+
+  for at in 0..20 { _ = party.send("ann", "say {at}") }
+  before = party.send("dan", "recall")
+  for _ in 0..50 { _ = party.send("eve", "whisper sh") }
+  expect party.send("dan", "recall") == before
+  expect party.send("cat", "recall")[1..] == List.filled(20, "(secret) [round 1] <eve> sh")
+}
+
 test "a new game has none of the talk from before its start" {
   var party = known_deal()
   _ = party.send("bob", "say good luck")
+  _ = party.send("eve", "whisper they'll need it")
   _ = party.skip_to_end()
   _ = party.send("ann", "say again?")
   party.start_known_deal()
@@ -1186,4 +1276,7 @@ test "each line of talk names its speaker and fits, and together they're what wa
     expect lines.map(line => line[mark.size..]).join("").replace(" ", "") == words.join("")
     expect letter.text == plain_lines(mark, words).join("\n")
   }
+
+  labelled = plain_lines(mark.replace("<", "[round 1] <"), words)
+  expect room.attempt(speaker, :recall)[0].text == "The latest talk:\n{labelled.join("\n")}"
 }

@@ -17,7 +17,8 @@ pub fn recall(messages: [Message]) -> Text {
 }
 
 fn labelled_lines(said: Message) -> List<Text> {
-  marked_lines("[round {said.round}] <{said.speaker}> ", said.text)
+  secrecy = if said.voice is :whispered { "(secret) " } else { "" }
+  marked_lines("{secrecy}[round {said.round}] <{said.speaker}> ", said.text)
 }
 
 // The words of `message` have single spaces between them, as `command.parse` leaves them.
