@@ -648,6 +648,22 @@ test "a player who rejoins isn't sent the talk that they missed, but can recall 
   })
 }
 
+test "players who all talk and recall at once each recall just what they've heard" with scenarios {
+  with_server(() => {
+    begin_game(5)
+    replies = simulate(only: [], () => tasks.map(names[..5], name => {
+      send(name, "say hi\nwhisper sh\nrecall") + receive(name)
+    }))
+
+    for reply in replies {
+      expect reply.count("The latest talk:\n") == 1
+      heard = reply.cut_text("The latest talk:\n").0.lines().filter(line => line.contains("> "))
+      recalled = reply.lines().filter(line => line.contains("[round 1] "))
+      expect recalled.join("\n").replace("[round 1] ", "") == heard.join("\n")
+    }
+  })
+}
+
 test "a flood of talk is slowed, and doesn't hold up anyone else" with scenarios {
   with_server(() => {
     gather(2)

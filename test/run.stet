@@ -1,6 +1,7 @@
 // Checks the built server on real sockets: as many full tables as one address may open all play a
 // whole game at once, with the longest talk and every declaration and trace that a game allows.
 // Then each player leaves and fetches the reveal with their key, and one client sends a huge line.
+// Last, a full table fills its talk with the messages that take most lines, and floods `recall`.
 //
 // It's given the program's path in PROGRAM, and a free port in PORT.
 import exec
@@ -39,6 +40,7 @@ fn main() {
   }
 
   send_huge_line(port)
+  _ = tasks.map_index(names.size, seat => flood_with_recalls(port, seat))
   if exec.stop(server, :term, 10s) is not :exited(0) { panic("the server didn't stop cleanly") }
 }
 
@@ -108,4 +110,34 @@ fn send_huge_line(port: net.Port) {
   connection.send("say {"a".repeat(20 << 20)}\nquit\n")
   while connection.read_line(1000) != "! That line is too long." {}
   if connection.read_line(1000) != "Goodbye." { panic("the next line wasn't read") }
+}
+
+// No two of these words fit on one recalled line, after the longest name.
+const most_lines: Text = "{"a {"b".repeat(49)} ".repeat(9)}a"
+
+// Sits at a table that's open already, since this address can't open another.
+fn flood_with_recalls(port: net.Port, seat: Int) {
+  socket = net.connect("127.0.0.1", port)
+  var connection = listener.wrap_outgoing(socket.id(), 30s)
+  connection.send("join t0 {names[seat].pad_end(16, 'x')}\n")
+
+  words_each = most_lines.words().count()
+  var words_heard = 0
+  while words_heard < 3 * names.size * words_each {
+    line = connection.read_line(1000).utf8_lossy()
+    if line.starts_with("<") { words_heard += line.count(" ") }
+    if line.starts_with("You are ") and line.count(",") == names.size - 1 {
+      connection.send("start\n")
+    } else if line.starts_with("== Round ") {
+      connection.send("say {most_lines}\n".repeat(3))
+    }
+  }
+
+  connection.send("recall\n".repeat(50))
+  for _ in 0..50 {
+    while connection.read_line(1000) != "The latest talk:" {}
+    for _ in 0..20 * words_each {
+      if not connection.read_line(79).starts_with("[round 1] <") { panic("a recall is incomplete") }
+    }
+  }
 }
