@@ -54,6 +54,9 @@ pub type Game {
   claim every method except [cast] { identical(@ballots, old @ballots) }
   claim every method except [trace, untrace] { @notebooks == old @notebooks }
 
+  // Nothing but talk goes into the transcript.
+  claim every method except [say] { @talk == old @talk }
+
   // A visitor wears the copy for this round. In a recess they change to the next round's, which
   // they have to do before they're ready.
   claim @secrets.has_one_copy_a_round()
@@ -133,10 +136,35 @@ pub fn Game.progress(self, seat: Seat) -> Progress {
 }
 
 pub fn Game.say(edit self, speaker: Seat, voice: Voice, text: Str) {
+  claim adds_talk(old self, self, speaker, voice, text)
+
   @talk.add(Message { round: @proceedings.round, speaker: @names[speaker], voice, text })
 }
 
-pub fn Game.recall(self, seat: Seat) -> List<Message> { @talk.latest(@is_visitor(seat)) }
+pub fn Game.recall(self, seat: Seat) -> List<Message> {
+  // No whisper reaches an original.
+  claim @secrets.members[seat].is_visitor or every said in result { said.voice is :aloud }
+
+  @talk.latest(@is_visitor(seat))
+}
+
+// Whether all who may hear this message now recall it as the latest of their twenty, with its
+// speaker and its round, while the others recall what they did before.
+pub spec fn adds_talk(before: Game, after: Game, speaker: Seat, voice: Voice, text: Str) -> Bool {
+  said = Message { round: before.proceedings.round, speaker: before.names[speaker], voice, text }
+  every seat in 0..before.names.size {
+    after.recall(seat)
+      == if voice is :aloud or before.is_visitor(seat) {
+        (before.recall(seat) + [said]).last_items(20)
+      } else {
+        before.recall(seat)
+      }
+  }
+}
+
+pub spec fn keeps_talk(before: Game, after: Game) -> Bool {
+  every seat in 0..before.names.size { after.recall(seat) == before.recall(seat) }
+}
 
 pub fn Game.inspect(edit self, inspector: Seat, target: Seat, feature: Feature) -> Finding
     fails Refusal {

@@ -120,7 +120,30 @@ pub fn perform(edit current: Game, seat: Seat, move: Move) -> List<Notice> fails
   }
 
   // A copy makes just the news of it and its maker's briefing.
-  claim if succeeds and move is :imitate(_) { result.size == 2 }
+  claim if succeeds and move is :imitate(name) {
+    result.size == 2
+      and current.names.find(name) is some(source)
+      and result[0] == tell_visitors(wording.copies(current.names, seat, source))
+  }
+
+  // A whisper is first heard without a label.
+  claim if succeeds and move is :whisper(text) {
+    result == [tell_visitors(speech.whisper(current.names[seat], text))]
+  }
+
+  // The only move that counts as talk is a whisper that's taken.
+  claim if succeeds and move is :whisper(text) {
+    game.adds_talk(old current, current, seat, :whispered, text)
+  } else {
+    game.keeps_talk(old current, current)
+  }
+
+  // A recall is never refused, changes nothing, and is answered in private.
+  claim if move is :recall {
+    succeeds
+      and identical(current, old current)
+      and result == [Notice { to: :only(seat), text: speech.recall(current.recall(seat)) }]
+  }
 
   stage = current.proceedings.stage()
   notices: List<Notice> = match move {

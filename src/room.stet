@@ -87,6 +87,19 @@ pub type Room {
     }
   }
 
+  // A game starts with nothing to recall, and only a player's command changes that.
+  claim every method {
+    if old @sitting is none and @sitting is some(Sitting { current, .. }) {
+      every seat in 0..current.names.size { current.recall(seat) == [] }
+    }
+  }
+
+  claim every method except [handle] {
+    if old @sitting is some(before) and @sitting is some(after) {
+      game.keeps_talk(before.current, after.current)
+    }
+  }
+
 spec fn Sitting.stages_left(self) -> Int { stages_left(@current.proceedings) }
 
 spec fn is_nobody_here(players: [Player]) -> Bool {
@@ -295,6 +308,25 @@ pub fn Room.handle(
     after.timer == before.timer
       and after.current.proceedings.stage() == before.current.proceedings.stage()
       and after.current.proceedings.finished == before.current.proceedings.finished
+  }
+
+  // Talk is recorded as its sender's, and as they typed it. No other command is recorded.
+  claim if old @sitting is some(before) and @sitting is some(after) {
+    match request {
+      :say(text) => game.adds_talk(before.current, after.current, @seat_of(client), :aloud, text)
+      :move(:whisper(text)) if succeeds =>
+        game.adds_talk(before.current, after.current, @seat_of(client), :whispered, text)
+      else => game.keeps_talk(before.current, after.current)
+    }
+  }
+
+  // At any stage of a game, a recall leaves the table as it was, and only its sender is answered.
+  claim if request is :move(:recall)
+      and old @sitting is some(Sitting { current, .. })
+      and current.proceedings.phase is not :over {
+    succeeds and identical(self, old self) and every letter in result {
+      letter == Letter { to: client, text: speech.recall(current.recall(@seat_of(client))) }
+    }
   }
 
   seat = @seat_of(client)

@@ -14,8 +14,8 @@ inline fn attempt(edit current: Game, seat: Seat, move: Move) -> Outcome {
   :made(play.perform(edit current, seat, move) catch refusal { return :refused(refusal) })
 }
 
-// The two games may differ in every list, finding, trace and ballot, and in the other players'
-// roles.
+// The two games may differ in every list, finding, trace, ballot and whisper, and in the other
+// players' roles.
 spec fn look_alike(one: Game, other: Game, listener: Seat) -> Bool {
   listener < one.names.size
     and identical(one.names, other.names)
@@ -53,14 +53,15 @@ pub fn a_move_tells_others_nothing(
   :made(second) = attempt(edit other, mover, other_move) else return proof_only(true)
   spec is_compared = listener != mover and look_alike(old one, old other, listener)
   spec agree = look_alike(one, other, listener) and sound_alike(one, listener, first, second)
-  prove if is_compared and move is :me | :board { agree }
-  prove if is_compared and move is :whisper(_) { agree }
+  prove if is_compared and move is :me | :board | :recall { agree }
 
-  // The news of a copy is the same in both games. This spares the next step a long search.
+  // A whisper, or the news of a copy, is the same in both games. This spares a long search.
+  prove if is_compared and move is :whisper(_) { first == second }
   prove if is_compared and move is :imitate(_) {
     first.size == 2 and second.size == 2 and first[0] == second[0]
   }
 
+  prove if is_compared and move is :whisper(_) { agree }
   prove if is_compared and move is :imitate(_) { agree }
   prove if is_compared and move is :inspect(_, _) { agree }
   prove if is_compared and move is :report(_) { agree }
@@ -73,7 +74,8 @@ pub fn a_move_tells_others_nothing(
   proof_only(agree)
 }
 
-// An original can't tell whether anyone else has whispered, copied or asked for their secrets.
+// An original can't tell whether anyone else has whispered, copied or asked for their secrets,
+// either then or by a later recall.
 pub fn a_private_move_makes_no_sound(
   edit current: Game,
   listener: Seat,
@@ -87,6 +89,7 @@ pub fn a_private_move_makes_no_sound(
   outcome = attempt(edit current, mover, move)
   proof_only(
     look_alike(before, current, listener)
+      and current.recall(listener) == before.recall(listener)
       and if outcome is :made(notices) {
         every notice in notices { not play.hears(current, listener, notice.to) }
       }
@@ -152,7 +155,10 @@ pub fn a_refusal_tells_nothing(
   :refused(first) = attempt(edit one, mover, move) else return proof_only(true)
   second = attempt(edit other, mover, move)
   spec is_compared = look_alike(old one, old other, mover)
-  prove if is_compared and move is :me | :board | :whisper(_) { second == :refused(first) }
+  prove if is_compared and move is :me | :board | :recall | :whisper(_) {
+    second == :refused(first)
+  }
+
   prove if is_compared and move is :imitate(_) { second == :refused(first) }
   prove if is_compared and move is :inspect(_, _) { second == :refused(first) }
   prove if is_compared and move is :report(_) { second == :refused(first) }
@@ -165,7 +171,8 @@ pub fn a_refusal_tells_nothing(
   proof_only(second == :refused(first))
 }
 
-// A player's own move tells them only what's then in their dossier, and the feature they inspect.
+// A player's own move tells them only what's then in their dossier, the feature they inspect, and
+// the talk that's kept for them. `game.adds_talk` says which that is.
 pub fn a_move_tells_its_maker_only_their_own(
   edit one: Game,
   edit other: Game,
@@ -174,6 +181,7 @@ pub fn a_move_tells_its_maker_only_their_own(
 ) -> ProofOnly<Bool> fails nothing {
   claim if look_alike(old one, old other, mover) { result }
 
+  if move is :recall and one.recall(mover) != other.recall(mover) { return proof_only(true) }
   if move is :inspect(name, feature) and one.names.find(name) is some(target) {
     if one.dossier(target).looks.value(feature) != other.dossier(target).looks.value(feature) {
       return proof_only(true)
@@ -185,14 +193,15 @@ pub fn a_move_tells_its_maker_only_their_own(
   if one.dossier(mover) != other.dossier(mover) { return proof_only(true) }
   spec is_compared = look_alike(old one, old other, mover)
   spec agree = look_alike(one, other, mover) and sound_alike(one, mover, first, second)
-  prove if is_compared and move is :me | :board { agree }
-  prove if is_compared and move is :whisper(_) { agree }
+  prove if is_compared and move is :me | :board | :recall { agree }
 
-  // The news of a copy is the same in both games. This spares the next step a long search.
+  // A whisper, or the news of a copy, is the same in both games. This spares a long search.
+  prove if is_compared and move is :whisper(_) { first == second }
   prove if is_compared and move is :imitate(_) {
     first.size == 2 and second.size == 2 and first[0] == second[0]
   }
 
+  prove if is_compared and move is :whisper(_) { agree }
   prove if is_compared and move is :imitate(_) { agree }
   prove if is_compared and move is :inspect(_, _) { agree }
   prove if is_compared and move is :report(_) { agree }

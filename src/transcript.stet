@@ -13,6 +13,7 @@ pub type Transcript {
   for_originals: Frozen<List<Message>> = Frozen.of([]),
   for_visitors: Frozen<List<Message>> = Frozen.of([]),
 }
+  claim every said in @for_originals.value { said.voice is :aloud }
 
 pub fn Transcript.new() -> Transcript { Transcript {} }
 
