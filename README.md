@@ -51,7 +51,7 @@ The proofs are about calls that return. A command that panics is rolled back, an
 **Secrets** (src/secrecy.stet has the first five)
 - Until the reveal, what you hear of another player's move is the same whatever anyone's list, findings, traces or ballot, and whatever the others' roles. An original hears nothing at all of a whisper, a copy or a `me`.
 - Whether your move is refused, and in what words, depends on no secret but your own role, whether you've copied yet, and for `untrace`, your own traces. So the proof would allow a public move that only one side can make, which would give its maker away. That there's none is only tested.
-- Your own move tells you only the feature that you inspect, and what `me` would show: your role, list, findings and traces, and if you're a visitor, your source and your fellows. That the fellows are the right ones is only tested.
+- Your own move tells you only the feature that you inspect, the talk that you recall, and what `me` would show: your role, list, findings and traces, and if you're a visitor, your source and your fellows. That the fellows are the right ones is only tested.
 - Nobody else, of either side, hears anything of your `trace` or `untrace`. It changes nothing that's public, and nothing in their `me`.
 - A trace or a declaration gets the same answer, for every player, whether it's true or false.
 - At the deal and when time runs out, each list goes only to its owner, and a late visitor's source only to the visitors. When a player rejoins, the others are only told who is back, and during a game the player gets no other seat's briefing, ballot or prompt to copy. That they get the right prompt is only tested.
@@ -60,7 +60,9 @@ The proofs are about calls that return. A command that panics is rolled back, an
 
 **Talk**
 - The lines that a message is broken into each start with the mark that they're given, and have at most 79 bytes. Between them they hold every byte that was said, apart from spaces, in order and with nothing added.
-- Only tested: that `say` and `whisper` are both broken up in this way, with the right speaker's mark, where the lines break, and that the spaces between words are kept.
+- A game starts with nothing to recall. Each `say` then becomes the latest of the 20 messages that are kept for every player, and each whisper of those kept for the visitors, with its real speaker and round. No other command, time-out or rejoin changes them. So an original never recalls a whisper, or loses a message to one.
+- At any stage of a game, `recall` is taken and leaves the table exactly as it was. Nobody but its sender is answered, and the answer is made from just the messages that are kept for them. Like any line, it counts towards their pace, which isn't part of the proof.
+- Only tested: that `say`, `whisper` and `recall` are all broken up in this way, with the right speaker's mark, where the lines break, and that the spaces between words are kept. So is putting the kept messages into words, in order and with their labels.
 
 **Turns and seats**
 - Only the player whose turn it is can inspect, and only the inspector can report. A move is made for the seat that its connection holds.
@@ -88,16 +90,17 @@ The proofs are about calls that return. A command that panics is rolled back, an
 ## What's tested
 
 src/room.tests plays whole random games at every size of table, in which players make any move, leave, rejoin and run out of time. For every seat, and after every event:
-- Lines that aren't marked `(secret)` have to match those of a twin game with other roles, lists, sources, traces and ballots.
+- Lines that aren't marked `(secret)` have to match those of a twin game with other roles, lists, sources, traces and ballots. A visitor's recall may have less of the open talk, since whispers take up some of their 20.
 - Lines that are have to be exactly those that a referee works out. The referee also checks the printed mistakes and who traced them, the false reports and declarations, the tally, the points and the verdict.
 - A player who rejoins has to get exactly the prompt or the ballot that the referee expects.
+- A player who recalls has to get exactly the talk that the referee expects, and change nothing.
 - Warnings and time-outs have to agree with a plain stopwatch, and a refused command has to change nothing.
 - Time may only run out after a warning, and no sooner than the warning said.
 
-It also plays one known deal line by line, for the exact wording of declarations, traces and points.
+It also plays one known deal line by line, for the exact wording of declarations, traces, points and recalls.
 
-Other generated tests read the printed tree back into every list, follow letters from two tables into their outboxes, check what every key gets at a table that plays one game after another, and compare the lines of talk with a plain version of the rule. Tests on a simulated network cover whole games, simultaneous commands, time limits, rejoining, floods from one connection or many, a connection's limits and shutdown. test/run.stet plays twenty full games at once against the built server, with the longest talk and as many declarations and traces as a game allows, and then fetches each player's reveal with their key. Nobody has checked that the two sides are evenly matched.
+Other generated tests read the printed tree back into every list, follow letters from two tables into their outboxes, check what every key gets at a table that plays one game after another, and compare the lines of talk with a plain version of the rule. Tests on a simulated network cover whole games, simultaneous commands, time limits, rejoining, floods from one connection or many, a connection's limits and shutdown. test/run.stet plays twenty full games at once against the built server, with the longest talk and as many declarations and traces as a game allows, and then fetches each player's reveal with their key. It also has nine players each ask for 50 long recalls at once. Nobody has checked that the two sides are evenly matched.
 
 ## The code
 
-From the outside in, under src/: `talk` serves a connection, `hall` holds the tables and outboxes, `room` seats players and keeps time, and `play` decides who is told what. `speech` breaks talk into lines. `game` joins the public `meeting` to the secret `family`. `secrecy` holds only proofs.
+From the outside in, under src/: `talk` serves a connection, `hall` holds the tables and outboxes, `room` seats players and keeps time, and `play` decides who is told what. `speech` breaks talk into lines, and `transcript` keeps the latest of it. `game` joins the public `meeting` to the secret `family`. `secrecy` holds only proofs.
