@@ -134,6 +134,9 @@ pub fn a_lie_sounds_like_the_truth(
   if move is not :declare(_) | :trace(_, _, _) { return proof_only(true) }
   first = attempt(edit one, mover, move)
   second = attempt(edit other, mover, move)
+  spec is_compared = look_alike(old one, old other, mover)
+  prove if is_compared and move is :declare(_) { first == second }
+  prove if is_compared and move is :trace(_, _, _) { first == second }
   proof_only(first == second)
 }
 
