@@ -49,6 +49,8 @@ In each, ann, bob, cat, dan and eve join `den` in that order. The worst comes fi
 
 ### What else was tried
 All of it was against the built server, over TCP, and found no bug.
+- The hour of silence, in real time: with no seat, before a game, after an overlong line, and in games of five and nine where nobody moved. Each was dropped at 3,600 seconds. Those games ran through 50 time-outs, with their warnings, and a copy for each late visitor.
+- An hour of long talk, whispers, recalls and boards from nine players, at 4 lines a second each. Nobody was dropped, and the server stayed under 5 MB.
 - 3,000 deals of five. The visitors' seats, their sources, the 72 possible mistakes and the 24 words were all evenly spread, and each visitor was told the right fellow.
 - A line sent a byte at a time among others' talk, a CRLF split after 512 bytes, a line cut short by a hang-up, 70 lines and then a half-close, and the last ballot with `quit` right behind it.
 - First lines that are HTTP or resemble it, or start with a byte-order mark or telnet's negotiation. Every Unicode control, format and space character in a `say`.
@@ -57,7 +59,7 @@ All of it was against the built server, over TCP, and found no bug.
 ### For the owner to decide
 These follow on from the nine above. Each was seen.
 
-10. **A game doesn't pause when the whole table loses its network.** All five clients dropped every packet without hanging up, as if their wifi had failed. Eight minutes later nobody was marked away, and four turns had been lost. A table that hung up at the same moment was still on its first turn. Should the server notice sooner, or pause once nobody answers?
+10. **A game doesn't pause when the whole table loses its network.** All five clients dropped every packet without hanging up, as if their wifi had failed. The game only paused in round 2, after six turns and a recess had timed out. A single player who was cut off that way was marked away after 17 minutes. A table that hung up paused on its first turn. Should the server notice sooner, or pause once nobody answers?
 11. **A stranger can erase a reveal that's being kept.** ann voted and left, and the rest finished and quit. One person with five connections then played a game at that table in 0.1 seconds, and ann's key, which had just worked, got `! No seat at that table has that key. Goodbye.` Should each reveal be kept for its own 10 minutes?
 12. **A visitor who has copied can't look up the list that they'd be declaring.** In a recess, `me` shows only the new list, with no round, while `declare` is about the old one. One who declares from `me` makes a false declaration by accident, and may give away their next source. Should `me` show both?
 13. **`board` doesn't always fit 80 columns.** With 16-letter names and the longest words, its rows had 93, so each would wrap. Should it fit, as talk does?
