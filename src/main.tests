@@ -58,9 +58,9 @@ fn roles(count: Size) -> (List<Text>, List<Text>) {
   (names[..count].filter(name => not visitors.has(name)), visitors)
 }
 
-// Plays a round's turns, and leaves the players nothing to read.
-fn play_round(count: Size, round: Int) {
-  for turn in 0..count {
+// Plays a round's turns, but for the last few, and leaves the players nothing to read.
+fn play_round(count: Size, round: Int, turns_left: Size = 0) {
+  for turn in 0..count - turns_left {
     seat = (round - 1 + turn) % count
     reply = send(names[seat], "inspect {names[(seat + 1) % count]} hat\nreport fez")
     expect reply.contains("{names[seat]} reports that")
@@ -70,7 +70,7 @@ fn play_round(count: Size, round: Int) {
 }
 
 // Plays every round. Each visitor copies the first, who copies an original.
-fn play_until_vote(count: Size) {
+fn play_until_vote(count: Size, turns_left: Size = 0) {
   (originals, visitors) = roles(count)
   for round in 1..=seating.round_count(count) {
     if round > 1 {
@@ -79,7 +79,7 @@ fn play_until_vote(count: Size) {
       for name in names[..count] { _ = send(name, "ready") }
     }
 
-    play_round(count, round)
+    play_round(count, round, if round == seating.round_count(count) { turns_left } else { 0 })
   }
 }
 
@@ -376,6 +376,97 @@ test "a vote that's left waiting for someone who is away still gives a warning" 
   })
 }
 
+fn rejoin_line(name: Text, rejoins: [Text]) -> Text {
+  rejoins[names.find(name) else panic("no such player")]
+}
+
+// Waits for whatever a player is sent next, which has to come this long after `since`. A time-out
+// or a warning may be a second late.
+fn receive_at(name: Str, since: Int, time: Duration) -> Text {
+  heard = write_bytes(name, "", time + 2s).bytes().utf8_lossy()
+  late_ms = checkpoint().at - since - time.ms()
+  expect 0 <= late_ms <= 1200
+  heard
+}
+
+test "a vote keeps its ten minutes after an outage, so one player can't end it" with scenarios {
+  with_server(() => {
+    rejoins = begin_game_with_keys()
+    (originals, visitors) = roles(5)
+    [first, last] = visitors else panic("five players have two visitors")
+    play_until_vote(5, turns_left: 1)
+    var since = checkpoint().at
+    _ = send("cat", "inspect ann hat\nreport fez")
+    for name in originals + [last] { close(name) }
+    if each(true, false) {
+      close(first)
+      wait(1m)
+      since = checkpoint().at
+      _ = send(first, rejoin_line(first, rejoins))
+    }
+
+    _ = send(first, "vote {first} {last} {originals[0]}")
+    wait(Duration.from_ms(since + 60_500 - checkpoint().at))
+    awaited = names[..5].filter(name => name != first).join(", ")
+    expect send(first, "who")
+      .ends_with("Round 4: waiting 540 seconds more for {awaited} to vote.\n")
+
+    ballot = "vote {originals.join(" ")}"
+    for name in originals { _ = send(name, "{rejoin_line(name, rejoins)}\n{ballot}") }
+    if each(true, false) {
+      expect send(last, "{rejoin_line(last, rejoins)}\n{ballot}").contains("THE COMMITTEE WINS")
+      return
+    }
+
+    for name in originals + [first] { _ = receive(name) }
+    warning = "Round 4: waiting 30 seconds more for {last} to vote.\n"
+    expect receive_at(first, since, 570s) == warning
+    for name in originals { expect receive(name) == warning }
+    ending = receive_at(first, since, 600s)
+    expect ending.starts_with("Time's up for {last}.\n") and ending.contains("THE COMMITTEE WINS")
+  })
+}
+
+// Seats the players, and has ann start a game and hang up, along with the next few. Returns when
+// the game started, and cat's `rejoin` line.
+fn begin_game_without(absent: Size, count: Size) -> (Int, Text) {
+  rejoins = names[..count].map(name => join_with_key(name))
+  since = checkpoint().at
+  _ = send("ann", "start")
+  for name in names[..absent] { close(name) }
+  (since, rejoins[2])
+}
+
+test "an outage gives a turn its full time and a new warning, but not the next turn"
+    with scenarios {
+  with_server(() => {
+    (since, cats_key) = begin_game_without(absent: 1, count: 5)
+    warning = "Round 1: waiting 30 seconds more for ann to inspect.\n"
+    wait(10s)
+    expect receive("dan").ends_with(warning)
+    for name in ["bob", "cat"] { close(name) }
+    wait(10s)
+    _ = send("cat", cats_key)
+    expect receive("dan") == "bob is away.\ncat is away.\ncat is back.\n"
+
+    expect receive_at("dan", since, 90s) == warning
+    expect receive_at("dan", since, 120s) == "Time's up for ann.\nIt's bob's turn.\n"
+    wait(2s)
+    expect receive("dan").contains("seconds more for bob to inspect.")
+    expect receive_at("dan", since, 150s).starts_with("Time's up for bob.\n")
+  })
+}
+
+test "three of six make an outage, and two don't" with scenarios {
+  with_server(() => {
+    (absent, limit) = each((3, 120s), (2, 30s))
+    (since, _) = begin_game_without(absent, count: 6)
+    wait(limit - 20s)
+    expect receive("fay").ends_with("Round 1: waiting 30 seconds more for ann to inspect.\n")
+    expect receive_at("fay", since, limit).starts_with("Time's up for ann.\n")
+  })
+}
+
 test "a key gets a seat back, with its secrets, and nothing else does" with scenarios {
   with_server(() => {
     rejoin = join_with_key("ann")
@@ -464,7 +555,7 @@ test "a game that everyone has left waits ten minutes for them" with scenarios {
 // Hangs up and rejoins, and returns what comes after the waiting line.
 fn reminder(name: Text, rejoins: [Text]) -> Text {
   close(name)
-  reply = send(name, rejoins[names.find(name) else panic("no such player")])
+  reply = send(name, rejoin_line(name, rejoins))
   waiting = reply.cut_text(": waiting ").1 else panic("no waiting line")
   waiting.cut('\n').1 else panic("no line ending")
 }
