@@ -106,6 +106,11 @@ spec fn is_nobody_here(players: [Player]) -> Bool {
   every player in players { player.presence is :away(_) }
 }
 
+spec fn is_half_away(players: [Player]) -> Bool {
+  players.count(player => player.presence is :away(_))
+    >= players.count(player => player.presence is :here(_))
+}
+
 // When a stage's time is up, by NOTES.md. The limits are repeated here, so that claims don't take
 // them from the code that they judge.
 spec fn Sitting.promised_until(self) -> MonotonicTime {
@@ -378,6 +383,13 @@ pub fn Room.tick(edit self, now: MonotonicTime) -> List<Letter> {
 
   // Until then, it waits for a player who is here.
   claim if old @sitting is some(before) and awaits_someone_here(old @players, before) {
+    if now < before.promised_until() {
+      @sitting is some(after) and identical(after.current, before.current)
+    }
+  }
+
+  // Nor is it cut short while half the table is cut off.
+  claim if old @sitting is some(before) and is_half_away(old @players) {
     if now < before.promised_until() {
       @sitting is some(after) and identical(after.current, before.current)
     }

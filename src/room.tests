@@ -266,6 +266,7 @@ data Stopwatch {
   started: MonotonicTime,
   left_at: Map<Seat, MonotonicTime> = Map(),  // for those who are away
   answered_at: List<MonotonicTime> = [],      // for those who are ready, or have voted
+  most_away: Size = 0,                        // at any one moment of this stage
   has_warned: Bool = false,
 }
 
@@ -278,6 +279,7 @@ fn Stopwatch.time_left(self, proceedings: Meeting, now: MonotonicTime) -> Durati
     2m
   }
 
+  if 2 * @most_away >= proceedings.players { return @started + limit - now }
   if proceedings.awaited().any(seat => not @left_at.has(seat)) { return @started + limit - now }
   departures = proceedings.awaited().filter_map(seat => @left_at.get(seat))
   last_here = (departures + @answered_at).max() else @started
@@ -304,7 +306,12 @@ test "warnings and time limits agree with a stopwatch" (
           is_awaited = not party.is_over() and party.room.game().proceedings.awaited().has(seat)
           if before.awaited().has(seat) and not is_awaited { watch.answered_at.push(party.now) }
         }
-        :leave(seat) => watch.left_at[seat] = party.now
+        :leave(seat) => {
+          time_left = watch.time_left(before, party.now)
+          watch.left_at[seat] = party.now
+          watch.most_away = max(watch.most_away, watch.left_at.size)
+          if watch.time_left(before, party.now) > time_left { watch.has_warned = false }
+        }
         :rejoin(seat) => {
           _ = watch.left_at.swap_remove(seat)
           watch.has_warned = false
@@ -321,7 +328,11 @@ test "warnings and time limits agree with a stopwatch" (
       }
 
       if has_moved_on {
-        watch = Stopwatch { started: party.now, left_at: watch.left_at }
+        watch = Stopwatch {
+          started: party.now,
+          left_at: watch.left_at,
+          most_away: watch.left_at.size,
+        }
       }
     }
   }
@@ -331,7 +342,7 @@ test "warnings and time limits agree with a stopwatch" (
 fn seconds_promised(line: Str) -> Int? { (try line.cut_text(": waiting ").1).cut(' ').0.to_int() }
 
 // This knows nothing of the limits. It only listens, while the clock is checked every second.
-test "time never runs out without a fair warning, or sooner than a warning said" (
+test "time never runs out without a fair warning, and does so when the last one said" (
   players: Headcount,
   absence: Absence,
   seed: u32,
@@ -350,6 +361,7 @@ test "time never runs out without a fair warning, or sooner than a warning said"
           if letter.text.starts_with("Time's up") {
             expect first_warned is some(warned) and party.now - warned >= 29s
             expect promises.all(promise => promise <= party.now)
+            expect promises.last() == party.now
             break
           }
 
