@@ -18,6 +18,7 @@
 12. A declaration stays as I made it, and is shown as false exactly when it differs from the list that I wore in its round.
 13. Whatever I recall was really said in this game, by that speaker, in that round and in that order.
 14. Recalling changes nothing, and nobody else can tell that I did it.
+15. If half the table is cut off, we get the stage's full time to come back.
 
 ## Other rules
 - Commands and names ignore case. A name is 1 to 16 ASCII letters or digits. A line has at most 512 bytes of UTF-8, with no control characters but tabs.
@@ -47,6 +48,7 @@
 - The committee wins if every original gets more votes than every visitor. A tie goes to the visitors.
 - An inspection and a report get 2 minutes each, a recess 4 and the vote 10, with a warning 30 seconds before the end. A late player loses their turn or their vote, and a late visitor copies someone at random.
 - If everyone who is awaited is away, the game waits only 30 seconds for them, with a warning. That counts from when it last awaited someone who was here, or else from when the stage began.
+- Once half or more of the table has been away at the same moment during a stage, that shorter wait doesn't apply to it, even after they return. Each stage is judged afresh, counting those who are away as it begins. It still ends when everyone awaited has moved. If a shorter wait had been announced, the table is warned again 30 seconds before the new end, or at once if less is left.
 - If the whole table is away, the game pauses, and is forgotten after 10 minutes. The first player back starts that stage's clock again. No other return does, though each one has the warning repeated. So a player who is alone can restart the clock as often as they like, until anyone else returns.
 - Leaving frees a seat, except during a game, when it's kept until the end. A player who is away misses the talk, and a rejoin doesn't repeat it, but `recall` does.
 - After the waiting line, a player who rejoins a game gets the prompt for whatever they have yet to do: inspect, report, be ready, copy or vote. One who has voted gets their latest ballot instead.

@@ -35,7 +35,18 @@ data Player { name: Name, key: Text, presence: Presence }
 data Timer {
   started: MonotonicTime,
   last_answered: MonotonicTime? = none,  // when a player last stopped being awaited
-  has_warned: Bool = false,
+  had_outage: Bool,                      // whether half the table has been away at once
+  warned_of: MonotonicTime? = none,      // the deadline that the table was last warned of
+}
+
+fn Timer.new(players: [Player], now: MonotonicTime) -> Timer {
+  Timer { started: now, had_outage: is_outage(players) }
+}
+
+fn is_outage(players: [Player]) -> Bool {
+  claim result == is_half_away(players)
+
+  2 * players.count(player => player.presence is :away(_)) >= players.size
 }
 
 data Sitting { current: Game, timer: Timer }
@@ -84,6 +95,16 @@ pub type Room {
       before.stages_left() > after.stages_left()
         or (before.stages_left() == after.stages_left()
           and (after.timer.started == before.timer.started or is_nobody_here(old @players)))
+    }
+  }
+
+  // An outage is on record from the moment that half the table is away, until its stage ends.
+  claim if @sitting is some(sitting) and is_half_away(@players) { sitting.timer.had_outage }
+  claim every method {
+    if old @sitting is some(before) and @sitting is some(after) {
+      if before.timer.had_outage and before.stages_left() == after.stages_left() {
+        after.timer.had_outage
+      }
     }
   }
 
@@ -228,7 +249,7 @@ pub fn Room.rejoin(edit self, client: ClientId, key: Str, now: MonotonicTime) ->
   var letters = @to_everyone(wording.is_back(@players[seat].name))
   if edit @sitting is some(sitting) {
     if was_deserted { sitting.timer.started = now }
-    sitting.timer.has_warned = false
+    sitting.timer.warned_of = none
     letters.append(address(@players, sitting.current, [play.briefing(sitting.current, seat)]))
   } else if @recap(key, now) is some(recap) {
     letters.push(Letter { to: client, text: recap.text })
@@ -263,20 +284,29 @@ pub fn Room.recap(self, key: Str, now: MonotonicTime) -> Recap? {
 
 pub fn Room.leave(edit self, client: ClientId, now: MonotonicTime) -> List<Letter> {
   claim if old @sitting is not none {
-    identical(@sitting, old @sitting) and every seat, was in old @players {
+    every seat, was in old @players {
       @players[seat] == was
         or (was.presence == :here(client)
           and @players[seat] == Player { ..was, presence: :away(now) })
     }
   }
 
+  // The game and its clock stay as they were, unless this makes an outage.
+  claim if old @sitting is some(before) {
+    @sitting is some(after)
+      and identical(after.current, before.current)
+      and after.timer
+        == Timer { ..before.timer, had_outage: before.timer.had_outage or is_half_away(@players) }
+  }
+
   seat = @seat_of(client)
-  if @sitting is none {
+  edit sitting = @sitting else {
     player = @players.remove(seat)
     return @to_everyone("{player.name} leaves.")
   }
 
   @players[seat].presence = :away(now)
+  if is_outage(@players) { sitting.timer.had_outage = true }
   @to_everyone("{@players[seat].name} is away.")
 }
 
@@ -348,7 +378,7 @@ pub fn Room.handle(
       answers = sitting.current.proceedings.finished.size
       notices = play.perform(edit sitting.current, seat, move)
       if sitting.current.proceedings.stage() != stage {
-        sitting.timer = Timer { started: now }
+        sitting.timer = Timer(@players, now)
       } else if sitting.current.proceedings.finished.size > answers {
         sitting.timer.last_answered = now
       }
@@ -362,8 +392,8 @@ pub fn Room.handle(
 pub fn Room.is_due(self, now: MonotonicTime) -> Bool {
   sitting = @sitting else return false
   if @is_deserted() { return false }
-  time_left = deadline(@players, sitting) - now
-  time_left <= if sitting.timer.has_warned { 0s } else { short_wait }
+  ends = deadline(@players, sitting)
+  ends - now <= if sitting.timer.warned_of == ends { 0s } else { short_wait }
 }
 
 // Warns that time is short, or moves the game on if it has run out.
@@ -388,8 +418,9 @@ pub fn Room.tick(edit self, now: MonotonicTime) -> List<Letter> {
     }
   }
 
-  // Nor is it cut short while half the table is cut off.
-  claim if old @sitting is some(before) and is_half_away(old @players) {
+  // Nor is it cut short while half the table is cut off, or after they return.
+  claim if old @sitting is some(before)
+      and (is_half_away(old @players) or before.timer.had_outage) {
     if now < before.promised_until() {
       @sitting is some(after) and identical(after.current, before.current)
     }
@@ -404,30 +435,34 @@ pub fn Room.tick(edit self, now: MonotonicTime) -> List<Letter> {
 
   if not @is_due(now) { return [] }
   edit sitting = @sitting else panic("only a game has a time limit")
-  if now < deadline(@players, sitting) {
-    sitting.timer.has_warned = true
+  ends = deadline(@players, sitting)
+  if now < ends {
+    sitting.timer.warned_of = ends
     return @to_everyone(waiting_for(@players, sitting, now))
   }
 
   notices = play.time_up(edit sitting.current)
   prove sitting.current.proceedings.phase is :over
     or (old @sitting is some(before) and sitting.stages_left() < before.stages_left())
-  sitting.timer = Timer { started: now }
+  sitting.timer = Timer(@players, now)
   @publish(notices, now)
 }
 
 // When the game goes on without whoever is awaited. It depends only on what's public.
 fn deadline(players: [Player], sitting: Sitting) -> MonotonicTime {
-  // Nobody can hold the game up for longer than the stage's limit, and a player who is here gets
-  // all of it.
+  // Nobody can hold the game up for longer than the stage's limit. A player who is here gets all of
+  // it, and so does a table that has had an outage.
   claim result <= sitting.promised_until()
-  claim if awaits_someone_here(players, sitting) { result == sitting.promised_until() }
+  claim if awaits_someone_here(players, sitting) or sitting.timer.had_outage {
+    result == sitting.promised_until()
+  }
 
   // Even a player who is away gets 30 seconds.
   claim result >= sitting.timer.started + 30s
 
   proceedings = sitting.current.proceedings
   limit = sitting.timer.started + proceedings.time_limit()
+  if sitting.timer.had_outage { return limit }
 
   // The short wait begins once nobody who is here is awaited.
   var last_seen = max(sitting.timer.started, sitting.timer.last_answered else sitting.timer.started)
@@ -453,7 +488,7 @@ fn Room.start(edit self, starter: Seat, now: MonotonicTime) -> List<Letter> fail
 
   current = Game(@players.map(player => player.name))
   notices = play.opening(current, starter)
-  @sitting = Sitting { current, timer: Timer { started: now } }
+  @sitting = Sitting { current, timer: Timer(@players, now) }
   @publish(notices, now)
 }
 
