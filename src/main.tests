@@ -1,7 +1,7 @@
 // These tests run the real main on a simulated network and clock, so a wait takes no time and a
 // race can be repeated. Each connection is named after its player.
 import tasks
-import server/scenarios { checkpoint, close, send_sigterm, wait, write_bytes }
+import server/scenarios { checkpoint, close, send_sigterm, wait, write_bytes, write_bytes_until }
 import ./features { Feature }
 import ./help
 import ./seating
@@ -529,6 +529,29 @@ test "of connections that use one key at once, one keeps the seat" with scenario
     for i in 0..3 { _ = write_bytes("phone-{i}", "say it's me\n", 1s) }
     heard = receive("cat")
     expect heard.count("<ann> it's me") == 1 and not heard.contains("away")
+  })
+}
+
+const seat_was_taken = "Your seat was taken back with its key.\n"
+
+// Returns all that a connection is sent until the server closes it, which has to be soon.
+fn last_words(connection: Str) -> Text {
+  reply = write_bytes_until(connection, "", 3s, _ => false)
+  expect reply.is_closed()
+  reply.bytes().utf8_lossy()
+}
+
+test "a connection that has lost its seat can't take it back with a waiting line" with scenarios {
+  with_server(() => {
+    rejoin = begin_game_with_keys()[0]
+    _ = send("ann", "{rejoin}\n".repeat(100))
+    wait(1s)
+    expect send("phone", rejoin).contains("ann is back.")
+    expect last_words("ann").ends_with("! You already have a seat.\n{seat_was_taken}")
+
+    wait(5s)
+    expect receive("bob") == "ann is back.\n"
+    expect send("phone", "inspect bob hat").starts_with("ann inspects bob's hat.\n")
   })
 }
 
