@@ -37,6 +37,19 @@ test "an outbox that isn't emptied is closed at its limit" {
   expect outbox.text.size < 66_000
 }
 
+test "a client who has lost their seat is told so last, however far behind they were" {
+  var hall = Hall {}, tx = Tx.for_test()
+  client = hall.seat_newcomer(1, 1)
+  after = hall.take_outbox(client).text.cut_text("rejoin t1 ").1 else panic("no key")
+  for _ in 0..each(0, 119, 120, 121, 200) { hall.handle(edit tx, client, :say("a".repeat(500))) }
+
+  phone = hall.connect(1)
+  hall.rejoin(edit tx, phone, "t1", after.cut('\n').0)
+  hall.handle(edit tx, phone, :say("hi"))
+  outbox = hall.take_outbox(client)
+  expect outbox.is_last and outbox.text.ends_with("Your seat was taken back with its key.\n")
+}
+
 // Runs one random action of a client's both in the hall and on `alone`, which is a copy of the room
 // at `table_name`. Returns the letters that the copy made.
 fn Hall.act(

@@ -2,6 +2,7 @@
 // race can be repeated. Each connection is named after its player.
 import tasks
 import server/scenarios { checkpoint, close, send_sigterm, wait, write_bytes, write_bytes_until }
+import ./command { Verb }
 import ./features { Feature }
 import ./help
 import ./seating
@@ -552,6 +553,29 @@ test "a connection that has lost its seat can't take it back with a waiting line
     wait(5s)
     expect receive("bob") == "ann is back.\n"
     expect send("phone", "inspect bob hat").starts_with("ann inspects bob's hat.\n")
+  })
+}
+
+test "whatever a connection had sent, it's only told that it lost its seat" with scenarios {
+  with_server(() => {
+    rejoin = join_with_key("ann")
+    if each(true, false) { begin_game(5) } else { gather(5) }
+    _ = receive("phone")
+
+    overlong = "a".repeat(600)
+    lines = Verb.all.map(verb => copy verb.form)
+      + [rejoin, "inspect bob hat", "", "nonsense", "\u{7}", overlong]
+    unfinished: List<Text> = ["say hel", overlong]
+    waiting = each(lines.map(line => "{line}\n".repeat(3)) + unfinished)
+
+    // The blank lines use up the connection's burst, so the key comes while the rest is waiting.
+    sent = "{"\n".repeat(55)}say hi\n{waiting}"
+    _ = write_bytes_until("ann", sent, 5s, reply => reply.bytes().contains("<ann> hi"))
+    expect send("phone", rejoin).starts_with("ann is back.\n")
+    expect last_words("ann") == seat_was_taken
+
+    expect send("phone", "say it's me") == "<ann> it's me\n"
+    expect receive("bob") == "<ann> hi\nann is back.\n<ann> it's me\n"
   })
 }
 
