@@ -19,6 +19,7 @@
 13. Whatever I recall was really said in this game, by that speaker, in that round and in that order.
 14. Recalling changes nothing, and nobody else can tell that I did it.
 15. If half the table is cut off, we get the stage's full time to come back.
+16. My key gets me my seat, and a connection that has lost it can do nothing more.
 
 ## Other rules
 - Commands and names ignore case. A name is 1 to 16 ASCII letters or digits. A line has at most 512 bytes of UTF-8, with no control characters but tabs.
@@ -52,7 +53,7 @@
 - If the whole table is away, the game pauses, and is forgotten after 10 minutes. The first player back starts that stage's clock again. No other return does, though each one has the warning repeated. So a player who is alone can restart the clock as often as they like, until anyone else returns.
 - Leaving frees a seat, except during a game, when it's kept until the end. A player who is away misses the talk, and a rejoin doesn't repeat it, but `recall` does.
 - After the waiting line, a player who rejoins a game gets the prompt for whatever they have yet to do: inspect, report, be ready, copy or vote. One who has voted gets their latest ballot instead.
-- A key takes a seat even from a connection that's still open, which is then closed.
+- A key takes a seat even from a connection that's still open. None of that connection's remaining lines is carried out or answered. Its last line is `Your seat was taken back with its key.`, and it's closed.
 - For 10 minutes after a game ends, `rejoin` with the key of anyone who played in it gets its reveal, from its heading to the verdict. A table keeps only its latest finished game.
 - If that key no longer holds a seat, the reveal is followed by the `join` line to sit down again. The connection stays open without a seat, and nobody else is told, even during a later game.
 - If it still holds a seat, it takes the seat. The reveal then comes just before the `At table` line, and is left out during a later game.

@@ -22,13 +22,18 @@ pub const pace = BucketLimit { n: 5, per: 1s, burst: 50 }
 // A seat has used up its allowance of lines, and has another after `pause`.
 pub data TooSoon { pause: Duration }
 
+// A client's seat was taken back with its key, so nothing more that they send counts.
+pub data SeatLost {}
+
 pub shared port SharedHall = SharedState<Hall>
 
 // What a client has yet to be sent. If `is_last` is set, its connection ends after that.
 pub data Outbox { text: Text = "", is_last: Bool = false }
 
+type Place = standing | seated(table_name: Name) | displaced
+
 // `source` stands for the address that the client connects from.
-data Client { source: u64, outbox: Outbox = Outbox {}, table_name: Name? = none }
+data Client { source: u64, outbox: Outbox = Outbox {}, place: Place = :standing }
 
 pub type Hall {
   clients: Table<ClientId, Client> = Table(),
@@ -59,21 +64,36 @@ pub fn Hall.connect(edit self, source: u64) -> ClientId {
 
 pub fn Hall.disconnect(edit self, edit tx: Tx, client: ClientId) {
   // A cleanup that's interrupted runs again, so the client may be gone already.
-  seated_at = (@clients.get(client) else return).table_name
+  place = (@clients.get(client) else return).place
   @clients.remove(client)
-  table_name = seated_at else return
+  :seated(table_name) = place else return
   now = Clock.monotonic()
   letters = @rooms.at_to_edit(table_name).leave(client, now)
   if @rooms.at(table_name).is_abandoned(now) { @close_table(table_name) }
   @post(edit tx, letters)
 }
 
+pub fn Hall.has_lost_seat(self, client: ClientId) -> Bool {
+  @clients.at(client).place is :displaced
+}
+
+// Where a client's command is carried out, or none if they have yet to sit down.
+fn Hall.table_of(self, client: ClientId) -> Name? fails SeatLost {
+  match @clients.at(client).place {
+    :standing => none
+    :seated(table_name) => table_name
+    :displaced => fail SeatLost {}
+  }
+}
+
 pub fn Hall.join(edit self, edit tx: Tx, client: ClientId, table_name: Name, name: Name)
-    fails Refusal {
-  if @clients.at(client).table_name is not none { fail Refusal.already_seated }
+    fails Refusal | SeatLost {
+  claim if (old self).has_lost_seat(client) { fails SeatLost and identical(self, old self) }
+
+  if @table_of(client) is not none { fail Refusal.already_seated }
   if not @rooms.has(table_name) { @open_table(table_name, @clients.at(client).source) }
   letters = @rooms.at_to_edit(table_name).join(client, name)
-  @clients.at_to_edit(client).table_name = table_name
+  @clients.at_to_edit(client).place = :seated(table_name)
   @post(edit tx, letters)
 }
 
@@ -90,8 +110,10 @@ fn Hall.close_table(edit self, table_name: Name) {
 }
 
 pub fn Hall.rejoin(edit self, edit tx: Tx, client: ClientId, table_name: Name, key: Str)
-    fails Refusal {
-  if @clients.at(client).table_name is not none { fail Refusal.already_seated }
+    fails Refusal | SeatLost {
+  claim if (old self).has_lost_seat(client) { fails SeatLost and identical(self, old self) }
+
+  if @table_of(client) is not none { fail Refusal.already_seated }
   edit found = @rooms.get_to_edit(table_name) else fail Refusal.wrong_key
   now = Clock.monotonic()
   Return { displaced, letters } = found.rejoin(client, key, now) catch :wrong_key {
@@ -101,18 +123,25 @@ pub fn Hall.rejoin(edit self, edit tx: Tx, client: ClientId, table_name: Name, k
     return @post(edit tx, [Letter { to: client, text }])
   }
 
-  @clients.at_to_edit(client).table_name = table_name
+  @clients.at_to_edit(client).place = :seated(table_name)
   @post(edit tx, letters)
-
-  previous = displaced else return
-  @post(edit tx, [Letter { to: previous, text: "Your seat was taken back with its key." }])
-  edit dismissed = @clients.at_to_edit(previous)
-  dismissed.table_name = none
-  dismissed.outbox.is_last = true
+  if displaced is some(previous) { @dismiss(edit tx, previous) }
 }
 
-pub fn Hall.handle(edit self, edit tx: Tx, client: ClientId, request: Request) fails Refusal {
-  table_name = @clients.at(client).table_name else fail Refusal.not_seated
+// Tells a client that they've lost their seat, even if their outbox is full, and then nothing more.
+fn Hall.dismiss(edit self, edit tx: Tx, client: ClientId) {
+  edit dismissed = @clients.at_to_edit(client)
+  dismissed.place = :displaced
+  dismissed.outbox.text.add("Your seat was taken back with its key.\n")
+  dismissed.outbox.is_last = true
+  tx.wake_all(doorbell(client))
+}
+
+pub fn Hall.handle(edit self, edit tx: Tx, client: ClientId, request: Request)
+    fails Refusal | SeatLost {
+  claim if (old self).has_lost_seat(client) { fails SeatLost and identical(self, old self) }
+
+  table_name = @table_of(client) else fail Refusal.not_seated
   letters = @rooms.at_to_edit(table_name).handle(client, request, Clock.monotonic())
   @post(edit tx, letters)
 }
@@ -120,7 +149,7 @@ pub fn Hall.handle(edit self, edit tx: Tx, client: ClientId, request: Request) f
 // Counts a line against the seat that a client holds, so that nobody can flood a table.
 pub fn Hall.count_line(edit self, client: ClientId) fails TooSoon {
   // A client who only got a reveal has no seat, and the table heard nothing.
-  table_name = @clients.at(client).table_name else return
+  :seated(table_name) = @clients.at(client).place else return
   seat = @rooms.at(table_name).seat_of(client)
   now = Clock.monotonic()
   edit allowance = @allowances.at_to_edit(table_name).get_or_insert(seat, Bucket.full(pace, now))

@@ -59,10 +59,10 @@ fn Hall.act(
   table_name: Name,
   keys: [Text],
   seed: u64,
-) -> List<Letter> fails Refusal {
+) -> List<Letter> {
   var rng = random.new(seed), tx = Tx.for_test()
   now = Clock.monotonic()
-  if @clients.at(client).table_name is none {
+  if @table_of(client) is none {
     if rng.choice(keys) is some(key) and rng.chance(0.3) {
       @rejoin(edit tx, client, table_name, key)
       Return { displaced, letters } = alone.rejoin(client, key, now)
@@ -90,7 +90,7 @@ test "each outbox gets its own letters from its own table, and nothing else" (se
   var clients = List.filled_by(14, _ => hall.connect(1))
   for _ in 0..150 {
     client = clients[rng.below(clients.size)]
-    table_name: Name = hall.clients.at(client).table_name else "t{rng.below(2)}"
+    table_name: Name = hall.table_of(client) else "t{rng.below(2)}"
     var alone = copy hall.rooms.get(table_name) else Room(table_name, 1)
     letters = hall.act(edit alone, client, table_name, keys, rng.next()) catch _ { [] }
 

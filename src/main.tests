@@ -146,7 +146,7 @@ test "a mistyped or overlong line is refused in private" with scenarios {
   with_server(() => {
     gather(2)
     expect send("ann", "sya hi") == "! That isn't a command, and nobody else saw it. Try: help\n"
-    expect send("ann", "say {"a".repeat(5000)}\nwho")
+    expect send("ann", "say {"a".repeat(each(509, 1020, 1021, 5000))}{each("", "\r")}\nwho")
       == "! That line is too long.\nAt table den: ann, bob.\n"
     expect receive("bob") == ""
   })
@@ -913,7 +913,7 @@ test "a player who sends nothing for an hour is dropped, even if others talk" wi
 test "a player who leaves a line unfinished for two minutes is dropped" with scenarios {
   with_server(() => {
     gather(2)
-    _ = write_bytes("bob", "say hel", 200ms)
+    _ = write_bytes("bob", "say {"a".repeat(each(3, 509, 1020, 5000))}", 200ms)
     wait(115s)
     expect send("ann", "who") == "At table den: ann, bob.\n"
     wait(10s)

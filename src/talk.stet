@@ -6,7 +6,7 @@ import shared_state { Tx }
 import tasks
 import server/listener
 import ./command { Command }
-import ./hall { Hall, SharedHall, TooSoon, pace }
+import ./hall { Hall, SeatLost, SharedHall, TooSoon, pace }
 import ./help
 import ./refusal { Refusal }
 import ./room { ClientId }
@@ -40,15 +40,27 @@ pub fn handle_connection(edit connection: listener.Connection) {
     if outbox.is_last { return }
 
     connection.mark_idle()  // A shutdown doesn't wait for a connection that is between commands.
-    {
-      line = next_line(edit connection, edit allowance, visit.client) else continue
-      if run(edit connection, visit.client, command.parse(line)) is :hang_up { return }
-    } catch Refusal(refusal) {
-      // People type these lines, so a mistake doesn't cost them their connection. A guess at
-      // a key does.
-      connection.send("! {refusal.explanation()}\n")
-      if refusal is :wrong_key { return }
+    next = answer_line(edit connection, edit allowance, visit.client) catch SeatLost(_) {
+      continue  // The outbox says so, and is the last.
     }
+
+    if next is :hang_up { return }
+  }
+}
+
+fn answer_line(
+  edit connection: listener.Connection,
+  edit allowance: Bucket,
+  client: ClientId,
+) -> Next {
+  {
+    line = next_line(edit connection, edit allowance, client) else return :carry_on
+    run(edit connection, client, command.parse(line))
+  } catch Refusal(refusal) {
+    // People type these lines, so a mistake doesn't cost them their connection. A guess at a key
+    // does.
+    connection.send("! {refusal.explanation()}\n")
+    if refusal is :wrong_key { :hang_up } else { :carry_on }
   }
 }
 
@@ -64,17 +76,39 @@ fn next_line(
     hall.doorbell(client),
     () => shared_state.read(SharedHall, state => state.has_mail(client)),
   ) catch :too_long {
-    connection.skip_line()
-    keep_pace(edit connection, edit allowance)
+    skip_long_line(edit connection, client)
+    keep_pace(edit connection, edit allowance, client)
     fail Refusal.line_too_long
   }
 
-  if line is not none { keep_pace(edit connection, edit allowance) }
+  if line is not none { keep_pace(edit connection, edit allowance, client) }
   line
 }
 
-fn keep_pace(edit connection: listener.Connection, edit allowance: Bucket) {
+// The line may never end, so this gives up if the client loses their seat.
+fn skip_long_line(edit connection: listener.Connection, client: ClientId) {
+  while not has_lost_seat(client) {
+    connection.skip(max_line_size)
+    _ = connection.read_line_or(
+      max_line_size,
+      hall.doorbell(client),
+      () => has_lost_seat(client),
+    ) catch :too_long {
+      continue
+    }
+
+    return
+  }
+}
+
+// Waits until a line may be run, which it never may if the client has lost their seat by then.
+fn keep_pace(edit connection: listener.Connection, edit allowance: Bucket, client: ClientId) {
   while allowance.try_take(pace, Clock.monotonic()) is :wait(pause) { hold(edit connection, pause) }
+  if has_lost_seat(client) { fail SeatLost {} }
+}
+
+fn has_lost_seat(client: ClientId) -> Bool {
+  shared_state.read(SharedHall, state => state.has_lost_seat(client))
 }
 
 fn hold(edit connection: listener.Connection, pause: Duration) {
@@ -115,7 +149,7 @@ fn run(edit connection: listener.Connection, client: ClientId, given: Command) -
 fn from_seat(
   edit connection: listener.Connection,
   client: ClientId,
-  act: pure fn(edit Hall, edit Tx) fails Refusal allowing clock.Rerunnable,
+  act: pure fn(edit Hall, edit Tx) fails Refusal | SeatLost allowing clock.Rerunnable,
 ) {
   loop {
     return shared_state.change(SharedHall, (state, tx) => {
