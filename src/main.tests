@@ -879,6 +879,70 @@ test "a key that has to wait for its seat's pace still gets the seat, once" with
   })
 }
 
+// Sends this many lines of talk at once, and returns how long it takes to hear the last.
+fn talk_time(connection: Str, lines: Size) -> Duration {
+  since = checkpoint().at
+  last = "> that's all from {connection}\n"
+  talk = "{"say spam\n".repeat(lines - 1)}say that's all from {connection}\n"
+  heard = write_bytes_until(connection, talk, 1m, reply => reply.bytes().contains(last))
+  expect heard.bytes().contains(last)
+  Duration.from_ms(checkpoint().at - since)
+}
+
+test "a player isn't slowed for the lines of one who left" with scenarios {
+  with_server(() => {
+    gather(2)
+    expect send("ann", "who\n".repeat(49)).count("At table den") == 49
+    close("ann")
+    expect receive("bob") == "ann leaves.\n"
+    expect talk_time("bob", 30) < 1s
+  })
+}
+
+test "a player isn't slowed for the lines of one whose seat a game's end frees" with scenarios {
+  with_server(() => {
+    begin_game(5)
+    play_until_vote(5)
+    wait(10s)
+    expect send("ann", "vote ann bob cat{"\nwho".repeat(49)}").count("At table den") == 49
+    close("ann")
+    for name in names[1..5] { _ = send(name, "vote ann bob cat") }
+    expect receive("bob").contains("== The lights come up ==")
+    expect talk_time("bob", 30) < 1s
+  })
+}
+
+test "a player gets no new burst by rejoining as others leave" with scenarios {
+  with_server(() => {
+    gather(4)
+    rejoin = join_with_key("eve")
+    since = checkpoint().at
+    _ = talk_time("eve", 45)
+    do_others_leave = each(true, false)
+    for i, name in names[..3] {
+      if do_others_leave { close(name) }
+      _ = send("phone-{i}", rejoin)
+      _ = talk_time("phone-{i}", 45)
+    }
+
+    expect 26_000 <= checkpoint().at - since <= 28_000
+  })
+}
+
+test "hanging up and joining again brings no new burst, under any name" with scenarios {
+  with_server(() => {
+    gather(1)
+    since = checkpoint().at
+    for name in names[1..5] {
+      _ = send(name, "join den {name}")
+      _ = talk_time(name, 45)
+      close(name)
+    }
+
+    expect 26_000 <= checkpoint().at - since <= 28_000
+  })
+}
+
 test "lines that are too long are slowed like any others" with scenarios {
   with_server(() => {
     gather(1)
