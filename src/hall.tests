@@ -114,8 +114,15 @@ test "each outbox gets its own letters from its own table, and nothing else" (se
 // The rest of this file follows one table through several games, knowing only what its players did
 // and were sent.
 
-// Someone who sat down once, and kept their key.
-data Guest { name: Name, key: Text, client: ClientId?, has_seat: Bool = true }
+// Someone who sat down once, and kept their key. `rested_at` is when their pace will allow a whole
+// burst again.
+data Guest {
+  name: Name,
+  key: Text,
+  client: ClientId?,
+  has_seat: Bool = true,
+  rested_at: MonotonicTime,
+}
 
 // A game that ended. `shown` is its reveal, as the table got it.
 data Memory { shown: Text, keys: List<Text>, ended: MonotonicTime }
@@ -155,13 +162,24 @@ fn Evening.end_game(edit self) {
   for edit guest in @guests { guest.has_seat = guest.client is not none }
 }
 
+// Sits down under the first name that's free, which someone may have had before.
 fn Evening.arrive(edit self) {
-  var tx = Tx.for_test()
+  var tx = Tx.for_test(), number = 0
+  while @guests.any(guest => guest.has_seat and guest.name == "p{number}") { number += 1 }
+  name: Name = "p{number}"
+
+  // Nobody can tell whether this is someone who has just left.
+  if not @hall.rooms.has("den") {
+    for edit guest in @guests { guest.rested_at = Clock.monotonic() }
+  }
+
+  rested_at = @guests.filter(guest => not guest.has_seat).map(guest => guest.rested_at).max()
+    else Clock.monotonic()
+
   client = @hall.connect(1)
-  name: Name = "p{Int(client)}"
   @hall.join(edit tx, client, "den", name)
   after = @hall.take_outbox(client).text.cut_text("rejoin den ").1 else panic("no key")
-  @guests.push(Guest { name, key: after.cut('\n').0, client })
+  @guests.push(Guest { name, key: after.cut('\n').0, client, rested_at })
 }
 
 fn Evening.hang_up(edit self, at: Size) {
@@ -266,6 +284,49 @@ test "a key gets exactly its seat and its latest reveal, whoever comes and goes"
       // A table is kept for as long as it has a seat or a reveal, and no longer.
       expect evening.hall.rooms.has("den")
         == (evening.guests.any(guest => guest.has_seat) or evening.remembered() is not none)
+    }
+  }
+}
+
+// A guest who is here sends this many lines at once. Each that's taken costs a fifth of a second,
+// and a pace can be ten seconds behind.
+fn Evening.send_lines(edit self, at: Size, lines: Size) {
+  edit guest = @guests[at]
+  client = guest.client else return
+  now = Clock.monotonic()
+  for _ in 0..lines {
+    rested_at = max(guest.rested_at, now) + 200ms
+    if rested_at > now + 10s {
+      expect @hall.count_line(client) fails TooSoon { .. }
+      return
+    }
+
+    expect @hall.count_line(client) succeeds
+    guest.rested_at = rested_at
+  }
+}
+
+test "a player keeps their own pace, and a newcomer gains nothing on any who left" (seed: u32) {
+  with Random = FakeRandom { seed } {
+    var evening = Evening { last_departure: Clock.monotonic() }
+    var tx = Tx.for_test(), rng = random.new(seed)
+    for _ in 0..1 + rng.below(9) { evening.arrive() }
+    evening.listen()
+    for _ in 0..100 {
+      at = evening.guests.size - 1 - rng.below(min(evening.guests.size, 12))
+      match rng.below(20) {
+        0..=3 => evening.arrive() catch _ {}
+        4..=6 => evening.hang_up(at)
+        7 => if rng.choice(evening.present()) is some(client) {
+          evening.hall.handle(edit tx, client, :start) catch _ {}
+        }
+        8 => evening.play(20)
+        9..=11 => evening.wait([50ms, 130ms, 1s, 4s, 10m][rng.below(5)])
+        12..=13 => evening.use_key(at)
+        else => evening.send_lines(at, rng.below(60))
+      }
+
+      evening.listen()
     }
   }
 }
