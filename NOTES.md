@@ -20,6 +20,7 @@
 14. Recalling changes nothing, and nobody else can tell that I did it.
 15. If half the table is cut off, we get the stage's full time to come back.
 16. My key gets me my seat, and a connection that has lost it can do nothing more.
+17. Nobody else's lines slow me while I stay seated, and no reconnecting lets me flood the table.
 
 ## Other rules
 - Commands and names ignore case. A name is 1 to 16 ASCII letters or digits. A line has at most 512 bytes of UTF-8, with no control characters but tabs.
@@ -60,4 +61,5 @@
 - The reveal's tree names those who traced each copy rightly, in seat order. Then come every false report, any false declarations by round and then seat, every ballot, everyone's points from the highest with ties in seat order, and the verdict.
 - The server holds 1,000 tables, and one address can have opened 20 of them. An empty table that keeps a reveal can be joined as usual, and counts towards both limits until its 10 minutes are up.
 - After a burst of 50 lines, a client is slowed to 5 a second. So is a seat, however many connections use it, and joining or rejoining counts as one of its lines. A message counts as one line, however many it's broken into.
+- A player who stays seated keeps their own pace, whoever comes or goes. A newcomer starts with as little of a burst as anyone who has left that table would have by then, so hanging up and joining again brings no fresh one. That wears off in 10 seconds, or when the table closes.
 - A client that falls 64 KB behind, stops reading for a minute, stops for 2 minutes in the middle of a line, or sends nothing for an hour is disconnected.

@@ -1,12 +1,11 @@
 // The state that all connections share: every table, and an outbox for each client. A change runs
 // on a draft, so a command that's refused, or that panics, leaves everything as it was.
-import rate_limit { Bucket, BucketLimit }
 import shared_state { SharedState, Table, Tx, Visitor }
 import tasks
 import ./command { Name, Request }
+import ./pacing { Paces, TooSoon }
 import ./refusal { Refusal }
 import ./room { ClientId, Letter, Return, Room }
-import ./seating { Seat }
 import ./wording
 
 const max_tables = 1000
@@ -15,12 +14,6 @@ const max_tables = 1000
 const max_tables_per_source = 20
 const max_outbox_size = 64 << 10  // A client that falls further behind than this is disconnected.
 const mail_added = tasks.Notify.new()
-
-// How fast lines may come from one seat, or from one connection.
-pub const pace = BucketLimit { n: 5, per: 1s, burst: 50 }
-
-// A seat has used up its allowance of lines, and has another after `pause`.
-pub data TooSoon { pause: Duration }
 
 // A client's seat was taken back with its key, so nothing more that they send counts.
 pub data SeatLost {}
@@ -38,16 +31,14 @@ data Client { source: u64, outbox: Outbox = Outbox {}, place: Place = :standing 
 pub type Hall {
   clients: Table<ClientId, Client> = Table(),
   rooms: Table<Name, Room> = Table(),
-
-  // For each table. An allowance stays with its seat, so a new connection doesn't bring a new one.
-  allowances: Table<Name, Map<Seat, Bucket>> = Table(),
+  paces: Table<Name, Paces> = Table(),  // for each table
   next_client: Int = 0,
 }
 
 fn Hall.visit_tables(edit self, edit visitor: Visitor) {
   @clients.visit(edit visitor)
   @rooms.visit(edit visitor)
-  @allowances.visit(edit visitor)
+  @paces.visit(edit visitor)
 }
 
 pub fn new() -> SharedState<Hall> { shared_state.new(Hall {}, Hall.visit_tables) }
@@ -92,7 +83,9 @@ pub fn Hall.join(edit self, edit tx: Tx, client: ClientId, table_name: Name, nam
 
   if @table_of(client) is not none { fail Refusal.already_seated }
   if not @rooms.has(table_name) { @open_table(table_name, @clients.at(client).source) }
+  seated = @rooms.at(table_name).names()
   letters = @rooms.at_to_edit(table_name).join(client, name)
+  @paces.at_to_edit(table_name).admit(name, seated, Clock.monotonic())
   @clients.at_to_edit(client).place = :seated(table_name)
   @post(edit tx, letters)
 }
@@ -101,12 +94,12 @@ fn Hall.open_table(edit self, table_name: Name, source: u64) fails Refusal {
   opened = @rooms.count((_, each) => each.opened_by == source)
   if @rooms.size() >= max_tables or opened >= max_tables_per_source { fail Refusal.too_many_tables }
   @rooms.put(table_name, Room(table_name, source))
-  @allowances.put(table_name, Map())
+  @paces.put(table_name, Paces(Clock.monotonic()))
 }
 
 fn Hall.close_table(edit self, table_name: Name) {
   @rooms.remove(table_name)
-  @allowances.remove(table_name)
+  @paces.remove(table_name)
 }
 
 pub fn Hall.rejoin(edit self, edit tx: Tx, client: ClientId, table_name: Name, key: Str)
@@ -150,10 +143,8 @@ pub fn Hall.handle(edit self, edit tx: Tx, client: ClientId, request: Request)
 pub fn Hall.count_line(edit self, client: ClientId) fails TooSoon {
   // A client who only got a reveal has no seat, and the table heard nothing.
   :seated(table_name) = @clients.at(client).place else return
-  seat = @rooms.at(table_name).seat_of(client)
-  now = Clock.monotonic()
-  edit allowance = @allowances.at_to_edit(table_name).get_or_insert(seat, Bucket.full(pace, now))
-  if allowance.try_take(pace, now) is :wait(pause) { fail TooSoon { pause } }
+  sender = @rooms.at(table_name).name_of(client)
+  @paces.at_to_edit(table_name).count_line(sender, Clock.monotonic())
 }
 
 pub fn Hall.tables_due(self, now: MonotonicTime) -> List<Name> {

@@ -486,7 +486,7 @@ fn Room.start(edit self, starter: Seat, now: MonotonicTime) -> List<Letter> fail
   if @sitting is not none { fail Refusal.game_under_way }
   if @players.size < min_players { fail Refusal.too_few_players }
 
-  current = Game(@players.map(player => player.name))
+  current = Game(@names())
   notices = play.opening(current, starter)
   @sitting = Sitting { current, timer: Timer(@players, now) }
   @publish(notices, now)
@@ -519,7 +519,12 @@ fn Room.status(self, now: MonotonicTime) -> Text {
   "{@roll_call()}\n{waiting_for(@players, sitting, now)}"
 }
 
-pub fn Room.seat_of(self, client: ClientId) -> Seat {
+pub fn Room.names(self) -> List<Name> { @players.map(player => player.name) }
+
+pub fn Room.name_of(self, client: ClientId) -> Name { @players[@seat_of(client)].name }
+
+// A seat's number changes as others leave, so it's kept in this module.
+fn Room.seat_of(self, client: ClientId) -> Seat {
   @players.find_where(player => player.presence == :here(client))
     else panic("the hall only passes on a client who is seated here")
 }

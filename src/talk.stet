@@ -6,8 +6,9 @@ import shared_state { Tx }
 import tasks
 import server/listener
 import ./command { Command }
-import ./hall { Hall, SeatLost, SharedHall, TooSoon, pace }
+import ./hall { Hall, SeatLost, SharedHall }
 import ./help
+import ./pacing { TooSoon, pace }
 import ./refusal { Refusal }
 import ./room { ClientId }
 
