@@ -879,6 +879,32 @@ test "a key that has to wait for its seat's pace still gets the seat, once" with
   })
 }
 
+// Sends ann's key on a new connection, which has to get her seat from the old one within a second.
+fn take_anns_seat(rejoin: Str) {
+  reply = write_bytes_until("phone", "{rejoin}\n", 1s, reply => reply.bytes().contains("is back."))
+  expect reply.bytes().contains("ann is back.")
+  told = last_words("ann")
+  expect told.ends_with(seat_was_taken) and not told.contains("! Sit down first")
+}
+
+test "a key gets its seat within a second from a connection that has run away" with scenarios {
+  with_server(() => {
+    rejoin = begin_game_with_keys()[0]
+    if each(true, false) {
+      _ = send("ann", "who\n".repeat(1000))
+    } else {
+      for _ in 0..7 * 60 {
+        _ = write_bytes("ann", "who\n", 1ms)
+        wait(42ms)
+      }
+    }
+
+    wait(each(1000ms, 1070ms, 1530ms))
+    take_anns_seat(rejoin)
+    expect send("phone", "inspect bob hat").starts_with("ann inspects bob's hat.\n")
+  })
+}
+
 // Sends this many lines of talk at once, and returns how long it takes to hear the last.
 fn talk_time(connection: Str, lines: Size) -> Duration {
   since = checkpoint().at

@@ -1,7 +1,8 @@
 // Checks the built server on real sockets: as many full tables as one address may open all play a
 // whole game at once, with the longest talk and every declaration and trace that a game allows.
 // Then each player leaves and fetches the reveal with their key, and one client sends a huge line.
-// Last, a full table fills its talk with the messages that take most lines, and floods `recall`.
+// Next, a full table fills its talk with the messages that take most lines, and floods `recall`.
+// Last, keys take seats back from connections that have run away.
 //
 // It's given the program's path in PROGRAM, and a free port in PORT.
 import exec
@@ -41,6 +42,7 @@ fn main() {
 
   send_huge_line(port)
   _ = tasks.map_index(names.size, seat => flood_with_recalls(port, seat))
+  _ = tasks.map_index(12, number => take_seat_from_runaway(port, number))
   if exec.stop(server, :term, 10s) is not :exited(0) { panic("the server didn't stop cleanly") }
 }
 
@@ -140,4 +142,29 @@ fn flood_with_recalls(port: net.Port, seat: Int) {
       if not connection.read_line(79).starts_with("[round 1] <") { panic("a recall is incomplete") }
     }
   }
+}
+
+// Which of two waiting connections wakes first is up to the real clock, so this is tried at several
+// tables, each a little later.
+fn take_seat_from_runaway(port: net.Port, number: Int) {
+  old_socket = net.connect("127.0.0.1", port)
+  var runaway = listener.wrap_outgoing(old_socket.id(), 30s)
+  runaway.send("join t{1 + number} zed\n{"who\n".repeat(1000)}")
+  var rejoin = ""
+  while rejoin == "" {
+    line = runaway.read_line(1000).utf8_lossy()
+    if line.cut_text("during a game, type: ").1 is some(rest) { rejoin = rest }
+  }
+
+  _ = tasks.sleep(1s + 83ms * number)
+  new_socket = net.connect("127.0.0.1", port)
+  var phone = listener.wrap_outgoing(new_socket.id(), 30s)
+  sent = Clock.monotonic()
+  phone.send("{rejoin}\n")
+  while phone.read_line(1000) != "zed is back." {}
+  if Clock.monotonic() - sent > 1s { panic("a key waited over a second for its seat") }
+
+  while runaway.read_line(1000) != "Your seat was taken back with its key." {}
+  _ = runaway.read_line(1000) catch :closed { return }
+  panic("a connection was answered after it lost its seat")
 }
