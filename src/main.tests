@@ -905,6 +905,51 @@ test "a key gets its seat within a second from a connection that has run away" w
   })
 }
 
+// A connection takes a seat that has just sent some lines, and runs away with it. Later, keys
+// arrive for that seat, one after another.
+data Runaway {
+  lines_before: Int where 0 <= it <= 45,
+  lines: [RunawayLine; 3],
+  head_start_ms: Int where 0 <= it <= 1000,
+  keys: Int where 1 <= it <= 4,
+}
+
+table RunawayLine | text: Str {
+  who             | "who"
+  talk            | "say spam"
+  refused         | "ready"
+  blank           | ""
+}
+
+test "keys get a seat in the order that they came, whatever its holder is sending" (
+  runaway: Runaway,
+) with scenarios {
+  with_server(() => {
+    rejoin = join_with_key("ann")
+    _ = send("bob", "join den bob")
+    _ = send("ann", "who\n".repeat(runaway.lines_before))
+    flood = runaway.lines.map(line => "{line.text}\n").join("").repeat(100)
+    _ = send("runaway", "{rejoin}\n{flood}")
+    wait(Duration.from_ms(runaway.head_start_ms))
+
+    // Each key has a second from when it came, or from when the one before it got the seat.
+    simulate(only: [], () => {
+      for i in 0..runaway.keys { _ = write_bytes("phone-{i}", "{rejoin}\n", 1ms) }
+      for i in 0..runaway.keys {
+        previous = if i == 0 { "runaway" } else { "phone-{i - 1}" }
+        since = checkpoint().at
+        told = last_words(previous)
+        expect checkpoint().at - since < 1000
+        expect told.ends_with(seat_was_taken) and not told.contains("! Sit down first")
+      }
+    })
+
+    _ = receive("bob")
+    _ = talk_time("phone-{runaway.keys - 1}", 1)
+    expect receive("bob") == "<ann> that's all from phone-{runaway.keys - 1}\n"
+  })
+}
+
 // Sends this many lines of talk at once, and returns how long it takes to hear the last.
 fn talk_time(connection: Str, lines: Size) -> Duration {
   since = checkpoint().at
