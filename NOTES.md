@@ -55,6 +55,7 @@
 - Leaving frees a seat, except during a game, when it's kept until the end. A player who is away misses the talk, and a rejoin doesn't repeat it, but `recall` does.
 - After the waiting line, a player who rejoins a game gets the prompt for whatever they have yet to do: inspect, report, be ready, copy or vote. One who has voted gets their latest ballot instead.
 - A key takes a seat even from a connection that's still open. None of that connection's remaining lines is carried out or answered. Its last line is `Your seat was taken back with its key.`, and it's closed.
+- A key gets its seat within a second, whatever the old connection is sending. Rejoining counts towards the seat's pace, so many new connections with one key may have to wait. They get the seat in the order that they came, so the last one keeps it, and its holder's lines wait behind them.
 - For 10 minutes after a game ends, `rejoin` with the key of anyone who played in it gets its reveal, from its heading to the verdict. A table keeps only its latest finished game.
 - If that key no longer holds a seat, the reveal is followed by the `join` line to sit down again. The connection stays open without a seat, and nobody else is told, even during a later game.
 - If it still holds a seat, it takes the seat. The reveal then comes just before the `At table` line, and is left out during a later game.

@@ -144,7 +144,17 @@ pub fn Hall.count_line(edit self, client: ClientId) fails TooSoon {
   // A client who only got a reveal has no seat, and the table heard nothing.
   :seated(table_name) = @clients.at(client).place else return
   sender = @rooms.at(table_name).name_of(client)
-  @paces.at_to_edit(table_name).count_line(sender, Clock.monotonic())
+  @paces.at_to_edit(table_name).count_line(client, sender, Clock.monotonic())
+}
+
+// Puts a client in line for the seat that has their key, if there is one.
+pub fn Hall.line_up(edit self, client: ClientId, table_name: Name, key: Str) {
+  name = @rooms.get(table_name)?.name_with_key(key) else return
+  @paces.at_to_edit(table_name).line_up(client, name)
+}
+
+pub fn Hall.leave_line(edit self, client: ClientId, table_name: Name) {
+  if edit @paces.get_to_edit(table_name) is some(paces) { paces.leave_line(client) }
 }
 
 pub fn Hall.tables_due(self, now: MonotonicTime) -> List<Name> {

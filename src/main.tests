@@ -930,11 +930,12 @@ test "keys get a seat in the order that they came, whatever its holder is sendin
     _ = send("ann", "who\n".repeat(runaway.lines_before))
     flood = runaway.lines.map(line => "{line.text}\n").join("").repeat(100)
     _ = send("runaway", "{rejoin}\n{flood}")
+    for i in 0..runaway.keys { _ = receive("phone-{i}") }
     wait(Duration.from_ms(runaway.head_start_ms))
 
     // Each key has a second from when it came, or from when the one before it got the seat.
     simulate(only: [], () => {
-      for i in 0..runaway.keys { _ = write_bytes("phone-{i}", "{rejoin}\n", 1ms) }
+      for i in 0..runaway.keys { _ = write_bytes("phone-{i}", "{rejoin}\n", 50ms) }
       for i in 0..runaway.keys {
         previous = if i == 0 { "runaway" } else { "phone-{i - 1}" }
         since = checkpoint().at

@@ -1,17 +1,22 @@
 // Limits how fast each seat at a table may send lines, so that nobody can flood it.
 import rate_limit { Bucket, BucketLimit }
 import ./command { Name }
+import ./room { ClientId }
 
 // How fast lines may come from one seat, or from one connection.
 pub const pace = BucketLimit { n: 5, per: 1s, burst: 50 }
 
-// A seat has used up its allowance of lines, and has another after `pause`.
+// A line has to wait for its seat's pace, and can be tried again after `pause`.
 pub data TooSoon { pause: Duration }
+
+// A client who has sent a seat's key, and has yet to get the seat.
+data Claimant { client: ClientId, name: Name }
 
 // One table's allowances. Each stays with its player, so a new connection doesn't bring a new one.
 pub type Paces {
   allowances: Map<Name, Bucket> = Map(),  // for all who were seated when the latest player joined
   freed: Bucket,                          // the lowest allowance of those who had left by then
+  claimants: List<Claimant> = [],         // in the order that they came
 }
 
 pub fn Paces.new(now: MonotonicTime) -> Paces { Paces { freed: Bucket.full(pace, now) } }
@@ -39,12 +44,34 @@ fn is_lower(one: Bucket, other: Bucket, now: MonotonicTime) -> Bool {
     < (other.remaining(pace, now), one.time_until_refill(pace, now))
 }
 
-pub fn Paces.count_line(edit self, sender: Name, now: MonotonicTime) fails TooSoon {
+pub fn Paces.line_up(edit self, client: ClientId, name: Name) {
+  @claimants.push(Claimant { client, name })
+}
+
+pub fn Paces.leave_line(edit self, client: ClientId) {
+  @claimants.retain(claimant => claimant.client != client)
+}
+
+// While keys are waiting for a seat, its next line is kept for the first of them.
+pub fn Paces.count_line(edit self, client: ClientId, sender: Name, now: MonotonicTime)
+    fails TooSoon {
+  // Nobody who came after a waiting key, or who holds the seat, can use up that key's line.
+  claim every at, claimant in old @claimants {
+    if claimant.name == sender and (old @claimants)[..at + 1].all(each => each.client != client) {
+      fails and identical(self, old self)
+    }
+  }
+
   // Nobody pays for another player's line.
   claim every name: Name {
     if name != sender {
       identical(@allowances.get(name), (old @allowances).get(name))
     }
+  }
+
+  if @claimants.first_where(claimant => claimant.name == sender) is some(first)
+      and first.client != client {
+    fail TooSoon { pause: pace.per / pace.n }
   }
 
   edit allowance = @allowances.get(sender) else panic("everyone who is seated was admitted")

@@ -240,8 +240,7 @@ pub fn Room.rejoin(edit self, client: ClientId, key: Str, now: MonotonicTime) ->
     result.letters.has(Letter { to: client, text: recap.text })
   }
 
-  seat = @players.find_where(player => sha256.constant_time_eq(player.key, key))
-    else fail Refusal.wrong_key
+  seat = @seat_with_key(key) else fail Refusal.wrong_key
   was_deserted = @is_deserted()
   displaced = if @players[seat].presence is :here(previous) { previous } else { none }
   @players[seat].presence = :here(client)
@@ -522,6 +521,12 @@ fn Room.status(self, now: MonotonicTime) -> Text {
 pub fn Room.names(self) -> List<Name> { @players.map(player => player.name) }
 
 pub fn Room.name_of(self, client: ClientId) -> Name { @players[@seat_of(client)].name }
+
+pub fn Room.name_with_key(self, key: Str) -> Name? { @players[try @seat_with_key(key)].name }
+
+fn Room.seat_with_key(self, key: Str) -> Seat? {
+  @players.find_where(player => sha256.constant_time_eq(player.key, key))
+}
 
 // A seat's number changes as others leave, so it's kept in this module.
 fn Room.seat_of(self, client: ClientId) -> Seat {

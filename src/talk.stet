@@ -5,7 +5,7 @@ import rate_limit { Bucket }
 import shared_state { Tx }
 import tasks
 import server/listener
-import ./command { Command }
+import ./command { Command, Name }
 import ./hall { Hall, SeatLost, SharedHall }
 import ./help
 import ./pacing { TooSoon, pace }
@@ -133,16 +133,26 @@ fn run(edit connection: listener.Connection, client: ClientId, given: Command) -
       client,
       (state, tx) => state.join(edit tx, client, table_name, name),
     )
-    :rejoin(table_name, key) => from_seat(
-      edit connection,
-      client,
-      (state, tx) => state.rejoin(edit tx, client, table_name, key),
-    )
+    :rejoin(table_name, key) => rejoin(edit connection, client, table_name, key)
     :at_table(request) =>
       from_seat(edit connection, client, (state, tx) => state.handle(edit tx, client, request))
   }
 
   :carry_on
+}
+
+// However a rejoin ends, its place in line is given up.
+unique type Turn { client: ClientId, table_name: Name } cleanup leave_line(client, table_name)
+
+fn leave_line(client: ClientId, table_name: Name) {
+  shared_state.change(SharedHall, (state, _) => state.leave_line(client, table_name))
+}
+
+fn rejoin(edit connection: listener.Connection, client: ClientId, table_name: Name, key: Str) {
+  connection.flush()  // Once it's in line, a client that isn't reading mustn't hold up the rest.
+  turn = Turn { client, table_name }
+  shared_state.change(SharedHall, (state, _) => state.line_up(turn.client, table_name, key))
+  from_seat(edit connection, client, (state, tx) => state.rejoin(edit tx, client, table_name, key))
 }
 
 // Runs a command at the pace of the seat that it's made from, or that it takes. If it's too soon,
