@@ -966,6 +966,43 @@ test "a declaration is judged by the list that was worn in its round" {
   ]
 }
 
+// The line after a player's own list, if there is one.
+fn after_list(lines: [Text]) -> Text? {
+  at = lines.find_where(line => line.starts_with("(secret) Your list: ")) else panic("no list")
+  lines.get(at + 1)
+}
+
+test "a visitor who has copied is shown the list to declare, until the next round" {
+  var party = known_deal()
+  party.skip_to(1, :inspecting(4))
+  for line in ["inspect bob hat", "report bonnet"] { _ = party.send("eve", line) }
+  finding = "(secret) You saw in round 1: bob's hat is a bonnet."
+  expect after_list(party.send("eve", "me")) == finding
+
+  first = "eyes violet, hat bowler, flower tulip, greeting bow, laugh wheeze, walk shuffle"
+  for_declaring = "(secret) For declaring, your list in round 1 was: {first}."
+  rig_mistake("wink", "bow")
+  copied = party.attempt("eve", "copy dan")
+  second = "eyes grey, hat beret, flower daisy, greeting bow, laugh cackle, walk waddle"
+  expect copied.lines[4].last_items(3) == ["(secret) Your list: {second}.", for_declaring, finding]
+  expect copied.lines[..4] == [[], [], ["(secret) eve copies dan."], []]
+
+  expect after_list(party.send("eve", "me")) == for_declaring
+  _ = party.send("eve", "ready")
+  expect after_list(party.send("eve", "me")) == for_declaring
+  expect after_list(party.run(:rejoin(4)).lines[4]) == for_declaring
+  _ = party.send("eve", "declare violet bowler tulip bow wheeze shuffle")
+
+  // cat's copy is made on a time-out.
+  expect not party.run(:wait(4m)).lines[2].any(line => line.contains("For declaring"))
+  expect after_list(party.send("eve", "me")) == finding
+
+  party.skip_to(2, :recess)
+  expect after_list(party.send("eve", "copy ann"))
+    == "(secret) For declaring, your list in round 2 was: {second}."
+  expect not party.skip_to_end().has("The false declarations:")
+}
+
 fn only_ann_hears(line: Text) -> Outcome { Outcome { lines: [[line], [], [], [], []] } }
 
 test "an original holds one trace for each player and round, and nobody else hears of it" {
