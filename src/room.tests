@@ -515,7 +515,11 @@ fn Referee.word(self, seat: Seat, feature: Feature) -> Text {
   feature.words[@lists[seat].values[Int(feature)]]
 }
 
-fn Referee.briefing(self, seat: Seat) -> List<Text> {
+fn written(list: Looks) -> Text {
+  Feature.all.map(each => "{each.name} {each.words[list.values[Int(each)]]}").join(", ")
+}
+
+fn Referee.briefing(self, seat: Seat, is_recess: Bool) -> List<Text> {
   fellows = @visitors.filter(other => other != seat).map(other => nine_names[other]).join(", ")
   role: List<Text> = if @sources.get(seat) is some(source) {
     [
@@ -526,8 +530,13 @@ fn Referee.briefing(self, seat: Seat) -> List<Text> {
     ["You are an ORIGINAL. Your list will never change."]
   }
 
-  list = Feature.all.map(feature => "{feature.name} {@word(seat, feature)}").join(", ")
-  var lines = role + ["Your list: {list}."] + @findings[seat]
+  var lines = role + ["Your list: {written(@lists[seat])}."]
+  if is_recess and @visitors.has(seat) and not @due_to_copy.has(seat) {
+    worn = written(@worn[@worn.size - 1][seat])
+    lines.push("For declaring, your list in round {@worn.size} was: {worn}.")
+  }
+
+  lines.append(@findings[seat])
   for round in 1..=4 {
     for name in nine_names {
       source = @traces.get((seat, name, round)) else continue
@@ -552,9 +561,9 @@ fn Referee.follow(edit self, event: Event, before: Meeting, party: Party) -> Owe
   var copies = List<(Seat, Seat)>()
   is_recess = not party.is_over() and party.room.game().proceedings.phase is :recess
   match event {
-    :ask(seat, :move(:me)) => owed.add([seat], @briefing(seat))
+    :ask(seat, :move(:me)) => owed.add([seat], @briefing(seat, is_recess))
     :rejoin(seat) => {
-      owed.add([seat], @briefing(seat))
+      owed.add([seat], @briefing(seat, is_recess))
       owed.lines[seat].append(@reminder(seat, before).filter(line => line.starts_with("(secret) ")))
     }
     :ask(seat, :move(:inspect(target, feature))) => {
@@ -610,7 +619,7 @@ fn Referee.follow(edit self, event: Event, before: Meeting, party: Party) -> Owe
   for (visitor, source) in copies {
     @note_copy(party.room.game(), visitor, source)
     owed.add(@visitors, ["{nine_names[visitor]} copies {nine_names[source]}."])
-    owed.add([visitor], @briefing(visitor))
+    owed.add([visitor], @briefing(visitor, is_recess))
   }
 
   if not is_recess {
@@ -638,7 +647,8 @@ test "each player is told exactly the secrets that are theirs, and they're true"
     opening = party.run(:ask(0, :start))
     var referee = Referee(party.room.game())
     for seat in 0..players {
-      expect opening.secret_lines(seat) == referee.briefing(seat).map(line => "(secret) {line}")
+      expect opening.secret_lines(seat)
+        == referee.briefing(seat, is_recess: false).map(line => "(secret) {line}")
     }
 
     while not party.is_over() {
@@ -835,6 +845,40 @@ test "the reveal shows every copy, lie and ballot as it was made, and the points
         seats.map(each => referee.score(each, has_committee_won != referee.visitors.has(each)))
       expect section(lines, "The points:") == scores.sorted_by(each => -each.0).map(each => each.1)
     }
+  }
+}
+
+// The words of the list that `me` gives for declaring, or else of the player's only list.
+fn words_to_declare(lines: [Text]) -> List<Text> {
+  shown = lines.filter_map(line => line.cut_text(" was: ").1 else line.cut_text("Your list: ").1)
+  list = shown.last() else panic("no list")
+  list.trim_suffix(".")
+    .split_text(", ")
+    .map(detail => copy (detail.cut(' ').1 else panic("no word")))
+}
+
+// This knows nothing of which list a declaration is about.
+test "a player who declares what they're shown is never called a liar" (
+  players: Headcount,
+  absence: Absence,
+  seed: u32,
+) {
+  with Random = FakeRandom { seed } {
+    var party = Party(players), rng = random.new(seed)
+    var outcome = party.run(:ask(0, :start))
+    while not party.is_over() {
+      event = party.next_event(edit rng, absence)
+      if event is :ask(seat, :move(:declare(_))) {
+        name = nine_names[seat]
+        word = pick(edit rng, words_to_declare(party.send(name, "me")))
+        _ = party.attempt(name, "declare {word}")
+      } else {
+        outcome = party.run(event)
+      }
+    }
+
+    expect outcome.lines.any(lines => lines.has("The points:"))
+    expect not outcome.lines.any(lines => lines.has("The false declarations:"))
   }
 }
 
