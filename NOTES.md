@@ -40,6 +40,7 @@
 - A visitor has to copy exactly once in each recess, and can't be ready until they have. The copy is taken at once, so the order in which visitors copy each other matters. Fellow visitors are told the source, but not the list.
 - `declare`, `trace` and `untrace` work at any stage of a game, take no turn and affect no clock. Each game starts with no declarations, traces or points.
 - A declaration is one to six words, in any order, and everyone gets them in the order of features. It's about the list worn in the latest round to have begun, even if its maker has since copied. Each feature can be declared once a round, and a line with a repeated feature or an unknown word is refused whole.
+- From a visitor's `copy` until the next round begins, the answers to their `copy`, `me` and `rejoin` have one more line, right after `Your list:`. It's `(secret) For declaring, your list in round N was: `, and then the list that they wore in that round. A copy made on a time-out doesn't bring it.
 - `board` has one row for all that a player declared in a round, before that round's reports about them.
 - A trace is of a round that has begun. Its NAME can't be the tracer or the SOURCE, but its SOURCE can be the tracer. An original holds one for each NAME and ROUND, and a later one replaces it, even after they've voted. `untrace` is refused if there's none.
 - A visitor's `trace` or `untrace` gets `Only originals can do that`, whichever players and round it names. A line that isn't in the command's form is refused for that, whoever sends it. A round is written in digits.

@@ -15,8 +15,17 @@ pub type Role = original | visitor(fellows: List<Seat>, source: Seat)
 // What an inspector really saw.
 pub data Finding { inspection: Inspection, value: Value }
 
+// The list that a player wore in a round.
+pub data Worn { round: Int, looks: Looks }
+
 // All that one player knows and the table doesn't.
-pub data Dossier { role: Role, looks: Looks, findings: List<Finding>, traces: List<Trace> }
+pub data Dossier {
+  role: Role,
+  looks: Looks,
+  to_declare: Worn?,  // for a visitor who has already changed for the next round
+  findings: List<Finding>,
+  traces: List<Trace>,
+}
 
 // How far one player has got with the moves that are made in secret.
 pub data Progress { is_due_to_copy: Bool, ballot: List<Seat>? }
@@ -111,6 +120,13 @@ pub fn Game.dossier(self, seat: Seat) -> Dossier {
   claim every finding in result.findings { finding.inspection.inspector == seat }
   claim result.traces == @notebooks[seat].traces
 
+  // They're always given the list that a declaration would now be judged by. It's a second list
+  // just from a visitor's copy until the next round.
+  claim (result.to_declare?.looks else result.looks) == @secrets.looks_in(seat, @proceedings.round)
+  claim (result.to_declare is not none)
+    == (@proceedings.phase is :recess and @is_visitor(seat) and not @is_due_to_copy(seat))
+  claim if result.to_declare is some(worn) { worn.round == @proceedings.round }
+
   // Only a visitor is told of the other visitors, and only of the source of their own list.
   claim (result.role is :original) == not @secrets.members[seat].is_visitor
   claim if result.role is :visitor(_, source) {
@@ -124,8 +140,16 @@ pub fn Game.dossier(self, seat: Seat) -> Dossier {
     :original
   }
 
+  round = @proceedings.round
+  has_changed = member.wearing is some(at) and @secrets.copies[at].round > round
+  to_declare = if has_changed {
+    Worn { round, looks: @secrets.looks_in(seat, round) }
+  } else {
+    none
+  }
+
   findings = @findings.filter(finding => finding.inspection.inspector == seat)
-  Dossier { role, looks: member.looks, findings, traces: @notebooks[seat].traces }
+  Dossier { role, looks: member.looks, to_declare, findings, traces: @notebooks[seat].traces }
 }
 
 pub fn Game.progress(self, seat: Seat) -> Progress {

@@ -104,5 +104,5 @@ test "only a visitor who is late has a source chosen for them" {
   game.imitate(first, second)
   taken = game.dossier(first)
   expect game.time_up() == [second]
-  expect game.dossier(first) == taken
+  expect game.dossier(first) == Dossier { ..taken, to_declare: none }
 }

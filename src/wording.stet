@@ -28,12 +28,17 @@ pub fn dossier(names: [Name], known: Dossier) -> Text {
     ]
   }
 
+  var lists: List<Text> = ["Your list: {looks(known.looks)}."]
+  if known.to_declare is some(worn) {
+    lists.push("For declaring, your list in round {worn.round} was: {looks(worn.looks)}.")
+  }
+
   findings = known.findings.map(
     seen => "You saw in round {seen.inspection.round}: {fact(names, seen.inspection, seen.value)}."
   )
   traces =
     known.traces.sorted_by(held => (held.round, held.suspect)).map(held => you_trace(names, held))
-  secret(role + ["Your list: {looks(known.looks)}."] + findings + traces)
+  secret(role + lists + findings + traces)
 }
 
 pub fn inspects(names: [Name], inspection: Inspection) -> Text {
