@@ -124,6 +124,7 @@ pub fn perform(edit current: Game, seat: Seat, move: Move) -> List<Notice> fails
     result.size == 2
       and current.names.find(name) is some(source)
       and result[0] == tell_visitors(wording.copies(current.names, seat, source))
+      and result[1] == briefing(current, seat)
   }
 
   // A whisper is first heard without a label.

@@ -498,7 +498,12 @@ fn Room.publish(edit self, notices: [Notice], now: MonotonicTime) -> List<Letter
 
   // The game that's kept is the very one that ended.
   claim if old @sitting is some(before) and @sitting is none {
-    @last_game is some(past) and identical(past.played, before.current)
+    @last_game is some(past) and identical(past.played, before.current) and past.ended == now
+  }
+
+  // A game that isn't over goes on as it was.
+  claim if @sitting is some(after) {
+    identical(@sitting, old @sitting) and after.current.proceedings.phase is not :over
   }
 
   sitting = @sitting else panic("only a game makes notices")

@@ -198,10 +198,10 @@ pub fn a_move_tells_its_maker_only_their_own(
   spec agree = look_alike(one, other, mover) and sound_alike(one, mover, first, second)
   prove if is_compared and move is :me | :board | :recall { agree }
 
-  // A whisper, or the news of a copy, is the same in both games. This spares a long search.
+  // A whisper, or the answer to a copy, is the same in both games. This spares a long search.
   prove if is_compared and move is :whisper(_) { first == second }
   prove if is_compared and move is :imitate(_) {
-    first.size == 2 and second.size == 2 and first[0] == second[0]
+    first.size == 2 and second.size == 2 and first[0] == second[0] and first[1] == second[1]
   }
 
   prove if is_compared and move is :whisper(_) { agree }
