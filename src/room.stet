@@ -441,8 +441,6 @@ pub fn Room.tick(edit self, now: MonotonicTime) -> List<Letter> {
   }
 
   notices = play.time_up(edit sitting.current)
-  prove sitting.current.proceedings.phase is :over
-    or (old @sitting is some(before) and sitting.stages_left() < before.stages_left())
   sitting.timer = Timer(@players, now)
   @publish(notices, now)
 }
