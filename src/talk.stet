@@ -89,7 +89,8 @@ fn next_line(
 // The line may never end, so this gives up if the client loses their seat.
 fn skip_long_line(edit connection: listener.Connection, client: ClientId) {
   while not has_lost_seat(client) {
-    connection.skip(max_line_size)
+    // One byte is left, so that the line still counts as unfinished.
+    connection.skip(connection.buffered().find_or_end('\n') - 1)
     _ = connection.read_line_or(
       max_line_size,
       hall.doorbell(client),
