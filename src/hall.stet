@@ -38,7 +38,7 @@ pub type Hall {
 fn Hall.visit_tables(edit self, edit visitor: Visitor) {
   @clients.visit(edit visitor)
   @rooms.visit(edit visitor)
-  @paces.visit(edit visitor)
+  @paces.visit_with_rows(edit visitor, Paces.visit_tables)
 }
 
 pub fn new() -> SharedState<Hall> { shared_state.new(Hall {}, Hall.visit_tables) }

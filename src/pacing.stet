@@ -1,5 +1,6 @@
 // Limits how fast each seat at a table may send lines, so that nobody can flood it.
 import rate_limit { Bucket, BucketLimit }
+import shared_state { KeyQueue, Table, Visitor }
 import ./command { Name }
 import ./room { ClientId }
 
@@ -9,14 +10,17 @@ pub const pace = BucketLimit { n: 5, per: 1s, burst: 50 }
 // A line has to wait for its seat's pace, and can be tried again after `pause`.
 pub data TooSoon { pause: Duration }
 
-// A client who has sent a seat's key, and has yet to get the seat.
-data Claimant { client: ClientId, name: Name }
-
 // One table's allowances. Each stays with its player, so a new connection doesn't bring a new one.
 pub type Paces {
   allowances: Map<Name, Bucket> = Map(),  // for all who were seated when the latest player joined
   freed: Bucket,                          // the lowest allowance of those who had left by then
-  claimants: List<Claimant> = [],         // in the order that they came
+
+  // For each seat, the clients who have sent its key and have yet to get it, if there are any.
+  claimants: Table<Name, KeyQueue<ClientId>> = Table(),
+}
+
+pub fn Paces.visit_tables(edit self, edit visitor: Visitor) {
+  @claimants.visit_with_rows(edit visitor, KeyQueue.visit)
 }
 
 pub fn Paces.new(now: MonotonicTime) -> Paces { Paces { freed: Bucket.full(pace, now) } }
@@ -45,21 +49,22 @@ fn is_lower(one: Bucket, other: Bucket, now: MonotonicTime) -> Bool {
 }
 
 pub fn Paces.line_up(edit self, client: ClientId, name: Name) {
-  @claimants.push(Claimant { client, name })
+  @claimants.get_or_insert(name, KeyQueue()).push_back(client)
 }
 
 pub fn Paces.leave_line(edit self, client: ClientId) {
-  @claimants.retain(claimant => claimant.client != client)
+  for name in @claimants.keys_where((_, line) => line.has(client)) {
+    @claimants.at_to_edit(name).remove(client)
+    if @claimants.at(name).is_empty() { @claimants.remove(name) }
+  }
 }
 
 // While keys are waiting for a seat, its next line is kept for the first of them.
 pub fn Paces.count_line(edit self, client: ClientId, sender: Name, now: MonotonicTime)
     fails TooSoon {
   // Nobody who came after a waiting key, or who holds the seat, can use up that key's line.
-  claim every at, claimant in old @claimants {
-    if claimant.name == sender and (old @claimants)[..at + 1].all(each => each.client != client) {
-      fails and identical(self, old self)
-    }
+  claim if (old @claimants).get(sender)?.first() is some(first) and first != client {
+    fails and identical(self, old self)
   }
 
   // Nobody pays for another player's line.
@@ -69,8 +74,7 @@ pub fn Paces.count_line(edit self, client: ClientId, sender: Name, now: Monotoni
     }
   }
 
-  if @claimants.first_where(claimant => claimant.name == sender) is some(first)
-      and first.client != client {
+  if @claimants.get(sender)?.first() is some(first) and first != client {
     fail TooSoon { pause: pace.per / pace.n }
   }
 
