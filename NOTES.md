@@ -1,7 +1,7 @@
 # Notes
 
 ## Open questions
-- Who recalls a whisper? The ticket for `recall` says that a whisper counts as a message, but not for whom. Showing one to an original would give a visitor away, against rule 4, and even a gap in their 20 would show that someone had whispered. So only visitors recall whispers, and an original's `recall` is just as if there had been none.
+None.
 
 ## What must always hold
 1. Every copy differs from its source in exactly one feature at the moment it's made.
@@ -11,7 +11,7 @@
 5. If all the originals name exactly the originals, they win, however the visitors vote.
 6. The family tree at the end shows every copy, under the list that it was really taken from.
 7. Nobody can take my turn or my seat, and nobody who walks away can stall the game.
-8. My key gets me the reveal of a game that I played in, and never another player's secrets from a game that isn't over.
+8. For 10 minutes after a game that I played in, my key gets me its reveal, unless I'm playing in a later game at that table, or a later one has ended there. It never gets me another player's secrets from a game that isn't over.
 9. Every line of talk names its speaker and fits in 79 bytes, and nothing that was said is lost or reordered.
 10. Until the reveal, nobody else learns what I traced or that I did, and nothing that the server says of a trace or a declaration shows whether it's true.
 11. My points are exactly what the real copies, the traces held at the end and the verdict earn me.
@@ -28,6 +28,7 @@
 - Lines that the table can't see and that hold a secret start with `(secret)`.
 - A `say` or a `whisper` is broken into lines of at most 79 bytes, not counting the line ending. Each starts with `<name> ` or `(secret) <name> `, and takes as many whole words as fit, with one space between them. A word too long for a line of its own starts a new line and fills it, without splitting a character, and what's left of it is the next word.
 - `recall` works at any stage of a game, takes no turn and affects no clock. It gives the last 20 messages since that game's `start`, oldest first, including any from while its sender was away. A message is a `say`, or for a visitor, a `say` or a `whisper`, however many lines it takes.
+- Only visitors recall whispers. An original's `recall` is just as if there had been none.
 - A recalled message is labelled with the latest round to have begun when it was said. It's broken into lines afresh, by the rule for talk, and each starts with `[round N] <name> ` or `(secret) [round N] <name> `, which counts towards its 79 bytes.
 - Anyone can join a table whose name they know, until a game starts there. Any seated player can start one.
 - Seats are in the order of joining. Each round starts one seat further on.

@@ -63,3 +63,7 @@ These follow on from the nine above. Each was seen.
 11. **A stranger can erase a reveal that's being kept.** ann voted and left, and the rest finished and quit. One person with five connections then played a game at that table in 0.1 seconds, and ann's key, which had just worked, got `! No seat at that table has that key. Goodbye.` Should each reveal be kept for its own 10 minutes?
 12. **A visitor who has copied can't look up the list that they'd be declaring.** In a recess, `me` shows only the new list, with no round, while `declare` is about the old one. One who declares from `me` makes a false declaration by accident, and may give away their next source. Should `me` show both?
 13. **`board` doesn't always fit 80 columns.** With 16-letter names and the longest words, its rows had 93, so each would wrap. Should it fit, as talk does?
+
+## 2027-01-07, the owner's answers
+
+The three bugs above are fixed. Questions 1 and 12 changed the rules, as NOTES.md now gives them. The owner settled the others as the program stands.
