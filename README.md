@@ -30,9 +30,11 @@ When everyone is there, someone types `start`, and the server prompts for each m
 | At the end | `vote ann bob dan`, with one name for each original |
 | At any time in a game | `say TEXT`, `me` for your secrets, `board` for all reports and declarations, `who`. Visitors can `whisper TEXT` |
 | To read back the talk, at any time | `recall`, for this game's last 20 messages, even those from while you were away. Each has its round, as in `[round 2] <bob> I don't trust eve`. Only visitors get the whispers, and nobody else is told |
-| To state your own features, at any time | `declare amber fez`, with one to six words. You can declare each feature once a round. It's about the list that you wore in the latest round to have begun |
+| To state your own features, at any time | `declare amber fez`, with one to six words. You can declare each feature once a round. It's about the list that you wore in the latest round to have begun, which `me` still shows after a visitor has copied |
 | To guess a source, at any time, as an original | `trace eve 2 bob`, if you think that eve's list in round 2 was copied from bob. Another `trace eve 2` replaces it, and `untrace eve 2` withdraws it. The last ballot ends the game, so trace before you vote |
 | After being cut off | The `rejoin` line that you were given as you sat down. For 10 minutes after the game, it gets you the reveal, unless you're playing in the next game there, or that one has ended too |
+
+A game waits only 30 seconds for players who are away. But once half the table has been away at the same moment, that inspection, report, recess or vote keeps its full time.
 
 Talk is broken into lines of at most 79 bytes, each marked with its speaker's name, so that on a terminal of 80 columns or more it can't pass for the server's or another player's. Narrower terminals aren't covered: they wrap those lines again, and the rest of a line has no mark.
 
@@ -57,7 +59,7 @@ These are only tested, for all the rules below:
 **Secrets** (src/secrecy.stet has the first five)
 - Until the reveal, what you hear of another player's move is the same whatever anyone's list, findings, traces or ballot, and whatever the others' roles. An original hears nothing at all of a whisper, a copy or a `me`.
 - Whether your move is refused, and in what words, depends on no secret but your own role, whether you've copied yet, and for `untrace`, your own traces. That both sides can make every public move, so that making one gives nobody away, is only tested.
-- Your own move tells you only the feature that you inspect, the talk that you recall, and what `me` would show: your role, list, findings and traces, and if you're a visitor, your source and your fellows. That the fellows are the right ones is only tested.
+- Your own move tells you only the feature that you inspect, the talk that you recall, and what `me` would show: your role, list, findings and traces, and if you're a visitor, your source, your fellows and the list that you'd be declaring. That the fellows are the right ones is only tested.
 - Nobody else, of either side, hears anything of your `trace` or `untrace`. It changes nothing that's public, and nothing in their `me`.
 - A trace or a declaration gets the same answer, for every player, whether it's true or false.
 - At the deal and when time runs out, each list is addressed only to its owner. If the server picks a source for a visitor who ran out of time, only the visitors are told.
@@ -74,17 +76,22 @@ These are only tested, for all the rules below:
 
 **Turns and seats**
 - Only the player whose turn it is can inspect, and only the inspector can report. A move is made for the seat that its connection holds.
-- During a game, only a seat's key gives it to another connection, and that key always does. A key is 16 random bytes. Finding the table, closing the old connection and slowing a seat that floods its table are only tested.
+- During a game, only a seat's key gives it to another connection, and the table never refuses that key. A key is 16 random bytes. Finding the table is only tested.
+- While a key is first in line for its seat, neither the seat's holder nor another key can use the seat's next line. That keys line up in the order that they came, and that one by itself gets the seat within a second, are only tested.
+- Once a connection is marked as having lost its seat, it can't join, rejoin or do anything at a table. That it's marked, that its other lines go unanswered, and that it's told why and closed, are only tested.
+- Counting a line against one player's pace changes nobody else's, and nor does admitting a newcomer. Only tested: that lines are counted against the right player, that a seat which floods its table is slowed, and that reconnecting brings no fresh burst.
 
 **Time**
 - A game has at most 57 stages, and never goes back. A stage is an inspection, a report, a recess or the vote.
 - A stage's clock only starts again when a player rejoins while nobody else is connected.
 - Declaring, tracing and untracing change neither the stage, nor who is awaited, nor the clock.
 - If the game is waiting for a player who is connected, the stage gets its full time, counted from its start: 2 minutes to inspect, 2 to report, 4 for a recess and 10 for the vote. The first check of the clock after that moves the game on, unless everyone is away. That the server checks every second is only tested, as are the warnings and the shorter wait for players who are away.
+- A stage also gets its full time once half or more of the table has been away at the same moment during it, even after they return. That the next stage is judged afresh is only tested.
 
 **Declarations, traces and points**
 - A declaration of known words is refused, whole, if it would declare a feature twice in a round. Otherwise it's accepted and recorded as its maker's, for the latest round to have begun, and never changes.
 - The reveal counts a declaration as false exactly when it differs from the list that its maker wore in its round.
+- The secrets that `me` is made from always include the list that your declaration would be judged by. It's a second list, with its round, just from a visitor's copy until the next round begins.
 - A trace that's accepted is held as its maker's, for the players and the round that they named. Nobody holds two traces of the same player and round, and only your own `trace` and `untrace` change your traces.
 - The points list everyone once, highest first and with ties in seat order. Each total is exactly what the copies on record, the traces held at the end and the vote earn.
 - Only tested: which traces are refused, that a `trace` or an `untrace` leaves your other traces alone, the `traced by` marks in the tree, and the counts beside each total.
@@ -105,12 +112,13 @@ src/room.tests plays whole random games at every size of table, in which players
 - A player who rejoins has to get exactly the prompt or the ballot that the referee expects.
 - A player who recalls has to get exactly the talk that the referee expects, and change nothing.
 - Warnings and time-outs have to agree with a plain stopwatch, and a refused command has to change nothing.
-- Time may only run out after a warning, and no sooner than the warning said.
+- Time may only run out after a warning, just when the last warning said, and no sooner than any other did.
+- A player who declares what `me` shows them must never be listed as a liar.
 
 It also plays one known deal line by line, for the exact wording of declarations, traces, points and recalls.
 
-Other generated tests read the printed tree back into every list, follow letters from two tables into their outboxes, check what every key gets at a table that plays one game after another, and compare the lines of talk with a plain version of the rule. Tests on a simulated network cover whole games, simultaneous commands, time limits, rejoining, floods from one connection or many, a connection's limits and shutdown. test/run.stet plays twenty full games at once against the built server, with the longest talk and as many declarations and traces as a game allows, and then fetches each player's reveal with their key. It also has nine players each ask for 50 long recalls at once. Nobody has checked that the two sides are evenly matched.
+Other generated tests read the printed tree back into every list, follow letters from two tables into their outboxes, check what every key gets at a table that plays one game after another, follow each player's pace as others come and go, and compare the lines of talk with a plain version of the rule. Tests on a simulated network cover whole games, simultaneous commands, time limits, outages, rejoining, floods from one connection or many, keys that race with a flood, every kind of line from a connection that has lost its seat, a connection's limits and shutdown. test/run.stet plays twenty full games at once against the built server, with the longest talk and as many declarations and traces as a game allows, and then fetches each player's reveal with their key. It also has nine players each ask for 50 long recalls at once, and takes twelve seats back from connections that have run away. Nobody has checked that the two sides are evenly matched.
 
 ## The code
 
-From the outside in, under src/: `talk` serves a connection, `hall` holds the tables and outboxes, `room` seats players and keeps time, and `play` decides who is told what. `speech` breaks talk into lines, and `transcript` keeps the latest of it. `game` joins the public `meeting` to the secret `family`. `secrecy` holds only proofs.
+From the outside in, under src/: `talk` serves a connection, `hall` holds the tables and outboxes, `room` seats players and keeps time, and `play` decides who is told what. `pacing` limits how fast each seat may send lines, `speech` breaks talk into lines, and `transcript` keeps the latest of it. `game` joins the public `meeting` to the secret `family`. `secrecy` holds only proofs.
