@@ -115,6 +115,23 @@ test "players at a table hear each other, and nobody else does" with scenarios {
   })
 }
 
+test "a newcomer is welcomed with a key, which works in capitals too" with scenarios {
+  with_server(() => {
+    gather(1)
+    for connection in ["bob", "phone"] { _ = receive(connection) }
+    [seated, key_line, prompt] = send("bob", "join den bob").lines() else panic("not three lines")
+    expect receive("ann") == "bob sits down.\n"
+    expect seated == "You are bob. At table den: ann, bob."
+    expect prompt == "When all your friends are here, type: start"
+
+    key = key_line.strip_prefix("(secret) If you're cut off during a game, type: rejoin den ")
+      else panic("no key")
+    expect key.size == 32 and key.bytes.all(byte => byte is '0'..='9' | 'a'..='f')
+    expect send("phone", "REJOIN DEN {key.upper_ascii()}")
+      == "bob is back.\nAt table den: ann, bob.\n"
+  })
+}
+
 test "padded talk can't pass for a line from the server" with scenarios {
   with_server(() => {
     begin_game(5)
@@ -149,6 +166,58 @@ test "a mistyped or overlong line is refused in private" with scenarios {
     expect send("ann", "say {"a".repeat(each(509, 1020, 1021, 5000))}{each("", "\r")}\nwho")
       == "! That line is too long.\nAt table den: ann, bob.\n"
     expect receive("bob") == ""
+  })
+}
+
+test "only help and rules ignore extra words, and a blank line gets no answer" with scenarios {
+  with_server(() => {
+    _ = receive("ann")
+    expect send("ann", "help me") == send("ann", "help")
+    expect send("ann", "rules please") == send("ann", "rules")
+    expect send("ann", "  ") == ""
+    expect send("ann", "who else") == "! Type it like this: who\n"
+  })
+}
+
+test "a line with several faults is refused for the first that's checked" with scenarios {
+  with_server(() => {
+    begin_game(5)
+    (originals, visitors) = roles(5)
+    original = originals[0]
+    visitor = visitors[0]
+    nobody = "Nobody in this game is called zed."
+    cases: List<(Text, Text, Text)> = [
+      (original, "copy zed", nobody),
+      (original, "vote zed", nobody),
+      (original, "copy {original}", "Only visitors can do that. Nobody saw you try."),
+      (original, "trace zed 9 zed", "{nobody} For the names, type: who"),
+      (original, "untrace zed 1", "{nobody} For the names, type: who"),
+      (
+        original,
+        "trace {original} 9 {original}",
+        "Choose a round that has begun. The latest is round 1.",
+      ),
+      (
+        original,
+        "trace {original} 1 {original}",
+        "Trace someone else's list. You can only be its source.",
+      ),
+      (visitor, "copy zed", nobody),
+      (visitor, "copy {visitor}", "That's for the recess between rounds."),
+    ]
+    for (name, line, refusal) in cases { expect send(name, line) == "! {refusal}\n" }
+  })
+}
+
+test "a player who quits a game keeps their seat and their turn" with scenarios {
+  with_server(() => {
+    rejoin = begin_game_with_keys()[0]
+    expect send("ann", "quit now") == "! Type it like this: quit\n"
+    reply = write_bytes("ann", "quit\n", 1s)
+    expect reply.bytes() == "Goodbye.\n" and reply.is_closed()
+    expect receive("bob").starts_with("ann is away.\n")
+    expect send("phone", rejoin)
+      .ends_with("\nYour turn! Type: inspect NAME eyes|hat|flower|greeting|laugh|walk\n")
   })
 }
 
@@ -455,6 +524,30 @@ test "an outage gives a turn its full time and a new warning, but not the next t
     wait(2s)
     expect receive("dan").contains("seconds more for bob to inspect.")
     expect receive_at("dan", since, 150s).starts_with("Time's up for bob.\n")
+  })
+}
+
+test "an outage near the end of a turn brings its new warning at once" with scenarios {
+  with_server(() => {
+    gather(5)
+    since = checkpoint().at
+    _ = send("ann", "start")
+    wait(Duration.from_ms(since + 70_000 - checkpoint().at))
+    close("ann")
+    wait(Duration.from_ms(since + 94_000 - checkpoint().at))
+    for name in names[1..5] {
+      expect receive(name).ends_with("Round 1: waiting 30 seconds more for ann to inspect.\n")
+    }
+
+    wait(Duration.from_ms(since + 95_000 - checkpoint().at))
+    for name in ["bob", "cat"] { close(name) }
+    wait(1s)
+    for name in ["dan", "eve"] {
+      expect receive(name).replace("24 seconds", "25 seconds")
+        == "bob is away.\ncat is away.\nRound 1: waiting 25 seconds more for ann to inspect.\n"
+    }
+
+    expect receive_at("dan", since, 120s).starts_with("Time's up for ann.\n")
   })
 }
 
@@ -951,6 +1044,31 @@ test "keys get a seat in the order that they came, whatever its holder is sendin
   })
 }
 
+test "a key that's refused doesn't stay in its seat's queue" with scenarios {
+  with_server(() => {
+    rejoin = begin_game_with_keys()[0]
+    for i in 0..5 { _ = receive("phone-{i}") }
+    _ = send("ann", "who\n".repeat(100))
+    wait(1s)
+
+    // bob has a seat already, and sends ann's key right after the other five.
+    senders = List.filled_by(5, i => "phone-{i}") + ["bob"]
+    replies = tasks.map_index(senders.size, i => {
+      _ = tasks.sleep(20ms * i)
+      send(senders[i], rejoin)
+    })
+
+    for i in 0..4 {
+      expect (replies[i] + last_words("phone-{i}")).ends_with(seat_was_taken)
+    }
+
+    heard = replies[5] + receive("bob")
+    expect heard.count("! You already have a seat.\n") == 1 and heard.count("ann is back.\n") == 5
+    _ = send("phone-4", "say hi")
+    expect write_bytes("bob", "", 700ms).bytes() == "<ann> hi\n"
+  })
+}
+
 // Sends this many lines of talk at once, and returns how long it takes to hear the last.
 fn talk_time(connection: Str, lines: Size) -> Duration {
   since = checkpoint().at
@@ -981,6 +1099,18 @@ test "a player isn't slowed for the lines of one whose seat a game's end frees" 
     for name in names[1..5] { _ = send(name, "vote ann bob cat") }
     expect receive("bob").contains("== The lights come up ==")
     expect talk_time("bob", 30) < 1s
+  })
+}
+
+test "a newcomer starts on the pace of one who left, until that has worn off" with scenarios {
+  with_server(() => {
+    gather(2)
+    expect send("bob", "who\n".repeat(49)).count("At table den") == 49
+    close("bob")
+    (pause, least, most) = each((0s, 5500ms, 6500ms), (11s, 0s, 1s))
+    wait(pause)
+    _ = send("cat", "join den cat")
+    expect least <= talk_time("cat", 30) < most
   })
 }
 
