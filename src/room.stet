@@ -49,7 +49,8 @@ fn is_outage(players: [Player]) -> Bool {
   2 * players.count(player => player.presence is :away(_)) >= players.size
 }
 
-data Sitting { current: Game, timer: Timer }
+// A game that's under way.
+data LiveGame { current: Game, timer: Timer }
 
 // A game that's over. `keys` is in the order of its seats, and outlasts them.
 data PastGame { played: Game, keys: List<Text>, ended: MonotonicTime }
@@ -58,13 +59,13 @@ pub type Room {
   name: Name,
   pub readonly opened_by: u64,
   players: List<Player> = [],
-  sitting: Sitting? = none,
+  live_game: LiveGame? = none,
   last_game: Frozen<PastGame>? = none,  // frozen, since every command copies its room
 }
   // While there's a game, `players` is in the order of its seats.
-  claim if @sitting is some(sitting) {
-    @players.size == sitting.current.names.size
-      and every seat, player in @players { player.name == sitting.current.names[seat] }
+  claim if @live_game is some(live) {
+    @players.size == live.current.names.size
+      and every seat, player in @players { player.name == live.current.names[seat] }
   }
 
   // The game that's kept for its reveal is over, so it has no secrets left to keep.
@@ -74,7 +75,7 @@ pub type Room {
 
   // A game is kept as it ends, with the keys of all who played in it, until another one ends.
   claim every method {
-    if old @sitting is some(before) and @sitting is none {
+    if old @live_game is some(before) and @live_game is none {
       @last_game is some(past)
         and past.played.names == before.current.names
         and past.keys == (old @players).map(player => player.key)
@@ -85,13 +86,13 @@ pub type Room {
 
   // During a game, a seat only changes hands by its key, and only its holder can leave it.
   claim every method except [rejoin, leave] {
-    if old @sitting is not none and @sitting is not none { @players == old @players }
+    if old @live_game is not none and @live_game is not none { @players == old @players }
   }
 
   // Nothing that a player does can stall a game. It never goes back, and its clock only starts
   // again at a later stage, or when the whole table has been away.
   claim every method {
-    if old @sitting is some(before) and @sitting is some(after) {
+    if old @live_game is some(before) and @live_game is some(after) {
       before.stages_left() > after.stages_left()
         or (before.stages_left() == after.stages_left()
           and (after.timer.started == before.timer.started or is_nobody_here(old @players)))
@@ -99,9 +100,9 @@ pub type Room {
   }
 
   // An outage is on record from the moment that half the table is away, until its stage ends.
-  claim if @sitting is some(sitting) and is_half_away(@players) { sitting.timer.had_outage }
+  claim if @live_game is some(live) and is_half_away(@players) { live.timer.had_outage }
   claim every method {
-    if old @sitting is some(before) and @sitting is some(after) {
+    if old @live_game is some(before) and @live_game is some(after) {
       if before.timer.had_outage and before.stages_left() == after.stages_left() {
         after.timer.had_outage
       }
@@ -110,18 +111,18 @@ pub type Room {
 
   // A game starts with nothing to recall, and only a player's command changes that.
   claim every method {
-    if old @sitting is none and @sitting is some(Sitting { current, .. }) {
+    if old @live_game is none and @live_game is some(LiveGame { current, .. }) {
       every seat in 0..current.names.size { current.recall(seat) == [] }
     }
   }
 
   claim every method except [handle] {
-    if old @sitting is some(before) and @sitting is some(after) {
+    if old @live_game is some(before) and @live_game is some(after) {
       game.keeps_talk(before.current, after.current)
     }
   }
 
-spec fn Sitting.stages_left(self) -> Int { stages_left(@current.proceedings) }
+spec fn LiveGame.stages_left(self) -> Int { stages_left(@current.proceedings) }
 
 spec fn is_nobody_here(players: [Player]) -> Bool {
   every player in players { player.presence is :away(_) }
@@ -134,7 +135,7 @@ spec fn is_half_away(players: [Player]) -> Bool {
 
 // When a stage's time is up, by NOTES.md. The limits are repeated here, so that claims don't take
 // them from the code that they judge.
-spec fn Sitting.promised_until(self) -> MonotonicTime {
+spec fn LiveGame.promised_until(self) -> MonotonicTime {
   @timer.started + match @current.proceedings.phase {
     :inspecting(_) | :reporting(_) => 2m
     :recess => 4m
@@ -143,8 +144,8 @@ spec fn Sitting.promised_until(self) -> MonotonicTime {
   }
 }
 
-spec fn awaits_someone_here(players: [Player], sitting: Sitting) -> Bool {
-  any seat in sitting.current.proceedings.awaited() {
+spec fn awaits_someone_here(players: [Player], live: LiveGame) -> Bool {
+  any seat in live.current.proceedings.awaited() {
     seat < players.size and players[seat].presence is :here(_)
   }
 }
@@ -174,7 +175,7 @@ pub fn Room.join(edit self, client: ClientId, name: Name) -> List<Letter> fails 
     last Random.bytes(16) returned drawn and @players.last()?.key == codec.hex(drawn)
   }
 
-  if @sitting is not none { fail Refusal.game_under_way }
+  if @live_game is not none { fail Refusal.game_under_way }
   if @players.any(player => player.name == name) { fail Refusal.name_taken }
   if @players.size >= max_players { fail Refusal.table_full }
 
@@ -206,8 +207,8 @@ pub fn Room.rejoin(edit self, client: ClientId, key: Str, now: MonotonicTime) ->
   }
 
   // The game stays as it was, and nobody loses any time.
-  claim if old @sitting is some(before) {
-    @sitting is some(after)
+  claim if old @live_game is some(before) {
+    @live_game is some(after)
       and identical(after.current, before.current)
       and (after.timer.started == before.timer.started or after.timer.started == now)
   }
@@ -222,7 +223,7 @@ pub fn Room.rejoin(edit self, client: ClientId, key: Str, now: MonotonicTime) ->
   }
 
   // The only secrets that the player is told are those of the seat that has their key.
-  claim if succeeds and @sitting is some(Sitting { current, .. }) {
+  claim if succeeds and @live_game is some(LiveGame { current, .. }) {
     every letter in result.letters {
       any seat in 0..@players.size {
         @players[seat].key == key
@@ -236,7 +237,7 @@ pub fn Room.rejoin(edit self, client: ClientId, key: Str, now: MonotonicTime) ->
   }
 
   // Between games, they're sent the reveal if their key is owed it.
-  claim if succeeds and @sitting is none and @recap(key, now) is some(recap) {
+  claim if succeeds and @live_game is none and @recap(key, now) is some(recap) {
     result.letters.has(Letter { to: client, text: recap.text })
   }
 
@@ -246,16 +247,16 @@ pub fn Room.rejoin(edit self, client: ClientId, key: Str, now: MonotonicTime) ->
   @players[seat].presence = :here(client)
 
   var letters = @to_everyone(wording.is_back(@players[seat].name))
-  if edit @sitting is some(sitting) {
-    if was_deserted { sitting.timer.started = now }
-    sitting.timer.warned_of = none
-    letters.append(address(@players, sitting.current, [play.briefing(sitting.current, seat)]))
+  if edit @live_game is some(live) {
+    if was_deserted { live.timer.started = now }
+    live.timer.warned_of = none
+    letters.append(address(@players, live.current, [play.briefing(live.current, seat)]))
   } else if @recap(key, now) is some(recap) {
     letters.push(Letter { to: client, text: recap.text })
   }
 
   letters.push(Letter { to: client, text: @status(now) })
-  if @sitting is some(sitting) and play.reminder(sitting.current, seat) is some(text) {
+  if @live_game is some(live) and play.reminder(live.current, seat) is some(text) {
     letters.push(Letter { to: client, text })
   }
 
@@ -282,7 +283,7 @@ pub fn Room.recap(self, key: Str, now: MonotonicTime) -> Recap? {
 }
 
 pub fn Room.leave(edit self, client: ClientId, now: MonotonicTime) -> List<Letter> {
-  claim if old @sitting is not none {
+  claim if old @live_game is not none {
     every seat, was in old @players {
       @players[seat] == was
         or (was.presence == :here(client)
@@ -291,21 +292,21 @@ pub fn Room.leave(edit self, client: ClientId, now: MonotonicTime) -> List<Lette
   }
 
   // The game and its clock stay as they were, unless this makes an outage.
-  claim if old @sitting is some(before) {
-    @sitting is some(after)
+  claim if old @live_game is some(before) {
+    @live_game is some(after)
       and identical(after.current, before.current)
       and after.timer
         == Timer { ..before.timer, had_outage: before.timer.had_outage or is_half_away(@players) }
   }
 
   seat = @seat_of(client)
-  edit sitting = @sitting else {
+  edit live = @live_game else {
     player = @players.remove(seat)
     return @to_everyone("{player.name} leaves.")
   }
 
   @players[seat].presence = :away(now)
-  if is_outage(@players) { sitting.timer.had_outage = true }
+  if is_outage(@players) { live.timer.had_outage = true }
   @to_everyone("{@players[seat].name} is away.")
 }
 
@@ -316,7 +317,7 @@ pub fn Room.handle(
   now: MonotonicTime,
 ) -> List<Letter> fails Refusal {
   // A reveal's ten minutes count from the command that ended its game.
-  claim if old @sitting is not none and @sitting is none { @last_game?.ended == now }
+  claim if old @live_game is not none and @live_game is none { @last_game?.ended == now }
 
   // A move is made for the seat that this connection holds, and the only letters that it causes are
   // its notices, to those who may hear them.
@@ -324,28 +325,28 @@ pub fn Room.handle(
     (old @players).get(seat)?.presence == :here(client) and request == :move(move)
   }
 
-  claim if succeeds and request is :move(_) and old @sitting is some(before) {
+  claim if succeeds and request is :move(_) and old @live_game is some(before) {
     last play.perform returned notices
       and are_addressed(result, old @players, before.current, notices)
   }
 
   // Each stage's time counts from the command that began it.
-  claim if succeeds and @sitting is some(after) {
+  claim if succeeds and @live_game is some(after) {
     after.timer.started == now
-      or (old @sitting is some(before) and after.stages_left() == before.stages_left())
+      or (old @live_game is some(before) and after.stages_left() == before.stages_left())
   }
 
   // Declaring and tracing take no turn, and affect no clock.
   claim if request is :move(:declare(_) | :trace(_, _, _) | :untrace(_, _))
-      and old @sitting is some(before)
-      and @sitting is some(after) {
+      and old @live_game is some(before)
+      and @live_game is some(after) {
     after.timer == before.timer
       and after.current.proceedings.stage() == before.current.proceedings.stage()
       and after.current.proceedings.finished == before.current.proceedings.finished
   }
 
   // Talk is recorded as its sender's, and as they typed it. No other command is recorded.
-  claim if old @sitting is some(before) and @sitting is some(after) {
+  claim if old @live_game is some(before) and @live_game is some(after) {
     match request {
       :say(text) => game.adds_talk(before.current, after.current, @seat_of(client), :aloud, text)
       :move(:whisper(text)) if succeeds =>
@@ -356,7 +357,7 @@ pub fn Room.handle(
 
   // At any stage of a game, a recall leaves the table as it was, and only its sender is answered.
   claim if request is :move(:recall)
-      and old @sitting is some(Sitting { current, .. })
+      and old @live_game is some(LiveGame { current, .. })
       and current.proceedings.phase is not :over {
     succeeds and identical(self, old self) and every letter in result {
       letter == Letter { to: client, text: speech.recall(current.recall(@seat_of(client))) }
@@ -366,20 +367,20 @@ pub fn Room.handle(
   seat = @seat_of(client)
   match request {
     :say(message) => {
-      if edit @sitting is some(sitting) { sitting.current.say(seat, :aloud, message) }
+      if edit @live_game is some(live) { live.current.say(seat, :aloud, message) }
       @to_everyone(speech.say(@players[seat].name, message))
     }
     :who => [Letter { to: client, text: @status(now) }]
     :start => @start(seat, now)
     :move(move) => {
-      edit sitting = @sitting else fail Refusal.no_game
-      stage = sitting.current.proceedings.stage()
-      answers = sitting.current.proceedings.finished.size
-      notices = play.perform(edit sitting.current, seat, move)
-      if sitting.current.proceedings.stage() != stage {
-        sitting.timer = Timer(@players, now)
-      } else if sitting.current.proceedings.finished.size > answers {
-        sitting.timer.last_answered = now
+      edit live = @live_game else fail Refusal.no_game
+      stage = live.current.proceedings.stage()
+      answers = live.current.proceedings.finished.size
+      notices = play.perform(edit live.current, seat, move)
+      if live.current.proceedings.stage() != stage {
+        live.timer = Timer(@players, now)
+      } else if live.current.proceedings.finished.size > answers {
+        live.timer.last_answered = now
       }
 
       @publish(notices, now)
@@ -389,80 +390,80 @@ pub fn Room.handle(
 
 // Whether `tick` has anything to do.
 pub fn Room.is_due(self, now: MonotonicTime) -> Bool {
-  sitting = @sitting else return false
+  live = @live_game else return false
   if @is_deserted() { return false }
-  ends = deadline(@players, sitting)
-  ends - now <= if sitting.timer.warned_of == ends { 0s } else { short_wait }
+  ends = deadline(@players, live)
+  ends - now <= if live.timer.warned_of == ends { 0s } else { short_wait }
 }
 
 // Warns that time is short, or moves the game on if it has run out.
 pub fn Room.tick(edit self, now: MonotonicTime) -> List<Letter> {
   // Once the time is up, the game ends or gets nearer to its end, unless it's paused.
-  claim if old @sitting is some(before) and @sitting is some(after) {
+  claim if old @live_game is some(before) and @live_game is some(after) {
     if now >= before.promised_until() and not is_nobody_here(old @players) {
       after.stages_left() < before.stages_left()
     }
   }
 
   // The next stage's time counts from now, and so do a reveal's ten minutes.
-  claim if old @sitting is not none and @sitting is none { @last_game?.ended == now }
-  claim if old @sitting is some(before) and @sitting is some(after) {
+  claim if old @live_game is not none and @live_game is none { @last_game?.ended == now }
+  claim if old @live_game is some(before) and @live_game is some(after) {
     after.stages_left() == before.stages_left() or after.timer.started == now
   }
 
   // Until then, it waits for a player who is here.
-  claim if old @sitting is some(before) and awaits_someone_here(old @players, before) {
+  claim if old @live_game is some(before) and awaits_someone_here(old @players, before) {
     if now < before.promised_until() {
-      @sitting is some(after) and identical(after.current, before.current)
+      @live_game is some(after) and identical(after.current, before.current)
     }
   }
 
   // Nor is it cut short while half the table is cut off, or after they return.
-  claim if old @sitting is some(before)
+  claim if old @live_game is some(before)
       and (is_half_away(old @players) or before.timer.had_outage) {
     if now < before.promised_until() {
-      @sitting is some(after) and identical(after.current, before.current)
+      @live_game is some(after) and identical(after.current, before.current)
     }
   }
 
   // It sends nothing but a warning, or a time-out's notices to those who may hear them.
-  claim if old @sitting is some(before) {
+  claim if old @live_game is some(before) {
     (last play.time_up returned notices
         and are_addressed(result, old @players, before.current, notices))
       or every letter in result { letter.text == waiting_for(old @players, before, now) }
   }
 
   if not @is_due(now) { return [] }
-  edit sitting = @sitting else panic("only a game has a time limit")
-  ends = deadline(@players, sitting)
+  edit live = @live_game else panic("only a game has a time limit")
+  ends = deadline(@players, live)
   if now < ends {
-    sitting.timer.warned_of = ends
-    return @to_everyone(waiting_for(@players, sitting, now))
+    live.timer.warned_of = ends
+    return @to_everyone(waiting_for(@players, live, now))
   }
 
-  notices = play.time_up(edit sitting.current)
-  sitting.timer = Timer(@players, now)
+  notices = play.time_up(edit live.current)
+  live.timer = Timer(@players, now)
   @publish(notices, now)
 }
 
 // When the game goes on without whoever is awaited. It depends only on what's public.
-fn deadline(players: [Player], sitting: Sitting) -> MonotonicTime {
+fn deadline(players: [Player], live: LiveGame) -> MonotonicTime {
   // Nobody can hold the game up for longer than the stage's limit. A player who is here gets all of
   // it, and so does a table that has had an outage.
-  claim result <= sitting.promised_until()
-  claim if awaits_someone_here(players, sitting) or sitting.timer.had_outage {
-    result == sitting.promised_until()
+  claim result <= live.promised_until()
+  claim if awaits_someone_here(players, live) or live.timer.had_outage {
+    result == live.promised_until()
   }
 
   // Even a player who is away gets 30 seconds.
-  claim result >= sitting.timer.started + 30s
+  claim result >= live.timer.started + 30s
 
-  proceedings = sitting.current.proceedings
-  limit = sitting.timer.started + proceedings.time_limit()
-  if sitting.timer.had_outage { return limit }
+  proceedings = live.current.proceedings
+  limit = live.timer.started + proceedings.time_limit()
+  if live.timer.had_outage { return limit }
 
   // The short wait begins once nobody who is here is awaited.
-  var last_seen = max(sitting.timer.started, sitting.timer.last_answered else sitting.timer.started)
+  var last_seen = max(live.timer.started, live.timer.last_answered else live.timer.started)
   for seat in proceedings.awaited() {
     :away(since) = players[seat].presence else return limit
     last_seen = max(last_seen, since)
@@ -471,45 +472,41 @@ fn deadline(players: [Player], sitting: Sitting) -> MonotonicTime {
   min(limit, last_seen + short_wait)
 }
 
-fn waiting_for(players: [Player], sitting: Sitting, now: MonotonicTime) -> Text {
-  wording.waiting(
-    sitting.current.names,
-    sitting.current.proceedings,
-    deadline(players, sitting) - now,
-  )
+fn waiting_for(players: [Player], live: LiveGame, now: MonotonicTime) -> Text {
+  wording.waiting(live.current.names, live.current.proceedings, deadline(players, live) - now)
 }
 
 fn Room.start(edit self, starter: Seat, now: MonotonicTime) -> List<Letter> fails Refusal {
-  if @sitting is not none { fail Refusal.game_under_way }
+  if @live_game is not none { fail Refusal.game_under_way }
   if @players.size < min_players { fail Refusal.too_few_players }
 
   current = Game(@names())
   notices = play.opening(current, starter)
-  @sitting = Sitting { current, timer: Timer(@players, now) }
+  @live_game = LiveGame { current, timer: Timer(@players, now) }
   @publish(notices, now)
 }
 
 // Addresses the game's notices. If they end it, it's put by, and the table is cleared for another.
 fn Room.publish(edit self, notices: [Notice], now: MonotonicTime) -> List<Letter> {
-  claim old @sitting is some(before)
+  claim old @live_game is some(before)
     and are_addressed(result, old @players, before.current, notices)
 
   // The game that's kept is the very one that ended.
-  claim if old @sitting is some(before) and @sitting is none {
+  claim if old @live_game is some(before) and @live_game is none {
     @last_game is some(past) and identical(past.played, before.current) and past.ended == now
   }
 
   // A game that isn't over goes on as it was.
-  claim if @sitting is some(after) {
-    identical(@sitting, old @sitting) and after.current.proceedings.phase is not :over
+  claim if @live_game is some(after) {
+    identical(@live_game, old @live_game) and after.current.proceedings.phase is not :over
   }
 
-  sitting = @sitting else panic("only a game makes notices")
-  letters = address(@players, sitting.current, notices)
-  if sitting.current.proceedings.phase is :over {
+  live = @live_game else panic("only a game makes notices")
+  letters = address(@players, live.current, notices)
+  if live.current.proceedings.phase is :over {
     keys = @players.map(player => player.key)
-    @last_game = Frozen.of(PastGame { played: sitting.current, keys, ended: now })
-    @sitting = none
+    @last_game = Frozen.of(PastGame { played: live.current, keys, ended: now })
+    @live_game = none
     @players.retain(player => player.presence is :here(_))
   }
 
@@ -517,8 +514,8 @@ fn Room.publish(edit self, notices: [Notice], now: MonotonicTime) -> List<Letter
 }
 
 fn Room.status(self, now: MonotonicTime) -> Text {
-  sitting = @sitting else return @roll_call()
-  "{@roll_call()}\n{waiting_for(@players, sitting, now)}"
+  live = @live_game else return @roll_call()
+  "{@roll_call()}\n{waiting_for(@players, live, now)}"
 }
 
 pub fn Room.names(self) -> List<Name> { @players.map(player => player.name) }

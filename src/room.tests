@@ -17,7 +17,7 @@ fn started_room() -> Room {
   room
 }
 
-fn Room.game(self) -> read Game { (@sitting else panic("no game")).current }
+fn Room.game(self) -> read Game { (@live_game else panic("no game")).current }
 
 // Returns no letters for a move that's refused.
 fn Room.attempt(edit self, seat: Seat, move: Move) -> List<Letter> {
@@ -25,8 +25,8 @@ fn Room.attempt(edit self, seat: Seat, move: Move) -> List<Letter> {
 }
 
 fn Room.run_out_of_time(edit self) -> List<Letter> {
-  sitting = @sitting else return []
-  @tick(sitting.timer.started + 10m)
+  live = @live_game else return []
+  @tick(live.timer.started + 10m)
 }
 
 // What the players choose at one stage of a game.
@@ -110,7 +110,7 @@ test "whatever players try, originals keep their lists and the game can end" (st
       :run_out_of_time => _ = room.run_out_of_time()
     }
 
-    if room.sitting is none { return }
+    if room.live_game is none { return }
     for seat, known in dealt {
       expect (known.role is :original) == not room.game().is_visitor(seat)
       if known.role is :original { expect room.game().dossier(seat).looks == known.looks }
@@ -118,7 +118,7 @@ test "whatever players try, originals keep their lists and the game can end" (st
   }
 
   for _ in 0..24 { _ = room.run_out_of_time() }
-  expect room.sitting is none
+  expect room.live_game is none
 }
 
 test "the table hears an inspection and its report as they were typed" {
@@ -171,7 +171,7 @@ fn Party.new(players: Headcount) -> Party {
 
 fn Party.is_here(self, seat: Seat) -> Bool { @clients[seat] is not none }
 
-fn Party.is_over(self) -> Bool { @room.sitting is none }
+fn Party.is_over(self) -> Bool { @room.live_game is none }
 
 fn Party.run(edit self, event: Event) -> Outcome {
   var lines = List.filled(@clients.size, List<Text>())
