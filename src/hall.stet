@@ -3,9 +3,11 @@
 import shared_state { SharedState, Table, Tx, Visitor }
 import tasks
 import ./command { Name, Request }
+import ./mail { Letter }
 import ./pacing { Paces, TooSoon }
 import ./refusal { Refusal }
-import ./room { ClientId, Letter, Return, Room }
+import ./room { Return, Room }
+import ./roster { ClientId }
 import ./wording
 
 const max_tables = 1000

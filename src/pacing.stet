@@ -2,7 +2,7 @@
 import rate_limit { Bucket, BucketLimit }
 import shared_state { KeyQueue, Table, Visitor }
 import ./command { Name }
-import ./room { ClientId }
+import ./roster { ClientId }
 
 // How fast lines may come from one seat, or from one connection.
 pub const pace = BucketLimit { n: 5, per: 1s, burst: 50 }

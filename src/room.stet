@@ -3,9 +3,11 @@ import codec
 import sha256
 import ./command { Name, Request }
 import ./game { Game }
+import ./mail { Letter }
 import ./meeting { stages_left }
 import ./play { Notice }
 import ./refusal { Refusal }
+import ./roster { ClientId, Player }
 import ./seating { Seat, max_players, min_players }
 import ./speech
 import ./wording
@@ -18,18 +20,6 @@ const time_to_abandon = 10m
 
 // How long the players of a game that's over can still get its reveal.
 const time_to_keep_reveal = 10m
-
-// Identifies a connection, and is never used for another.
-pub type ClientId = distinct Int
-
-// One or more lines for a client, without the last line ending.
-pub data Letter { to: ClientId, text: Text }
-
-// During a game, a player keeps their seat even if they're away.
-type Presence = here(ClientId) | away(since: MonotonicTime)
-
-// `key` lets a player take their seat back.
-data Player { name: Name, key: Text, presence: Presence }
 
 // Times the stage that a game is at.
 data Timer {
@@ -179,7 +169,7 @@ pub fn Room.join(edit self, client: ClientId, name: Name) -> List<Letter> fails 
   if @players.any(player => player.name == name) { fail Refusal.name_taken }
   if @players.size >= max_players { fail Refusal.table_full }
 
-  arrival = @to_everyone("{name} sits down.")
+  arrival = mail.to_everyone(@players, "{name} sits down.")
   key = codec.hex(Random.bytes(16))
   @players.push(Player { name, key, presence: :here(client) })
   welcome = """
@@ -246,11 +236,11 @@ pub fn Room.rejoin(edit self, client: ClientId, key: Str, now: MonotonicTime) ->
   displaced = if @players[seat].presence is :here(previous) { previous } else { none }
   @players[seat].presence = :here(client)
 
-  var letters = @to_everyone(wording.is_back(@players[seat].name))
+  var letters = mail.to_everyone(@players, wording.is_back(@players[seat].name))
   if edit @live_game is some(live) {
     if was_deserted { live.timer.started = now }
     live.timer.warned_of = none
-    letters.append(address(@players, live.current, [play.briefing(live.current, seat)]))
+    letters.append(mail.address(@players, live.current, [play.briefing(live.current, seat)]))
   } else if @recap(key, now) is some(recap) {
     letters.push(Letter { to: client, text: recap.text })
   }
@@ -302,12 +292,12 @@ pub fn Room.leave(edit self, client: ClientId, now: MonotonicTime) -> List<Lette
   seat = @seat_of(client)
   edit live = @live_game else {
     player = @players.remove(seat)
-    return @to_everyone("{player.name} leaves.")
+    return mail.to_everyone(@players, "{player.name} leaves.")
   }
 
   @players[seat].presence = :away(now)
   if is_outage(@players) { live.timer.had_outage = true }
-  @to_everyone("{@players[seat].name} is away.")
+  mail.to_everyone(@players, "{@players[seat].name} is away.")
 }
 
 pub fn Room.handle(
@@ -327,7 +317,7 @@ pub fn Room.handle(
 
   claim if succeeds and request is :move(_) and old @live_game is some(before) {
     last play.perform returned notices
-      and are_addressed(result, old @players, before.current, notices)
+      and mail.are_addressed(result, old @players, before.current, notices)
   }
 
   // Each stage's time counts from the command that began it.
@@ -368,7 +358,7 @@ pub fn Room.handle(
   match request {
     :say(message) => {
       if edit @live_game is some(live) { live.current.say(seat, :aloud, message) }
-      @to_everyone(speech.say(@players[seat].name, message))
+      mail.to_everyone(@players, speech.say(@players[seat].name, message))
     }
     :who => [Letter { to: client, text: @status(now) }]
     :start => @start(seat, now)
@@ -429,7 +419,7 @@ pub fn Room.tick(edit self, now: MonotonicTime) -> List<Letter> {
   // It sends nothing but a warning, or a time-out's notices to those who may hear them.
   claim if old @live_game is some(before) {
     (last play.time_up returned notices
-        and are_addressed(result, old @players, before.current, notices))
+        and mail.are_addressed(result, old @players, before.current, notices))
       or every letter in result { letter.text == waiting_for(old @players, before, now) }
   }
 
@@ -438,7 +428,7 @@ pub fn Room.tick(edit self, now: MonotonicTime) -> List<Letter> {
   ends = deadline(@players, live)
   if now < ends {
     live.timer.warned_of = ends
-    return @to_everyone(waiting_for(@players, live, now))
+    return mail.to_everyone(@players, waiting_for(@players, live, now))
   }
 
   notices = play.time_up(edit live.current)
@@ -489,7 +479,7 @@ fn Room.start(edit self, starter: Seat, now: MonotonicTime) -> List<Letter> fail
 // Addresses the game's notices. If they end it, it's put by, and the table is cleared for another.
 fn Room.publish(edit self, notices: [Notice], now: MonotonicTime) -> List<Letter> {
   claim old @live_game is some(before)
-    and are_addressed(result, old @players, before.current, notices)
+    and mail.are_addressed(result, old @players, before.current, notices)
 
   // The game that's kept is the very one that ended.
   claim if old @live_game is some(before) and @live_game is none {
@@ -502,7 +492,7 @@ fn Room.publish(edit self, notices: [Notice], now: MonotonicTime) -> List<Letter
   }
 
   live = @live_game else panic("only a game makes notices")
-  letters = address(@players, live.current, notices)
+  letters = mail.address(@players, live.current, notices)
   if live.current.proceedings.phase is :over {
     keys = @players.map(player => player.key)
     @last_game = Frozen.of(PastGame { played: live.current, keys, ended: now })
@@ -528,7 +518,7 @@ fn Room.seat_with_key(self, key: Str) -> Seat? {
   @players.find_where(player => sha256.constant_time_eq(player.key, key))
 }
 
-// A seat's number changes as others leave, so it's kept in this module.
+// A seat's number changes as others leave, so the hall only knows players by name.
 fn Room.seat_of(self, client: ClientId) -> Seat {
   @players.find_where(player => player.presence == :here(client))
     else panic("the hall only passes on a client who is seated here")
@@ -539,51 +529,4 @@ fn Room.roll_call(self) -> Text {
     player => "{player.name}{if player.presence is :away(_) { " (away)" } else { "" }}"
   )
   "At table {@name}: {names.join(", ")}."
-}
-
-fn Room.to_everyone(self, text: Str) -> List<Letter> {
-  claim every letter in result { letter.text == text }
-
-  @players.filter_map(player => {
-    :here(client) = player.presence else return none
-    Letter { to: client, text }
-  })
-}
-
-// Whether each letter is one of the notices, and is for a player who may hear it.
-spec fn are_addressed(
-  letters: [Letter],
-  players: [Player],
-  current: Game,
-  notices: [Notice],
-) -> Bool {
-  every letter in letters {
-    any notice in notices {
-      any seat in 0..players.size {
-        letter.text == notice.text
-          and players[seat].presence == :here(letter.to)
-          and match notice.to {
-            :everyone => true
-            :visitors => seat < current.names.size and current.is_visitor(seat)
-            :only(addressee) => seat == addressee
-          }
-      }
-    }
-  }
-}
-
-// Makes a letter of each notice for each player who is here and may hear it.
-fn address(players: [Player], current: Game, notices: [Notice]) -> List<Letter> {
-  claim are_addressed(result, players, current, notices)
-
-  var letters = List<Letter>()
-  for notice in notices {
-    for seat, player in players {
-      if player.presence is :here(client) and play.hears(current, seat, notice.to) {
-        letters.push(Letter { to: client, text: notice.text })
-      }
-    }
-  }
-
-  letters
 }

@@ -10,7 +10,7 @@ import ./hall { Hall, SeatLost, SharedHall }
 import ./help
 import ./pacing { TooSoon, pace }
 import ./refusal { Refusal }
-import ./room { ClientId }
+import ./roster { ClientId }
 
 const max_line_size = 512
 
