@@ -5,6 +5,7 @@ import ./command { Name, Request }
 import ./game { Game }
 import ./mail { Letter }
 import ./meeting { stages_left }
+import ./past_game { PastGame, Recap }
 import ./play { Notice }
 import ./refusal { Refusal }
 import ./roster { ClientId, Player }
@@ -17,9 +18,6 @@ const short_wait = 30s
 
 // How long a game is kept, with its timer stopped, once everyone is away.
 const time_to_abandon = 10m
-
-// How long the players of a game that's over can still get its reveal.
-const time_to_keep_reveal = 10m
 
 // Times the stage that a game is at.
 data Timer {
@@ -41,9 +39,6 @@ fn is_outage(players: [Player]) -> Bool {
 
 // A game that's under way.
 data LiveGame { current: Game, timer: Timer }
-
-// A game that's over. `keys` is in the order of its seats, and outlasts them.
-data PastGame { played: Game, keys: List<Text>, ended: MonotonicTime }
 
 pub type Room {
   name: Name,
@@ -147,14 +142,8 @@ pub fn Room.is_abandoned(self, now: MonotonicTime) -> Bool {
   // A reveal isn't lost with its table, even if everyone has left.
   claim if @last_game is some(past) and now < past.ended + 10m { not result }
 
-  @recent_game(now) is none
-    and @players.all(player => player.presence is :away(since) and now - since >= time_to_abandon)
-}
-
-// The game whose reveal can still be asked for.
-fn Room.recent_game(self, now: MonotonicTime) -> Frozen<PastGame>? {
-  past = try @last_game
-  if now < past.ended + time_to_keep_reveal { past } else { none }
+  if @last_game is some(past) and past.is_recent(now) { return false }
+  @players.all(player => player.presence is :away(since) and now - since >= time_to_abandon)
 }
 
 fn Room.is_deserted(self) -> Bool { @players.all(player => player.presence is :away(_)) }
@@ -253,9 +242,6 @@ pub fn Room.rejoin(edit self, client: ClientId, key: Str, now: MonotonicTime) ->
   Return { displaced, letters }
 }
 
-// A game's reveal, and the name that a key's owner played under.
-pub data Recap { text: Text, name: Name }
-
 // Returns none unless the key was used in a recent game.
 pub fn Room.recap(self, key: Str, now: MonotonicTime) -> Recap? {
   // For ten minutes, the key of anyone who played gets that game's reveal. No other key does.
@@ -266,10 +252,7 @@ pub fn Room.recap(self, key: Str, now: MonotonicTime) -> Recap? {
       and any seat, each in past.keys { each == key and recap.name == past.played.names[seat] }
   }
 
-  past = try @recent_game(now)
-  seat = try past.keys.find_where(each => sha256.constant_time_eq(each, key))
-  text = play.reveal_text(past.played) else panic("a game is only kept once it's over")
-  Recap { text, name: past.played.names[seat] }
+  (try @last_game).recap(key, now)
 }
 
 pub fn Room.leave(edit self, client: ClientId, now: MonotonicTime) -> List<Letter> {
