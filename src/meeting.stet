@@ -95,15 +95,6 @@ pub fn Meeting.awaited(self) -> List<Seat> {
   }
 }
 
-pub fn Meeting.time_limit(self) -> Duration {
-  match @phase {
-    :inspecting(_) | :reporting(_) => 2m
-    :recess => 4m
-    :voting => 10m
-    :over => forever
-  }
-}
-
 pub fn Meeting.inspect(edit self, inspector: Seat, target: Seat, feature: Feature) -> Inspection
     fails Refusal {
   // A player may inspect exactly when it's their turn, and only once in it.

@@ -1,4 +1,5 @@
-// One table and its players. It never touches a socket: each change returns the letters to send.
+// One table: who has its seats and keys, and the game that they're playing. It never touches a
+// socket: each change returns the letters to send.
 import codec
 import sha256
 import ./command { Name, Request }
@@ -11,34 +12,14 @@ import ./refusal { Refusal }
 import ./roster { ClientId, Player }
 import ./seating { Seat, max_players, min_players }
 import ./speech
+import ./stage_clock { Alarm, StageClock, awaits_someone_here, is_half_away, is_nobody_here }
 import ./wording
 
-// How long a game waits for players who are all away, and how much warning a time limit gives.
-const short_wait = 30s
-
-// How long a game is kept, with its timer stopped, once everyone is away.
+// How long a game is kept, with its clock stopped, once everyone is away.
 const time_to_abandon = 10m
 
-// Times the stage that a game is at.
-data Timer {
-  started: MonotonicTime,
-  last_answered: MonotonicTime? = none,  // when a player last stopped being awaited
-  had_outage: Bool,                      // whether half the table has been away at once
-  warned_of: MonotonicTime? = none,      // the deadline that the table was last warned of
-}
-
-fn Timer.new(players: [Player], now: MonotonicTime) -> Timer {
-  Timer { started: now, had_outage: is_outage(players) }
-}
-
-fn is_outage(players: [Player]) -> Bool {
-  claim result == is_half_away(players)
-
-  2 * players.count(player => player.presence is :away(_)) >= players.size
-}
-
 // A game that's under way.
-data LiveGame { current: Game, timer: Timer }
+data LiveGame { current: Game, clock: StageClock }
 
 pub type Room {
   name: Name,
@@ -80,16 +61,16 @@ pub type Room {
     if old @live_game is some(before) and @live_game is some(after) {
       before.stages_left() > after.stages_left()
         or (before.stages_left() == after.stages_left()
-          and (after.timer.started == before.timer.started or is_nobody_here(old @players)))
+          and (after.clock.started == before.clock.started or is_nobody_here(old @players)))
     }
   }
 
   // An outage is on record from the moment that half the table is away, until its stage ends.
-  claim if @live_game is some(live) and is_half_away(@players) { live.timer.had_outage }
+  claim if @live_game is some(live) and is_half_away(@players) { live.clock.had_outage }
   claim every method {
     if old @live_game is some(before) and @live_game is some(after) {
-      if before.timer.had_outage and before.stages_left() == after.stages_left() {
-        after.timer.had_outage
+      if before.clock.had_outage and before.stages_left() == after.stages_left() {
+        after.clock.had_outage
       }
     }
   }
@@ -109,30 +90,8 @@ pub type Room {
 
 spec fn LiveGame.stages_left(self) -> Int { stages_left(@current.proceedings) }
 
-spec fn is_nobody_here(players: [Player]) -> Bool {
-  every player in players { player.presence is :away(_) }
-}
-
-spec fn is_half_away(players: [Player]) -> Bool {
-  players.count(player => player.presence is :away(_))
-    >= players.count(player => player.presence is :here(_))
-}
-
-// When a stage's time is up, by NOTES.md. The limits are repeated here, so that claims don't take
-// them from the code that they judge.
 spec fn LiveGame.promised_until(self) -> MonotonicTime {
-  @timer.started + match @current.proceedings.phase {
-    :inspecting(_) | :reporting(_) => 2m
-    :recess => 4m
-    :voting => 10m
-    :over => forever
-  }
-}
-
-spec fn awaits_someone_here(players: [Player], live: LiveGame) -> Bool {
-  any seat in live.current.proceedings.awaited() {
-    seat < players.size and players[seat].presence is :here(_)
-  }
+  @clock.promised_until(@current.proceedings)
 }
 
 pub fn Room.new(name: Name, opened_by: u64) -> Room { Room { name, opened_by } }
@@ -145,8 +104,6 @@ pub fn Room.is_abandoned(self, now: MonotonicTime) -> Bool {
   if @last_game is some(past) and past.is_recent(now) { return false }
   @players.all(player => player.presence is :away(since) and now - since >= time_to_abandon)
 }
-
-fn Room.is_deserted(self) -> Bool { @players.all(player => player.presence is :away(_)) }
 
 pub fn Room.join(edit self, client: ClientId, name: Name) -> List<Letter> fails Refusal {
   // A key can't be guessed, since it's 16 fresh random bytes.
@@ -189,7 +146,7 @@ pub fn Room.rejoin(edit self, client: ClientId, key: Str, now: MonotonicTime) ->
   claim if old @live_game is some(before) {
     @live_game is some(after)
       and identical(after.current, before.current)
-      and (after.timer.started == before.timer.started or after.timer.started == now)
+      and (after.clock.started == before.clock.started or after.clock.started == now)
   }
 
   // The others are only told who is back.
@@ -221,14 +178,12 @@ pub fn Room.rejoin(edit self, client: ClientId, key: Str, now: MonotonicTime) ->
   }
 
   seat = @seat_with_key(key) else fail Refusal.wrong_key
-  was_deserted = @is_deserted()
+  if edit @live_game is some(live) { live.clock.note_return(@players, now) }
   displaced = if @players[seat].presence is :here(previous) { previous } else { none }
   @players[seat].presence = :here(client)
 
   var letters = mail.to_everyone(@players, wording.is_back(@players[seat].name))
-  if edit @live_game is some(live) {
-    if was_deserted { live.timer.started = now }
-    live.timer.warned_of = none
+  if @live_game is some(live) {
     letters.append(mail.address(@players, live.current, [play.briefing(live.current, seat)]))
   } else if @recap(key, now) is some(recap) {
     letters.push(Letter { to: client, text: recap.text })
@@ -268,8 +223,7 @@ pub fn Room.leave(edit self, client: ClientId, now: MonotonicTime) -> List<Lette
   claim if old @live_game is some(before) {
     @live_game is some(after)
       and identical(after.current, before.current)
-      and after.timer
-        == Timer { ..before.timer, had_outage: before.timer.had_outage or is_half_away(@players) }
+      and stage_clock.only_notes_outage(before.clock, after.clock, @players)
   }
 
   seat = @seat_of(client)
@@ -279,7 +233,7 @@ pub fn Room.leave(edit self, client: ClientId, now: MonotonicTime) -> List<Lette
   }
 
   @players[seat].presence = :away(now)
-  if is_outage(@players) { live.timer.had_outage = true }
+  live.clock.note_departure(@players)
   mail.to_everyone(@players, "{@players[seat].name} is away.")
 }
 
@@ -305,7 +259,7 @@ pub fn Room.handle(
 
   // Each stage's time counts from the command that began it.
   claim if succeeds and @live_game is some(after) {
-    after.timer.started == now
+    after.clock.started == now
       or (old @live_game is some(before) and after.stages_left() == before.stages_left())
   }
 
@@ -313,7 +267,7 @@ pub fn Room.handle(
   claim if request is :move(:declare(_) | :trace(_, _, _) | :untrace(_, _))
       and old @live_game is some(before)
       and @live_game is some(after) {
-    after.timer == before.timer
+    after.clock == before.clock
       and after.current.proceedings.stage() == before.current.proceedings.stage()
       and after.current.proceedings.finished == before.current.proceedings.finished
   }
@@ -351,9 +305,9 @@ pub fn Room.handle(
       answers = live.current.proceedings.finished.size
       notices = play.perform(edit live.current, seat, move)
       if live.current.proceedings.stage() != stage {
-        live.timer = Timer(@players, now)
+        live.clock = StageClock(@players, now)
       } else if live.current.proceedings.finished.size > answers {
-        live.timer.last_answered = now
+        live.clock.note_answer(now)
       }
 
       @publish(notices, now)
@@ -362,11 +316,11 @@ pub fn Room.handle(
 }
 
 // Whether `tick` has anything to do.
-pub fn Room.is_due(self, now: MonotonicTime) -> Bool {
-  live = @live_game else return false
-  if @is_deserted() { return false }
-  ends = deadline(@players, live)
-  ends - now <= if live.timer.warned_of == ends { 0s } else { short_wait }
+pub fn Room.is_due(self, now: MonotonicTime) -> Bool { @alarm(now) is not none }
+
+fn Room.alarm(self, now: MonotonicTime) -> Alarm? {
+  live = try @live_game
+  live.clock.alarm(@players, live.current.proceedings, now)
 }
 
 // Warns that time is short, or moves the game on if it has run out.
@@ -381,11 +335,12 @@ pub fn Room.tick(edit self, now: MonotonicTime) -> List<Letter> {
   // The next stage's time counts from now, and so do a reveal's ten minutes.
   claim if old @live_game is not none and @live_game is none { @last_game?.ended == now }
   claim if old @live_game is some(before) and @live_game is some(after) {
-    after.stages_left() == before.stages_left() or after.timer.started == now
+    after.stages_left() == before.stages_left() or after.clock.started == now
   }
 
   // Until then, it waits for a player who is here.
-  claim if old @live_game is some(before) and awaits_someone_here(old @players, before) {
+  claim if old @live_game is some(before)
+      and awaits_someone_here(old @players, before.current.proceedings) {
     if now < before.promised_until() {
       @live_game is some(after) and identical(after.current, before.current)
     }
@@ -393,7 +348,7 @@ pub fn Room.tick(edit self, now: MonotonicTime) -> List<Letter> {
 
   // Nor is it cut short while half the table is cut off, or after they return.
   claim if old @live_game is some(before)
-      and (is_half_away(old @players) or before.timer.had_outage) {
+      and (is_half_away(old @players) or before.clock.had_outage) {
     if now < before.promised_until() {
       @live_game is some(after) and identical(after.current, before.current)
     }
@@ -403,50 +358,27 @@ pub fn Room.tick(edit self, now: MonotonicTime) -> List<Letter> {
   claim if old @live_game is some(before) {
     (last play.time_up returned notices
         and mail.are_addressed(result, old @players, before.current, notices))
-      or every letter in result { letter.text == waiting_for(old @players, before, now) }
+      or every letter in result { letter.text == before.waiting_for(old @players, now) }
   }
 
-  if not @is_due(now) { return [] }
+  alarm = @alarm(now) else return []
   edit live = @live_game else panic("only a game has a time limit")
-  ends = deadline(@players, live)
-  if now < ends {
-    live.timer.warned_of = ends
-    return mail.to_everyone(@players, waiting_for(@players, live, now))
+  match alarm {
+    :warning(deadline) => {
+      live.clock.note_warning(deadline)
+      mail.to_everyone(@players, live.waiting_for(@players, now))
+    }
+    :time_up => {
+      notices = play.time_up(edit live.current)
+      live.clock = StageClock(@players, now)
+      @publish(notices, now)
+    }
   }
-
-  notices = play.time_up(edit live.current)
-  live.timer = Timer(@players, now)
-  @publish(notices, now)
 }
 
-// When the game goes on without whoever is awaited. It depends only on what's public.
-fn deadline(players: [Player], live: LiveGame) -> MonotonicTime {
-  // Nobody can hold the game up for longer than the stage's limit. A player who is here gets all of
-  // it, and so does a table that has had an outage.
-  claim result <= live.promised_until()
-  claim if awaits_someone_here(players, live) or live.timer.had_outage {
-    result == live.promised_until()
-  }
-
-  // Even a player who is away gets 30 seconds.
-  claim result >= live.timer.started + 30s
-
-  proceedings = live.current.proceedings
-  limit = live.timer.started + proceedings.time_limit()
-  if live.timer.had_outage { return limit }
-
-  // The short wait begins once nobody who is here is awaited.
-  var last_seen = max(live.timer.started, live.timer.last_answered else live.timer.started)
-  for seat in proceedings.awaited() {
-    :away(since) = players[seat].presence else return limit
-    last_seen = max(last_seen, since)
-  }
-
-  min(limit, last_seen + short_wait)
-}
-
-fn waiting_for(players: [Player], live: LiveGame, now: MonotonicTime) -> Text {
-  wording.waiting(live.current.names, live.current.proceedings, deadline(players, live) - now)
+fn LiveGame.waiting_for(self, players: [Player], now: MonotonicTime) -> Text {
+  time_left = @clock.deadline(players, @current.proceedings) - now
+  wording.waiting(@current.names, @current.proceedings, time_left)
 }
 
 fn Room.start(edit self, starter: Seat, now: MonotonicTime) -> List<Letter> fails Refusal {
@@ -455,7 +387,7 @@ fn Room.start(edit self, starter: Seat, now: MonotonicTime) -> List<Letter> fail
 
   current = Game(@names())
   notices = play.opening(current, starter)
-  @live_game = LiveGame { current, timer: Timer(@players, now) }
+  @live_game = LiveGame { current, clock: StageClock(@players, now) }
   @publish(notices, now)
 }
 
@@ -488,7 +420,7 @@ fn Room.publish(edit self, notices: [Notice], now: MonotonicTime) -> List<Letter
 
 fn Room.status(self, now: MonotonicTime) -> Text {
   live = @live_game else return @roll_call()
-  "{@roll_call()}\n{waiting_for(@players, live, now)}"
+  "{@roll_call()}\n{live.waiting_for(@players, now)}"
 }
 
 pub fn Room.names(self) -> List<Name> { @players.map(player => player.name) }

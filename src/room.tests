@@ -26,7 +26,7 @@ fn Room.attempt(edit self, seat: Seat, move: Move) -> List<Letter> {
 
 fn Room.run_out_of_time(edit self) -> List<Letter> {
   live = @live_game else return []
-  @tick(live.timer.started + 10m)
+  @tick(live.clock.started + 10m)
 }
 
 // What the players choose at one stage of a game.
