@@ -3,21 +3,26 @@ import random { Rng }
 import ./command { Move }
 import ./features { Detail, Feature, Looks, Value }
 import ./meeting { Inspection, Meeting, Phase, Stage }
+import ./party { Event, Outcome, Party, names, seat_named, section }
+import ./referee { Referee, drawn_source }
 import ./seating { Headcount }
-
-const names: List<Name> = ["ann", "bob", "cat", "dan", "eve"]
 
 type AnySeat = Int where 0 <= it < 5
 
 // Each client's id is their seat.
 fn started_room() -> Room {
   var room = Room("den", 0)
-  for seat, name in names { _ = room.join(ClientId(seat), name) }
+  for seat, name in names[..5] { _ = room.join(ClientId(seat), name) }
   _ = room.handle(ClientId(0), :start, Clock.monotonic())
   room
 }
 
-fn Room.game(self) -> read Game { (@live_game else panic("no game")).current }
+// These two let other tests look inside a room.
+pub fn game_in(room: Room) -> read Game? { (try room.live_game).current }
+
+pub fn key_of(room: Room, seat: Seat) -> Text { room.players[seat].key }
+
+fn Room.game(self) -> read Game { game_in(self) else panic("no game") }
 
 // Returns no letters for a move that's refused.
 fn Room.attempt(edit self, seat: Seat, move: Move) -> List<Letter> {
@@ -137,78 +142,9 @@ test "a player who is away at the end gives up their seat" {
   expect room.roll_call() == "At table den: ann, cat, dan, eve."
 }
 
-// The tests below play whole games at tables of every size, where anyone may do anything, and where
-// players come and go.
-
-const nine_names: List<Name> = ["ann", "bob", "cat", "dan", "eve", "fay", "gus", "hal", "ivy"]
-
-type Event = ask(Seat, Request) | leave(Seat) | rejoin(Seat) | wait(Duration)
-
-// A room, and what its players know of it without looking inside.
-data Party {
-  room: Room,
-  keys: List<Text> = [],
-  clients: List<ClientId?> = [],  // who is connected in each seat
-  next_client: Int = 100,
-  now: MonotonicTime,
-}
-
-// `lines` has what each seat was sent.
-data Outcome { lines: List<List<Text>>, refusal: Refusal? = none }
-
-fn Party.new(players: Headcount) -> Party {
-  var party = Party { room: Room("den", 0), now: Clock.monotonic() }
-  for seat, name in nine_names[..players] {
-    sent = party.room.join(ClientId(seat), name)
-    party.clients.push(ClientId(seat))
-    party.keys.push(party.room.players[seat].key)
-    expect sent.filter(letter => letter.text.contains(party.keys[seat])).map(letter => letter.to)
-      == [ClientId(seat)]
-  }
-
-  party
-}
-
-fn Party.is_here(self, seat: Seat) -> Bool { @clients[seat] is not none }
-
-fn Party.is_over(self) -> Bool { @room.live_game is none }
-
-fn Party.run(edit self, event: Event) -> Outcome {
-  var lines = List.filled(@clients.size, List<Text>())
-  before = copy @room
-  letters = @letters_for(event) catch refusal {
-    expect @room == before
-    return Outcome { lines, refusal }
-  }
-
-  for letter in letters {
-    seat = @clients.find(letter.to) else panic("a letter went to someone who has no seat")
-    for line in letter.text.lines() { lines[seat].push(line) }
-  }
-
-  Outcome { lines }
-}
-
-fn Party.letters_for(edit self, event: Event) -> List<Letter> fails Refusal {
-  match event {
-    :ask(seat, request) => @room.handle(@clients[seat] else panic("away"), request, @now)
-    :leave(seat) => @room.leave(@clients[seat].take() else panic("away"), @now)
-    :rejoin(seat) => {
-      @next_client += 1
-      Return { displaced, letters } = @room.rejoin(ClientId(@next_client), @keys[seat], @now)
-      expect displaced == replace(edit @clients[seat], ClientId(@next_client))
-      letters
-    }
-    :wait(time) => {
-      @now += time
-      @room.tick(@now)
-    }
-  }
-}
-
 // Picks what happens next, from what's public. `absence` is how many players in ten stay away.
 fn Party.next_event(self, edit rng: Rng, absence: Int) -> Event {
-  proceedings = @room.game().proceedings
+  proceedings = @game().proceedings
   is_expected = rng.chance(0.5)
   seat = if is_expected { pick(edit rng, proceedings.awaited()) } else { rng.below(@clients.size) }
   if rng.chance(0.15) { return :wait(pick(edit rng, [1s, 10s, 29s, 30s, 90s, 3m])) }
@@ -220,7 +156,7 @@ fn Party.next_event(self, edit rng: Rng, absence: Int) -> Event {
     return if rng.chance(0.8) { :leave(seat) } else { :rejoin(seat) }
   }
 
-  seated = nine_names[..@clients.size]
+  seated = names[..@clients.size]
   feature = match proceedings.phase {
     :reporting(inspection) => inspection.feature
     else => pick(edit rng, Feature.all)
@@ -296,14 +232,14 @@ test "warnings and time limits agree with a stopwatch" (
     var watch = Stopwatch { started: party.now }
     _ = party.run(:ask(0, :start))
     while not party.is_over() {
-      before = copy party.room.game().proceedings
+      before = copy party.game().proceedings
       is_paused = watch.left_at.size == players
       event = party.next_event(edit rng, absence)
       heard = party.run(event).lines.flat_map(lines => copy lines)
-      has_moved_on = party.is_over() or party.room.game().proceedings.stage() != before.stage()
+      has_moved_on = party.is_over() or party.game().proceedings.stage() != before.stage()
       match event {
         :ask(seat, _) => {
-          is_awaited = not party.is_over() and party.room.game().proceedings.awaited().has(seat)
+          is_awaited = not party.is_over() and party.game().proceedings.awaited().has(seat)
           if before.awaited().has(seat) and not is_awaited { watch.answered_at.push(party.now) }
         }
         :leave(seat) => {
@@ -352,7 +288,7 @@ test "time never runs out without a fair warning, and does so when the last one 
     var promises = List<MonotonicTime>(), first_warned: MonotonicTime? = none
     _ = party.run(:ask(0, :start))
     while not party.is_over() {
-      stage = party.room.game().proceedings.stage()
+      stage = party.game().proceedings.stage()
       event = party.next_event(edit rng, absence)
       if event is :wait(time) {
         for _ in 0..time.seconds() {
@@ -373,7 +309,7 @@ test "time never runs out without a fair warning, and does so when the last one 
         _ = party.run(event)
       }
 
-      if party.is_over() or party.room.game().proceedings.stage() != stage {
+      if party.is_over() or party.game().proceedings.stage() != stage {
         promises.clear()
         first_warned = none
       }
@@ -384,7 +320,7 @@ test "time never runs out without a fair warning, and does so when the last one 
 // The same event with other secret choices: another ballot, source or whisper.
 fn with_other_secrets(event: Event, players: Headcount, edit rng: Rng) -> Event {
   :ask(seat, :move(move)) = event else return event
-  seated = nine_names[..players]
+  seated = names[..players]
   other: Move = match move {
     :vote(named) => :vote(rng.sample(seated, named.size))
     :imitate(source) if source != seated[seat] =>
@@ -417,12 +353,12 @@ test "a line that isn't marked as secret doesn't depend on any secret, whoever h
     expect party.run(:ask(0, :start)).open_lines() == twin.run(:ask(0, :start)).open_lines()
     while not party.is_over() {
       event = party.next_event(edit rng, absence)
-      is_role_same = event is not :ask(seat, _)
-        or party.room.game().is_visitor(seat) == twin.room.game().is_visitor(seat)
+      is_role_same =
+        event is not :ask(seat, _) or party.game().is_visitor(seat) == twin.game().is_visitor(seat)
 
       // Someone who is a visitor in just one of the games has to copy there to be ready in both.
       if event is :ask(seat, :move(:ready)) and not is_role_same {
-        imitate: Event = :ask(seat, :move(:imitate(nine_names[(seat + 1) % players])))
+        imitate: Event = :ask(seat, :move(:imitate(names[(seat + 1) % players])))
         expect party.run(imitate).open_lines() == twin.run(imitate).open_lines()
       }
 
@@ -449,194 +385,6 @@ test "a line that isn't marked as secret doesn't depend on any secret, whoever h
   }
 }
 
-// `mistake` is as the family tree should show it.
-data Copied { visitor: Name, round: Int, source: Name, mistake: Text }
-
-// Follows a game from outside, and works out which secrets each player is owed, in its own words.
-data Referee {
-  visitors: List<Seat>,
-  lists: List<Looks>,
-  sources: Map<Seat, Seat> = Map(),
-  findings: List<List<Text>>,
-  due_to_copy: List<Seat> = [],
-  copied: List<Copied> = [],
-  seen: Text = "",  // by the latest inspector
-  lies: List<Text> = [],
-  ballots: Map<Seat, List<Name>> = Map(),
-  worn: List<List<Looks>> = [],  // everyone's list as each round began
-  declared: Map<(Int, Seat, Feature), Value> = Map(),
-  traces: Map<(Seat, Name, Int), Name> = Map(),  // from a tracer, a name and a round to a source
-  talk: List<Text> = [],                         // all of it, with its labels
-}
-
-// The secret lines that one event owes to each seat.
-data Owed { lines: List<List<Text>> }
-
-fn Owed.add(edit self, seats: [Seat], lines: List<Text>) {
-  for seat in seats { @lines[seat].append(lines.map(line => "(secret) {line}")) }
-}
-
-fn Referee.new(dealt: Game) -> Referee {
-  seats = seating.seats(dealt.names.size)
-  var referee = Referee {
-    visitors: seats.filter(seat => dealt.is_visitor(seat)),
-    lists: seats.map(seat => dealt.dossier(seat).looks),
-    findings: seats.map(_ => List<Text>()),
-  }
-
-  for visitor in copy referee.visitors {
-    referee.note_copy(dealt, visitor, drawn_source(dealt, visitor))
-  }
-
-  referee.worn.push(referee.lists)
-  referee
-}
-
-// Whom the server chose for a visitor.
-fn drawn_source(current: Game, visitor: Seat) -> Seat {
-  :visitor(_, source) = current.dossier(visitor).role else panic("only a visitor has a source")
-  source
-}
-
-fn Referee.note_copy(edit self, current: Game, visitor: Seat, source: Seat) {
-  list = current.dossier(visitor).looks
-  expect source != visitor
-  wrong = Feature.all.filter(each => list.value(each) != @lists[source].value(each))
-  expect wrong.size == 1
-  @lists[visitor] = list
-  round = @copied.count(made => made.visitor == nine_names[visitor]) + 1
-  mistake = "{wrong[0].name} {@word(source, wrong[0])} -> {@word(visitor, wrong[0])}"
-  @copied.push(Copied { visitor: nine_names[visitor], round, source: nine_names[source], mistake })
-  @sources[visitor] = source
-  @due_to_copy.retain(seat => seat != visitor)
-}
-
-fn Referee.word(self, seat: Seat, feature: Feature) -> Text {
-  feature.words[@lists[seat].values[Int(feature)]]
-}
-
-fn written(list: Looks) -> Text {
-  Feature.all.map(each => "{each.name} {each.words[list.values[Int(each)]]}").join(", ")
-}
-
-fn Referee.briefing(self, seat: Seat, is_recess: Bool) -> List<Text> {
-  fellows = @visitors.filter(other => other != seat).map(other => nine_names[other]).join(", ")
-  role: List<Text> = if @sources.get(seat) is some(source) {
-    [
-      "You are a VISITOR, along with {fellows}.",
-      "You copied {nine_names[source]}, and got one feature wrong.",
-    ]
-  } else {
-    ["You are an ORIGINAL. Your list will never change."]
-  }
-
-  var lines = role + ["Your list: {written(@lists[seat])}."]
-  if is_recess and @visitors.has(seat) and not @due_to_copy.has(seat) {
-    worn = written(@worn[@worn.size - 1][seat])
-    lines.push("For declaring, your list in round {@worn.size} was: {worn}.")
-  }
-
-  lines.append(@findings[seat])
-  for round in 1..=4 {
-    for name in nine_names {
-      source = @traces.get((seat, name, round)) else continue
-      lines.push("You trace {name} in round {round} to {source}.")
-    }
-  }
-
-  lines
-}
-
-fn Referee.recall(self, seat: Seat) -> List<Text> {
-  heard = @talk.filter(line => @visitors.has(seat) or not line.starts_with("(secret) "))
-  if heard == [] { return ["Nothing has been said yet."] }
-  ["The latest talk:"] + heard.last_items(20)
-}
-
-fn seat_named(name: Name) -> Seat { nine_names.find(name) else panic("no such player") }
-
-// Follows an event that wasn't refused. `party` is as the event left it.
-fn Referee.follow(edit self, event: Event, before: Meeting, party: Party) -> Owed {
-  var owed = Owed { lines: @lists.map(_ => List<Text>()) }
-  var copies = List<(Seat, Seat)>()
-  is_recess = not party.is_over() and party.room.game().proceedings.phase is :recess
-  match event {
-    :ask(seat, :move(:me)) => owed.add([seat], @briefing(seat, is_recess))
-    :rejoin(seat) => {
-      owed.add([seat], @briefing(seat, is_recess))
-      owed.lines[seat].append(@reminder(seat, before).filter(line => line.starts_with("(secret) ")))
-    }
-    :ask(seat, :move(:inspect(target, feature))) => {
-      @seen = @word(seat_named(target), feature)
-      fact = "{target}'s {feature.name} {feature.verb} {@seen}"
-      @findings[seat].push("You saw in round {before.round}: {fact}.")
-      choices = feature.words.join("|")
-      owed.add([seat], ["You see that {fact}.", "Tell the truth, or don't: report {choices}"])
-    }
-    :ask(seat, :move(:report(word))) if word != @seen => {
-      :reporting(Inspection { target, feature, .. }) = before.phase else panic("out of turn")
-      said = "{nine_names[target]}'s {feature.name} {feature.verb} {word}"
-      @lies.push("  Round {before.round}: {nine_names[seat]} said that {said}, but saw {@seen}.")
-    }
-    :ask(seat, :move(:declare(details))) => {
-      for detail in details {
-        expect not @declared.has((before.round, seat, detail.feature))
-        @declared[(before.round, seat, detail.feature)] = detail.value
-      }
-    }
-    :ask(seat, :move(:trace(name, round, source))) => {
-      expect not @visitors.has(seat) and 1 <= round <= before.round
-      expect name != nine_names[seat] and name != source
-      @traces[(seat, name, round)] = source
-      owed.add([seat], ["You trace {name} in round {round} to {source}."])
-    }
-    :ask(seat, :move(:untrace(name, round))) => {
-      expect @traces.swap_remove((seat, name, round)) is not none
-      owed.add([seat], ["You no longer trace {name} in round {round}."])
-    }
-    :ask(seat, :move(:recall)) =>
-      owed.lines[seat] = @recall(seat).filter(line => line.starts_with("(secret) "))
-    :ask(seat, :say(message)) => @talk.push("[round {before.round}] <{nine_names[seat]}> {message}")
-    :ask(seat, :move(:whisper(message))) => {
-      expect @visitors.has(seat)
-      @talk.push("(secret) [round {before.round}] <{nine_names[seat]}> {message}")
-      owed.add(@visitors, ["<{nine_names[seat]}> {message}"])
-    }
-    :ask(seat, :move(:vote(named))) => {
-      @ballots[seat] = named
-      ballot = named.join(", ")
-      owed.add([seat], ["You name {ballot}. You can change that until everyone has voted."])
-    }
-    :ask(seat, :move(:imitate(source))) => {
-      expect @due_to_copy.has(seat)
-      copies = [(seat, seat_named(source))]
-    }
-    :wait(_) if not is_recess =>
-      copies = @due_to_copy.map(late => (late, drawn_source(party.room.game(), late)))
-    else => {}
-  }
-
-  for (visitor, source) in copies {
-    @note_copy(party.room.game(), visitor, source)
-    owed.add(@visitors, ["{nine_names[visitor]} copies {nine_names[source]}."])
-    owed.add([visitor], @briefing(visitor, is_recess))
-  }
-
-  if not is_recess {
-    expect @due_to_copy == []
-    if before.phase is :recess { @worn.push(@lists) }
-  } else if before.phase is not :recess {
-    @due_to_copy = @visitors
-    owed.add(@visitors, ["Choose whom to be next: copy NAME"])
-  }
-
-  owed
-}
-
-fn Outcome.secret_lines(self, seat: Seat) -> List<Text> {
-  @lines[seat].filter(line => line.starts_with("(secret) "))
-}
-
 test "each player is told exactly the secrets that are theirs, and they're true" (
   players: Headcount,
   absence: Absence,
@@ -645,15 +393,15 @@ test "each player is told exactly the secrets that are theirs, and they're true"
   with Random = FakeRandom { seed } {
     var party = Party(players), rng = random.new(seed)
     opening = party.run(:ask(0, :start))
-    var referee = Referee(party.room.game())
+    var referee = Referee(party.game())
     for seat in 0..players {
       expect opening.secret_lines(seat)
         == referee.briefing(seat, is_recess: false).map(line => "(secret) {line}")
     }
 
     while not party.is_over() {
-      before = copy party.room.game().proceedings
-      expect referee.lists == List.filled_by(players, seat => party.room.game().dossier(seat).looks)
+      before = copy party.game().proceedings
+      expect referee.lists == List.filled_by(players, seat => party.game().dossier(seat).looks)
       event = party.next_event(edit rng, absence)
       outcome = party.run(event)
       if outcome.refusal is not none { continue }
@@ -666,29 +414,6 @@ test "each player is told exactly the secrets that are theirs, and they're true"
   }
 }
 
-// What a player who rejoins is owed after the waiting line.
-fn Referee.reminder(self, seat: Seat, proceedings: Meeting) -> List<Text> {
-  if @ballots.get(seat) is some(named) {
-    return ["(secret) You name {named.join(", ")}. You can change that until everyone has voted."]
-  }
-
-  if not proceedings.awaited().has(seat) { return [] }
-  originals = @lists.size - @visitors.size
-  lights = "The lights go down, and the visitors copy again. Talk it over, then type: ready"
-  match proceedings.phase {
-    :inspecting(_) => ["Your turn! Type: inspect NAME eyes|hat|flower|greeting|laugh|walk"]
-    :reporting(Inspection { feature, .. }) => [
-      "(secret) Tell the truth, or don't: report {feature.words.join("|")}",
-    ]
-    :recess if @due_to_copy.has(seat) => [lights, "(secret) Choose whom to be next: copy NAME"]
-    :recess => [lights]
-    :voting | :over => [
-      "Name the {originals} originals. Type: vote{" NAME".repeat(originals)}",
-      "Originals, trace before you vote: trace NAME ROUND SOURCE",
-    ]
-  }
-}
-
 test "whenever a player rejoins, they're told what they have to type, or how they voted" (
   players: Headcount,
   absence: Absence,
@@ -697,9 +422,9 @@ test "whenever a player rejoins, they're told what they have to type, or how the
   with Random = FakeRandom { seed } {
     var party = Party(players), rng = random.new(seed)
     _ = party.run(:ask(0, :start))
-    var referee = Referee(party.room.game())
+    var referee = Referee(party.game())
     while not party.is_over() {
-      before = copy party.room.game().proceedings
+      before = copy party.game().proceedings
       seat = rng.below(players)
       var trial = copy party
       for each, lines in trial.run(:rejoin(seat)).lines {
@@ -707,7 +432,7 @@ test "whenever a player rejoins, they're told what they have to type, or how the
           at = lines.find_where(line => line.contains(": waiting ")) else panic("no waiting line")
           expect lines[at + 1..] == referee.reminder(seat, before)
         } else {
-          expect lines == if party.is_here(each) { ["{nine_names[seat]} is back."] } else { [] }
+          expect lines == if party.is_here(each) { ["{names[seat]} is back."] } else { [] }
         }
       }
 
@@ -725,7 +450,7 @@ test "whenever a player recalls, they alone get the latest talk, and nothing cha
   with Random = FakeRandom { seed } {
     var party = Party(players), rng = random.new(seed)
     _ = party.run(:ask(0, :start))
-    var referee = Referee(party.room.game())
+    var referee = Referee(party.game())
     while not party.is_over() {
       before = copy party.room
       seat = rng.below(players)
@@ -750,58 +475,6 @@ test "whenever a player recalls, they alone get the latest talk, and nothing cha
   }
 }
 
-fn Referee.votes(self, seat: Seat) -> Int {
-  @ballots.count((_, named) => named.has(nine_names[seat]))
-}
-
-// One player's row in the tally, with single spaces.
-fn Referee.row(self, seat: Seat) -> Text {
-  role = if @visitors.has(seat) { "a VISITOR" } else { "an original" }
-  named = if @ballots.get(seat) is some(ballot) { ballot.join(", ") } else { "nobody" }
-  "{nine_names[seat]} {role} {@votes(seat)} {named}"
-}
-
-fn Referee.false_declarations(self) -> List<Text> {
-  var lines = List<Text>()
-  for at, lists in @worn {
-    for seat, list in lists {
-      wrong = Feature.all.filter_map(feature => {
-        said = feature.word(try @declared.get((at + 1, seat, feature)))
-        truth = feature.word(list.value(feature))
-        if said == truth { none } else { "{feature.name} {said} (really {truth})" }
-      })
-
-      if wrong.is_empty() { continue }
-      lines.push("  Round {at + 1}: {nine_names[seat]} declared {wrong.join(", ")}.")
-    }
-  }
-
-  lines
-}
-
-fn Referee.tracers(self, made: Copied) -> List<Name> {
-  nine_names.filter(
-    name => @traces.get((seat_named(name), made.visitor, made.round)) == made.source
-  )
-}
-
-// A copy's line in the family tree, without its indent.
-fn Referee.branch(self, made: Copied) -> Text {
-  line = "{made.visitor} in round {made.round}: {made.mistake}"
-  if @tracers(made) == [] { line } else { "{line} (traced by {@tracers(made).join(", ")})" }
-}
-
-// One player's points, and their line in the reveal.
-fn Referee.score(self, seat: Seat, has_won: Bool) -> (Int, Text) {
-  name = nine_names[seat]
-  untraced = @copied.count(made => made.visitor == name and @tracers(made) == [])
-  right = @copied.count(made => @tracers(made).has(name))
-  wrong = @traces.count((key, _) => key.0 == seat) - right
-  total = 3 * untraced + 2 * right - wrong + if has_won { 5 } else { 0 }
-  merit = if @visitors.has(seat) { "{untraced} untraced" } else { "{right} right, {wrong} wrong" }
-  (total, "  {name}: {total} ({if has_won { "won" } else { "lost" }}, {merit})")
-}
-
 test "the reveal shows every copy, lie and ballot as it was made, and the points that were earned" (
   players: Headcount,
   absence: Absence,
@@ -810,16 +483,16 @@ test "the reveal shows every copy, lie and ballot as it was made, and the points
   with Random = FakeRandom { seed } {
     var party = Party(players), rng = random.new(seed)
     var outcome = party.run(:ask(0, :start))
-    var referee = Referee(party.room.game())
+    var referee = Referee(party.game())
     while not party.is_over() {
-      before = copy party.room.game().proceedings
+      before = copy party.game().proceedings
       event = party.next_event(edit rng, absence)
       outcome = party.run(event)
       if outcome.refusal is none { _ = referee.follow(event, before, party) }
     }
 
     seats = seating.seats(players)
-    visitors = referee.visitors.map(seat => nine_names[seat]).join(", ")
+    visitors = referee.visitors.map(seat => names[seat]).join(", ")
     has_committee_won = seats.all(seat => {
       referee.visitors.has(seat)
         or referee.visitors.all(visitor => referee.votes(seat) > referee.votes(visitor))
@@ -869,9 +542,9 @@ test "a player who declares what they're shown is never called a liar" (
     while not party.is_over() {
       event = party.next_event(edit rng, absence)
       if event is :ask(seat, :move(:declare(_))) {
-        name = nine_names[seat]
+        name = names[seat]
         word = pick(edit rng, words_to_declare(party.send(name, "me")))
-        _ = party.attempt(name, "declare {word}")
+        _ = party.type_line(name, "declare {word}")
       } else {
         outcome = party.run(event)
       }
@@ -918,22 +591,9 @@ fn known_deal() -> Party {
   party
 }
 
-fn Party.attempt(edit self, name: Name, line: Str) -> Outcome {
-  parsed = command.parse(line) catch refusal { return refused(refusal) }
-  :at_table(request) = parsed else panic("that isn't for a table")
-  @run(:ask(seat_named(name), request))
-}
-
 fn refused(refusal: Refusal) -> Outcome { Outcome { lines: List.filled(5, List<Text>()), refusal } }
 
 fn all_hear(line: Text) -> Outcome { Outcome { lines: List.filled_by(5, _ => [line]) } }
-
-// Types a line that has to be taken, and returns what its sender is told.
-fn Party.send(edit self, name: Name, line: Str) -> List<Text> {
-  outcome = @attempt(name, line)
-  expect outcome.refusal is none
-  outcome.lines[seat_named(name)]
-}
 
 // The rows under the board's heading, with single spaces.
 fn Party.board(edit self) -> List<Text> {
@@ -942,14 +602,14 @@ fn Party.board(edit self) -> List<Text> {
 
 // Lets time run out until the game is at this stage.
 fn Party.skip_to(edit self, round: Int, phase: Phase) {
-  while @room.game().proceedings.stage() != (Stage { round, phase }) { _ = @run(:wait(10m)) }
+  while @game().proceedings.stage() != (Stage { round, phase }) { _ = @run(:wait(10m)) }
 }
 
 test "a declaration is heard by all and goes on the board, and takes no turn or time" {
   var party = known_deal()
   for line in ["inspect bob hat", "report fez"] { _ = party.send("ann", line) }
   _ = party.run(:wait(20s))
-  expect party.attempt("ann", "DECLARE Fez amber")
+  expect party.type_line("ann", "DECLARE Fez amber")
     == all_hear("ann declares for round 1: eyes amber, hat fez.")
   expect party.send("cat", "who").last() == "Round 1: waiting 100 seconds more for bob to inspect."
 
@@ -963,17 +623,17 @@ test "each feature is declared once a round, and a bad line is refused whole" {
   var party = known_deal()
   _ = party.send("ann", "declare fez")
   expect party.board() == ["ann 1 . fez . . . . ann"]
-  expect party.attempt("ann", "declare") == refused(:usage("declare WORD ..."))
-  expect party.attempt("ann", "declare amber green") == refused(:feature_repeated(:eyes))
-  expect party.attempt("ann", "declare rose rose") == refused(:feature_repeated(:flower))
-  expect party.attempt("ann", "declare rose banana") == refused(:no_such_word("banana"))
-  expect party.attempt("ann", "declare fez") == refused(:already_declared(:hat))
-  expect party.attempt("ann", "declare rose bowler") == refused(:already_declared(:hat))
+  expect party.type_line("ann", "declare") == refused(:usage("declare WORD ..."))
+  expect party.type_line("ann", "declare amber green") == refused(:feature_repeated(:eyes))
+  expect party.type_line("ann", "declare rose rose") == refused(:feature_repeated(:flower))
+  expect party.type_line("ann", "declare rose banana") == refused(:no_such_word("banana"))
+  expect party.type_line("ann", "declare fez") == refused(:already_declared(:hat))
+  expect party.type_line("ann", "declare rose bowler") == refused(:already_declared(:hat))
   expect party.board() == ["ann 1 . fez . . . . ann"]
 
   _ = party.send("ann", "declare rose")
   party.skip_to(1, :recess)
-  expect party.attempt("ann", "declare bowler") == refused(:already_declared(:hat))
+  expect party.type_line("ann", "declare bowler") == refused(:already_declared(:hat))
   party.skip_to(2, :inspecting(1))
   _ = party.send("ann", "declare bowler")
   expect party.board() == ["ann 1 . fez rose . . . ann", "2 . bowler . . . . ann"]
@@ -985,21 +645,13 @@ fn Party.skip_to_end(edit self) -> List<Text> {
   @run(:wait(10m)).lines[0]
 }
 
-// The lines between a heading and the next empty line.
-fn section(lines: [Text], heading: Text) -> List<Text> {
-  top = lines.find(heading) else panic("no such heading")
-  expect lines[top - 1] == ""
-  below = lines[top + 1..]
-  copy below[..below.find("") else panic("the section doesn't end")]
-}
-
 test "a declaration is judged by the list that was worn in its round" {
   var party = known_deal()
   _ = party.send("ann", "declare fez amber skip")
   party.skip_to(1, :recess)
   rig_mistake("wink", "bow")
   _ = party.send("eve", "copy dan")
-  expect party.attempt("eve", "declare violet bowler")
+  expect party.type_line("eve", "declare violet bowler")
     == all_hear("eve declares for round 1: eyes violet, hat bowler.")
   party.skip_to(2, :inspecting(1))
   _ = party.send("eve", "declare violet")
@@ -1026,7 +678,7 @@ test "a visitor who has copied is shown the list to declare, until the next roun
   first = "eyes violet, hat bowler, flower tulip, greeting bow, laugh wheeze, walk shuffle"
   for_declaring = "(secret) For declaring, your list in round 1 was: {first}."
   rig_mistake("wink", "bow")
-  copied = party.attempt("eve", "copy dan")
+  copied = party.type_line("eve", "copy dan")
   second = "eyes grey, hat beret, flower daisy, greeting bow, laugh cackle, walk waddle"
   expect copied.lines[4].last_items(3) == ["(secret) Your list: {second}.", for_declaring, finding]
   expect copied.lines[..4] == [[], [], ["(secret) eve copies dan."], []]
@@ -1056,21 +708,21 @@ test "an original holds one trace for each player and round, and nobody else hea
 
   of_dan = "(secret) You trace dan in round 1 to eve."
   of_eve = "(secret) You trace eve in round 1 to ann."
-  expect party.attempt("ann", "trace eve 1 bob")
+  expect party.type_line("ann", "trace eve 1 bob")
     == only_ann_hears("(secret) You trace eve in round 1 to bob.")
-  expect party.attempt("ann", "trace dan 1 eve") == only_ann_hears(of_dan)
-  expect party.attempt("ann", "trace eve 1 ann") == only_ann_hears(of_eve)
+  expect party.type_line("ann", "trace dan 1 eve") == only_ann_hears(of_dan)
+  expect party.type_line("ann", "trace eve 1 ann") == only_ann_hears(of_eve)
 
-  expect party.attempt("ann", "trace eve 2 bob") == refused(:round_not_begun(1))
-  expect party.attempt("ann", "trace eve 0 bob") == refused(:round_not_begun(1))
-  expect party.attempt("ann", "trace eve one bob") == refused(:bad_round)
-  expect party.attempt("ann", "trace ann 1 bob") == refused(:own_list)
-  expect party.attempt("ann", "trace eve 1 eve") == refused(:own_source)
-  expect party.attempt("ann", "trace zed 1 bob") == refused(:stranger_in_trace("zed"))
-  expect party.attempt("ann", "untrace cat 1") == refused(:no_such_trace)
+  expect party.type_line("ann", "trace eve 2 bob") == refused(:round_not_begun(1))
+  expect party.type_line("ann", "trace eve 0 bob") == refused(:round_not_begun(1))
+  expect party.type_line("ann", "trace eve one bob") == refused(:bad_round)
+  expect party.type_line("ann", "trace ann 1 bob") == refused(:own_list)
+  expect party.type_line("ann", "trace eve 1 eve") == refused(:own_source)
+  expect party.type_line("ann", "trace zed 1 bob") == refused(:stranger_in_trace("zed"))
+  expect party.type_line("ann", "untrace cat 1") == refused(:no_such_trace)
   expect party.send("ann", "me")[2..] == [of_dan, of_eve]
 
-  expect party.attempt("ann", "untrace dan 1")
+  expect party.type_line("ann", "untrace dan 1")
     == only_ann_hears("(secret) You no longer trace dan in round 1.")
   expect party.run(:rejoin(0)).lines[0].filter(line => line.contains("You trace")) == [of_eve]
 }
@@ -1078,7 +730,7 @@ test "an original holds one trace for each player and round, and nobody else hea
 test "a visitor can't trace or untrace, whatever they name" {
   var party = known_deal()
   line = each("trace eve 1 ann", "trace zed 9 zed", "untrace eve 1", "untrace zed 0")
-  expect party.attempt("cat", line) == refused(:not_an_original)
+  expect party.type_line("cat", line) == refused(:not_an_original)
   expect Refusal.not_an_original.explanation() == "Only originals can do that. Nobody saw you try."
 }
 
@@ -1112,7 +764,7 @@ fn traced_game() -> Party {
 // Everyone who has yet to vote names the originals. Returns what the last of them is told.
 fn Party.vote_rightly(edit self) -> List<Text> {
   var told = List<Text>()
-  for seat in @room.game().proceedings.awaited() { told = @send(names[seat], "vote ann bob dan") }
+  for seat in @game().proceedings.awaited() { told = @send(names[seat], "vote ann bob dan") }
   told
 }
 
@@ -1159,7 +811,7 @@ test "traces count even if their owner is away and nobody votes" {
 test "a trace counts after its owner has voted, and for a copy that a time-out made" {
   var party = known_deal()
   party.skip_to(4, :voting)
-  late_source = names[drawn_source(party.room.game(), 2)]
+  late_source = names[drawn_source(party.game(), 2)]
   for line in ["vote ann bob dan", "trace eve 1 ann", "trace cat 4 {late_source}"] {
     _ = party.send("ann", line)
   }
@@ -1191,7 +843,7 @@ test "a new game has no declarations, traces or points from the last" {
 
   party.start_known_deal()
   expect party.send("ann", "board") == ["Nothing has been reported yet."]
-  for name in names {
+  for name in names[..5] {
     expect not party.send(name, "me").any(line => line.contains("trace"))
   }
 
@@ -1209,7 +861,9 @@ test "a new game has no declarations, traces or points from the last" {
 
 // Only the named player is answered, with these lines under the heading.
 fn recalled_by(name: Name, lines: List<Text>) -> Outcome {
-  Outcome { lines: names.map(each => if each == name { ["The latest talk:"] + lines } else { [] }) }
+  Outcome {
+    lines: names[..5].map(each => if each == name { ["The latest talk:"] + lines } else { [] }),
+  }
 }
 
 test "a recall repeats the talk to its sender alone, and changes nothing" {
@@ -1220,7 +874,7 @@ test "a recall repeats the talk to its sender alone, and changes nothing" {
 
   before = copy party.room
   for name in ["dan", "ann", "dan"] {
-    expect party.attempt(name, "RECALL")
+    expect party.type_line(name, "RECALL")
       == recalled_by(name, ["[round 1] <ann> hello all", "[round 1] <bob> I don't trust Eve"])
   }
 
@@ -1238,7 +892,7 @@ test "talk is recalled with the latest round to have begun when it was said" {
   ]
   for (round, phase, word) in stages {
     party.skip_to(round, phase)
-    expect party.attempt("bob", "say {word}") == all_hear("<bob> {word}")
+    expect party.type_line("bob", "say {word}") == all_hear("<bob> {word}")
   }
 
   _ = party.send("ann", "vote ann bob dan")
@@ -1273,18 +927,18 @@ test "a visitor recalls a whisper in its place, and an original doesn't" {
   for line in ["copy dan", "whisper copy me next"] { _ = party.send("eve", line) }
   _ = party.send("bob", "say not me")
 
-  expect party.attempt("cat", "recall") == recalled_by("cat", [
+  expect party.type_line("cat", "recall") == recalled_by("cat", [
     "[round 1] <ann> who wears a fez",
     "(secret) [round 1] <eve> copy me next",
     "[round 1] <bob> not me",
   ])
-  expect party.attempt("dan", "recall")
+  expect party.type_line("dan", "recall")
     == recalled_by("dan", ["[round 1] <ann> who wears a fez", "[round 1] <bob> not me"])
 }
 
 test "whispers count towards a visitor's twenty, and leave no sign in an original's" {
   var party = known_deal()
-  expect party.attempt("dan", "whisper anyone?") == refused(:not_a_visitor)
+  expect party.type_line("dan", "whisper anyone?") == refused(:not_a_visitor)
   _ = party.send("eve", "whisper sh")
   expect party.send("cat", "recall")[1..] == ["(secret) [round 1] <eve> sh"]
   expect party.send("dan", "recall") == ["Nothing has been said yet."]
@@ -1303,7 +957,7 @@ test "a new game has none of the talk from before its start" {
   _ = party.skip_to_end()
   _ = party.send("ann", "say again?")
   party.start_known_deal()
-  for name in names {
+  for name in names[..5] {
     expect party.send(name, "recall") == ["Nothing has been said yet."]
   }
 }
