@@ -4,7 +4,7 @@ import ./command { Name }
 import ./features { Feature, Looks, Value }
 import ./game { Game }
 import ./meeting { Inspection, Meeting }
-import ./party { Event, Party, names, seat_named }
+import ./party { Event, Outcome, Party, names, seat_named }
 import ./seating { Seat }
 
 // `mistake` is as the family tree should show it.
@@ -133,9 +133,17 @@ pub fn Referee.reminder(self, seat: Seat, proceedings: Meeting) -> List<Text> {
   }
 }
 
-// Follows an event that wasn't refused. `party` is as the event left it.
-pub fn Referee.follow(edit self, event: Event, before: Meeting, party: Party) -> Owed {
+// Runs an event, and returns what each seat was sent and which secrets it was owed.
+pub fn Referee.oversee(edit self, edit party: Party, event: Event) -> (Outcome, Owed) {
+  before = copy party.game().proceedings
+  outcome = party.run(event)
   var owed = Owed { lines: @lists.map(_ => List<Text>()) }
+  if outcome.refusal is none { @follow(event, before, party, edit owed) }
+  (outcome, owed)
+}
+
+// Follows an event that wasn't refused. `party` is as the event left it.
+fn Referee.follow(edit self, event: Event, before: Meeting, party: Party, edit owed: Owed) {
   var copies = List<(Seat, Seat)>()
   is_recess = not party.is_over() and party.game().proceedings.phase is :recess
   match event {
@@ -207,8 +215,6 @@ pub fn Referee.follow(edit self, event: Event, before: Meeting, party: Party) ->
     @due_to_copy = @visitors
     owed.add(@visitors, ["Choose whom to be next: copy NAME"])
   }
-
-  owed
 }
 
 pub fn Referee.votes(self, seat: Seat) -> Int {

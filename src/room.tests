@@ -4,6 +4,7 @@ import ./command { Move }
 import ./features { Detail, Feature, Looks, Value }
 import ./meeting { Inspection, Meeting, Phase, Stage }
 import ./party { Event, Outcome, Party, names, seat_named, section }
+import ./random_game { Plan, RandomGame, pick }
 import ./referee { Referee, drawn_source }
 import ./seating { Headcount }
 
@@ -142,61 +143,6 @@ test "a player who is away at the end gives up their seat" {
   expect room.roll_call() == "At table den: ann, cat, dan, eve."
 }
 
-// Picks what happens next, from what's public. `absence` is how many players in ten stay away.
-fn Party.next_event(self, edit rng: Rng, absence: Int) -> Event {
-  proceedings = @game().proceedings
-  is_expected = rng.chance(0.5)
-  seat = if is_expected { pick(edit rng, proceedings.awaited()) } else { rng.below(@clients.size) }
-  if rng.chance(0.15) { return :wait(pick(edit rng, [1s, 10s, 29s, 30s, 90s, 3m])) }
-  if not @is_here(seat) {
-    return if rng.below(10) < absence { :wait(10s) } else { :rejoin(seat) }
-  }
-
-  if rng.below(30) < absence {
-    return if rng.chance(0.8) { :leave(seat) } else { :rejoin(seat) }
-  }
-
-  seated = names[..@clients.size]
-  feature = match proceedings.phase {
-    :reporting(inspection) => inspection.feature
-    else => pick(edit rng, Feature.all)
-  }
-
-  inspect: Request = :move(:inspect(pick(edit rng, seated), feature))
-  report: Request = :move(:report(feature.word(rng.below(4))))
-  imitate: Request = :move(:imitate(pick(edit rng, seated)))
-  vote: Request = :move(:vote(rng.sample(seated, seating.original_count(proceedings.players))))
-  expected: List<Request> = match proceedings.phase {
-    :inspecting(_) => [inspect]
-    :reporting(_) => [report]
-    :recess => [imitate, :move(:ready)]
-    :voting | :over => [vote]
-  }
-
-  details = List.filled_by(1 + rng.below(3), _ => {
-    Detail { feature: pick(edit rng, Feature.all), value: rng.below(4) }
-  })
-
-  others: List<Request> = [
-    :say("hi {rng.below(1000)}"),
-    :who,
-    :start,
-    :move(:me),
-    :move(:board),
-    :move(:recall),
-    :move(:whisper("sh {rng.below(1000)}")),
-    :move(:declare(details)),
-    :move(:trace(pick(edit rng, seated), rng.below(5), pick(edit rng, seated))),
-    :move(:untrace(pick(edit rng, seated), rng.below(5))),
-  ]
-  anything = others + [inspect, report, imitate, :move(:ready), vote]
-  :ask(seat, pick(edit rng, if is_expected { expected } else { anything }))
-}
-
-fn pick<T: Copy>(edit rng: Rng, items: [T]) -> T { items[rng.below(items.size)] }
-
-type Absence = Int where 0 <= it <= 8
-
 // The time limits as NOTES.md gives them.
 data Stopwatch {
   started: MonotonicTime,
@@ -222,99 +168,85 @@ fn Stopwatch.time_left(self, proceedings: Meeting, now: MonotonicTime) -> Durati
   min(@started + limit, max(@started, last_here) + 30s) - now
 }
 
-test "warnings and time limits agree with a stopwatch" (
-  players: Headcount,
-  absence: Absence,
-  seed: u32,
-) {
-  with Random = FakeRandom { seed } {
-    var party = Party(players), rng = random.new(seed)
-    var watch = Stopwatch { started: party.now }
-    _ = party.run(:ask(0, :start))
-    while not party.is_over() {
-      before = copy party.game().proceedings
-      is_paused = watch.left_at.size == players
-      event = party.next_event(edit rng, absence)
-      heard = party.run(event).lines.flat_map(lines => copy lines)
-      has_moved_on = party.is_over() or party.game().proceedings.stage() != before.stage()
-      match event {
-        :ask(seat, _) => {
-          is_awaited = not party.is_over() and party.game().proceedings.awaited().has(seat)
-          if before.awaited().has(seat) and not is_awaited { watch.answered_at.push(party.now) }
-        }
-        :leave(seat) => {
-          time_left = watch.time_left(before, party.now)
-          watch.left_at[seat] = party.now
-          watch.most_away = max(watch.most_away, watch.left_at.size)
-          if watch.time_left(before, party.now) > time_left { watch.has_warned = false }
-        }
-        :rejoin(seat) => {
-          _ = watch.left_at.swap_remove(seat)
-          watch.has_warned = false
-          if is_paused { watch.started = party.now }
-        }
-        :wait(_) => {
-          time_left = watch.time_left(before, party.now)
-          expect has_moved_on == (time_left <= 0s and not is_paused)
-          is_warning_due = 0s < time_left <= 30s and not watch.has_warned and not is_paused
-          expect heard.count(line => line.contains("waiting {time_left.seconds()} second"))
-            == if is_warning_due { players - watch.left_at.size } else { 0 }
-          if is_warning_due { watch.has_warned = true }
-        }
+test "warnings and time limits agree with a stopwatch" (plan: Plan)
+    with Random = FakeRandom { seed: plan.seed } {
+  var sample = RandomGame(plan)
+  var watch = Stopwatch { started: sample.party.now }
+  sample.play((party, event) => {
+    before = copy party.game().proceedings
+    is_paused = watch.left_at.size == plan.players
+    heard = party.run(event).lines.flat_map(lines => copy lines)
+    has_moved_on = party.is_over() or party.game().proceedings.stage() != before.stage()
+    match event {
+      :ask(seat, _) => {
+        is_awaited = not party.is_over() and party.game().proceedings.awaited().has(seat)
+        if before.awaited().has(seat) and not is_awaited { watch.answered_at.push(party.now) }
       }
-
-      if has_moved_on {
-        watch = Stopwatch {
-          started: party.now,
-          left_at: watch.left_at,
-          most_away: watch.left_at.size,
-        }
+      :leave(seat) => {
+        time_left = watch.time_left(before, party.now)
+        watch.left_at[seat] = party.now
+        watch.most_away = max(watch.most_away, watch.left_at.size)
+        if watch.time_left(before, party.now) > time_left { watch.has_warned = false }
+      }
+      :rejoin(seat) => {
+        _ = watch.left_at.swap_remove(seat)
+        watch.has_warned = false
+        if is_paused { watch.started = party.now }
+      }
+      :wait(_) => {
+        time_left = watch.time_left(before, party.now)
+        expect has_moved_on == (time_left <= 0s and not is_paused)
+        is_warning_due = 0s < time_left <= 30s and not watch.has_warned and not is_paused
+        expect heard.count(line => line.contains("waiting {time_left.seconds()} second"))
+          == if is_warning_due { plan.players - watch.left_at.size } else { 0 }
+        if is_warning_due { watch.has_warned = true }
       }
     }
-  }
+
+    if has_moved_on {
+      watch = Stopwatch {
+        started: party.now,
+        left_at: watch.left_at,
+        most_away: watch.left_at.size,
+      }
+    }
+  })
 }
 
 // The number of seconds in a warning.
 fn seconds_promised(line: Str) -> Int? { (try line.cut_text(": waiting ").1).cut(' ').0.to_int() }
 
 // This knows nothing of the limits. It only listens, while the clock is checked every second.
-test "time never runs out without a fair warning, and does so when the last one said" (
-  players: Headcount,
-  absence: Absence,
-  seed: u32,
-) {
-  with Random = FakeRandom { seed } {
-    var party = Party(players), rng = random.new(seed)
-    var promises = List<MonotonicTime>(), first_warned: MonotonicTime? = none
-    _ = party.run(:ask(0, :start))
-    while not party.is_over() {
-      stage = party.game().proceedings.stage()
-      event = party.next_event(edit rng, absence)
-      if event is :wait(time) {
-        for _ in 0..time.seconds() {
-          party.now += 1s
-          letter = party.room.tick(party.now).first() else continue
-          if letter.text.starts_with("Time's up") {
-            expect first_warned is some(warned) and party.now - warned >= 29s
-            expect promises.all(promise => promise <= party.now)
-            expect promises.last() == party.now
-            break
-          }
-
-          seconds = seconds_promised(letter.text) else panic("that wasn't a warning")
-          promises.push(party.now + 1s * seconds)
-          first_warned = first_warned else party.now
+test "time never runs out without a fair warning, and does so when the last one said" (plan: Plan)
+    with Random = FakeRandom { seed: plan.seed } {
+  var sample = RandomGame(plan)
+  var promises = List<MonotonicTime>(), first_warned: MonotonicTime? = none
+  sample.play((party, event) => {
+    stage = party.game().proceedings.stage()
+    if event is :wait(time) {
+      for _ in 0..time.seconds() {
+        party.now += 1s
+        letter = party.room.tick(party.now).first() else continue
+        if letter.text.starts_with("Time's up") {
+          expect first_warned is some(warned) and party.now - warned >= 29s
+          expect promises.all(promise => promise <= party.now)
+          expect promises.last() == party.now
+          break
         }
-      } else {
-        _ = party.run(event)
-      }
 
-      if party.is_over() or party.game().proceedings.stage() != stage {
-        promises.clear()
-        first_warned = none
+        seconds = seconds_promised(letter.text) else panic("that wasn't a warning")
+        promises.push(party.now + 1s * seconds)
+        first_warned = first_warned else party.now
       }
+    } else {
+      _ = party.run(event)
     }
-  }
+
+    if party.is_over() or party.game().proceedings.stage() != stage {
+      promises.clear()
+      first_warned = none
+    }
+  })
 }
 
 // The same event with other secret choices: another ballot, source or whisper.
@@ -343,181 +275,140 @@ fn Outcome.open_lines(self) -> List<List<Text>> {
 }
 
 test "a line that isn't marked as secret doesn't depend on any secret, whoever hears it" (
-  players: Headcount,
-  absence: Absence,
-  seed: u32,
-) {
-  with Random = FakeRandom { seed } {
-    // These two are dealt different roles and lists.
-    var party = Party(players), twin = Party(players), rng = random.new(seed)
-    expect party.run(:ask(0, :start)).open_lines() == twin.run(:ask(0, :start)).open_lines()
-    while not party.is_over() {
-      event = party.next_event(edit rng, absence)
-      is_role_same =
-        event is not :ask(seat, _) or party.game().is_visitor(seat) == twin.game().is_visitor(seat)
+  plan: Plan,
+) with Random = FakeRandom { seed: plan.seed } {
+  // These two are dealt different roles and lists.
+  var sample = RandomGame(plan), twin = Party(plan.players), rng = plan.spare_rng()
+  expect sample.opening.open_lines() == twin.run(:ask(0, :start)).open_lines()
+  sample.play((party, event) => {
+    is_role_same =
+      event is not :ask(seat, _) or party.game().is_visitor(seat) == twin.game().is_visitor(seat)
 
-      // Someone who is a visitor in just one of the games has to copy there to be ready in both.
-      if event is :ask(seat, :move(:ready)) and not is_role_same {
-        imitate: Event = :ask(seat, :move(:imitate(names[(seat + 1) % players])))
-        expect party.run(imitate).open_lines() == twin.run(imitate).open_lines()
-      }
-
-      outcome = party.run(event)
-      other = twin.run(with_other_secrets(event, players, edit rng))
-      var open = outcome.open_lines(), other_open = other.open_lines()
-
-      // Whispers count as messages for a visitor, who may therefore recall less of the open talk,
-      // and get a heading when there's none.
-      if event is :ask(seat, :move(:recall))
-          and outcome.secret_lines(seat).size != other.secret_lines(seat).size {
-        in_both = min(open[seat].size, other_open[seat].size) - 1
-        open[seat] = copy open[seat].last_items(in_both)
-        other_open[seat] = copy other_open[seat].last_items(in_both)
-      }
-
-      expect open == other_open
-
-      // A refusal may depend on its sender's own role and traces, but on no other secret.
-      if is_role_same { expect outcome.refusal == other.refusal }
+    // Someone who is a visitor in just one of the games has to copy there to be ready in both.
+    if event is :ask(seat, :move(:ready)) and not is_role_same {
+      imitate: Event = :ask(seat, :move(:imitate(names[(seat + 1) % plan.players])))
+      expect party.run(imitate).open_lines() == twin.run(imitate).open_lines()
     }
 
-    expect twin.is_over()
-  }
+    outcome = party.run(event)
+    other = twin.run(with_other_secrets(event, plan.players, edit rng))
+    var open = outcome.open_lines(), other_open = other.open_lines()
+
+    // Whispers count as messages for a visitor, who may therefore recall less of the open talk,
+    // and get a heading when there's none.
+    if event is :ask(seat, :move(:recall))
+        and outcome.secret_lines(seat).size != other.secret_lines(seat).size {
+      in_both = min(open[seat].size, other_open[seat].size) - 1
+      open[seat] = copy open[seat].last_items(in_both)
+      other_open[seat] = copy other_open[seat].last_items(in_both)
+    }
+
+    expect open == other_open
+
+    // A refusal may depend on its sender's own role and traces, but on no other secret.
+    if is_role_same { expect outcome.refusal == other.refusal }
+  })
+
+  expect twin.is_over()
 }
 
-test "each player is told exactly the secrets that are theirs, and they're true" (
-  players: Headcount,
-  absence: Absence,
-  seed: u32,
-) {
-  with Random = FakeRandom { seed } {
-    var party = Party(players), rng = random.new(seed)
-    opening = party.run(:ask(0, :start))
-    var referee = Referee(party.game())
-    for seat in 0..players {
-      expect opening.secret_lines(seat)
-        == referee.briefing(seat, is_recess: false).map(line => "(secret) {line}")
-    }
-
-    while not party.is_over() {
-      before = copy party.game().proceedings
-      expect referee.lists == List.filled_by(players, seat => party.game().dossier(seat).looks)
-      event = party.next_event(edit rng, absence)
-      outcome = party.run(event)
-      if outcome.refusal is not none { continue }
-
-      owed = referee.follow(event, before, party)
-      for seat in 0..players {
-        expect outcome.secret_lines(seat) == if party.is_here(seat) { owed.lines[seat] } else { [] }
-      }
-    }
+test "each player is told exactly the secrets that are theirs, and they're true" (plan: Plan)
+    with Random = FakeRandom { seed: plan.seed } {
+  var sample = RandomGame(plan)
+  var referee = Referee(sample.party.game())
+  for seat in 0..plan.players {
+    expect sample.opening.secret_lines(seat)
+      == referee.briefing(seat, is_recess: false).map(line => "(secret) {line}")
   }
+
+  sample.play((party, event) => {
+    expect referee.lists == List.filled_by(plan.players, seat => party.game().dossier(seat).looks)
+    (outcome, owed) = referee.oversee(edit party, event)
+    for seat in 0..plan.players {
+      expect outcome.secret_lines(seat) == if party.is_here(seat) { owed.lines[seat] } else { [] }
+    }
+  })
 }
 
 test "whenever a player rejoins, they're told what they have to type, or how they voted" (
-  players: Headcount,
-  absence: Absence,
-  seed: u32,
-) {
-  with Random = FakeRandom { seed } {
-    var party = Party(players), rng = random.new(seed)
-    _ = party.run(:ask(0, :start))
-    var referee = Referee(party.game())
-    while not party.is_over() {
-      before = copy party.game().proceedings
-      seat = rng.below(players)
-      var trial = copy party
-      for each, lines in trial.run(:rejoin(seat)).lines {
-        if each == seat {
-          at = lines.find_where(line => line.contains(": waiting ")) else panic("no waiting line")
-          expect lines[at + 1..] == referee.reminder(seat, before)
-        } else {
-          expect lines == if party.is_here(each) { ["{names[seat]} is back."] } else { [] }
-        }
+  plan: Plan,
+) with Random = FakeRandom { seed: plan.seed } {
+  var sample = RandomGame(plan)
+  var referee = Referee(sample.party.game()), rng = plan.spare_rng()
+  sample.play((party, event) => {
+    seat = rng.below(plan.players)
+    var trial = copy party
+    for each, lines in trial.run(:rejoin(seat)).lines {
+      if each == seat {
+        at = lines.find_where(line => line.contains(": waiting ")) else panic("no waiting line")
+        expect lines[at + 1..] == referee.reminder(seat, party.game().proceedings)
+      } else {
+        expect lines == if party.is_here(each) { ["{names[seat]} is back."] } else { [] }
       }
-
-      event = party.next_event(edit rng, absence)
-      if party.run(event).refusal is none { _ = referee.follow(event, before, party) }
     }
-  }
+
+    _ = referee.oversee(edit party, event)
+  })
 }
 
-test "whenever a player recalls, they alone get the latest talk, and nothing changes" (
-  players: Headcount,
-  absence: Absence,
-  seed: u32,
-) {
-  with Random = FakeRandom { seed } {
-    var party = Party(players), rng = random.new(seed)
-    _ = party.run(:ask(0, :start))
-    var referee = Referee(party.game())
-    while not party.is_over() {
-      before = copy party.room
-      seat = rng.below(players)
-      var event = party.next_event(edit rng, absence)
-      if party.is_here(seat) {
-        for each, lines in party.run(:ask(seat, :move(:recall))).lines {
-          expect lines == if each == seat { referee.recall(seat) } else { [] }
-        }
-
-        expect party.room == before
-
-        // This table talks a lot, so that most of its talk is too old to recall.
-        text = "{referee.talk.size}"
-        chatter: List<Request> = [:say(text), :move(:whisper(text))]
-        if rng.chance(0.3) { event = :ask(seat, pick(edit rng, chatter)) }
+test "whenever a player recalls, they alone get the latest talk, and nothing changes" (plan: Plan)
+    with Random = FakeRandom { seed: plan.seed } {
+  var sample = RandomGame(plan)
+  var referee = Referee(sample.party.game()), rng = plan.spare_rng()
+  sample.play((party, picked) => {
+    before = copy party.room
+    seat = rng.below(plan.players)
+    var event = picked
+    if party.is_here(seat) {
+      for each, lines in party.run(:ask(seat, :move(:recall))).lines {
+        expect lines == if each == seat { referee.recall(seat) } else { [] }
       }
 
-      if party.run(event).refusal is none {
-        _ = referee.follow(event, before.game().proceedings, party)
-      }
+      expect party.room == before
+
+      // This table talks a lot, so that most of its talk is too old to recall.
+      text = "{referee.talk.size}"
+      chatter: List<Request> = [:say(text), :move(:whisper(text))]
+      if rng.chance(0.3) { event = :ask(seat, pick(edit rng, chatter)) }
     }
-  }
+
+    _ = referee.oversee(edit party, event)
+  })
 }
 
 test "the reveal shows every copy, lie and ballot as it was made, and the points that were earned" (
-  players: Headcount,
-  absence: Absence,
-  seed: u32,
-) {
-  with Random = FakeRandom { seed } {
-    var party = Party(players), rng = random.new(seed)
-    var outcome = party.run(:ask(0, :start))
-    var referee = Referee(party.game())
-    while not party.is_over() {
-      before = copy party.game().proceedings
-      event = party.next_event(edit rng, absence)
-      outcome = party.run(event)
-      if outcome.refusal is none { _ = referee.follow(event, before, party) }
-    }
+  plan: Plan,
+) with Random = FakeRandom { seed: plan.seed } {
+  var sample = RandomGame(plan)
+  var outcome = sample.opening
+  var referee = Referee(sample.party.game())
+  sample.play((party, event) => { outcome = referee.oversee(edit party, event).0 })
 
-    seats = seating.seats(players)
-    visitors = referee.visitors.map(seat => names[seat]).join(", ")
-    has_committee_won = seats.all(seat => {
-      referee.visitors.has(seat)
-        or referee.visitors.all(visitor => referee.votes(seat) > referee.votes(visitor))
-    })
+  seats = seating.seats(plan.players)
+  visitors = referee.visitors.map(seat => names[seat]).join(", ")
+  has_committee_won = seats.all(seat => {
+    referee.visitors.has(seat)
+      or referee.visitors.all(visitor => referee.votes(seat) > referee.votes(visitor))
+  })
 
-    for seat in seats.filter(seat => party.is_here(seat)) {
-      lines = outcome.lines[seat]
-      expect lines.filter_map(line => line.cut_text("- ").1.map(rest => copy rest)).sorted()
-        == referee.copied.map(made => referee.branch(made)).sorted()
-      expect lines.filter(line => line.starts_with("  Round "))
-        == referee.lies + referee.false_declarations()
-      expect lines.has("The false declarations:") == (referee.false_declarations() != [])
-      expect lines.has("Every report was true.") == referee.lies.is_empty()
+  for seat in seats.filter(seat => sample.party.is_here(seat)) {
+    lines = outcome.lines[seat]
+    expect lines.filter_map(line => line.cut_text("- ").1.map(rest => copy rest)).sorted()
+      == referee.copied.map(made => referee.branch(made)).sorted()
+    expect lines.filter(line => line.starts_with("  Round "))
+      == referee.lies + referee.false_declarations()
+    expect lines.has("The false declarations:") == (referee.false_declarations() != [])
+    expect lines.has("Every report was true.") == referee.lies.is_empty()
 
-      rows = lines.map(line => line.words().list().join(" "))
-      top = rows.find("player was votes named") else panic("no tally")
-      expect rows[top + 1..top + 1 + players] == seats.map(each => referee.row(each))
-      expect lines.any(line => line.starts_with("THE COMMITTEE WINS")) == has_committee_won
-      expect lines.any(line => line.starts_with("THE VISITORS WIN")) != has_committee_won
-      expect lines.any(line => line.starts_with("THE ") and line.contains("({visitors})"))
+    rows = lines.map(line => line.words().list().join(" "))
+    top = rows.find("player was votes named") else panic("no tally")
+    expect rows[top + 1..top + 1 + plan.players] == seats.map(each => referee.row(each))
+    expect lines.any(line => line.starts_with("THE COMMITTEE WINS")) == has_committee_won
+    expect lines.any(line => line.starts_with("THE VISITORS WIN")) != has_committee_won
+    expect lines.any(line => line.starts_with("THE ") and line.contains("({visitors})"))
 
-      scores =
-        seats.map(each => referee.score(each, has_committee_won != referee.visitors.has(each)))
-      expect section(lines, "The points:") == scores.sorted_by(each => -each.0).map(each => each.1)
-    }
+    scores = seats.map(each => referee.score(each, has_committee_won != referee.visitors.has(each)))
+    expect section(lines, "The points:") == scores.sorted_by(each => -each.0).map(each => each.1)
   }
 }
 
@@ -531,28 +422,22 @@ fn words_to_declare(lines: [Text]) -> List<Text> {
 }
 
 // This knows nothing of which list a declaration is about.
-test "a player who declares what they're shown is never called a liar" (
-  players: Headcount,
-  absence: Absence,
-  seed: u32,
-) {
-  with Random = FakeRandom { seed } {
-    var party = Party(players), rng = random.new(seed)
-    var outcome = party.run(:ask(0, :start))
-    while not party.is_over() {
-      event = party.next_event(edit rng, absence)
-      if event is :ask(seat, :move(:declare(_))) {
-        name = names[seat]
-        word = pick(edit rng, words_to_declare(party.send(name, "me")))
-        _ = party.type_line(name, "declare {word}")
-      } else {
-        outcome = party.run(event)
-      }
+test "a player who declares what they're shown is never called a liar" (plan: Plan)
+    with Random = FakeRandom { seed: plan.seed } {
+  var sample = RandomGame(plan)
+  var outcome = sample.opening, rng = plan.spare_rng()
+  sample.play((party, event) => {
+    if event is :ask(seat, :move(:declare(_))) {
+      name = names[seat]
+      word = pick(edit rng, words_to_declare(party.send(name, "me")))
+      _ = party.type_line(name, "declare {word}")
+    } else {
+      outcome = party.run(event)
     }
+  })
 
-    expect outcome.lines.any(lines => lines.has("The points:"))
-    expect not outcome.lines.any(lines => lines.has("The false declarations:"))
-  }
+  expect outcome.lines.any(lines => lines.has("The points:"))
+  expect not outcome.lines.any(lines => lines.has("The false declarations:"))
 }
 
 // The next tests play one known deal, by typing lines.
