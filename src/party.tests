@@ -42,6 +42,12 @@ pub fn Party.new(players: Headcount) -> Party {
   party
 }
 
+pub fn Party.started(players: Headcount) -> Party {
+  var party = Party(players)
+  _ = party.send("ann", "start")
+  party
+}
+
 pub fn Party.is_here(self, seat: Seat) -> Bool { @clients[seat] is not none }
 
 pub fn Party.game(self) -> read Game { game_in(@room) else panic("no game") }
@@ -80,6 +86,9 @@ fn Party.letters_for(edit self, event: Event) -> List<Letter> fails Refusal {
     }
   }
 }
+
+// No stage has longer than this.
+pub fn Party.run_out_of_time(edit self) -> Outcome { @run(:wait(10m)) }
 
 pub fn Party.type_line(edit self, name: Name, line: Str) -> Outcome {
   parsed = command.parse(line) catch refusal {

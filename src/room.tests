@@ -6,89 +6,23 @@ import ./meeting { Inspection, Meeting, Phase, Stage }
 import ./party { Event, Outcome, Party, names, seat_named, section }
 import ./random_game { Plan, RandomGame, pick }
 import ./referee { Referee, drawn_source }
+import ./scripted_game { AnySeat, Choices, play_stage }
 import ./seating { Headcount }
-
-type AnySeat = Int where 0 <= it < 5
-
-// Each client's id is their seat.
-fn started_room() -> Room {
-  var room = Room("den", 0)
-  for seat, name in names[..5] { _ = room.join(ClientId(seat), name) }
-  _ = room.handle(ClientId(0), :start, Clock.monotonic())
-  room
-}
 
 // These two let other tests look inside a room.
 pub fn game_in(room: Room) -> read Game? { (try room.live_game).current }
 
 pub fn key_of(room: Room, seat: Seat) -> Text { room.players[seat].key }
 
-fn Room.game(self) -> read Game { game_in(self) else panic("no game") }
-
-// Returns no letters for a move that's refused.
-fn Room.attempt(edit self, seat: Seat, move: Move) -> List<Letter> {
-  @handle(ClientId(seat), :move(move), Clock.monotonic()) catch _ { [] }
-}
-
-fn Room.run_out_of_time(edit self) -> List<Letter> {
-  live = @live_game else return []
-  @tick(live.clock.started + 10m)
-}
-
-// What the players choose at one stage of a game.
-data Choices { target: AnySeat, feature: Feature, value: Value, is_idle: Bool }
-
-// Plays one stage, in which ann only listens. The others also do what they can in private, at
-// random, and nobody's public moves depend on their secrets.
-fn Room.play_stage(edit self, choices: Choices) -> List<Letter> {
-  var letters = List<Letter>()
-  for seat in 1..5 {
-    letters.append(@attempt(seat, :me))
-    letters.append(@attempt(seat, :recall))
-    letters.append(@attempt(seat, :trace(names[Random.below(5)], 1, names[Random.below(5)])))
-    letters.append(@attempt(seat, :untrace(names[Random.below(5)], 1)))
-    letters.append(@attempt(seat, :whisper("{Random.below(1000)}")))
-    if not choices.is_idle {
-      letters.append(@attempt(seat, :imitate(names[(seat + 1 + Random.below(4)) % 5])))
-    }
-  }
-
-  stage = @game().proceedings.stage()
-  for seat in @game().proceedings.awaited() {
-    if seat == 0 or choices.is_idle { continue }
-    first = Random.below(3)
-    move: Move = match stage.phase {
-      :inspecting(_) => :inspect(names[choices.target], choices.feature)
-      :reporting(inspection) => :report(inspection.feature.word(choices.value))
-      :recess => :ready
-      :voting | :over => :vote(copy names[first..first + 3])
-    }
-
-    letters.append(@attempt(seat, move))
-  }
-
-  letters.append(@handle(ClientId(1), :say(choices.feature.name), Clock.monotonic()))
-  letters.append(@attempt(0, :board))
-  letters.append(@attempt(0, :recall))
-  if stage.phase is not :voting and @game().proceedings.stage() == stage {
-    letters.append(@run_out_of_time())
-  }
-
-  letters
-}
-
 // Deals a new game in which ann is an original, and returns all that she hears up to the reveal.
 fn overheard(script: [Choices]) -> List<Text> {
-  var room = started_room()
-  while room.game().is_visitor(0) { room = started_room() }
+  var party = Party.started(5)
+  while party.game().is_visitor(0) { party = Party.started(5) }
 
   var heard = List<Text>()
   for choices in script {
-    is_last = room.game().proceedings.phase is :voting
-    for letter in room.play_stage(choices) {
-      if letter.to == ClientId(0) { heard.push(letter.text) }
-    }
-
+    is_last = party.game().proceedings.phase is :voting
+    heard.append(play_stage(edit party, choices))
     if is_last { return heard }
   }
 
@@ -107,40 +41,40 @@ type Step = act(AnySeat, Move) | advance(Choices) | run_out_of_time
 
 test "whatever players try, originals keep their lists and the game can end" (steps: List<Step>) {
   set_time_limit(120s)
-  var room = started_room()
-  dealt = List.filled_by(5, seat => room.game().dossier(seat))
+  var party = Party.started(5)
+  dealt = List.filled_by(5, seat => party.game().dossier(seat))
   for step in steps {
     match step {
-      :act(seat, move) => _ = room.attempt(seat, move)
-      :advance(choices) => _ = room.play_stage(choices)
-      :run_out_of_time => _ = room.run_out_of_time()
+      :act(seat, move) => _ = party.run(:ask(seat, :move(move)))
+      :advance(choices) => _ = play_stage(edit party, choices)
+      :run_out_of_time => _ = party.run_out_of_time()
     }
 
-    if room.live_game is none { return }
+    if party.is_over() { return }
     for seat, known in dealt {
-      expect (known.role is :original) == not room.game().is_visitor(seat)
-      if known.role is :original { expect room.game().dossier(seat).looks == known.looks }
+      expect (known.role is :original) == not party.game().is_visitor(seat)
+      if known.role is :original { expect party.game().dossier(seat).looks == known.looks }
     }
   }
 
-  for _ in 0..24 { _ = room.run_out_of_time() }
-  expect room.live_game is none
+  for _ in 0..24 { _ = party.run_out_of_time() }
+  expect party.is_over()
 }
 
 test "the table hears an inspection and its report as they were typed" {
-  var room = started_room()
+  var party = Party.started(5)
   feature = each(Feature.all)
   word = feature.words[each(0..4)]
-  expect room.attempt(0, :inspect("dan", feature))[0].text == "ann inspects dan's {feature.name}."
-  expect room.attempt(0, :report(word))[0].text
+  expect party.send("ann", "inspect dan {feature.name}")[0] == "ann inspects dan's {feature.name}."
+  expect party.send("ann", "report {word}")[0]
     == "ann reports that dan's {feature.name} {feature.verb} {word}."
 }
 
 test "a player who is away at the end gives up their seat" {
-  var room = started_room()
-  _ = room.leave(ClientId(1), Clock.monotonic())
-  for _ in 0..24 { _ = room.run_out_of_time() }
-  expect room.roll_call() == "At table den: ann, cat, dan, eve."
+  var party = Party.started(5)
+  _ = party.run(:leave(1))
+  for _ in 0..24 { _ = party.run_out_of_time() }
+  expect party.send("ann", "who") == ["At table den: ann, cat, dan, eve."]
 }
 
 // The time limits as NOTES.md gives them.
@@ -893,9 +827,9 @@ test "each line of talk names its speaker and fits, and together they're what wa
     _ = room.handle(ClientId(0), :start, Clock.monotonic())
   }
 
-  speaker = seating.seats(5).first_where(seat => room.game().is_visitor(seat))
+  speaker = seating.seats(5).first_where(seat => game_in(room)?.is_visitor(seat) == true)
     else panic("every game has a visitor")
-  mark = "{if is_whisper { "(secret) " } else { "" }}<{room.players[speaker].name}> "
+  mark = "{if is_whisper { "(secret) " } else { "" }}<{room.names()[speaker]}> "
 
   words = ([first] + rest).map(word => "{word.first.text.repeat(word.count)}{word.last.text}")
   typed = "{if is_whisper { "whisper" } else { "say" }}  {words.join(" \t")} "
@@ -910,5 +844,6 @@ test "each line of talk names its speaker and fits, and together they're what wa
   }
 
   labelled = plain_lines(mark.replace("<", "[round 1] <"), words)
-  expect room.attempt(speaker, :recall)[0].text == "The latest talk:\n{labelled.join("\n")}"
+  recalled = room.handle(ClientId(speaker), :move(:recall), Clock.monotonic())
+  expect recalled[0].text == "The latest talk:\n{labelled.join("\n")}"
 }
