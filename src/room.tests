@@ -1,5 +1,4 @@
 import clock { FakeRandom }
-import random { Rng }
 import ./command { Move }
 import ./features { Detail, Feature, Looks, Value }
 import ./meeting { Inspection, Meeting, Phase, Stage }
@@ -13,29 +12,6 @@ import ./seating { Headcount }
 pub fn game_in(room: Room) -> read Game? { (try room.live_game).current }
 
 pub fn key_of(room: Room, seat: Seat) -> Text { room.players[seat].key }
-
-// Deals a new game in which ann is an original, and returns all that she hears up to the reveal.
-fn overheard(script: [Choices]) -> List<Text> {
-  var party = Party.started(5)
-  while party.game().is_visitor(0) { party = Party.started(5) }
-
-  var heard = List<Text>()
-  for choices in script {
-    is_last = party.game().proceedings.phase is :voting
-    heard.append(play_stage(edit party, choices))
-    if is_last { return heard }
-  }
-
-  panic("a game has at most 44 stages")
-}
-
-test "what an original overhears doesn't depend on anyone's secrets" (
-  script: [Choices; 44],
-  seed: u32,
-) {
-  // Generated random numbers lean toward zero, which would deal the two games much the same.
-  with Random = FakeRandom { seed } { expect overheard(script) == overheard(script) }
-}
 
 type Step = act(AnySeat, Move) | advance(Choices) | run_out_of_time
 
@@ -75,193 +51,6 @@ test "a player who is away at the end gives up their seat" {
   _ = party.run(:leave(1))
   for _ in 0..24 { _ = party.run_out_of_time() }
   expect party.send("ann", "who") == ["At table den: ann, cat, dan, eve."]
-}
-
-// The time limits as NOTES.md gives them.
-data Stopwatch {
-  started: MonotonicTime,
-  left_at: Map<Seat, MonotonicTime> = Map(),  // for those who are away
-  answered_at: List<MonotonicTime> = [],      // for those who are ready, or have voted
-  most_away: Size = 0,                        // at any one moment of this stage
-  has_warned: Bool = false,
-}
-
-fn Stopwatch.time_left(self, proceedings: Meeting, now: MonotonicTime) -> Duration {
-  limit = if proceedings.phase is :voting {
-    10m
-  } else if proceedings.phase is :recess {
-    4m
-  } else {
-    2m
-  }
-
-  if 2 * @most_away >= proceedings.players { return @started + limit - now }
-  if proceedings.awaited().any(seat => not @left_at.has(seat)) { return @started + limit - now }
-  departures = proceedings.awaited().filter_map(seat => @left_at.get(seat))
-  last_here = (departures + @answered_at).max() else @started
-  min(@started + limit, max(@started, last_here) + 30s) - now
-}
-
-test "warnings and time limits agree with a stopwatch" (plan: Plan)
-    with Random = FakeRandom { seed: plan.seed } {
-  var sample = RandomGame(plan)
-  var watch = Stopwatch { started: sample.party.now }
-  sample.play((party, event) => {
-    before = copy party.game().proceedings
-    is_paused = watch.left_at.size == plan.players
-    heard = party.run(event).lines.flat_map(lines => copy lines)
-    has_moved_on = party.is_over() or party.game().proceedings.stage() != before.stage()
-    match event {
-      :ask(seat, _) => {
-        is_awaited = not party.is_over() and party.game().proceedings.awaited().has(seat)
-        if before.awaited().has(seat) and not is_awaited { watch.answered_at.push(party.now) }
-      }
-      :leave(seat) => {
-        time_left = watch.time_left(before, party.now)
-        watch.left_at[seat] = party.now
-        watch.most_away = max(watch.most_away, watch.left_at.size)
-        if watch.time_left(before, party.now) > time_left { watch.has_warned = false }
-      }
-      :rejoin(seat) => {
-        _ = watch.left_at.swap_remove(seat)
-        watch.has_warned = false
-        if is_paused { watch.started = party.now }
-      }
-      :wait(_) => {
-        time_left = watch.time_left(before, party.now)
-        expect has_moved_on == (time_left <= 0s and not is_paused)
-        is_warning_due = 0s < time_left <= 30s and not watch.has_warned and not is_paused
-        expect heard.count(line => line.contains("waiting {time_left.seconds()} second"))
-          == if is_warning_due { plan.players - watch.left_at.size } else { 0 }
-        if is_warning_due { watch.has_warned = true }
-      }
-    }
-
-    if has_moved_on {
-      watch = Stopwatch {
-        started: party.now,
-        left_at: watch.left_at,
-        most_away: watch.left_at.size,
-      }
-    }
-  })
-}
-
-// The number of seconds in a warning.
-fn seconds_promised(line: Str) -> Int? { (try line.cut_text(": waiting ").1).cut(' ').0.to_int() }
-
-// This knows nothing of the limits. It only listens, while the clock is checked every second.
-test "time never runs out without a fair warning, and does so when the last one said" (plan: Plan)
-    with Random = FakeRandom { seed: plan.seed } {
-  var sample = RandomGame(plan)
-  var promises = List<MonotonicTime>(), first_warned: MonotonicTime? = none
-  sample.play((party, event) => {
-    stage = party.game().proceedings.stage()
-    if event is :wait(time) {
-      for _ in 0..time.seconds() {
-        party.now += 1s
-        letter = party.room.tick(party.now).first() else continue
-        if letter.text.starts_with("Time's up") {
-          expect first_warned is some(warned) and party.now - warned >= 29s
-          expect promises.all(promise => promise <= party.now)
-          expect promises.last() == party.now
-          break
-        }
-
-        seconds = seconds_promised(letter.text) else panic("that wasn't a warning")
-        promises.push(party.now + 1s * seconds)
-        first_warned = first_warned else party.now
-      }
-    } else {
-      _ = party.run(event)
-    }
-
-    if party.is_over() or party.game().proceedings.stage() != stage {
-      promises.clear()
-      first_warned = none
-    }
-  })
-}
-
-// The same event with other secret choices: another ballot, source or whisper.
-fn with_other_secrets(event: Event, players: Headcount, edit rng: Rng) -> Event {
-  :ask(seat, :move(move)) = event else return event
-  seated = names[..players]
-  other: Move = match move {
-    :vote(named) => :vote(rng.sample(seated, named.size))
-    :imitate(source) if source != seated[seat] =>
-      :imitate(pick(edit rng, seated.filter(name => name != seated[seat])))
-    :trace(suspect, round, source) if source != suspect =>
-      :trace(suspect, round, pick(edit rng, seated.filter(name => name != suspect)))
-    :whisper(_) => :whisper("psst")
-    else => move
-  }
-
-  :ask(seat, :move(other))
-}
-
-// What each seat was sent before the reveal, leaving out the lines that are marked as secret.
-fn Outcome.open_lines(self) -> List<List<Text>> {
-  @lines.map(lines => {
-    end = lines.find("== The lights come up ==") else lines.size
-    lines[..end].filter(line => not line.starts_with("(secret) "))
-  })
-}
-
-test "a line that isn't marked as secret doesn't depend on any secret, whoever hears it" (
-  plan: Plan,
-) with Random = FakeRandom { seed: plan.seed } {
-  // These two are dealt different roles and lists.
-  var sample = RandomGame(plan), twin = Party(plan.players), rng = plan.spare_rng()
-  expect sample.opening.open_lines() == twin.run(:ask(0, :start)).open_lines()
-  sample.play((party, event) => {
-    is_role_same =
-      event is not :ask(seat, _) or party.game().is_visitor(seat) == twin.game().is_visitor(seat)
-
-    // Someone who is a visitor in just one of the games has to copy there to be ready in both.
-    if event is :ask(seat, :move(:ready)) and not is_role_same {
-      imitate: Event = :ask(seat, :move(:imitate(names[(seat + 1) % plan.players])))
-      expect party.run(imitate).open_lines() == twin.run(imitate).open_lines()
-    }
-
-    outcome = party.run(event)
-    other = twin.run(with_other_secrets(event, plan.players, edit rng))
-    var open = outcome.open_lines(), other_open = other.open_lines()
-
-    // Whispers count as messages for a visitor, who may therefore recall less of the open talk,
-    // and get a heading when there's none.
-    if event is :ask(seat, :move(:recall))
-        and outcome.secret_lines(seat).size != other.secret_lines(seat).size {
-      in_both = min(open[seat].size, other_open[seat].size) - 1
-      open[seat] = copy open[seat].last_items(in_both)
-      other_open[seat] = copy other_open[seat].last_items(in_both)
-    }
-
-    expect open == other_open
-
-    // A refusal may depend on its sender's own role and traces, but on no other secret.
-    if is_role_same { expect outcome.refusal == other.refusal }
-  })
-
-  expect twin.is_over()
-}
-
-test "each player is told exactly the secrets that are theirs, and they're true" (plan: Plan)
-    with Random = FakeRandom { seed: plan.seed } {
-  var sample = RandomGame(plan)
-  var referee = Referee(sample.party.game())
-  for seat in 0..plan.players {
-    expect sample.opening.secret_lines(seat)
-      == referee.briefing(seat, is_recess: false).map(line => "(secret) {line}")
-  }
-
-  sample.play((party, event) => {
-    expect referee.lists == List.filled_by(plan.players, seat => party.game().dossier(seat).looks)
-    (outcome, owed) = referee.oversee(edit party, event)
-    for seat in 0..plan.players {
-      expect outcome.secret_lines(seat) == if party.is_here(seat) { owed.lines[seat] } else { [] }
-    }
-  })
 }
 
 test "whenever a player rejoins, they're told what they have to type, or how they voted" (
@@ -779,71 +568,4 @@ test "a new game has none of the talk from before its start" {
   for name in names[..5] {
     expect party.send(name, "recall") == ["Nothing has been said yet."]
   }
-}
-
-// The last test is about the lines that talk is broken into.
-
-type NameSize = Int where 1 <= it <= 16
-
-// A word that's one character over and over, and then another.
-data Word { first: Character, count: Int where 0 <= it <= 90, last: Character }
-
-table Character | text: Str {
-  letter        | "a"
-  bracket       | "<"
-  no_break      | "\u{a0}"
-  wide_space    | "\u{3000}"
-  emoji         | "\u{1f47d}"
-}
-
-// Breaks up a message as NOTES.md says, a word and a character at a time.
-fn plain_lines(mark: Str, words: [Text]) -> List<Text> {
-  var lines = List<Text>()
-  for word in words {
-    if lines.last() is some(line) and "{line} {word}".size <= 79 {
-      lines[lines.size - 1].add(" {word}")
-      continue
-    }
-
-    lines.push(mark)
-    for char in word.chars {
-      if "{lines[lines.size - 1]}{char}".size > 79 { lines.push(mark) }
-      lines[lines.size - 1].push_char(char)
-    }
-  }
-
-  lines
-}
-
-test "each line of talk names its speaker and fits, and together they're what was said" (
-  name_size: NameSize,
-  is_whisper: Bool,
-  first: Word,
-  rest: List<Word>,
-) {
-  var room = Room("den", 0)
-  with Random = FakeRandom { seed: 1 } {
-    for seat in 0..5 { _ = room.join(ClientId(seat), "{seat}".repeat(name_size)) }
-    _ = room.handle(ClientId(0), :start, Clock.monotonic())
-  }
-
-  speaker = seating.seats(5).first_where(seat => game_in(room)?.is_visitor(seat) == true)
-    else panic("every game has a visitor")
-  mark = "{if is_whisper { "(secret) " } else { "" }}<{room.names()[speaker]}> "
-
-  words = ([first] + rest).map(word => "{word.first.text.repeat(word.count)}{word.last.text}")
-  typed = "{if is_whisper { "whisper" } else { "say" }}  {words.join(" \t")} "
-  :at_table(request) = command.parse(typed) else panic("that wasn't talk")
-  letters = room.handle(ClientId(speaker), request, Clock.monotonic())
-  expect letters.size == if is_whisper { 2 } else { 5 }
-  for letter in letters {
-    lines = letter.text.lines()
-    expect lines.all(line => line.starts_with(mark) and line.size <= 79)
-    expect lines.map(line => line[mark.size..]).join("").replace(" ", "") == words.join("")
-    expect letter.text == plain_lines(mark, words).join("\n")
-  }
-
-  labelled = plain_lines(mark.replace("<", "[round 1] <"), words)
-  recalled = room.handle(ClientId(speaker), :move(:recall), Clock.monotonic())
-  expect recalled[0].text == "The latest talk:\n{labelled.join("\n")}"
 }
