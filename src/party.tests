@@ -2,6 +2,7 @@
 import ./command { Name, Request }
 import ./game { Game }
 import ./mail { Letter }
+import ./meeting { Phase, Stage }
 import ./refusal { Refusal }
 import ./room { Return, Room, game_in, key_of }
 import ./roster { ClientId }
@@ -89,6 +90,17 @@ fn Party.letters_for(edit self, event: Event) -> List<Letter> fails Refusal {
 
 // No stage has longer than this.
 pub fn Party.run_out_of_time(edit self) -> Outcome { @run(:wait(10m)) }
+
+// Lets time run out until the game is at this stage.
+pub fn Party.skip_to(edit self, round: Int, phase: Phase) {
+  while @game().proceedings.stage() != (Stage { round, phase }) { _ = @run_out_of_time() }
+}
+
+// Lets time run out until the game ends, and returns what ann is then told.
+pub fn Party.skip_to_end(edit self) -> List<Text> {
+  @skip_to(seating.round_count(@game().proceedings.players), :voting)
+  @run_out_of_time().lines[0]
+}
 
 pub fn Party.type_line(edit self, name: Name, line: Str) -> Outcome {
   parsed = command.parse(line) catch refusal {
