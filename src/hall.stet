@@ -149,14 +149,14 @@ pub fn Hall.count_line(edit self, client: ClientId) fails TooSoon {
   @paces.at_to_edit(table_name).count_line(client, sender, Clock.monotonic())
 }
 
-// Puts a client in line for the seat that has their key, if there is one.
-pub fn Hall.line_up(edit self, client: ClientId, table_name: Name, key: Str) {
+// Puts a client in the queue for the seat that has their key, if there is one.
+pub fn Hall.join_queue(edit self, client: ClientId, table_name: Name, key: Str) {
   name = @rooms.get(table_name)?.name_with_key(key) else return
-  @paces.at_to_edit(table_name).line_up(client, name)
+  @paces.at_to_edit(table_name).join_queue(client, name)
 }
 
-pub fn Hall.leave_line(edit self, client: ClientId, table_name: Name) {
-  if edit @paces.get_to_edit(table_name) is some(paces) { paces.leave_line(client) }
+pub fn Hall.leave_queue(edit self, client: ClientId, table_name: Name) {
+  if edit @paces.get_to_edit(table_name) is some(paces) { paces.leave_queue(client) }
 }
 
 pub fn Hall.tables_due(self, now: MonotonicTime) -> List<Name> {

@@ -8,7 +8,7 @@ import tasks
 import server/listener
 import ./hall { SharedHall }
 import ./secrecy
-import ./talk
+import ./session
 import ./timekeeper
 
 data Options is cli.Cli {
@@ -22,10 +22,10 @@ fn main() {
     has_listened = listener.serve(
       address.host,
       address.port,
-      talk.options,
+      session.options,
       port => Console.line("listening on {address.line_with_port(port)}"),
-      connection => talk.handle_connection(edit connection),
-      talk.send_goodbye,
+      connection => session.handle_connection(edit connection),
+      session.send_goodbye,
       background: timekeeper.run,
     )
     if not has_listened { tasks.quit(1) }

@@ -48,12 +48,12 @@ fn is_lower(one: Bucket, other: Bucket, now: MonotonicTime) -> Bool {
     < (other.remaining(pace, now), one.time_until_refill(pace, now))
 }
 
-pub fn Paces.line_up(edit self, client: ClientId, name: Name) {
+pub fn Paces.join_queue(edit self, client: ClientId, name: Name) {
   @claimants.get_or_insert(name, KeyQueue()).push_back(client)
 }
 
-pub fn Paces.leave_line(edit self, client: ClientId) {
-  for name in @claimants.keys_where((_, line) => line.has(client)) {
+pub fn Paces.leave_queue(edit self, client: ClientId) {
+  for name in @claimants.keys_where((_, queue) => queue.has(client)) {
     @claimants.at_to_edit(name).remove(client)
     if @claimants.at(name).is_empty() { @claimants.remove(name) }
   }

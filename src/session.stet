@@ -1,4 +1,4 @@
-// Handles one connection: it runs each line as a command, and sends what's in the client's outbox.
+// Serves one connection: it runs each line as a command, and sends what's in the client's outbox.
 import clock
 import net
 import rate_limit { Bucket }
@@ -142,17 +142,17 @@ fn run(edit connection: listener.Connection, client: ClientId, given: Command) -
   :carry_on
 }
 
-// However a rejoin ends, its place in line is given up.
-unique type Turn { client: ClientId, table_name: Name } cleanup leave_line(client, table_name)
+// However a rejoin ends, its place in the queue is given up.
+unique type QueuedKey { client: ClientId, table_name: Name } cleanup leave_queue(client, table_name)
 
-fn leave_line(client: ClientId, table_name: Name) {
-  shared_state.change(SharedHall, (state, _) => state.leave_line(client, table_name))
+fn leave_queue(client: ClientId, table_name: Name) {
+  shared_state.change(SharedHall, (state, _) => state.leave_queue(client, table_name))
 }
 
 fn rejoin(edit connection: listener.Connection, client: ClientId, table_name: Name, key: Str) {
-  connection.flush()  // Once it's in line, a client that isn't reading mustn't hold up the rest.
-  turn = Turn { client, table_name }
-  shared_state.change(SharedHall, (state, _) => state.line_up(turn.client, table_name, key))
+  connection.flush()  // Once it's queued, a client that isn't reading mustn't hold up the rest.
+  queued = QueuedKey { client, table_name }
+  shared_state.change(SharedHall, (state, _) => state.join_queue(queued.client, table_name, key))
   from_seat(edit connection, client, (state, tx) => state.rejoin(edit tx, client, table_name, key))
 }
 
