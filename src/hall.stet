@@ -8,6 +8,7 @@ import ./pacing { Paces, TooSoon }
 import ./refusal { Refusal }
 import ./room { Return, Room }
 import ./roster { ClientId }
+import ./seat_queues { SeatQueues }
 import ./wording
 
 const max_tables = 1000
@@ -30,18 +31,22 @@ type Place = standing | seated(table_name: Name) | displaced
 // `source` stands for the address that the client connects from.
 data Client { source: u64, outbox: Outbox = Outbox {}, place: Place = :standing }
 
+// All that opens and closes with a table. Paces and queues stay outside the room, since they change
+// with lines that leave the room just as it was, such as a `recall`.
+data OpenTable { room: Room, paces: Paces, queues: SeatQueues = SeatQueues() }
+
 pub type Hall {
   clients: Table<ClientId, Client> = Table(),
-  rooms: Table<Name, Room> = Table(),
-  paces: Table<Name, Paces> = Table(),  // for each table
+  tables: Table<Name, OpenTable> = Table(),
   next_client: Int = 0,
 }
 
 fn Hall.visit_tables(edit self, edit visitor: Visitor) {
   @clients.visit(edit visitor)
-  @rooms.visit(edit visitor)
-  @paces.visit_with_rows(edit visitor, Paces.visit_tables)
+  @tables.visit_with_rows(edit visitor, OpenTable.visit_tables)
 }
+
+fn OpenTable.visit_tables(edit self, edit visitor: Visitor) { @queues.visit_tables(edit visitor) }
 
 pub fn new() -> SharedState<Hall> { shared_state.new(Hall {}, Hall.visit_tables) }
 
@@ -61,8 +66,8 @@ pub fn Hall.disconnect(edit self, edit tx: Tx, client: ClientId) {
   @clients.remove(client)
   :seated(table_name) = place else return
   now = Clock.monotonic()
-  letters = @rooms.at_to_edit(table_name).leave(client, now)
-  if @rooms.at(table_name).is_abandoned(now) { @close_table(table_name) }
+  letters = @tables.at_to_edit(table_name).room.leave(client, now)
+  if @tables.at(table_name).room.is_abandoned(now) { @tables.remove(table_name) }
   @post(edit tx, letters)
 }
 
@@ -84,24 +89,23 @@ pub fn Hall.join(edit self, edit tx: Tx, client: ClientId, table_name: Name, nam
   claim if (old self).has_lost_seat(client) { fails SeatLost and identical(self, old self) }
 
   if @table_of(client) is not none { fail Refusal.already_seated }
-  if not @rooms.has(table_name) { @open_table(table_name, @clients.at(client).source) }
-  seated = @rooms.at(table_name).names()
-  letters = @rooms.at_to_edit(table_name).join(client, name)
-  @paces.at_to_edit(table_name).admit(name, seated, Clock.monotonic())
+  if not @tables.has(table_name) { @open_table(table_name, @clients.at(client).source) }
+  edit open = @tables.at_to_edit(table_name)
+  seated = open.room.names()
+  letters = open.room.join(client, name)
+  open.paces.admit(name, seated, Clock.monotonic())
   @clients.at_to_edit(client).place = :seated(table_name)
   @post(edit tx, letters)
 }
 
 fn Hall.open_table(edit self, table_name: Name, source: u64) fails Refusal {
-  opened = @rooms.count((_, each) => each.opened_by == source)
-  if @rooms.size() >= max_tables or opened >= max_tables_per_source { fail Refusal.too_many_tables }
-  @rooms.put(table_name, Room(table_name, source))
-  @paces.put(table_name, Paces(Clock.monotonic()))
-}
+  opened = @tables.count((_, each) => each.room.opened_by == source)
+  if @tables.size() >= max_tables or opened >= max_tables_per_source {
+    fail Refusal.too_many_tables
+  }
 
-fn Hall.close_table(edit self, table_name: Name) {
-  @rooms.remove(table_name)
-  @paces.remove(table_name)
+  paces = Paces(Clock.monotonic())
+  @tables.put(table_name, OpenTable { room: Room(table_name, source), paces })
 }
 
 pub fn Hall.rejoin(edit self, edit tx: Tx, client: ClientId, table_name: Name, key: Str)
@@ -109,11 +113,11 @@ pub fn Hall.rejoin(edit self, edit tx: Tx, client: ClientId, table_name: Name, k
   claim if (old self).has_lost_seat(client) { fails SeatLost and identical(self, old self) }
 
   if @table_of(client) is not none { fail Refusal.already_seated }
-  edit found = @rooms.get_to_edit(table_name) else fail Refusal.wrong_key
+  edit found = @tables.get_to_edit(table_name) else fail Refusal.wrong_key
   now = Clock.monotonic()
-  Return { displaced, letters } = found.rejoin(client, key, now) catch :wrong_key {
+  Return { displaced, letters } = found.room.rejoin(client, key, now) catch :wrong_key {
     // A key that has lost its seat may still get a reveal. The client stays without a seat.
-    recap = found.recap(key, now) else fail Refusal.wrong_key
+    recap = found.room.recap(key, now) else fail Refusal.wrong_key
     text = "{recap.text}\n{wording.game_is_over(table_name, recap.name)}"
     return @post(edit tx, [Letter { to: client, text }])
   }
@@ -137,7 +141,7 @@ pub fn Hall.handle(edit self, edit tx: Tx, client: ClientId, request: Request)
   claim if (old self).has_lost_seat(client) { fails SeatLost and identical(self, old self) }
 
   table_name = @table_of(client) else fail Refusal.not_seated
-  letters = @rooms.at_to_edit(table_name).handle(client, request, Clock.monotonic())
+  letters = @tables.at_to_edit(table_name).room.handle(client, request, Clock.monotonic())
   @post(edit tx, letters)
 }
 
@@ -145,28 +149,44 @@ pub fn Hall.handle(edit self, edit tx: Tx, client: ClientId, request: Request)
 pub fn Hall.count_line(edit self, client: ClientId) fails TooSoon {
   // A client who only got a reveal has no seat, and the table heard nothing.
   :seated(table_name) = @clients.at(client).place else return
-  sender = @rooms.at(table_name).name_of(client)
-  @paces.at_to_edit(table_name).count_line(client, sender, Clock.monotonic())
+  @tables.at_to_edit(table_name).count_line(client, Clock.monotonic())
+}
+
+// While keys are waiting for a seat, its next line is kept for the first of them.
+fn OpenTable.count_line(edit self, client: ClientId, now: MonotonicTime) fails TooSoon {
+  // Nobody who came after a waiting key, or who holds the seat, can use up that key's line.
+  claim if (old @queues).first((old @room).name_of(client)) is some(first) and first != client {
+    fails and identical(self, old self)
+  }
+
+  sender = @room.name_of(client)
+  if @queues.first(sender) is some(first) and first != client {
+    // By then the seat has a line for that key, and the queue can have moved up.
+    fail TooSoon { pause: pacing.time_per_line }
+  }
+
+  @paces.count_line(sender, now)
 }
 
 // Puts a client in the queue for the seat that has their key, if there is one.
 pub fn Hall.join_queue(edit self, client: ClientId, table_name: Name, key: Str) {
-  name = @rooms.get(table_name)?.name_with_key(key) else return
-  @paces.at_to_edit(table_name).join_queue(client, name)
+  name = @tables.get(table_name)?.room.name_with_key(key) else return
+  @tables.at_to_edit(table_name).queues.join(client, name)
 }
 
 pub fn Hall.leave_queue(edit self, client: ClientId, table_name: Name) {
-  if edit @paces.get_to_edit(table_name) is some(paces) { paces.leave_queue(client) }
+  if edit @tables.get_to_edit(table_name) is some(open) { open.queues.leave(client) }
 }
 
 pub fn Hall.tables_due(self, now: MonotonicTime) -> List<Name> {
-  @rooms.keys_where((_, each) => each.is_due(now) or each.is_abandoned(now))
+  @tables.keys_where((_, each) => each.room.is_due(now) or each.room.is_abandoned(now))
 }
 
 pub fn Hall.tick(edit self, edit tx: Tx, table_name: Name, now: MonotonicTime) {
-  edit due = @rooms.get_to_edit(table_name) else return  // It may have closed since it was listed.
-  if due.is_abandoned(now) { return @close_table(table_name) }
-  letters = due.tick(now)
+  // It may have closed since it was listed.
+  edit due = @tables.get_to_edit(table_name) else return
+  if due.room.is_abandoned(now) { return @tables.remove(table_name) }
+  letters = due.room.tick(now)
   @post(edit tx, letters)
 }
 

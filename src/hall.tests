@@ -91,7 +91,7 @@ test "each outbox gets its own letters from its own table, and nothing else" (se
   for _ in 0..150 {
     client = clients[rng.below(clients.size)]
     table_name: Name = hall.table_of(client) else "t{rng.below(2)}"
-    var alone = copy hall.rooms.get(table_name) else Room(table_name, 1)
+    var alone = copy hall.tables.get(table_name)?.room else Room(table_name, 1)
     letters = hall.act(edit alone, client, table_name, keys, rng.next()) catch _ { [] }
 
     for edit each in clients {
@@ -169,7 +169,7 @@ fn Evening.arrive(edit self) {
   name: Name = "p{number}"
 
   // Nobody can tell whether this is someone who has just left.
-  if not @hall.rooms.has("den") {
+  if not @hall.tables.has("den") {
     for edit guest in @guests { guest.rested_at = Clock.monotonic() }
   }
 
@@ -226,7 +226,7 @@ fn Evening.use_key(edit self, at: Size) {
   var tx = Tx.for_test()
   guest = @guests[at]
   shown = if @remembered() is some(game) and game.keys.has(guest.key) { game.shown } else { "" }
-  before = copy @hall.rooms.get("den")
+  before = copy @hall.tables.get("den")?.room
   client = @hall.connect(1)
   if not guest.has_seat and shown == "" {
     expect @hall.rejoin(edit tx, client, "den", guest.key) fails :wrong_key
@@ -244,7 +244,7 @@ fn Evening.use_key(edit self, at: Size) {
   if not guest.has_seat {
     expect told.text == "{shown}That game is over. To sit down again, type: join den {guest.name}\n"
     expect @hall.handle(edit tx, client, :who) fails :not_seated
-    expect @hall.rooms.get("den") == before
+    expect @hall.tables.get("den")?.room == before
     return
   }
 
@@ -282,7 +282,7 @@ test "a key gets exactly its seat and its latest reveal, whoever comes and goes"
       evening.listen()
 
       // A table is kept for as long as it has a seat or a reveal, and no longer.
-      expect evening.hall.rooms.has("den")
+      expect evening.hall.tables.has("den")
         == (evening.guests.any(guest => guest.has_seat) or evening.remembered() is not none)
     }
   }
