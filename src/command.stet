@@ -29,7 +29,7 @@ pub type Move =
   | declare(List<Detail>)
   | trace(suspect: Name, round: Int, source: Name)
   | untrace(suspect: Name, round: Int)
-  | imitate(source: Name)
+  | copy(source: Name)
   | whisper(Text)
   | ready
   | vote(List<Name>)
@@ -88,7 +88,7 @@ pub fn parse(line: [u8]) -> Command fails Refusal {
       :at_table(:move(:trace(parse_name(suspect), parse_round(round), parse_name(source))))
     (:untrace, [suspect, round]) =>
       :at_table(:move(:untrace(parse_name(suspect), parse_round(round))))
-    (:copy, [source]) => :at_table(:move(:imitate(parse_name(source))))
+    (:copy, [source]) => :at_table(:move(:copy(parse_name(source))))
     (:whisper, [_, ..]) => :at_table(:move(:whisper(message)))
     (:ready, []) => :at_table(:move(:ready))
     (:vote, [_, ..]) => :at_table(:move(:vote(arguments.map(name => parse_name(name)))))

@@ -58,7 +58,7 @@ pub type Game {
   claim every method { @names == old @names }
 
   // Lists only change by copying, findings by inspecting, ballots by voting and traces by tracing.
-  claim every method except [imitate, time_up] { @secrets == old @secrets }
+  claim every method except [take_copy, time_up] { @secrets == old @secrets }
   claim every method except [inspect] { @findings == old @findings }
   claim every method except [cast] { identical(@ballots, old @ballots) }
   claim every method except [trace, untrace] { @notebooks == old @notebooks }
@@ -255,8 +255,8 @@ pub fn Game.untrace(edit self, tracer: Seat, suspect: Seat, round: Int) fails Re
 
 // A copy is taken at once, so its source may be a visitor who has already changed in this recess,
 // or who is about to.
-pub fn Game.imitate(edit self, visitor: Seat, source: Seat) fails Refusal {
-  // Only a visitor copies, and only in a recess. It leaves no public trace.
+pub fn Game.take_copy(edit self, visitor: Seat, source: Seat) fails Refusal {
+  // Only a visitor copies, and only in a recess. Nothing public changes.
   claim if succeeds {
     (old self).is_visitor(visitor) and @proceedings.phase is :recess
   }

@@ -8,7 +8,7 @@ fn Game.play_turns(edit self) {
 }
 
 fn Game.play_recess(edit self) {
-  for visitor in @secrets.visitors() { @imitate(visitor, (visitor + 1) % @names.size) }
+  for visitor in @secrets.visitors() { @take_copy(visitor, (visitor + 1) % @names.size) }
   for seat in 0..@names.size { @mark_ready(seat) }
 }
 
@@ -24,18 +24,18 @@ test "each visitor copies once in a recess, before it can end" {
   var game = five_players()
   [first, second] = game.secrets.visitors() else panic("five players have two visitors")
   original = game.secrets.originals()[0]
-  expect game.imitate(first, original) fails :not_in_recess
+  expect game.take_copy(first, original) fails :not_in_recess
   expect game.mark_ready(first) fails :not_in_recess
 
   game.play_turns()
-  expect game.imitate(original, first) fails :not_a_visitor
-  expect game.imitate(first, first) fails :yourself
+  expect game.take_copy(original, first) fails :not_a_visitor
+  expect game.take_copy(first, first) fails :yourself
   expect game.mark_ready(first) fails :copy_first
-  game.imitate(first, second)
-  expect game.imitate(first, original) fails :already_copied
+  game.take_copy(first, second)
+  expect game.take_copy(first, original) fails :already_copied
   expect game.dossier(first).role == :visitor([second], second)
 
-  game.imitate(second, original)
+  game.take_copy(second, original)
   for seat in 0..4 { game.mark_ready(seat) }
   expect game.mark_ready(0) fails :already_ready
   game.mark_ready(4)
@@ -101,7 +101,7 @@ test "only a visitor who is late has a source chosen for them" {
   var game = five_players()
   [first, second] = game.secrets.visitors() else panic("five players have two visitors")
   game.play_turns()
-  game.imitate(first, second)
+  game.take_copy(first, second)
   taken = game.dossier(first)
   expect game.time_up() == [second]
   expect game.dossier(first) == Dossier { ..taken, to_declare: none }

@@ -202,7 +202,7 @@ fn Evening.play(edit self, laps: Int) {
       moves: List<Move> = [
         :inspect(other, :hat),
         :report("fez"),
-        :imitate(other),
+        :copy(other),
         :ready,
         :vote(ballot),
       ]

@@ -114,13 +114,13 @@ pub fn perform(edit current: Game, seat: Seat, move: Move) -> List<Notice> fails
   }
 
   // Nothing about a copy or a whisper is addressed to an original.
-  claim if succeeds and move is :imitate(_) | :whisper(_) {
+  claim if succeeds and move is :copy(_) | :whisper(_) {
     current.is_visitor(seat)
       and every notice in result { notice.to is :visitors or notice.to == :only(seat) }
   }
 
   // A copy makes just the news of it and its maker's briefing.
-  claim if succeeds and move is :imitate(name) {
+  claim if succeeds and move is :copy(name) {
     result.size == 2
       and current.names.find(name) is some(source)
       and result[0] == tell_visitors(wording.copies(current.names, seat, source))
@@ -182,8 +182,8 @@ pub fn perform(edit current: Game, seat: Seat, move: Move) -> List<Notice> fails
       current.untrace(seat, seat_in_trace(current.names, suspect), round)
       [tell(seat, wording.untraced(suspect, round))]
     }
-    :imitate(source) => {
-      current.imitate(seat, seat_named(current.names, source))
+    :copy(source) => {
+      current.take_copy(seat, seat_named(current.names, source))
       after_copy(current, seat)
     }
     :whisper(message) => {

@@ -61,12 +61,12 @@ fn next_event(party: Party, edit rng: Rng, absence: Absence) -> Event {
 
   inspect: Request = :move(:inspect(pick(edit rng, seated), feature))
   report: Request = :move(:report(feature.word(rng.below(4))))
-  imitate: Request = :move(:imitate(pick(edit rng, seated)))
+  take_copy: Request = :move(:copy(pick(edit rng, seated)))
   vote: Request = :move(:vote(rng.sample(seated, seating.original_count(proceedings.players))))
   expected: List<Request> = match proceedings.phase {
     :inspecting(_) => [inspect]
     :reporting(_) => [report]
-    :recess => [imitate, :move(:ready)]
+    :recess => [take_copy, :move(:ready)]
     :voting | :over => [vote]
   }
 
@@ -86,7 +86,7 @@ fn next_event(party: Party, edit rng: Rng, absence: Absence) -> Event {
     :move(:trace(pick(edit rng, seated), rng.below(5), pick(edit rng, seated))),
     :move(:untrace(pick(edit rng, seated), rng.below(5))),
   ]
-  anything = others + [inspect, report, imitate, :move(:ready), vote]
+  anything = others + [inspect, report, take_copy, :move(:ready), vote]
   :ask(seat, pick(edit rng, if is_expected { expected } else { anything }))
 }
 

@@ -193,7 +193,7 @@ fn Referee.follow(edit self, event: Event, before: Meeting, party: Party, edit o
       ballot = named.join(", ")
       owed.add([seat], ["You name {ballot}. You can change that until everyone has voted."])
     }
-    :ask(seat, :move(:imitate(source))) => {
+    :ask(seat, :move(:copy(source))) => {
       expect @due_to_copy.has(seat)
       copies = [(seat, seat_named(source))]
     }

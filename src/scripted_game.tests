@@ -52,9 +52,7 @@ fn private_moves(seat: AnySeat, choices: Choices) -> List<Move> {
     :untrace(names[Random.below(5)], 1),
     :whisper("{Random.below(1000)}"),
   ]
-  if not choices.is_idle {
-    moves.push(:imitate(names[(seat + 1 + Random.below(4)) % 5]))
-  }
+  if not choices.is_idle { moves.push(:copy(names[(seat + 1 + Random.below(4)) % 5])) }
 
   moves
 }

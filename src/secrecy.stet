@@ -8,9 +8,9 @@ import ./play { Notice }
 import ./refusal { Refusal }
 import ./seating { Seat }
 
-type Outcome = made(List<Notice>) | refused(Refusal)
+type Attempt = made(List<Notice>) | refused(Refusal)
 
-inline fn attempt(edit current: Game, seat: Seat, move: Move) -> Outcome {
+inline fn attempt(edit current: Game, seat: Seat, move: Move) -> Attempt {
   :made(play.perform(edit current, seat, move) catch refusal { return :refused(refusal) })
 }
 
@@ -57,12 +57,12 @@ pub fn a_move_tells_others_nothing(
 
   // A whisper, or the news of a copy, is the same in both games. This spares a long search.
   prove if is_compared and move is :whisper(_) { first == second }
-  prove if is_compared and move is :imitate(_) {
+  prove if is_compared and move is :copy(_) {
     first.size == 2 and second.size == 2 and first[0] == second[0]
   }
 
   prove if is_compared and move is :whisper(_) { agree }
-  prove if is_compared and move is :imitate(_) { agree }
+  prove if is_compared and move is :copy(_) { agree }
   prove if is_compared and move is :inspect(_, _) { agree }
   prove if is_compared and move is :report(_) { agree }
   prove if is_compared and move is :declare(_) { agree }
@@ -82,7 +82,7 @@ pub fn a_private_move_makes_no_sound(
   mover: Seat,
   move: Move,
 ) -> ProofOnly<Bool> fails nothing {
-  claim if listener != mover and move is :whisper(_) | :imitate(_) | :me | :board { result }
+  claim if listener != mover and move is :whisper(_) | :copy(_) | :me | :board { result }
 
   if listener >= current.names.size or current.is_visitor(listener) { return proof_only(true) }
   before = copy current
@@ -162,7 +162,7 @@ pub fn a_refusal_tells_nothing(
     second == :refused(first)
   }
 
-  prove if is_compared and move is :imitate(_) { second == :refused(first) }
+  prove if is_compared and move is :copy(_) { second == :refused(first) }
   prove if is_compared and move is :inspect(_, _) { second == :refused(first) }
   prove if is_compared and move is :report(_) { second == :refused(first) }
   prove if is_compared and move is :declare(_) { second == :refused(first) }
@@ -200,12 +200,12 @@ pub fn a_move_tells_its_maker_only_their_own(
 
   // A whisper, or the answer to a copy, is the same in both games. This spares a long search.
   prove if is_compared and move is :whisper(_) { first == second }
-  prove if is_compared and move is :imitate(_) {
+  prove if is_compared and move is :copy(_) {
     first.size == 2 and second.size == 2 and first[0] == second[0] and first[1] == second[1]
   }
 
   prove if is_compared and move is :whisper(_) { agree }
-  prove if is_compared and move is :imitate(_) { agree }
+  prove if is_compared and move is :copy(_) { agree }
   prove if is_compared and move is :inspect(_, _) { agree }
   prove if is_compared and move is :report(_) { agree }
   prove if is_compared and move is :declare(_) { agree }

@@ -35,8 +35,8 @@ fn with_other_secrets(event: Event, players: Headcount, edit rng: Rng) -> Event 
   seated = names[..players]
   other: Move = match move {
     :vote(named) => :vote(rng.sample(seated, named.size))
-    :imitate(source) if source != seated[seat] =>
-      :imitate(pick(edit rng, seated.filter(name => name != seated[seat])))
+    :copy(source) if source != seated[seat] =>
+      :copy(pick(edit rng, seated.filter(name => name != seated[seat])))
     :trace(suspect, round, source) if source != suspect =>
       :trace(suspect, round, pick(edit rng, seated.filter(name => name != suspect)))
     :whisper(_) => :whisper("psst")
@@ -66,8 +66,8 @@ test "a line that isn't marked as secret doesn't depend on any secret, whoever h
 
     // Someone who is a visitor in just one of the games has to copy there to be ready in both.
     if event is :ask(seat, :move(:ready)) and not is_role_same {
-      imitate: Event = :ask(seat, :move(:imitate(names[(seat + 1) % plan.players])))
-      expect party.run(imitate).open_lines() == twin.run(imitate).open_lines()
+      take_copy: Event = :ask(seat, :move(:copy(names[(seat + 1) % plan.players])))
+      expect party.run(take_copy).open_lines() == twin.run(take_copy).open_lines()
     }
 
     outcome = party.run(event)
