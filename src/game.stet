@@ -1,4 +1,5 @@
-// One game. Its secrets are private to this module, which gives each player only their own.
+// One game. Its secrets are private to this module, which gives each player only their own, and
+// refuses each side the other's moves.
 import ./command { Name }
 import ./family { Family }
 import ./features { Detail, Feature, Looks, Value, distance }
@@ -64,7 +65,7 @@ pub type Game {
   claim every method except [trace, untrace] { @notebooks == old @notebooks }
 
   // Nothing but talk goes into the transcript.
-  claim every method except [say] { @talk == old @talk }
+  claim every method except [say, whisper, record] { @talk == old @talk }
 
   // A visitor wears the copy for this round. In a recess they change to the next round's, which
   // they have to do before they're ready.
@@ -114,6 +115,14 @@ pub fn Game.new(names: [Name]) -> Game {
 
 pub fn Game.is_visitor(self, seat: Seat) -> Bool { @secrets.is_visitor(seat) }
 
+// An unknown name gets a longer refusal in a trace.
+pub fn Game.seat_named(self, name: Name, in_trace: Bool = false) -> Seat fails Refusal {
+  claim if @names.has(name) { succeeds and @names.get(result) == name } else { fails }
+
+  if @names.find(name) is some(seat) { return seat }
+  fail if in_trace { Refusal.stranger_in_trace(name) } else { Refusal.no_such_player(name) }
+}
+
 pub fn Game.dossier(self, seat: Seat) -> Dossier {
   // A player is given their own list, findings and traces, and nobody else's.
   claim result.looks == @secrets.members[seat].looks
@@ -159,7 +168,14 @@ pub fn Game.progress(self, seat: Seat) -> Progress {
   Progress { is_due_to_copy: @is_due_to_copy(seat), ballot: @ballots.get(seat) }
 }
 
-pub fn Game.say(edit self, speaker: Seat, voice: Voice, text: Str) {
+pub fn Game.say(edit self, speaker: Seat, text: Str) { @record(speaker, :aloud, text) }
+
+pub fn Game.whisper(edit self, speaker: Seat, text: Str) fails Refusal {
+  if not @is_visitor(speaker) { fail Refusal.not_a_visitor }
+  @record(speaker, :whispered, text)
+}
+
+fn Game.record(edit self, speaker: Seat, voice: Voice, text: Str) {
   claim adds_talk(old self, self, speaker, voice, text)
 
   @talk.add(Message { round: @proceedings.round, speaker: @names[speaker], voice, text })
@@ -226,31 +242,62 @@ pub fn Game.declare(edit self, speaker: Seat, details: [Detail]) fails Refusal {
   @proceedings.declare(speaker, details)
 }
 
-pub fn Game.trace(edit self, tracer: Seat, guess: Trace) fails Refusal {
-  require not @is_visitor(tracer)
+// This and `untrace` take names and not seats, since a visitor is refused whatever they name.
+pub fn Game.trace(edit self, tracer: Seat, suspect: Name, round: Int, source: Name) -> Trace
+    fails Refusal {
+  claim if @is_visitor(tracer) { fails :not_an_original }
 
-  // A trace is held as its maker's own, and leaves no public sign.
-  claim if succeeds { @notebooks[tracer].traces.has(guess) }
+  // A trace is held as its maker's own, for the players and the round that they named.
+  claim if succeeds {
+    @notebooks[tracer].traces.has(result)
+      and @names.get(result.suspect) == suspect
+      and result.round == round
+      and @names.get(result.source) == source
+  }
+
+  // It leaves no public sign, and no other player's traces change.
   claim identical(@proceedings, old @proceedings)
   claim every seat, was in old @notebooks {
     if fails or seat != tracer { @notebooks[seat] == was }
+  }
+
+  if @is_visitor(tracer) { fail Refusal.not_an_original }
+  guess = Trace {
+    suspect: @seat_named(suspect, in_trace: true),
+    round,
+    source: @seat_named(source, in_trace: true),
   }
 
   latest = @proceedings.round
-  if not (1 <= guess.round <= latest) { fail Refusal.round_not_begun(latest) }
+  if not (1 <= round <= latest) { fail Refusal.round_not_begun(latest) }
   if guess.suspect == tracer { fail Refusal.own_list }
   if guess.suspect == guess.source { fail Refusal.own_source }
   @notebooks[tracer].note(guess)
+  guess
 }
 
-pub fn Game.untrace(edit self, tracer: Seat, suspect: Seat, round: Int) fails Refusal {
-  claim every held in @notebooks[tracer].traces { held.suspect != suspect or held.round != round }
+pub fn Game.untrace(edit self, tracer: Seat, suspect: Name, round: Int) fails Refusal {
+  claim if @is_visitor(tracer) { fails :not_an_original }
+
+  // The trace that's withdrawn is the one that was named, and it's no longer held.
+  claim if succeeds { Notebook.withdraw returned _ }
+  claim before Notebook.withdraw(_, seat, withdrawn) {
+    (old @names).get(seat) == suspect and withdrawn == round
+  }
+
+  claim if not @is_visitor(tracer) and @names.find(suspect) is some(seat) {
+    every held in @notebooks[tracer].traces { held.suspect != seat or held.round != round }
+  }
+
+  // It leaves no public sign, and no other player's traces change.
   claim identical(@proceedings, old @proceedings)
   claim every seat, was in old @notebooks {
     if fails or seat != tracer { @notebooks[seat] == was }
   }
 
-  @notebooks[tracer].withdraw(suspect, round)
+  if @is_visitor(tracer) { fail Refusal.not_an_original }
+  seat = @seat_named(suspect, in_trace: true)
+  @notebooks[tracer].withdraw(seat, round)
 }
 
 // A copy is taken at once, so its source may be a visitor who has already changed in this recess,

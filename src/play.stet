@@ -8,7 +8,6 @@ import ./meeting { Meeting, stages_left }
 import ./refusal { Refusal }
 import ./seating { Seat }
 import ./speech
-import ./tracing { Trace }
 import ./wording
 
 pub type Audience = everyone | visitors | only(Seat)
@@ -91,20 +90,14 @@ pub fn perform(edit current: Game, seat: Seat, move: Move) -> List<Notice> fails
   }
 
   claim if succeeds and move is :trace(_, _, _) { Game.trace returned _ }
-  claim before Game.trace(_, tracer, guess) {
-    tracer == seat
-      and move is :trace(suspect, round, source)
-      and guess.round == round
-      and are_seats_of((old current).names, [guess.suspect, guess.source], [suspect, source])
+  claim before Game.trace(_, tracer, suspect, round, source) {
+    tracer == seat and move == :trace(suspect, round, source)
   }
 
   // A trace is only withdrawn by its maker, and as they typed it.
   claim if succeeds and move is :untrace(_, _) { Game.untrace returned _ }
   claim before Game.untrace(_, tracer, suspect, round) {
-    tracer == seat
-      and move is :untrace(name, typed)
-      and (old current).names.get(suspect) == name
-      and round == typed
+    tracer == seat and move == :untrace(suspect, round)
   }
 
   // A move changes nobody's name or role.
@@ -155,7 +148,7 @@ pub fn perform(edit current: Game, seat: Seat, move: Move) -> List<Notice> fails
     }
     :recall => [tell(seat, speech.recall(current.recall(seat)))]
     :inspect(name, feature) => {
-      target = seat_named(current.names, name)
+      target = current.seat_named(name)
       inspect(edit current, seat, target, feature)
     }
     :report(word) => {
@@ -167,28 +160,20 @@ pub fn perform(edit current: Game, seat: Seat, move: Move) -> List<Notice> fails
       [announce(wording.declares(current.names[seat], current.proceedings.round, details))]
     }
     :trace(suspect, round, source) => {
-      if current.is_visitor(seat) { fail Refusal.not_an_original }
-      guess = Trace {
-        suspect: seat_in_trace(current.names, suspect),
-        round,
-        source: seat_in_trace(current.names, source),
-      }
-
-      current.trace(seat, guess)
+      guess = current.trace(seat, suspect, round, source)
       [tell(seat, wording.traced(current.names, guess))]
     }
     :untrace(suspect, round) => {
-      if current.is_visitor(seat) { fail Refusal.not_an_original }
-      current.untrace(seat, seat_in_trace(current.names, suspect), round)
+      current.untrace(seat, suspect, round)
       [tell(seat, wording.untraced(suspect, round))]
     }
-    :copy(source) => {
-      current.take_copy(seat, seat_named(current.names, source))
+    :copy(name) => {
+      source = current.seat_named(name)
+      current.take_copy(seat, source)
       after_copy(current, seat)
     }
     :whisper(message) => {
-      if not current.is_visitor(seat) { fail Refusal.not_a_visitor }
-      current.say(seat, :whispered, message)
+      current.whisper(seat, message)
       [tell_visitors(speech.whisper(current.names[seat], message))]
     }
     :ready => {
@@ -196,7 +181,7 @@ pub fn perform(edit current: Game, seat: Seat, move: Move) -> List<Notice> fails
       [announce("{current.names[seat]} is ready.")]
     }
     :vote(named) => {
-      ballot = seats_named(current.names, named)
+      ballot = seats_named(current, named)
       current.cast(seat, ballot)
       [tell(seat, wording.ballot(current.names, ballot)), announce("{current.names[seat]} votes.")]
     }
@@ -223,20 +208,10 @@ pub fn time_up(edit current: Game) -> List<Notice> {
   notices + new_stage(current)
 }
 
-fn seat_named(names: [Name], name: Name) -> Seat fails Refusal {
-  claim if names.has(name) { succeeds and names.get(result) == name } else { fails }
+fn seats_named(current: Game, named: [Name]) -> List<Seat> fails Refusal {
+  claim if succeeds { are_seats_of(current.names, result, named) }
 
-  names.find(name) else fail Refusal.no_such_player(name)
-}
-
-fn seat_in_trace(names: [Name], name: Name) -> Seat fails Refusal {
-  names.find(name) else fail Refusal.stranger_in_trace(name)
-}
-
-fn seats_named(names: [Name], named: [Name]) -> List<Seat> fails Refusal {
-  claim if succeeds { are_seats_of(names, result, named) }
-
-  named.map(name => seat_named(names, name))
+  named.map(name => current.seat_named(name))
 }
 
 spec fn are_seats_of(names: [Name], seats: [Seat], named: [Name]) -> Bool {

@@ -294,7 +294,7 @@ pub fn Room.handle(
   seat = @seat_of(client)
   match request {
     :say(message) => {
-      if edit @live_game is some(live) { live.current.say(seat, :aloud, message) }
+      if edit @live_game is some(live) { live.current.say(seat, message) }
       mail.to_everyone(@players, speech.say(@players[seat].name, message))
     }
     :who => [Letter { to: client, text: @status(now) }]
