@@ -192,14 +192,18 @@ pub fn Meeting.mark_ready(edit self, seat: Seat) fails Refusal {
 
 // A player may vote again, until the last ballot ends the game.
 pub fn Meeting.mark_voted(edit self, seat: Seat) fails Refusal {
-  claim if succeeds {
-    @finished == if (old @finished).has(seat) { old @finished } else { old @finished + [seat] }
-      and (@phase is :over) == (@finished.size == @players)
-  }
+  claim if succeeds { marks_voted(old self, self, seat) }
 
   if @phase is not :voting { fail Refusal.not_voting }
   @finished.push_unique(seat)
   if @finished.size == @players { @phase = :over }
+}
+
+// Whether `seat` now counts as having voted, which ends the meeting if they were the last to.
+pub spec fn marks_voted(before: Meeting, after: Meeting, seat: Seat) -> Bool {
+  voted = if before.finished.has(seat) { before.finished } else { before.finished + [seat] }
+  after.finished == voted
+    and after.phase == if voted.size == after.players { :over } else { :voting }
 }
 
 // Goes on without whoever is awaited.

@@ -61,29 +61,15 @@ pub fn opening(current: Game, starter: Seat) -> List<Notice> {
 }
 
 pub fn perform(edit current: Game, seat: Seat, move: Move) -> List<Notice> fails Refusal {
-  // The rest of the table is told where an inspector looks, and nothing more.
-  claim if succeeds and move is :inspect(_, _) {
-    current.proceedings.phase is :reporting(inspection) and every notice in result {
-      notice.to == :only(seat) or notice.text == wording.inspects(current.names, inspection)
-    }
-  }
+  // A move changes nobody's name or role, and only a whisper that's taken counts as talk.
+  claim keeps_roles(old current, current)
+  claim if fails or move is not :whisper(_) { game.keeps_talk(old current, current) }
 
-  // Nobody can take another player's turn.
-  claim if succeeds and move is :inspect(_, _) {
-    (old current).proceedings.phase == :inspecting(seat)
-  }
+  // A recall is never refused, and a move that's taken keeps its promise.
+  claim if move is :recall { succeeds }
+  claim if succeeds { keeps_promise(old current, current, seat, move, result) }
 
-  claim if succeeds and move is :report(_) {
-    (old current).proceedings.phase is :reporting(open) and open.inspector == seat
-  }
-
-  // A ballot is cast as the mover's own, and for the players that they named.
-  claim if succeeds and move is :vote(_) { Game.cast returned _ }
-  claim before Game.cast(_, voter, ballot) {
-    voter == seat and move is :vote(named) and are_seats_of((old current).names, ballot, named)
-  }
-
-  // A declaration or a trace is the mover's own, as they typed it.
+  // These four moves are handed on as the mover's own, and as they typed them.
   claim if succeeds and move is :declare(_) { Meeting.declare returned _ }
   claim before Meeting.declare(_, speaker, details) {
     speaker == seat and move is :declare(typed) and details == typed
@@ -94,49 +80,14 @@ pub fn perform(edit current: Game, seat: Seat, move: Move) -> List<Notice> fails
     tracer == seat and move == :trace(suspect, round, source)
   }
 
-  // A trace is only withdrawn by its maker, and as they typed it.
   claim if succeeds and move is :untrace(_, _) { Game.untrace returned _ }
   claim before Game.untrace(_, tracer, suspect, round) {
     tracer == seat and move == :untrace(suspect, round)
   }
 
-  // A move changes nobody's name or role.
-  claim current.names == old current.names
-  claim every each in 0..current.names.size {
-    current.is_visitor(each) == (old current).is_visitor(each)
-  }
-
-  // Nothing about a copy or a whisper is addressed to an original.
-  claim if succeeds and move is :copy(_) | :whisper(_) {
-    current.is_visitor(seat)
-      and every notice in result { notice.to is :visitors or notice.to == :only(seat) }
-  }
-
-  // A copy makes just the news of it and its maker's briefing.
-  claim if succeeds and move is :copy(name) {
-    result.size == 2
-      and current.names.find(name) is some(source)
-      and result[0] == tell_visitors(wording.copies(current.names, seat, source))
-      and result[1] == briefing(current, seat)
-  }
-
-  // A whisper is first heard without a label.
-  claim if succeeds and move is :whisper(text) {
-    result == [tell_visitors(speech.whisper(current.names[seat], text))]
-  }
-
-  // The only move that counts as talk is a whisper that's taken.
-  claim if succeeds and move is :whisper(text) {
-    game.adds_talk(old current, current, seat, :whispered, text)
-  } else {
-    game.keeps_talk(old current, current)
-  }
-
-  // A recall is never refused, changes nothing, and is answered in private.
-  claim if move is :recall {
-    succeeds
-      and identical(current, old current)
-      and result == [Notice { to: :only(seat), text: speech.recall(current.recall(seat)) }]
+  claim if succeeds and move is :vote(_) { Game.cast returned _ }
+  claim before Game.cast(_, voter, ballot) {
+    voter == seat and move is :vote(named) and are_seats_of((old current).names, ballot, named)
   }
 
   stage = current.proceedings.stage()
@@ -188,6 +139,58 @@ pub fn perform(edit current: Game, seat: Seat, move: Move) -> List<Notice> fails
   }
 
   if current.proceedings.stage() == stage { notices } else { notices + new_stage(current) }
+}
+
+spec fn keeps_roles(before: Game, after: Game) -> Bool {
+  after.names == before.names
+    and every seat in 0..after.names.size { after.is_visitor(seat) == before.is_visitor(seat) }
+}
+
+// What players rely on of a move that has been taken, and of the notices that it made.
+spec fn keeps_promise(
+  before: Game,
+  after: Game,
+  seat: Seat,
+  move: Move,
+  notices: [Notice],
+) -> Bool {
+  match move {
+    // It changes nothing, and is answered in private.
+    :recall => identical(after, before)
+      and notices == [Notice { to: :only(seat), text: speech.recall(after.recall(seat)) }]
+
+    // It was this player's turn, and the rest of the table is only told where they looked.
+    :inspect(_, _) => before.proceedings.phase == :inspecting(seat)
+      and after.proceedings.phase is :reporting(inspection)
+      and every notice in notices {
+        notice.to == :only(seat) or notice.text == wording.inspects(after.names, inspection)
+      }
+
+    // This player had just inspected.
+    :report(_) => before.proceedings.phase is :reporting(open) and open.inspector == seat
+
+    // A visitor made it. Their fellows get the news, they get their briefing, and that's all.
+    :copy(name) => after.is_visitor(seat)
+      and after.names.find(name) is some(source)
+      and notices.size == 2
+      and notices[0] == Notice { to: :visitors, text: wording.copies(after.names, seat, source) }
+      and notices[1].to == :only(seat)
+      and notices[1] == briefing(after, seat)
+
+    // A visitor said it, only visitors hear it, and it's kept for them to recall.
+    :whisper(text) => after.is_visitor(seat)
+      and notices == [Notice { to: :visitors, text: speech.whisper(after.names[seat], text) }]
+      and game.adds_talk(before, after, seat, :whispered, text)
+
+    // The whole table hears it as it was typed, for the latest round to have begun.
+    :declare(details) =>
+      notices == [announce(wording.declares(after.names[seat], before.proceedings.round, details))]
+
+    // This player counts as having voted, whomever they named.
+    :vote(_) => meeting.marks_voted(before.proceedings, after.proceedings, seat)
+
+    :me | :board | :trace(_, _, _) | :untrace(_, _) | :ready => true
+  }
 }
 
 pub fn time_up(edit current: Game) -> List<Notice> {
