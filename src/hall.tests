@@ -11,6 +11,11 @@ fn Hall.seat_newcomer(edit self, source: u64, table_number: Int) -> ClientId {
   client
 }
 
+// The key in a player's welcome, if that's among these lines.
+fn key_in(text: Str, table_name: Name) -> Text? {
+  (try text.cut_text("type: rejoin {table_name} ").1).cut('\n').0
+}
+
 test "one address can open twenty tables, and join any number" {
   var hall = Hall {}, tx = Tx.for_test()
   clients = List.filled_by(20, number => hall.seat_newcomer(1, number))
@@ -40,11 +45,11 @@ test "an outbox that isn't emptied is closed at its limit" {
 test "a client who has lost their seat is told so last, however far behind they were" {
   var hall = Hall {}, tx = Tx.for_test()
   client = hall.seat_newcomer(1, 1)
-  after = hall.take_outbox(client).text.cut_text("rejoin t1 ").1 else panic("no key")
+  key = key_in(hall.take_outbox(client).text, "t1") else panic("no key")
   for _ in 0..each(0, 119, 120, 121, 200) { hall.handle(edit tx, client, :say("a".repeat(500))) }
 
   phone = hall.connect(1)
-  hall.rejoin(edit tx, phone, "t1", after.cut('\n').0)
+  hall.rejoin(edit tx, phone, "t1", key)
   hall.handle(edit tx, phone, :say("hi"))
   outbox = hall.take_outbox(client)
   expect outbox.is_last and outbox.text.ends_with("Your seat was taken back with its key.\n")
@@ -99,10 +104,7 @@ test "each outbox gets its own letters from its own table, and nothing else" (se
         outbox = hall.take_outbox(each)
         own = letters.filter(letter => letter.to == each)
         expect outbox.text == own.map(letter => "{letter.text}\n").join("")
-        if outbox.text.cut_text("type: rejoin {table_name} ").1 is some(rest) {
-          keys.push(rest.cut('\n').0)
-        }
-
+        if key_in(outbox.text, table_name) is some(key) { keys.push(key) }
         if outbox.is_last { hall.disconnect(edit tx, each) }
       }
 
@@ -178,8 +180,8 @@ fn Evening.arrive(edit self) {
 
   client = @hall.connect(1)
   @hall.join(edit tx, client, "den", name)
-  after = @hall.take_outbox(client).text.cut_text("rejoin den ").1 else panic("no key")
-  @guests.push(Guest { name, key: after.cut('\n').0, client, rested_at })
+  key = key_in(@hall.take_outbox(client).text, "den") else panic("no key")
+  @guests.push(Guest { name, key, client, rested_at })
 }
 
 fn Evening.hang_up(edit self, at: Size) {

@@ -20,30 +20,36 @@ fn send(connection: Str, line: Str) -> Text {
 
 fn receive(connection: Str) -> Text { write_bytes(connection, "", 200ms).bytes().utf8_lossy() }
 
-// Seats the first few of `names` at the table "den", and leaves them nothing to read.
-fn gather(count: Size) {
-  for name in names[..count] { _ = send(name, "join den {name}") }
-  for name in names[..count] { _ = receive(name) }
-}
-
-// Seats one more player, and returns the line that would get their seat back.
+// Seats one more player at the table "den", and returns the line that would get their seat back.
 fn join_with_key(name: Str) -> Text {
   after = send(name, "join den {name}").cut_text("during a game, type: ").1 else panic("no key")
   after.cut('\n').0
 }
 
-// Seats five players and starts a game. Returns each one's `rejoin` line.
-fn begin_game_with_keys() -> List<Text> {
-  rejoins = names[..5].map(name => join_with_key(name))
-  _ = send("ann", "start")
-  for name in names[..5] { _ = receive(name) }
+// Seats the first few of `names`, and leaves them nothing to read. Returns their `rejoin` lines.
+fn gather(count: Size) -> List<Text> {
+  rejoins = names[..count].map(name => join_with_key(name))
+  catch_up(count)
   rejoins
 }
 
-// Starts a game, and leaves its players nothing to read.
-fn begin_game(count: Size) {
-  gather(count)
+// Like `gather`, but also starts a game.
+fn begin_game(count: Size) -> List<Text> {
+  rejoins = gather(count)
+  _ = start_game()
+  catch_up(count)
+  rejoins
+}
+
+// Has ann start a game, and returns when she did.
+fn start_game() -> Int {
+  since = checkpoint().at
   _ = send("ann", "start")
+  since
+}
+
+// Reads all that the first few of `names` have been sent.
+fn catch_up(count: Size) {
   for name in names[..count] { _ = receive(name) }
 }
 
@@ -67,7 +73,7 @@ fn play_round(count: Size, round: Int, turns_left: Size = 0) {
     expect reply.contains("{names[seat]} reports that")
   }
 
-  for name in names[..count] { _ = receive(name) }
+  catch_up(count)
 }
 
 // Plays every round. Each visitor copies the first, who copies an original.
@@ -96,7 +102,7 @@ fn play_to_end(ann_stays: Bool) -> Text {
   after = receive("bob").cut_text("eve votes.\n\n{heading}").1 else panic("no reveal")
   shown = after.strip_suffix("To play again, type: start\n") else panic("no prompt")
   expect shown.lines().last() is some(verdict) and verdict.contains(" WIN")
-  for name in names[..5] { _ = receive(name) }
+  catch_up(5)
   "{heading}{shown}"
 }
 
@@ -104,7 +110,7 @@ test "players at a table hear each other, and nobody else does" with scenarios {
   with_server(() => {
     expect receive("ann") == "{help.welcome}\n"
     expect send("ann", "say hello") == "! Sit down first: join TABLE NAME\n"
-    gather(2)
+    _ = gather(2)
     _ = send("cat", "join attic cat")
 
     expect send("ann", "say Hello there") == "<ann> Hello there\n"
@@ -117,7 +123,7 @@ test "players at a table hear each other, and nobody else does" with scenarios {
 
 test "a newcomer is welcomed with a key, which works in capitals too" with scenarios {
   with_server(() => {
-    gather(1)
+    _ = gather(1)
     for connection in ["bob", "phone"] { _ = receive(connection) }
     [seated, key_line, prompt] = send("bob", "join den bob").lines() else panic("not three lines")
     expect receive("ann") == "bob sits down.\n"
@@ -134,7 +140,7 @@ test "a newcomer is welcomed with a key, which works in capitals too" with scena
 
 test "padded talk can't pass for a line from the server" with scenarios {
   with_server(() => {
-    begin_game(5)
+    _ = begin_game(5)
     pad = "\u{a0}"
     forgery = "dan reports that cat's hat is a fez."
     heard = "<bob> hm{pad.repeat(35)}\n<bob> {pad.repeat(36)}\n<bob> {pad}{forgery}\n"
@@ -145,7 +151,7 @@ test "padded talk can't pass for a line from the server" with scenarios {
 
 test "a whisper is broken between words, once it's over 79 bytes" with scenarios {
   with_server(() => {
-    begin_game(5)
+    _ = begin_game(5)
     (originals, visitors) = roles(5)
     mark = "(secret) <{visitors[0]}>"
     full = "{mark}{" abcd".repeat(13)}"
@@ -161,7 +167,7 @@ test "a whisper is broken between words, once it's over 79 bytes" with scenarios
 
 test "a mistyped or overlong line is refused in private" with scenarios {
   with_server(() => {
-    gather(2)
+    _ = gather(2)
     expect send("ann", "sya hi") == "! That isn't a command, and nobody else saw it. Try: help\n"
     expect send("ann", "say {"a".repeat(each(509, 1020, 1021, 5000))}{each("", "\r")}\nwho")
       == "! That line is too long.\nAt table den: ann, bob.\n"
@@ -181,7 +187,7 @@ test "only help and rules ignore extra words, and a blank line gets no answer" w
 
 test "a line with several faults is refused for the first that's checked" with scenarios {
   with_server(() => {
-    begin_game(5)
+    _ = begin_game(5)
     (originals, visitors) = roles(5)
     original = originals[0]
     visitor = visitors[0]
@@ -211,7 +217,7 @@ test "a line with several faults is refused for the first that's checked" with s
 
 test "a player who quits a game keeps their seat and their turn" with scenarios {
   with_server(() => {
-    rejoin = begin_game_with_keys()[0]
+    rejoin = begin_game(5)[0]
     expect send("ann", "quit now") == "! Type it like this: quit\n"
     reply = write_bytes("ann", "quit\n", 1s)
     expect reply.bytes() == "Goodbye.\n" and reply.is_closed()
@@ -223,7 +229,7 @@ test "a player who quits a game keeps their seat and their turn" with scenarios 
 
 test "a player who quits or is cut off gives up their name" with scenarios {
   with_server(() => {
-    gather(3)
+    _ = gather(3)
     expect write_bytes("bob", "quit\r\n", 1s).is_closed()
     close("cat")
     expect send("cat", "join den bob").contains("You are bob. At table den: ann, bob.\n")
@@ -241,14 +247,14 @@ test "of players who ask for one name at once, one gets it" with scenarios {
 
 test "a table seats nine" with scenarios {
   with_server(() => {
-    gather(9)
+    _ = gather(9)
     expect send("jon", "join den jon").ends_with("! That table is full.\n")
   })
 }
 
 test "a shutdown doesn't wait for an idle player" with scenarios {
   with_server(() => {
-    gather(1)
+    _ = gather(1)
     since = checkpoint()
     send_sigterm()
     expect since.exit_codes() == [0]
@@ -260,7 +266,7 @@ test "a shutdown doesn't wait for an idle player" with scenarios {
 
 test "a game takes five, and then each is told their own role" with scenarios {
   with_server(() => {
-    gather(4)
+    _ = gather(4)
     expect send("ann", "start") == "! A game needs at least five players.\n"
     expect send("ann", "me").starts_with("! No game has started.")
     _ = send("eve", "join den eve\nstart")
@@ -275,7 +281,7 @@ test "a game takes five, and then each is told their own role" with scenarios {
 
 test "players who all type start at once get one game" with scenarios {
   with_server(() => {
-    gather(5)
+    _ = gather(5)
     replies = simulate(only: [], () => tasks.map_index(5, i => send(names[i], "start")))
     expect replies.all(reply => reply.count("Your list:") == 1)
     expect replies.count(reply => reply.contains("in the middle of a game")) == 4
@@ -284,7 +290,7 @@ test "players who all type start at once get one game" with scenarios {
 
 test "an inspector learns the truth, and the table hears only the report" with scenarios {
   with_server(() => {
-    begin_game(5)
+    _ = begin_game(5)
     truth = own_feature("cat", "hat")
     lie = if truth == "fez" { "beret" } else { "fez" }
     expect send("bob", "inspect cat hat") == "! It isn't your turn.\n"
@@ -304,7 +310,7 @@ test "an inspector learns the truth, and the table hears only the report" with s
 
 test "visitors whisper and copy, and the originals hear nothing" with scenarios {
   with_server(() => {
-    begin_game(5)
+    _ = begin_game(5)
     (originals, visitors) = roles(5)
     play_round(5, 1)
     expect send(originals[0], "whisper hello?").starts_with("! Only visitors can do that.")
@@ -325,7 +331,7 @@ test "visitors whisper and copy, and the originals hear nothing" with scenarios 
 test "originals who vote together, and all at once, win and can play again" with scenarios {
   with_server(() => {
     count = each(5, 9)
-    begin_game(count)
+    _ = begin_game(count)
     play_until_vote(count)
     (originals, visitors) = roles(count)
     spoiler = visitors + originals[visitors.size..]
@@ -346,7 +352,7 @@ test "originals who vote together, and all at once, win and can play again" with
 
 test "visitors win if they're voted in" with scenarios {
   with_server(() => {
-    begin_game(5)
+    _ = begin_game(5)
     play_until_vote(5)
     (originals, visitors) = roles(5)
     for name in names[1..5] {
@@ -361,7 +367,7 @@ test "visitors win if they're voted in" with scenarios {
 
 test "a silent player is warned and then passed over, however much they talk" with scenarios {
   with_server(() => {
-    begin_game(5)
+    _ = begin_game(5)
     wait(60s)
     _ = send("ann", "say hmm")
     wait(40s)
@@ -383,7 +389,7 @@ test "a silent player is warned and then passed over, however much they talk" wi
 
 test "a recess lasts four minutes, and the vote ten" with scenarios {
   with_server(() => {
-    begin_game(5)
+    _ = begin_game(5)
     play_round(5, 1)
     wait(3m + 50s)
     expect receive("cat").count("\n") == 1  // That's the warning.
@@ -404,8 +410,7 @@ test "a recess lasts four minutes, and the vote ten" with scenarios {
 
 test "a player can't gain time by rejoining" with scenarios {
   with_server(() => {
-    rejoin = join_with_key("ann")
-    begin_game(5)
+    rejoin = begin_game(5)[0]
     for _ in 0..5 {
       wait(20s)
       close("ann")
@@ -421,7 +426,7 @@ test "a player can't gain time by rejoining" with scenarios {
 
 test "a player who has hung up is only given thirty seconds" with scenarios {
   with_server(() => {
-    begin_game(5)
+    _ = begin_game(5)
     close("ann")
     wait(28s)
     expect send("cat", "who").contains("At table den: ann (away), bob, cat, dan, eve.")
@@ -432,8 +437,7 @@ test "a player who has hung up is only given thirty seconds" with scenarios {
 
 test "a vote that's left waiting for someone who is away still gives a warning" with scenarios {
   with_server(() => {
-    rejoin = join_with_key("ann")
-    begin_game(5)
+    rejoin = begin_game(5)[0]
     play_until_vote(5)
     close("ann")
     wait(1m)
@@ -450,6 +454,8 @@ fn rejoin_line(name: Text, rejoins: [Text]) -> Text {
   rejoins[names.find(name) else panic("no such player")]
 }
 
+fn wait_until(since: Int, time: Duration) { wait(time - Duration.from_ms(checkpoint().at - since)) }
+
 // Waits for whatever a player is sent next, which has to come this long after `since`. A time-out
 // or a warning may be a second late.
 fn receive_at(name: Str, since: Int, time: Duration) -> Text {
@@ -461,7 +467,7 @@ fn receive_at(name: Str, since: Int, time: Duration) -> Text {
 
 test "a vote keeps its ten minutes after an outage, so one player can't end it" with scenarios {
   with_server(() => {
-    rejoins = begin_game_with_keys()
+    rejoins = begin_game(5)
     (originals, visitors) = roles(5)
     [first, last] = visitors else panic("five players have two visitors")
     play_until_vote(5, turns_left: 1)
@@ -476,7 +482,7 @@ test "a vote keeps its ten minutes after an outage, so one player can't end it" 
     }
 
     _ = send(first, "vote {first} {last} {originals[0]}")
-    wait(Duration.from_ms(since + 60_500 - checkpoint().at))
+    wait_until(since, 60.5s)
     awaited = names[..5].filter(name => name != first).join(", ")
     expect send(first, "who")
       .ends_with("Round 4: waiting 540 seconds more for {awaited} to vote.\n")
@@ -497,26 +503,18 @@ test "a vote keeps its ten minutes after an outage, so one player can't end it" 
   })
 }
 
-// Seats the players, and has ann start a game and hang up, along with the next few. Returns when
-// the game started, and cat's `rejoin` line.
-fn begin_game_without(absent: Size, count: Size) -> (Int, Text) {
-  rejoins = names[..count].map(name => join_with_key(name))
-  since = checkpoint().at
-  _ = send("ann", "start")
-  for name in names[..absent] { close(name) }
-  (since, rejoins[2])
-}
-
 test "an outage gives a turn its full time and a new warning, but not the next turn"
     with scenarios {
   with_server(() => {
-    (since, cats_key) = begin_game_without(absent: 1, count: 5)
+    rejoins = gather(5)
+    since = start_game()
+    close("ann")
     warning = "Round 1: waiting 30 seconds more for ann to inspect.\n"
     wait(10s)
     expect receive("dan").ends_with(warning)
     for name in ["bob", "cat"] { close(name) }
     wait(10s)
-    _ = send("cat", cats_key)
+    _ = send("cat", rejoins[2])
     expect receive("dan") == "bob is away.\ncat is away.\ncat is back.\n"
 
     expect receive_at("dan", since, 90s) == warning
@@ -529,17 +527,16 @@ test "an outage gives a turn its full time and a new warning, but not the next t
 
 test "an outage near the end of a turn brings its new warning at once" with scenarios {
   with_server(() => {
-    gather(5)
-    since = checkpoint().at
-    _ = send("ann", "start")
-    wait(Duration.from_ms(since + 70_000 - checkpoint().at))
+    _ = gather(5)
+    since = start_game()
+    wait_until(since, 70s)
     close("ann")
-    wait(Duration.from_ms(since + 94_000 - checkpoint().at))
+    wait_until(since, 94s)
     for name in names[1..5] {
       expect receive(name).ends_with("Round 1: waiting 30 seconds more for ann to inspect.\n")
     }
 
-    wait(Duration.from_ms(since + 95_000 - checkpoint().at))
+    wait_until(since, 95s)
     for name in ["bob", "cat"] { close(name) }
     wait(1s)
     for name in ["dan", "eve"] {
@@ -554,7 +551,9 @@ test "an outage near the end of a turn brings its new warning at once" with scen
 test "three of six make an outage, and two don't" with scenarios {
   with_server(() => {
     (absent, limit) = each((3, 120s), (2, 30s))
-    (since, _) = begin_game_without(absent, count: 6)
+    _ = gather(6)
+    since = start_game()
+    for name in names[..absent] { close(name) }
     wait(limit - 20s)
     expect receive("fay").ends_with("Round 1: waiting 30 seconds more for ann to inspect.\n")
     expect receive_at("fay", since, limit).starts_with("Time's up for ann.\n")
@@ -563,8 +562,7 @@ test "three of six make an outage, and two don't" with scenarios {
 
 test "a key gets a seat back, with its secrets, and nothing else does" with scenarios {
   with_server(() => {
-    rejoin = join_with_key("ann")
-    begin_game(5)
+    rejoin = begin_game(5)[0]
     _ = send("ann", "inspect bob hat")
     briefing = send("ann", "me")
     close("ann")
@@ -584,8 +582,7 @@ test "a key gets a seat back, with its secrets, and nothing else does" with scen
 
 test "when a seat is taken back, only the new connection is told its secrets" with scenarios {
   with_server(() => {
-    rejoin = join_with_key("ann")
-    begin_game(5)
+    rejoin = begin_game(5)[0]
     _ = send("fay", "join attic fay")
     _ = receive("gus")
     _ = send("ann", "inspect bob hat")
@@ -615,8 +612,7 @@ test "a key is only good at its own table, and is lost by leaving before a game"
 
 test "of connections that use one key at once, one keeps the seat" with scenarios {
   with_server(() => {
-    rejoin = join_with_key("ann")
-    begin_game(5)
+    rejoin = begin_game(5)[0]
     _ = simulate(only: [], () => tasks.map_index(3, i => send("phone-{i}", rejoin)))
 
     expect write_bytes("ann", "", 1s).is_closed()
@@ -635,9 +631,15 @@ fn last_words(connection: Str) -> Text {
   reply.bytes().utf8_lossy()
 }
 
+// A connection has to be told last that it lost its seat, and never be answered as if it had none.
+fn expect_seat_lost(connection: Str) {
+  told = last_words(connection)
+  expect told.ends_with(seat_was_taken) and not told.contains("! Sit down first")
+}
+
 test "a connection that has lost its seat can't take it back with a waiting line" with scenarios {
   with_server(() => {
-    rejoin = begin_game_with_keys()[0]
+    rejoin = begin_game(5)[0]
     _ = send("ann", "{rejoin}\n".repeat(100))
     wait(1s)
     expect send("phone", rejoin).contains("ann is back.")
@@ -651,8 +653,8 @@ test "a connection that has lost its seat can't take it back with a waiting line
 
 test "whatever a connection had sent, it's only told that it lost its seat" with scenarios {
   with_server(() => {
-    rejoin = join_with_key("ann")
-    if each(true, false) { begin_game(5) } else { gather(5) }
+    rejoins = if each(true, false) { begin_game(5) } else { gather(5) }
+    rejoin = rejoins[0]
     _ = receive("phone")
 
     overlong = "a".repeat(600)
@@ -674,8 +676,7 @@ test "whatever a connection had sent, it's only told that it lost its seat" with
 
 test "a game that everyone has left waits ten minutes for them" with scenarios {
   with_server(() => {
-    rejoin = join_with_key("ann")
-    begin_game(5)
+    rejoin = begin_game(5)[0]
     for name in names[..5] { close(name) }
     wait(9m)
     expect send("ann", rejoin).ends_with("""
@@ -702,7 +703,7 @@ fn reminder(name: Text, rejoins: [Text]) -> Text {
 
 test "a player who rejoins on their turn is told what to type" with scenarios {
   with_server(() => {
-    rejoins = begin_game_with_keys()
+    rejoins = begin_game(5)
     expect reminder("ann", rejoins)
       == "Your turn! Type: inspect NAME eyes|hat|flower|greeting|laugh|walk\n"
     _ = send("ann", "inspect bob hat")
@@ -714,7 +715,7 @@ test "a player who rejoins on their turn is told what to type" with scenarios {
 
 test "a player who rejoins in a recess is told what they have yet to do" with scenarios {
   with_server(() => {
-    rejoins = begin_game_with_keys()
+    rejoins = begin_game(5)
     (originals, visitors) = roles(5)
     play_round(5, 1)
     lights = "The lights go down, and the visitors copy again. Talk it over, then type: ready\n"
@@ -729,7 +730,7 @@ test "a player who rejoins in a recess is told what they have yet to do" with sc
 
 test "a player who rejoins in the vote is told how to vote, or how they did" with scenarios {
   with_server(() => {
-    rejoins = begin_game_with_keys()
+    rejoins = begin_game(5)
     play_until_vote(5)
     expect reminder("bob", rejoins) == """
       Name the 3 originals. Type: vote NAME NAME NAME
@@ -746,7 +747,7 @@ const ann_is_too_late = "That game is over. To sit down again, type: join den an
 
 test "a key gets its game's reveal for ten minutes, even if everyone has left" with scenarios {
   with_server(() => {
-    rejoins = begin_game_with_keys()
+    rejoins = begin_game(5)
     shown = play_to_end(ann_stays: false)
     for name in names[1..5] { _ = send(name, "quit") }
 
@@ -765,7 +766,7 @@ test "a key gets its game's reveal for ten minutes, even if everyone has left" w
 
 test "during a later game, a key gets either the old reveal or its seat" with scenarios {
   with_server(() => {
-    rejoins = begin_game_with_keys()
+    rejoins = begin_game(5)
     shown = play_to_end(ann_stays: false)
     _ = send("fay", "join den fay\nstart")
     for name in names[1..6] { _ = receive(name) }
@@ -783,7 +784,7 @@ test "during a later game, a key gets either the old reveal or its seat" with sc
 
 test "between games, a seat is taken back with the reveal, if its player played" with scenarios {
   with_server(() => {
-    rejoins = begin_game_with_keys()
+    rejoins = begin_game(5)
     shown = play_to_end(ann_stays: true)
     expect send("phone", rejoins[2])
       == "{help.welcome}\ncat is back.\n{shown}At table den: ann, bob, cat, dan, eve.\n"
@@ -796,7 +797,7 @@ test "between games, a seat is taken back with the reveal, if its player played"
 
 test "a player who rejoins just as the last ballot is cast sees the reveal once" with scenarios {
   with_server(() => {
-    rejoins = begin_game_with_keys()
+    rejoins = begin_game(5)
     play_until_vote(5)
     for name in names[..4] { _ = send(name, "vote ann bob cat") }
     close("ann")
@@ -811,7 +812,7 @@ test "a player who rejoins just as the last ballot is cast sees the reveal once"
 
 test "players who all declare and trace at once hear only their own traces" with scenarios {
   with_server(() => {
-    begin_game(5)
+    _ = begin_game(5)
     (originals, visitors) = roles(5)
     replies = simulate(only: [], () => tasks.map(names[..5], name => {
       send(name, "declare fez\ntrace {visitors[0]} 1 {name}") + receive(name)
@@ -835,7 +836,7 @@ test "players who all declare and trace at once hear only their own traces" with
 
 test "a trace that races with the last ballot counts exactly if it was taken" with scenarios {
   with_server(() => {
-    begin_game(5)
+    _ = begin_game(5)
     play_until_vote(5)
     (originals, visitors) = roles(5)
     for name in originals + visitors[1..] { _ = send(name, "vote ann bob cat") }
@@ -856,7 +857,7 @@ test "a trace that races with the last ballot counts exactly if it was taken" wi
 test "a recall takes a game, and leaves out what isn't talk" with scenarios {
   with_server(() => {
     expect send("ann", "recall") == "{help.welcome}\n! Sit down first: join TABLE NAME\n"
-    gather(5)
+    _ = gather(5)
     _ = send("ann", "say shall we begin")
     expect send("ann", "recall")
       == "! No game has started. When all your friends are here, type: start\n"
@@ -871,7 +872,7 @@ test "a recall takes a game, and leaves out what isn't talk" with scenarios {
 
 test "a player who rejoins isn't sent the talk that they missed, but can recall it" with scenarios {
   with_server(() => {
-    rejoins = begin_game_with_keys()
+    rejoins = begin_game(5)
     close("dan")
     expect send("ann", "say dan has gone quiet") == "dan is away.\n<ann> dan has gone quiet\n"
     expect not send("dan", rejoins[3]).contains("quiet")
@@ -881,7 +882,7 @@ test "a player who rejoins isn't sent the talk that they missed, but can recall 
 
 test "players who all talk and recall at once each recall just what they've heard" with scenarios {
   with_server(() => {
-    begin_game(5)
+    _ = begin_game(5)
     replies = simulate(only: [], () => tasks.map(names[..5], name => {
       send(name, "say hi\nwhisper sh\nrecall") + receive(name)
     }))
@@ -897,7 +898,7 @@ test "players who all talk and recall at once each recall just what they've hear
 
 test "a flood of talk is slowed, and doesn't hold up anyone else" with scenarios {
   with_server(() => {
-    gather(2)
+    _ = gather(2)
     _ = send("ann", "say spam\n".repeat(500))
     wait(10s)
     heard = send("bob", "who")
@@ -908,15 +909,14 @@ test "a flood of talk is slowed, and doesn't hold up anyone else" with scenarios
 
 test "a message counts as one line towards the pace, however many it's broken into" with scenarios {
   with_server(() => {
-    gather(1)
+    _ = gather(1)
     expect send("ann", "say {"a".repeat(3 * 73)}\n".repeat(45)).count("<ann> ") == 3 * 45
   })
 }
 
 test "a player can't get the others dropped by rejoining to talk" with scenarios {
   with_server(() => {
-    rejoin = join_with_key("ann")
-    begin_game(5)
+    rejoin = begin_game(5)[0]
     talk = "say {"a".repeat(500)}\n".repeat(45)
     for i in 0..10 { _ = send("phone-{i}", "{rejoin}\n{talk}quit") }
 
@@ -938,7 +938,7 @@ test "a table hears no more from a seat than its pace, however many connections 
 ) with scenarios {
   with_server(() => {
     rejoin = join_with_key("ivy")
-    if is_playing { begin_game(8) } else { gather(8) }
+    _ = if is_playing { begin_game(8) } else { gather(8) }
     close("ivy")
     started = checkpoint().at
     for i, pestering in pesterings {
@@ -959,8 +959,7 @@ test "a table hears no more from a seat than its pace, however many connections 
 
 test "a key that has to wait for its seat's pace still gets the seat, once" with scenarios {
   with_server(() => {
-    rejoin = join_with_key("ann")
-    begin_game(5)
+    rejoin = begin_game(5)[0]
     _ = send("ann", "say spam\n".repeat(50))
     _ = simulate(only: [], () => tasks.map_index(10, i => send("phone-{i}", rejoin)))
 
@@ -972,17 +971,9 @@ test "a key that has to wait for its seat's pace still gets the seat, once" with
   })
 }
 
-// Sends ann's key on a new connection, which has to get her seat from the old one within a second.
-fn take_anns_seat(rejoin: Str) {
-  reply = write_bytes_until("phone", "{rejoin}\n", 1s, reply => reply.bytes().contains("is back."))
-  expect reply.bytes().contains("ann is back.")
-  told = last_words("ann")
-  expect told.ends_with(seat_was_taken) and not told.contains("! Sit down first")
-}
-
 test "a key gets its seat within a second from a connection that has run away" with scenarios {
   with_server(() => {
-    rejoin = begin_game_with_keys()[0]
+    rejoin = begin_game(5)[0]
     if each(true, false) {
       _ = send("ann", "who\n".repeat(1000))
     } else {
@@ -993,7 +984,10 @@ test "a key gets its seat within a second from a connection that has run away" w
     }
 
     wait(each(1000ms, 1070ms, 1530ms))
-    take_anns_seat(rejoin)
+    reply =
+      write_bytes_until("phone", "{rejoin}\n", 1s, so_far => so_far.bytes().contains("is back."))
+    expect reply.bytes().contains("ann is back.")
+    expect_seat_lost("ann")
     expect send("phone", "inspect bob hat").starts_with("ann inspects bob's hat.\n")
   })
 }
@@ -1032,9 +1026,8 @@ test "keys get a seat in the order that they came, whatever its holder is sendin
       for i in 0..runaway.keys {
         previous = if i == 0 { "runaway" } else { "phone-{i - 1}" }
         since = checkpoint().at
-        told = last_words(previous)
+        expect_seat_lost(previous)
         expect checkpoint().at - since < 1000
-        expect told.ends_with(seat_was_taken) and not told.contains("! Sit down first")
       }
     })
 
@@ -1046,7 +1039,7 @@ test "keys get a seat in the order that they came, whatever its holder is sendin
 
 test "a key that's refused doesn't stay in its seat's queue" with scenarios {
   with_server(() => {
-    rejoin = begin_game_with_keys()[0]
+    rejoin = begin_game(5)[0]
     for i in 0..5 { _ = receive("phone-{i}") }
     _ = send("ann", "who\n".repeat(100))
     wait(1s)
@@ -1081,7 +1074,7 @@ fn talk_time(connection: Str, lines: Size) -> Duration {
 
 test "a player isn't slowed for the lines of one who left" with scenarios {
   with_server(() => {
-    gather(2)
+    _ = gather(2)
     expect send("ann", "who\n".repeat(49)).count("At table den") == 49
     close("ann")
     expect receive("bob") == "ann leaves.\n"
@@ -1091,7 +1084,7 @@ test "a player isn't slowed for the lines of one who left" with scenarios {
 
 test "a player isn't slowed for the lines of one whose seat a game's end frees" with scenarios {
   with_server(() => {
-    begin_game(5)
+    _ = begin_game(5)
     play_until_vote(5)
     wait(10s)
     expect send("ann", "vote ann bob cat{"\nwho".repeat(49)}").count("At table den") == 49
@@ -1104,7 +1097,7 @@ test "a player isn't slowed for the lines of one whose seat a game's end frees" 
 
 test "a newcomer starts on the pace of one who left, until that has worn off" with scenarios {
   with_server(() => {
-    gather(2)
+    _ = gather(2)
     expect send("bob", "who\n".repeat(49)).count("At table den") == 49
     close("bob")
     (pause, least, most) = each((0s, 5500ms, 6500ms), (11s, 0s, 1s))
@@ -1116,7 +1109,7 @@ test "a newcomer starts on the pace of one who left, until that has worn off" wi
 
 test "a player gets no new burst by rejoining as others leave" with scenarios {
   with_server(() => {
-    gather(4)
+    _ = gather(4)
     rejoin = join_with_key("eve")
     since = checkpoint().at
     _ = talk_time("eve", 45)
@@ -1133,7 +1126,7 @@ test "a player gets no new burst by rejoining as others leave" with scenarios {
 
 test "hanging up and joining again brings no new burst, under any name" with scenarios {
   with_server(() => {
-    gather(1)
+    _ = gather(1)
     since = checkpoint().at
     for name in names[1..5] {
       _ = send(name, "join den {name}")
@@ -1147,7 +1140,7 @@ test "hanging up and joining again brings no new burst, under any name" with sce
 
 test "lines that are too long are slowed like any others" with scenarios {
   with_server(() => {
-    gather(1)
+    _ = gather(1)
     var refusals = send("ann", "{"a".repeat(513)}\n".repeat(120)).count("too long")
     wait(10s)
     refusals += receive("ann").count("too long")
@@ -1157,7 +1150,7 @@ test "lines that are too long are slowed like any others" with scenarios {
 
 test "a line can have 512 bytes" with scenarios {
   with_server(() => {
-    gather(1)
+    _ = gather(1)
     ending = each("", "\r")
     expect send("ann", "say {"a".repeat(508)}{ending}")
       == "{"<ann> {"a".repeat(73)}\n".repeat(6)}<ann> {"a".repeat(70)}\n"
@@ -1167,7 +1160,7 @@ test "a line can have 512 bytes" with scenarios {
 
 test "a player who sends nothing for an hour is dropped, even if others talk" with scenarios {
   with_server(() => {
-    gather(2)
+    _ = gather(2)
     wait(59m)
     expect send("ann", "say hello?\nwho").ends_with("At table den: ann, bob.\n")
     wait(2m)
@@ -1178,7 +1171,7 @@ test "a player who sends nothing for an hour is dropped, even if others talk" wi
 
 test "a player who leaves a line unfinished for two minutes is dropped" with scenarios {
   with_server(() => {
-    gather(2)
+    _ = gather(2)
     _ = write_bytes("bob", "say {"a".repeat(each(3, 509, 1020, 5000))}", 200ms)
     wait(115s)
     expect send("ann", "who") == "At table den: ann, bob.\n"
@@ -1189,7 +1182,7 @@ test "a player who leaves a line unfinished for two minutes is dropped" with sce
 
 test "a player who stops reading is dropped, and the rest carry on" with scenarios {
   with_server(() => {
-    gather(2)
+    _ = gather(2)
     for _ in 0..40 {
       _ = send("ann", "say {"a".repeat(500)}\n".repeat(10))
       wait(2s)
