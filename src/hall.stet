@@ -118,7 +118,7 @@ pub fn Hall.rejoin(edit self, edit tx: Tx, client: ClientId, table_name: Name, k
   Return { displaced, letters } = found.room.rejoin(client, key, now) catch :wrong_key {
     // A key that has lost its seat may still get a reveal. The client stays without a seat.
     recap = found.room.recap(key, now) else fail Refusal.wrong_key
-    text = "{recap.text}\n{wording.game_is_over(table_name, recap.name)}"
+    text = wording.game_is_over(recap.text, table_name, recap.name)
     return @post(edit tx, [Letter { to: client, text }])
   }
 
@@ -131,7 +131,7 @@ pub fn Hall.rejoin(edit self, edit tx: Tx, client: ClientId, table_name: Name, k
 fn Hall.dismiss(edit self, edit tx: Tx, client: ClientId) {
   edit dismissed = @clients.at_to_edit(client)
   dismissed.place = :displaced
-  dismissed.outbox.text.add("Your seat was taken back with its key.\n")
+  dismissed.outbox.text.add("{wording.seat_was_taken}\n")
   dismissed.outbox.is_last = true
   tx.wake_all(doorbell(client))
 }
@@ -209,7 +209,7 @@ fn Hall.deliver(edit self, edit tx: Tx, letter: Letter) {
   edit outbox = @clients.at_to_edit(letter.to).outbox
   if outbox.is_last { return }
   outbox.is_last = outbox.text.size + letter.text.size >= max_outbox_size
-  outbox.text.add(if outbox.is_last { "You fell too far behind." } else { letter.text })
+  outbox.text.add(if outbox.is_last { wording.too_far_behind } else { letter.text })
   outbox.text.add("\n")
   tx.wake_all(doorbell(letter.to))
 }

@@ -7,7 +7,6 @@ import ./game { Game }
 import ./meeting { Meeting, stages_left }
 import ./refusal { Refusal }
 import ./seating { Seat }
-import ./speech
 import ./wording
 
 pub type Audience = everyone | visitors | only(Seat)
@@ -97,7 +96,7 @@ pub fn perform(edit current: Game, seat: Seat, move: Move) -> List<Notice> fails
       Meeting { reports, declarations, .. } = current.proceedings
       [tell(seat, board.draw(current.names, reports, declarations))]
     }
-    :recall => [tell(seat, speech.recall(current.recall(seat)))]
+    :recall => [tell(seat, wording.recall(current.recall(seat)))]
     :inspect(name, feature) => {
       target = current.seat_named(name)
       inspect(edit current, seat, target, feature)
@@ -125,16 +124,19 @@ pub fn perform(edit current: Game, seat: Seat, move: Move) -> List<Notice> fails
     }
     :whisper(message) => {
       current.whisper(seat, message)
-      [tell_visitors(speech.whisper(current.names[seat], message))]
+      [tell_visitors(wording.whisper(current.names[seat], message))]
     }
     :ready => {
       current.mark_ready(seat)
-      [announce("{current.names[seat]} is ready.")]
+      [announce(wording.is_ready(current.names[seat]))]
     }
     :vote(named) => {
       ballot = seats_named(current, named)
       current.cast(seat, ballot)
-      [tell(seat, wording.ballot(current.names, ballot)), announce("{current.names[seat]} votes.")]
+      [
+        tell(seat, wording.ballot(current.names, ballot)),
+        announce(wording.votes(current.names[seat])),
+      ]
     }
   }
 
@@ -157,7 +159,7 @@ spec fn keeps_promise(
   match move {
     // It changes nothing, and is answered in private.
     :recall => identical(after, before)
-      and notices == [Notice { to: :only(seat), text: speech.recall(after.recall(seat)) }]
+      and notices == [Notice { to: :only(seat), text: wording.recall(after.recall(seat)) }]
 
     // It was this player's turn, and the rest of the table is only told where they looked.
     :inspect(_, _) => before.proceedings.phase == :inspecting(seat)
@@ -179,7 +181,7 @@ spec fn keeps_promise(
 
     // A visitor said it, only visitors hear it, and it's kept for them to recall.
     :whisper(text) => after.is_visitor(seat)
-      and notices == [Notice { to: :visitors, text: speech.whisper(after.names[seat], text) }]
+      and notices == [Notice { to: :visitors, text: wording.whisper(after.names[seat], text) }]
       and game.adds_talk(before, after, seat, :whispered, text)
 
     // The whole table hears it as it was typed, for the latest round to have begun.
@@ -243,7 +245,7 @@ fn new_stage(current: Game) -> List<Notice> {
   claim current.proceedings.phase is :over or result == prompts(current.names, current.proceedings)
 
   shown = reveal_text(current) else return prompts(current.names, current.proceedings)
-  [announce("\n{shown}\nTo play again, type: start")]
+  [announce(wording.game_ends(shown))]
 }
 
 pub fn reveal_text(current: Game) -> Text? {

@@ -11,7 +11,6 @@ import ./play { Notice }
 import ./refusal { Refusal }
 import ./roster { ClientId, Player }
 import ./seating { Seat, max_players, min_players }
-import ./speech
 import ./stage_clock { Alarm, StageClock, awaits_someone_here, is_half_away, is_nobody_here }
 import ./wording
 
@@ -115,15 +114,10 @@ pub fn Room.join(edit self, client: ClientId, name: Name) -> List<Letter> fails 
   if @players.any(player => player.name == name) { fail Refusal.name_taken }
   if @players.size >= max_players { fail Refusal.table_full }
 
-  arrival = mail.to_everyone(@players, "{name} sits down.")
+  arrival = mail.to_everyone(@players, wording.sits_down(name))
   key = codec.hex(Random.bytes(16))
   @players.push(Player { name, key, presence: :here(client) })
-  welcome = """
-    You are {name}. {@roll_call()}
-    {wording.secret(["If you're cut off during a game, type: rejoin {@name} {key}"])}
-    When all your friends are here, type: start
-    """
-  arrival + [Letter { to: client, text: welcome }]
+  arrival + [Letter { to: client, text: wording.welcome(@name, @players, name, key) }]
 }
 
 // `displaced` is the connection that had the seat, which may have died without our noticing.
@@ -229,12 +223,12 @@ pub fn Room.leave(edit self, client: ClientId, now: MonotonicTime) -> List<Lette
   seat = @seat_of(client)
   edit live = @live_game else {
     player = @players.remove(seat)
-    return mail.to_everyone(@players, "{player.name} leaves.")
+    return mail.to_everyone(@players, wording.leaves(player.name))
   }
 
   @players[seat].presence = :away(now)
   live.clock.note_departure(@players)
-  mail.to_everyone(@players, "{@players[seat].name} is away.")
+  mail.to_everyone(@players, wording.is_away(@players[seat].name))
 }
 
 pub fn Room.handle(
@@ -287,7 +281,7 @@ pub fn Room.handle(
       and old @live_game is some(LiveGame { current, .. })
       and current.proceedings.phase is not :over {
     succeeds and identical(self, old self) and every letter in result {
-      letter == Letter { to: client, text: speech.recall(current.recall(@seat_of(client))) }
+      letter == Letter { to: client, text: wording.recall(current.recall(@seat_of(client))) }
     }
   }
 
@@ -295,7 +289,7 @@ pub fn Room.handle(
   match request {
     :say(message) => {
       if edit @live_game is some(live) { live.current.say(seat, message) }
-      mail.to_everyone(@players, speech.say(@players[seat].name, message))
+      mail.to_everyone(@players, wording.say(@players[seat].name, message))
     }
     :who => [Letter { to: client, text: @status(now) }]
     :start => @start(seat, now)
@@ -419,8 +413,9 @@ fn Room.publish(edit self, notices: [Notice], now: MonotonicTime) -> List<Letter
 }
 
 fn Room.status(self, now: MonotonicTime) -> Text {
-  live = @live_game else return @roll_call()
-  "{@roll_call()}\n{live.waiting_for(@players, now)}"
+  roll_call = wording.roll_call(@name, @players)
+  live = @live_game else return roll_call
+  "{roll_call}\n{live.waiting_for(@players, now)}"
 }
 
 pub fn Room.names(self) -> List<Name> { @players.map(player => player.name) }
@@ -437,11 +432,4 @@ fn Room.seat_with_key(self, key: Str) -> Seat? {
 fn Room.seat_of(self, client: ClientId) -> Seat {
   @players.find_where(player => player.presence == :here(client))
     else panic("the hall only passes on a client who is seated here")
-}
-
-fn Room.roll_call(self) -> Text {
-  names = @players.map(
-    player => "{player.name}{if player.presence is :away(_) { " (away)" } else { "" }}"
-  )
-  "At table {@name}: {names.join(", ")}."
 }

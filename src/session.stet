@@ -11,6 +11,7 @@ import ./help
 import ./pacing { TooSoon, pace }
 import ./refusal { Refusal }
 import ./roster { ClientId }
+import ./wording
 
 const max_line_size = 512
 
@@ -60,7 +61,7 @@ fn answer_line(
   } catch Refusal(refusal) {
     // People type these lines, so a mistake doesn't cost them their connection. A guess at a key
     // does.
-    connection.send("! {refusal.explanation()}\n")
+    connection.send("{wording.refused(refusal)}\n")
     if refusal is :wrong_key { :hang_up } else { :carry_on }
   }
 }
@@ -126,7 +127,7 @@ fn run(edit connection: listener.Connection, client: ClientId, given: Command) -
     :help => connection.send("{help.commands()}\n")
     :rules => connection.send("{help.rules()}\n")
     :quit => {
-      connection.send("Goodbye.\n")
+      connection.send("{wording.goodbye}\n")
       return :hang_up
     }
     :join(table_name, name) => from_seat(
@@ -177,9 +178,9 @@ fn from_seat(
 // The listener calls this whenever a connection ends, unless handle_connection returned normally.
 pub fn send_goodbye(socket: net.Conn, reason: listener.EndReason) {
   match reason {
-    :full => _ = Net.write(socket, "The server is full. Try again later.\n")
-    :draining => _ = Net.write(socket, "The server is shutting down.\n")
-    :idle => _ = Net.write(socket, "You've been silent for too long. Goodbye.\n")
+    :full => _ = Net.write(socket, "{wording.server_is_full}\n")
+    :draining => _ = Net.write(socket, "{wording.shutting_down}\n")
+    :idle => _ = Net.write(socket, "{wording.silent_too_long}\n")
     :too_long | :stopped(_) | :closed | :aborted => {}
   }
 }

@@ -1,28 +1,10 @@
 // Breaks what a player says into lines that an 80-column terminal won't wrap, so that no row of it
 // can pass for the server's, or for another player's.
-import ./command { Name }
-import ./transcript { Message }
 
 const max_line_size = 79
 
-pub fn say(name: Name, message: Str) -> Text { marked_lines("<{name}> ", message).join("\n") }
-
-pub fn whisper(name: Name, message: Str) -> Text {
-  marked_lines("(secret) <{name}> ", message).join("\n")
-}
-
-pub fn recall(messages: [Message]) -> Text {
-  if messages.is_empty() { return "Nothing has been said yet." }
-  "The latest talk:\n{messages.flat_map(said => labelled_lines(said)).join("\n")}"
-}
-
-fn labelled_lines(said: Message) -> List<Text> {
-  secrecy = if said.voice is :whispered { "(secret) " } else { "" }
-  marked_lines("{secrecy}[round {said.round}] <{said.speaker}> ", said.text)
-}
-
 // The words of `message` have single spaces between them, as `command.parse` leaves them.
-fn marked_lines(mark: Str, message: Str) -> List<Text> {
+pub fn marked_lines(mark: Str, message: Str) -> List<Text> {
   proved require mark.size + 4 <= max_line_size
 
   claim terminates

@@ -1,4 +1,5 @@
 import clock { FakeRandom }
+import ./command
 import ./room { Room, game_in }
 import ./roster { ClientId }
 import ./seating

@@ -1,19 +1,76 @@
-// Puts a game into words. Nothing here can reach a game's secrets, beyond those that it's handed.
+// The sentences that players are sent. Refusals are worded in `refusal`, and the long texts in
+// `help`, `board`, `ending` and `tree`. Nothing here can reach a game's secrets, beyond those that
+// it's handed.
 import ./command { Name }
 import ./features { Detail, Feature, Looks, Value }
 import ./game { Dossier, Finding, Progress }
 import ./meeting { Inspection, Meeting, Report }
+import ./refusal { Refusal }
+import ./roster { Player }
 import ./seating { Headcount, Seat }
+import ./speech
 import ./tracing { Trace }
+import ./transcript { Message }
 
-pub fn name_list(names: [Name], seats: [Seat]) -> Text { seats.map(seat => names[seat]).join(", ") }
+// Starts each line that the table can't see, and that holds a secret.
+const secret_mark = "(secret) "
 
-pub fn looks(list: Looks) -> Text {
-  Feature.all.map(feature => "{feature.name} {feature.word(list.value(feature))}").join(", ")
+// A connection.
+
+pub const goodbye = "Goodbye."
+pub const server_is_full = "The server is full. Try again later."
+pub const shutting_down = "The server is shutting down."
+pub const silent_too_long = "You've been silent for too long. Goodbye."
+pub const too_far_behind = "You fell too far behind."
+pub const seat_was_taken = "Your seat was taken back with its key."
+
+pub fn refused(why: Refusal) -> Text { "! {why.explanation()}" }
+
+// Seats.
+
+pub fn welcome(table_name: Name, players: [Player], name: Name, key: Str) -> Text {
+  """
+    You are {name}. {roll_call(table_name, players)}
+    {secret_mark}If you're cut off during a game, type: rejoin {table_name} {key}
+    When all your friends are here, type: start
+    """
 }
 
-// Marks each line as one that the table can't see.
-pub fn secret(lines: [Text]) -> Text { lines.map(line => "(secret) {line}").join("\n") }
+pub fn roll_call(table_name: Name, players: [Player]) -> Text {
+  names =
+    players.map(player => "{player.name}{if player.presence is :away(_) { " (away)" } else { "" }}")
+  "At table {table_name}: {names.join(", ")}."
+}
+
+pub fn sits_down(name: Name) -> Text { "{name} sits down." }
+
+pub fn leaves(name: Name) -> Text { "{name} leaves." }
+
+pub fn is_away(name: Name) -> Text { "{name} is away." }
+
+pub fn is_back(name: Name) -> Text { "{name} is back." }
+
+// Talk.
+
+pub fn say(name: Name, message: Str) -> Text {
+  speech.marked_lines("<{name}> ", message).join("\n")
+}
+
+pub fn whisper(name: Name, message: Str) -> Text {
+  speech.marked_lines("{secret_mark}<{name}> ", message).join("\n")
+}
+
+pub fn recall(messages: [Message]) -> Text {
+  if messages.is_empty() { return "Nothing has been said yet." }
+  "The latest talk:\n{messages.flat_map(said => recalled_lines(said)).join("\n")}"
+}
+
+fn recalled_lines(said: Message) -> List<Text> {
+  secrecy = if said.voice is :whispered { secret_mark } else { "" }
+  speech.marked_lines("{secrecy}[round {said.round}] <{said.speaker}> ", said.text)
+}
+
+// A game's start, and its moves.
 
 pub fn opening(starter: Name, visitors: Size) -> Text {
   "\n{starter} calls the committee to order. {visitors} of you are visitors."
@@ -59,8 +116,6 @@ pub fn declares(speaker: Name, round: Int, details: [Detail]) -> Text {
   "{speaker} declares for round {round}: {in_order.map(each => detail(each)).join(", ")}."
 }
 
-pub fn detail(said: Detail) -> Text { "{said.feature.name} {said.word()}" }
-
 pub fn traced(names: [Name], guess: Trace) -> Text { secret([you_trace(names, guess)]) }
 
 pub fn untraced(suspect: Name, round: Int) -> Text {
@@ -70,6 +125,20 @@ pub fn untraced(suspect: Name, round: Int) -> Text {
 fn you_trace(names: [Name], guess: Trace) -> Text {
   "You trace {names[guess.suspect]} in round {guess.round} to {names[guess.source]}."
 }
+
+pub fn copies(names: [Name], visitor: Seat, source: Seat) -> Text {
+  secret(["{names[visitor]} copies {names[source]}."])
+}
+
+pub fn ballot(names: [Name], named: [Seat]) -> Text {
+  secret(["You name {name_list(names, named)}. You can change that until everyone has voted."])
+}
+
+pub fn is_ready(name: Name) -> Text { "{name} is ready." }
+
+pub fn votes(name: Name) -> Text { "{name} votes." }
+
+// Stages, prompts and time.
 
 // What the table is told when the meeting has moved on.
 pub fn stage(names: [Name], proceedings: Meeting) -> Text? {
@@ -118,12 +187,6 @@ pub fn time_up(names: [Name], proceedings: Meeting) -> Text {
   "Time's up for {name_list(names, proceedings.awaited())}."
 }
 
-pub fn is_back(name: Name) -> Text { "{name} is back." }
-
-pub fn game_is_over(table_name: Name, name: Name) -> Text {
-  "That game is over. To sit down again, type: join {table_name} {name}"
-}
-
 pub fn your_turn() -> Text {
   "Your turn! Type: inspect NAME {Feature.all.map(feature => feature.name).join("|")}"
 }
@@ -145,13 +208,26 @@ fn time_to_vote(players: Headcount) -> Text {
     """
 }
 
-pub fn copies(names: [Name], visitor: Seat, source: Seat) -> Text {
-  secret(["{names[visitor]} copies {names[source]}."])
+// A game's end. `shown` is its reveal.
+
+pub fn game_ends(shown: Str) -> Text { "\n{shown}\nTo play again, type: start" }
+
+// For someone who played, and no longer has a seat.
+pub fn game_is_over(shown: Str, table_name: Name, name: Name) -> Text {
+  "{shown}\nThat game is over. To sit down again, type: join {table_name} {name}"
 }
 
-pub fn ballot(names: [Name], named: [Seat]) -> Text {
-  secret(["You name {name_list(names, named)}. You can change that until everyone has voted."])
+// Parts of sentences.
+
+fn secret(lines: [Text]) -> Text { lines.map(line => "{secret_mark}{line}").join("\n") }
+
+pub fn name_list(names: [Name], seats: [Seat]) -> Text { seats.map(seat => names[seat]).join(", ") }
+
+pub fn looks(list: Looks) -> Text {
+  Feature.all.map(feature => detail(Detail { feature, value: list.value(feature) })).join(", ")
 }
+
+pub fn detail(said: Detail) -> Text { "{said.feature.name} {said.word()}" }
 
 fn subject(names: [Name], inspection: Inspection) -> Text {
   "{names[inspection.target]}'s {inspection.feature.name}"
