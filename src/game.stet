@@ -65,7 +65,7 @@ pub type Game {
   claim every method except [trace, untrace] { @notebooks == old @notebooks }
 
   // Nothing but talk goes into the transcript.
-  claim every method except [say, whisper, record] { @talk == old @talk }
+  claim every method except [say, whisper] { @talk == old @talk }
 
   // A visitor wears the copy for this round. In a recess they change to the next round's, which
   // they have to do before they're ready.
@@ -168,17 +168,25 @@ pub fn Game.progress(self, seat: Seat) -> Progress {
   Progress { is_due_to_copy: @is_due_to_copy(seat), ballot: @ballots.get(seat) }
 }
 
-pub fn Game.say(edit self, speaker: Seat, text: Str) { @record(speaker, :aloud, text) }
+pub fn Game.say(edit self, speaker: Seat, text: Str) {
+  claim adds_talk(old self, self, speaker, :aloud, text)
 
-pub fn Game.whisper(edit self, speaker: Seat, text: Str) fails Refusal {
-  if not @is_visitor(speaker) { fail Refusal.not_a_visitor }
-  @record(speaker, :whispered, text)
+  @talk.add(@message(speaker, :aloud, text))
 }
 
-fn Game.record(edit self, speaker: Seat, voice: Voice, text: Str) {
-  claim adds_talk(old self, self, speaker, voice, text)
+pub fn Game.whisper(edit self, speaker: Seat, text: Str) fails Refusal {
+  claim if @is_visitor(speaker) {
+    succeeds and adds_talk(old self, self, speaker, :whispered, text)
+  } else {
+    fails :not_a_visitor and @talk == old @talk
+  }
 
-  @talk.add(Message { round: @proceedings.round, speaker: @names[speaker], voice, text })
+  if not @is_visitor(speaker) { fail Refusal.not_a_visitor }
+  @talk.add(@message(speaker, :whispered, text))
+}
+
+fn Game.message(self, speaker: Seat, voice: Voice, text: Str) -> Message {
+  Message { round: @proceedings.round, speaker: @names[speaker], voice, text }
 }
 
 pub fn Game.recall(self, seat: Seat) -> List<Message> {

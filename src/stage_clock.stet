@@ -1,5 +1,5 @@
 // Times one stage of a game: an inspection, a report, a recess or the vote. The room tells it what
-// the players do, and it says when to warn them and when to go on. It's only handed what's public.
+// the players do, and it says when to warn them and when to go on. It never sees a game's secrets.
 import ./meeting { Meeting, Phase }
 import ./roster { Player }
 
