@@ -24,7 +24,7 @@ pub fn Score.points(self) -> Int {
   if @has_won { earned + for_winning } else { earned }
 }
 
-// A player's points, by NOTES.md. The numbers are repeated here, so that claims don't take them
+// A player's points, by README.md. The numbers are repeated here, so that claims don't take them
 // from the code that they judge.
 spec fn points_owed(revealed: Reveal, seat: Seat) -> Int {
   Reveal { secrets, voters, notebooks, .. } = revealed
