@@ -31,22 +31,25 @@ type Place = standing | seated(table_name: Name) | displaced
 // `source` stands for the address that the client connects from.
 data Client { source: u64, outbox: Outbox = Outbox {}, place: Place = :standing }
 
-// All that opens and closes with a table. Paces and queues stay outside the room, since they change
-// with lines that leave the room just as it was, such as a `recall`.
-data OpenTable { room: Room, paces: Paces, queues: SeatQueues = SeatQueues() }
+// The paces are outside the room, since they change with lines that leave the room just as it was,
+// such as a `recall`.
+data OpenTable { room: Room, paces: Paces }
 
 pub type Hall {
   clients: Table<ClientId, Client> = Table(),
   tables: Table<Name, OpenTable> = Table(),
+
+  // For each open table where a key has been used. A change copies each row that it edits, so if
+  // these were in `tables`, joining or leaving a queue would copy a whole room.
+  queues: Table<Name, SeatQueues> = Table(),
   next_client: Int = 0,
 }
 
 fn Hall.visit_tables(edit self, edit visitor: Visitor) {
   @clients.visit(edit visitor)
-  @tables.visit_with_rows(edit visitor, OpenTable.visit_tables)
+  @tables.visit(edit visitor)
+  @queues.visit_with_rows(edit visitor, SeatQueues.visit_tables)
 }
-
-fn OpenTable.visit_tables(edit self, edit visitor: Visitor) { @queues.visit_tables(edit visitor) }
 
 pub fn new() -> SharedState<Hall> { shared_state.new(Hall {}, Hall.visit_tables) }
 
@@ -67,7 +70,7 @@ pub fn Hall.disconnect(edit self, edit tx: Tx, client: ClientId) {
   :seated(table_name) = place else return
   now = Clock.monotonic()
   letters = @tables.at_to_edit(table_name).room.leave(client, now)
-  if @tables.at(table_name).room.is_abandoned(now) { @tables.remove(table_name) }
+  if @tables.at(table_name).room.is_abandoned(now) { @close_table(table_name) }
   @post(edit tx, letters)
 }
 
@@ -106,6 +109,11 @@ fn Hall.open_table(edit self, table_name: Name, source: u64) fails Refusal {
 
   paces = Paces(Clock.monotonic())
   @tables.put(table_name, OpenTable { room: Room(table_name, source), paces })
+}
+
+fn Hall.close_table(edit self, table_name: Name) {
+  @tables.remove(table_name)
+  @queues.remove(table_name)
 }
 
 pub fn Hall.rejoin(edit self, edit tx: Tx, client: ClientId, table_name: Name, key: Str)
@@ -149,33 +157,34 @@ pub fn Hall.handle(edit self, edit tx: Tx, client: ClientId, request: Request)
 pub fn Hall.count_line(edit self, client: ClientId) fails TooSoon {
   // A client who only got a reveal has no seat, and the table heard nothing.
   :seated(table_name) = @clients.at(client).place else return
-  @tables.at_to_edit(table_name).count_line(client, Clock.monotonic())
+  sender = @tables.at(table_name).room.name_of(client)
+  @count_line_of_seat(client, table_name, sender)
 }
 
 // While keys are waiting for a seat, its next line is kept for the first of them.
-fn OpenTable.count_line(edit self, client: ClientId, now: MonotonicTime) fails TooSoon {
+fn Hall.count_line_of_seat(edit self, client: ClientId, table_name: Name, sender: Name)
+    fails TooSoon {
   // Nobody who came after a waiting key, or who holds the seat, can use up that key's line.
-  claim if (old @queues).first((old @room).name_of(client)) is some(first) and first != client {
+  claim if (old @queues).get(table_name)?.first(sender) is some(first) and first != client {
     fails and identical(self, old self)
   }
 
-  sender = @room.name_of(client)
-  if @queues.first(sender) is some(first) and first != client {
+  if @queues.get(table_name)?.first(sender) is some(first) and first != client {
     // By then the seat has a line for that key, and the queue can have moved up.
     fail TooSoon { pause: pacing.time_per_line }
   }
 
-  @paces.count_line(sender, now)
+  @tables.at_to_edit(table_name).paces.count_line(sender, Clock.monotonic())
 }
 
 // Puts a client in the queue for the seat that has their key, if there is one.
 pub fn Hall.join_queue(edit self, client: ClientId, table_name: Name, key: Str) {
   name = @tables.get(table_name)?.room.name_with_key(key) else return
-  @tables.at_to_edit(table_name).queues.join(client, name)
+  @queues.get_or_insert(table_name, SeatQueues()).join(client, name)
 }
 
 pub fn Hall.leave_queue(edit self, client: ClientId, table_name: Name) {
-  if edit @tables.get_to_edit(table_name) is some(open) { open.queues.leave(client) }
+  if edit @queues.get_to_edit(table_name) is some(queues) { queues.leave(client) }
 }
 
 pub fn Hall.tables_due(self, now: MonotonicTime) -> List<Name> {
@@ -185,7 +194,7 @@ pub fn Hall.tables_due(self, now: MonotonicTime) -> List<Name> {
 pub fn Hall.tick(edit self, edit tx: Tx, table_name: Name, now: MonotonicTime) {
   // It may have closed since it was listed.
   edit due = @tables.get_to_edit(table_name) else return
-  if due.room.is_abandoned(now) { return @tables.remove(table_name) }
+  if due.room.is_abandoned(now) { return @close_table(table_name) }
   letters = due.room.tick(now)
   @post(edit tx, letters)
 }
